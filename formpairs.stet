@@ -1,0 +1,3 @@
+// Decodes a submitted form's name and value pairs against a schema.
+
+pub module
