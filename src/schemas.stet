@@ -1,0 +1,79 @@
+// The fields that a form may have.
+
+import ./controls { Control }
+import ./formats { Format }
+import ./names
+
+pub type Field { internal name: Text, internal kind: Kind }
+
+internal type Kind = control(Control) | group(List<Field>)
+
+// An input, a text area, a select or a set of radio buttons.
+pub fn Field.single(name: Str, take format: Format, required: Bool = false) -> Field {
+  Field { name, kind: :control(Control { input: :single(format), is_required: required }) }
+}
+
+// A select with `multiple`, or several boxes or inputs that share a name. If it's required, it
+// needs at least one value.
+pub fn Field.multiple(name: Str, take format: Format, required: Bool = false) -> Field {
+  Field { name, kind: :control(Control { input: :multiple(format), is_required: required }) }
+}
+
+// If it's required, it has to be ticked.
+pub fn Field.checkbox(name: Str, required: Bool = false) -> Field {
+  Field { name, kind: :control(Control { input: :checkbox, is_required: required }) }
+}
+
+// A nested record, whose controls have names such as `address.city`.
+pub fn Field.group(name: Str, take fields: List<Field>) -> Field {
+  Field { name, kind: :group(fields) }
+}
+
+pub type Schema { internal readonly fields: List<Field> }
+
+// Each case holds the field's full name.
+pub type BadSchema = invalid_name(Text) | duplicate_name(Text)
+
+pub BadSchema is Shown {
+  fn text(self) -> Text {
+    match self {
+      :invalid_name(name) => "the name of the field '{name}' is empty, or has a dot or a bracket"
+      :duplicate_name(name) => "two fields are named '{name}'"
+    }
+  }
+}
+
+pub fn Schema.new(take fields: List<Field>) -> Schema fails BadSchema {
+  check_names(fields, "")
+  Schema { fields }
+}
+
+// Either mistake would let one submitted name stand for two controls, or for none.
+fn check_names(fields: [Field], parent: Str) fails BadSchema {
+  var seen = Set<Str>()
+  for field in fields {
+    name = names.of_field(parent, field.name)
+    if not names.is_field_name(field.name) { fail :invalid_name(name) }
+    if seen.has(field.name) { fail :duplicate_name(name) }
+    seen.add(field.name)
+
+    match field.kind {
+      :control(_) => {}
+      :group(inner) => check_names(inner, name)
+    }
+  }
+}
+
+// Whether these steps lead to a control, and not to a group or to nothing.
+internal fn Schema.has_control(self, steps: [names.Step]) -> Bool {
+  leads_to_control(@fields, steps)
+}
+
+fn leads_to_control(fields: [Field], steps: [names.Step]) -> Bool {
+  [:field(name), ..] = steps else return false
+  field = fields.first_where(field => field.name == name) else return false
+  match field.kind {
+    :control(_) => steps.size == 1
+    :group(inner) => leads_to_control(inner, steps[1..])
+  }
+}
