@@ -1,3 +1,33 @@
 // Decodes a submitted form's name and value pairs against a schema.
 
 pub module
+
+import url
+import ./src/formats
+import ./src/problems
+import ./src/raw
+import ./src/records
+import ./src/schemas
+import ./src/submissions
+
+// What you give it.
+pub type Schema = schemas.Schema
+pub type Field = schemas.Field
+pub type Format = formats.Format
+pub type Pair = url.Param
+
+// What you get back.
+pub type Submission = submissions.Submission
+pub type Raw = raw.Raw
+pub type Problem = problems.Problem
+pub type Reason = problems.Reason
+pub type Record = records.Record
+pub type Member = records.Member
+pub type Value = records.Value
+pub type Scalar = formats.Scalar
+
+// Mistakes in your program, and not in the form.
+pub type BadSchema = schemas.BadSchema
+
+// Decodes the pairs that a browser sent, which `url.parse_query(body)` returns.
+pub fn decode(schema: Schema, pairs: [Pair]) -> Submission { submissions.decode(schema, pairs) }

@@ -7,3 +7,16 @@ pub type Value =
   | bool(Bool)
   | single(Scalar)
   | multiple(List<Scalar>)
+  | group(Record)
+
+// The form, or a group in it. It has a member for each of the schema's fields, in their order.
+// `name` is what the form called it, which is empty for the form itself.
+pub data Record { name: Text, members: List<Member> }
+
+// `field` is the name in the schema, such as `city`, and `name` is the form's, as in `home.city`.
+pub data Member { field: Text, name: Text, value: Value }
+
+// Returns none only if the schema has no such field here.
+pub fn Record.get(self, field: Str) -> read Value? {
+  (try @members.first_where(member => member.field == field)).value
+}
