@@ -4,6 +4,7 @@ pub module
 
 import url
 import ./src/formats
+import ./src/notes
 import ./src/problems
 import ./src/raw
 import ./src/records
@@ -14,6 +15,7 @@ import ./src/submissions
 pub type Schema = schemas.Schema
 pub type Field = schemas.Field
 pub type Format = formats.Format
+pub type Controls = notes.Controls
 pub type Pair = url.Param
 
 // What you get back.
@@ -28,6 +30,14 @@ pub type Scalar = formats.Scalar
 
 // Mistakes in your program, and not in the form.
 pub type BadSchema = schemas.BadSchema
+pub type UnknownName = notes.UnknownName
 
-// Decodes the pairs that a browser sent, which `url.parse_query(body)` returns.
-pub fn decode(schema: Schema, pairs: [Pair]) -> Submission { submissions.decode(schema, pairs) }
+// Decodes the pairs that a browser sent, which `url.parse_query(body)` returns. `shown` says which
+// controls the page had, counting hidden inputs and leaving out disabled ones. Work it out as you
+// did when you made the page, and never take it from the form.
+//
+// It fails only if `shown` has a name that the schema doesn't. What's wrong with the form itself is
+// in the submission's `problems`.
+pub fn decode(schema: Schema, shown: Controls, pairs: [Pair]) -> Submission fails UnknownName {
+  submissions.decode(schema, shown, pairs)
+}

@@ -2,29 +2,46 @@
 // ever copied into it.
 
 import ./names
+import ./notes { Cover, Note }
 import ./problems { Problem }
 import ./raw { Raw }
 import ./records { Member, Record, Value }
 import ./schemas { Field, Kind }
 
+internal data Assembly { note: read Note, raw: read Raw }
+
 // The record is only right if no problem was added.
-internal fn assemble(fields: [Field], name: Str, raw: Raw, edit problems: List<Problem>) -> Record {
+internal fn Assembly.record(
+  self,
+  fields: [Field],
+  name: Str,
+  cover: Cover,
+  edit problems: List<Problem>,
+) -> Record {
   var members = List<Member>()
   for field in fields {
     member_name = names.of_field(name, field.name)
-    value = value_of(field.kind, member_name, raw, edit problems)
+    value = @value(field.kind, member_name, @note.enter(cover, :field(field.name)), edit problems)
     members.push(Member { field: field.name, name: member_name, value })
   }
 
   Record { name, members }
 }
 
-fn value_of(kind: Kind, name: Str, raw: Raw, edit problems: List<Problem>) -> Value {
+fn Assembly.value(
+  self,
+  kind: Kind,
+  name: Str,
+  cover: Cover,
+  edit problems: List<Problem>,
+) -> Value {
+  if cover is :nothing { return :not_shown }
+
   match kind {
-    :control(control) => control.read(raw.texts(name)) catch reason {
+    :control(control) => control.read(@raw.texts(name)) catch reason {
       problems.push(Problem { name, reason })
       :blank
     }
-    :group(fields) => :group(assemble(fields, name, raw, edit problems))
+    :group(fields) => :group(@record(fields, name, cover, edit problems))
   }
 }

@@ -17,6 +17,13 @@ internal fn of_field(parent: Str, field: Str) -> Text {
 
 internal fn of_row(list: Str, label: Str) -> Text { "{list}[{label}]" }
 
+internal fn of_step(parent: Str, step: Step) -> Text {
+  match step {
+    :field(field) => of_field(parent, field)
+    :row(label) => of_row(parent, label)
+  }
+}
+
 // Takes a name apart, or returns none if `of_field` and `of_row` couldn't have made it.
 internal fn parse(name: Str) -> List<Step>? {
   var steps = List<Step>()

@@ -12,13 +12,7 @@ test "a name has only one spelling" (pieces: List<u8>) {
   steps = parse(name) else return
 
   var rebuilt = ""
-  for step in steps {
-    rebuilt = match step {
-      :field(field) => of_field(rebuilt, field)
-      :row(label) => of_row(rebuilt, label)
-    }
-  }
-
+  for step in steps { rebuilt = of_step(rebuilt, step) }
   expect rebuilt == name
 }
 

@@ -3,6 +3,7 @@
 import url
 import ./formats { read_tick }
 import ./names
+import ./notes { Note }
 import ./schemas { Schema }
 
 // What each control was sent, byte for byte, to show a form again. None of it is escaped.
@@ -13,10 +14,10 @@ pub type Raw {
   pub readonly ignored: Set<Text> = Set(),
 }
 
-internal fn gather(schema: Schema, pairs: [url.Param]) -> Raw {
+internal fn gather(schema: Schema, note: Note, pairs: [url.Param]) -> Raw {
   var raw = Raw {}
   for pair in pairs {
-    if names.parse(pair.name) is some(steps) and schema.has_control(steps) {
+    if is_accepted(schema, note, pair.name) {
       raw.by_name.get_or_insert(pair.name, []).push(pair.value)
     } else {
       raw.ignored.add(pair.name)
@@ -24,6 +25,11 @@ internal fn gather(schema: Schema, pairs: [url.Param]) -> Raw {
   }
 
   raw
+}
+
+// A control that wasn't shown is refused too, or anyone could set a field that their page left out.
+fn is_accepted(schema: Schema, note: Note, name: Str) -> Bool {
+  names.parse(name) is some(steps) and schema.target(steps) == :control and note.shows(steps)
 }
 
 // All that was sent under a name, in order. An option was selected if this has it.

@@ -2,7 +2,7 @@ import ./schemas { Field }
 
 fn gathered(body: Str) -> Raw {
   schema = Schema.new([Field.single("age", :integer), Field.checkbox("news")])
-  gather(schema, url.parse_query(body))
+  gather(schema, Note.new(schema, :all), url.parse_query(body))
 }
 
 test "text is kept as it was typed, even if it isn't valid" {

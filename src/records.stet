@@ -3,7 +3,8 @@
 import ./formats { Scalar }
 
 pub type Value =
-  | blank  // It was shown, and left empty.
+  | not_shown  // The form says nothing about it, so leave what you have.
+  | blank      // It was shown, and left empty.
   | bool(Bool)
   | single(Scalar)
   | multiple(List<Scalar>)

@@ -64,16 +64,16 @@ fn check_names(fields: [Field], parent: Str) fails BadSchema {
   }
 }
 
-// Whether these steps lead to a control, and not to a group or to nothing.
-internal fn Schema.has_control(self, steps: [names.Step]) -> Bool {
-  leads_to_control(@fields, steps)
-}
+internal type Target = control | container
 
-fn leads_to_control(fields: [Field], steps: [names.Step]) -> Bool {
-  [:field(name), ..] = steps else return false
-  field = fields.first_where(field => field.name == name) else return false
+// What a name's steps lead to, if they lead to anything.
+internal fn Schema.target(self, steps: [names.Step]) -> Target? { target_in(@fields, steps) }
+
+fn target_in(fields: [Field], steps: [names.Step]) -> Target? {
+  first = steps.first() else return :container
+  field = try fields.first_where(field => first is :field(name) and field.name == name)
   match field.kind {
-    :control(_) => steps.size == 1
-    :group(inner) => leads_to_control(inner, steps[1..])
+    :control(_) => if steps.size == 1 { :control } else { none }
+    :group(inner) => target_in(inner, steps[1..])
   }
 }

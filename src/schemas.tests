@@ -10,7 +10,7 @@ test "two fields can share a name only in different groups" {
 }
 
 fn has(schema: Schema, name: Str) -> Bool {
-  names.parse(name) is some(steps) and schema.has_control(steps)
+  names.parse(name) is some(steps) and schema.target(steps) == :control
 }
 
 test "only a control's whole name leads to it" {

@@ -1,7 +1,8 @@
 // A decoded form: its record or its problems, and its raw text.
 
 import url
-import ./assembly { assemble }
+import ./assembly { Assembly }
+import ./notes { Controls, Note, UnknownName }
 import ./problems { Problem }
 import ./raw { Raw, gather }
 import ./records { Record }
@@ -17,10 +18,11 @@ pub type Submission {
   draft: Record,
 }
 
-pub fn decode(schema: Schema, pairs: [url.Param]) -> Submission {
-  raw = gather(schema, pairs)
+pub fn decode(schema: Schema, shown: Controls, pairs: [url.Param]) -> Submission fails UnknownName {
+  note = Note.new(schema, shown)
+  raw = gather(schema, note, pairs)
   var problems = List<Problem>()
-  draft = assemble(schema.fields, "", raw, edit problems)
+  draft = Assembly { note, raw }.record(schema.fields, "", note.of_form(), edit problems)
   Submission { raw, problems, draft }
 }
 

@@ -9,7 +9,7 @@ fn profile(body: Str) -> Submission {
     Field.group("home", [Field.single("floor", :integer)]),
   ])
 
-  formpairs.decode(schema, url.parse_query(body))
+  formpairs.decode(schema, :all, url.parse_query(body))
 }
 
 test "pairs in any order become a nested record in the schema's order" {
