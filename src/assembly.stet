@@ -43,5 +43,27 @@ fn Assembly.value(
       :blank
     }
     :group(fields) => :group(@record(fields, name, cover, edit problems))
+    :rows(fields, is_required) => {
+      rows = @rows(fields, name, cover, edit problems)
+      if is_required and rows.is_empty() { problems.push(Problem { name, reason: :required }) }
+      :rows(rows)
+    }
   }
+}
+
+// A row is named by its label, and its position in the result plays no part.
+fn Assembly.rows(
+  self,
+  fields: [Field],
+  list: Str,
+  cover: Cover,
+  edit problems: List<Problem>,
+) -> List<Record> {
+  var rows = List<Record>()
+  for label in @raw.labels(list) {
+    name = names.of_row(list, label)
+    rows.push(@record(fields, name, @note.enter(cover, :row(label)), edit problems))
+  }
+
+  rows
 }

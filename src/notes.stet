@@ -3,7 +3,8 @@
 import ./names { Step }
 import ./schemas { Schema }
 
-// A name in `only` stands for all that's inside it, so `home` covers `home.city`.
+// A name in `only` stands for all that's inside it, so `home` covers `home.city`, and `items[7]`
+// covers that row. `items[].qty` is a control in every row, including those that a script adds.
 pub type Controls = all | only(List<Text>)
 
 // The caller used a name that the schema doesn't have.
@@ -16,8 +17,9 @@ pub UnknownName is Shown {
 // `listed` has the note's names, and `ancestors` has those of what they're inside.
 internal type Note { is_all: Bool, listed: Set<Text> = Set(), ancestors: Set<Text> = Set() }
 
-// How much of the form, or of something in it, was shown. `part` has its name in the note.
-internal type Cover = whole | part(Text) | nothing
+// How much of the form, or of something in it, was shown. `part` has each name by which the note
+// knows it, such as `items[7]` and `items[]`, and is `nothing` if there are none.
+internal type Cover = whole | part(List<Text>) | nothing
 
 // A misspelled name fails, since the control that was meant would be ignored without a word.
 internal fn Note.new(schema: Schema, shown: Controls) -> Note fails UnknownName {
@@ -41,14 +43,19 @@ internal fn Note.new(schema: Schema, shown: Controls) -> Note fails UnknownName 
 }
 
 internal fn Note.of_form(self) -> Cover {
-  if @is_all { :whole } else { :part("") }
+  if @is_all { :whole } else { :part([""]) }
 }
 
 // How much was shown of what's one step further in.
 internal fn Note.enter(self, outer: Cover, step: Step) -> Cover {
-  :part(parent) = outer else return outer
-  name = names.of_step(parent, step)
-  if @listed.has(name) { :whole } else if @ancestors.has(name) { :part(name) } else { :nothing }
+  :part(parents) = outer else return outer
+
+  var spellings = parents.map(parent => names.of_step(parent, step))
+  if step is :row(_) { spellings += parents.map(parent => names.of_row(parent, "")) }
+  if spellings.any(name => @listed.has(name)) { return :whole }
+
+  spellings.retain(name => @ancestors.has(name))
+  if spellings.is_empty() { :nothing } else { :part(spellings) }
 }
 
 internal fn Note.shows(self, steps: [Step]) -> Bool {

@@ -8,29 +8,52 @@ import ./schemas { Schema }
 
 // What each control was sent, byte for byte, to show a form again. None of it is escaped.
 pub type Raw {
-  by_name: Map<Text, List<Text>> = Map(),
+  by_name: Map<Text, List<Text>>,
+  by_list: Map<Text, List<Text>>,
 
   // The names that were submitted and not used, once each.
-  pub readonly ignored: Set<Text> = Set(),
+  pub readonly ignored: Set<Text>,
 }
 
 internal fn gather(schema: Schema, note: Note, pairs: [url.Param]) -> Raw {
-  var raw = Raw {}
+  var by_name = Map<Text, List<Text>>(), labels = Map<Text, Set<Text>>(), ignored = Set<Text>()
   for pair in pairs {
-    if is_accepted(schema, note, pair.name) {
-      raw.by_name.get_or_insert(pair.name, []).push(pair.value)
+    if accepted_steps(schema, note, pair.name) is some(steps) {
+      by_name.get_or_insert(pair.name, []).push(pair.value)
+      add_labels(edit labels, steps)
     } else {
-      raw.ignored.add(pair.name)
+      ignored.add(pair.name)
     }
   }
 
-  raw
+  var by_list = Map<Text, List<Text>>()
+  for list, found in labels { by_list[list] = names.in_order(found.keys()) }
+  Raw { by_name, by_list, ignored }
 }
 
 // A control that wasn't shown is refused too, or anyone could set a field that their page left out.
-fn is_accepted(schema: Schema, note: Note, name: Str) -> Bool {
-  names.parse(name) is some(steps) and schema.target(steps) == :control and note.shows(steps)
+fn accepted_steps(schema: Schema, note: Note, name: Str) -> List<names.Step>? {
+  steps = try names.parse(name)
+  has_every_label = not steps.any(step => step is :row(""))
+  if has_every_label and schema.target(steps) == :control and note.shows(steps) {
+    steps
+  } else {
+    none
+  }
 }
+
+// Records each row that a control is inside, under the name of its list.
+fn add_labels(edit labels: Map<Text, Set<Text>>, steps: [names.Step]) {
+  var name = ""
+  for step in steps {
+    if step is :row(label) { labels.get_or_insert(name, Set()).add(label) }
+    name = names.of_step(name, step)
+  }
+}
+
+// The labels of the rows that were submitted for a list, such as `items` or `items[7].parts`, in
+// numeric order. Blank rows are included, so that the form comes back as it was.
+pub fn Raw.labels(self, list: Str) -> [Text] { @by_list.get(list) else [] }
 
 // All that was sent under a name, in order. An option was selected if this has it.
 pub fn Raw.texts(self, name: Str) -> [Text] { @by_name.get(name) else [] }

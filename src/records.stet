@@ -9,9 +9,10 @@ pub type Value =
   | single(Scalar)
   | multiple(List<Scalar>)
   | group(Record)
+  | rows(List<Record>)
 
-// The form, or a group in it. It has a member for each of the schema's fields, in their order.
-// `name` is what the form called it, which is empty for the form itself.
+// The form, a group or a row. It has a member for each of the schema's fields, in their order.
+// `name` is what the form called it, such as `items[7]`, and is empty for the form itself.
 pub data Record { name: Text, members: List<Member> }
 
 // `field` is the name in the schema, such as `city`, and `name` is the form's, as in `home.city`.

@@ -6,7 +6,10 @@ import ./names
 
 pub type Field { internal name: Text, internal kind: Kind }
 
-internal type Kind = control(Control) | group(List<Field>)
+internal type Kind =
+  | control(Control)
+  | group(List<Field>)
+  | rows(fields: List<Field>, is_required: Bool)
 
 // An input, a text area, a select or a set of radio buttons.
 pub fn Field.single(name: Str, take format: Format, required: Bool = false) -> Field {
@@ -27,6 +30,12 @@ pub fn Field.checkbox(name: Str, required: Bool = false) -> Field {
 // A nested record, whose controls have names such as `address.city`.
 pub fn Field.group(name: Str, take fields: List<Field>) -> Field {
   Field { name, kind: :group(fields) }
+}
+
+// A list of records, whose controls have names such as `items[7].qty`. If it's required, at least
+// one row has to be filled in.
+pub fn Field.rows(name: Str, take fields: List<Field>, required: Bool = false) -> Field {
+  Field { name, kind: :rows(fields, required) }
 }
 
 pub type Schema { internal readonly fields: List<Field> }
@@ -60,6 +69,7 @@ fn check_names(fields: [Field], parent: Str) fails BadSchema {
     match field.kind {
       :control(_) => {}
       :group(inner) => check_names(inner, name)
+      :rows(inner, _) => check_names(inner, names.of_row(name, ""))
     }
   }
 }
@@ -75,5 +85,10 @@ fn target_in(fields: [Field], steps: [names.Step]) -> Target? {
   match field.kind {
     :control(_) => if steps.size == 1 { :control } else { none }
     :group(inner) => target_in(inner, steps[1..])
+    :rows(inner, _) => match steps {
+      [_] => :container
+      [_, :row(_), ..] => target_in(inner, steps[2..])
+      else => none
+    }
   }
 }

@@ -7,6 +7,7 @@ test "two fields can share a name only in different groups" {
   city = Field.single("city", :text)
   _ = Schema.new([city, Field.group("home", [city]), Field.group("work", [city])])
   expect Schema.new([Field.group("home", [city, city])]) fails :duplicate_name("home.city")
+  expect Schema.new([Field.rows("stops", [city, city])]) fails :duplicate_name("stops[].city")
 }
 
 fn has(schema: Schema, name: Str) -> Bool {
