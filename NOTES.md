@@ -3,9 +3,11 @@
 - **What if a control that wasn't shown is submitted anyway?** The spec only covers one that's
   missing. Its pair is ignored, since otherwise anyone could tick an `is_admin` box that their page
   didn't have. So a hidden input has to be in the note too.
-- **What is an untouched blank row?** We take it to be one in which every control is blank, or still
-  has the value that the schema says a new row starts with. So a row that someone wanted exactly as
-  it started is dropped too, as is one whose only control is a box that they unticked.
+- **What is an untouched blank row?** We take it to be one in which every control that was shown
+  still has the value that the schema says a new row starts with (blank, unless it says otherwise),
+  or is a single value that was cleared. So a row that someone wanted exactly as it started is
+  dropped too. So is a row that sends no pair at all, even if the note lists it, since that can't be
+  told from one that a script removed. A row that's already saved should carry a hidden id.
 - **How are nested names spelled?** The spec doesn't say. There is one spelling, `address.city` and
   `items[7].qty`, and a row's label is a run of digits.
 

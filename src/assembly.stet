@@ -62,8 +62,26 @@ fn Assembly.rows(
   var rows = List<Record>()
   for label in @raw.labels(list) {
     name = names.of_row(list, label)
-    rows.push(@record(fields, name, @note.enter(cover, :row(label)), edit problems))
+    row_cover = @note.enter(cover, :row(label))
+    if @is_touched(fields, name, row_cover) {
+      rows.push(@record(fields, name, row_cover, edit problems))
+    }
   }
 
   rows
+}
+
+// Whether any control that was shown in a row or a group, at any depth, was touched.
+fn Assembly.is_touched(self, fields: [Field], parent: Str, outer: Cover) -> Bool {
+  fields.any(field => {
+    name = names.of_field(parent, field.name)
+    cover = @note.enter(outer, :field(field.name))
+    cover is not :nothing and match field.kind {
+      :control(control) => control.is_touched(@raw.texts(name))
+      :group(inner) => @is_touched(inner, name, cover)
+      :rows(inner, _) => @raw.labels(name).any(label => {
+        @is_touched(inner, names.of_row(name, label), @note.enter(cover, :row(label)))
+      })
+    }
+  })
 }

@@ -6,18 +6,42 @@ import ./records { Value }
 
 internal type Input = single(Format) | multiple(Format) | checkbox
 
-internal data Control { input: Input, is_required: Bool = false }
+// `start` is what the control sends in a new row that nobody has touched.
+internal data Control { input: Input, is_required: Bool = false, start: List<Text> = [] }
 
 // This is only for a control that was shown, since it gives a meaning to having no texts.
 internal fn Control.read(self, texts: [Text]) -> Value fails Reason {
-  value = match @input {
-    :single(format) => read_single(format, texts)
-    :multiple(format) => Value.multiple(read_multiple(format, texts))
-    :checkbox => Value.bool(read_checkbox(texts))
-  }
-
+  value = @input.read(texts)
   if @is_required and is_empty(value) { fail Reason.required }
   value
+}
+
+// Whether these texts are a reason to keep the row that they're in. A mistake is one, so that it's
+// reported. Clearing a text isn't, but unticking a box is, since false is an answer.
+internal fn Control.is_touched(self, texts: [Text]) -> Bool {
+  {
+    value = @input.read(texts)
+    value is not :blank and not is_same_answer(value, @input.read(@start))
+  } catch _ {
+    true
+  }
+}
+
+// A page may list its options in another order than the schema's `starts_as` does.
+fn is_same_answer(a: Value, b: Value) -> Bool {
+  if a is :multiple(left) and b is :multiple(right) {
+    left.size == right.size and left.all(x => left.count(y => y == x) == right.count(y => y == x))
+  } else {
+    a == b
+  }
+}
+
+internal fn Input.read(self, texts: [Text]) -> Value fails Reason {
+  match self {
+    :single(format) => read_single(format, texts)
+    :multiple(format) => :multiple(read_multiple(format, texts))
+    :checkbox => :bool(read_checkbox(texts))
+  }
 }
 
 fn is_empty(value: Value) -> Bool { value is :blank | :bool(false) | :multiple([]) }

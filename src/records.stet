@@ -9,7 +9,7 @@ pub type Value =
   | single(Scalar)
   | multiple(List<Scalar>)
   | group(Record)
-  | rows(List<Record>)
+  | rows(List<Record>)  // These are in the order of their labels, without the untouched ones.
 
 // The form, a group or a row. It has a member for each of the schema's fields, in their order.
 // `name` is what the form called it, such as `items[7]`, and is empty for the form itself.

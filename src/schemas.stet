@@ -12,19 +12,36 @@ internal type Kind =
   | rows(fields: List<Field>, is_required: Bool)
 
 // An input, a text area, a select or a set of radio buttons.
-pub fn Field.single(name: Str, take format: Format, required: Bool = false) -> Field {
-  Field { name, kind: :control(Control { input: :single(format), is_required: required }) }
+//
+// If the page fills it in for each new row, as a select with no blank option does, give that text
+// as `starts_as`, or an untouched row won't be dropped. It's never used in place of a missing
+// value.
+pub fn Field.single(
+  name: Str,
+  take format: Format,
+  required: Bool = false,
+  starts_as: Str = "",
+) -> Field {
+  control = Control { input: :single(format), is_required: required, start: [starts_as] }
+  Field { name, kind: :control(control) }
 }
 
 // A select with `multiple`, or several boxes or inputs that share a name. If it's required, it
 // needs at least one value.
-pub fn Field.multiple(name: Str, take format: Format, required: Bool = false) -> Field {
-  Field { name, kind: :control(Control { input: :multiple(format), is_required: required }) }
+pub fn Field.multiple(
+  name: Str,
+  take format: Format,
+  required: Bool = false,
+  take starts_as: List<Text> = [],
+) -> Field {
+  control = Control { input: :multiple(format), is_required: required, start: starts_as }
+  Field { name, kind: :control(control) }
 }
 
 // If it's required, it has to be ticked.
-pub fn Field.checkbox(name: Str, required: Bool = false) -> Field {
-  Field { name, kind: :control(Control { input: :checkbox, is_required: required }) }
+pub fn Field.checkbox(name: Str, required: Bool = false, starts_ticked: Bool = false) -> Field {
+  start: List<Text> = if starts_ticked { ["on"] } else { [] }
+  Field { name, kind: :control(Control { input: :checkbox, is_required: required, start }) }
 }
 
 // A nested record, whose controls have names such as `address.city`.
@@ -41,24 +58,25 @@ pub fn Field.rows(name: Str, take fields: List<Field>, required: Bool = false) -
 pub type Schema { internal readonly fields: List<Field> }
 
 // Each case holds the field's full name.
-pub type BadSchema = invalid_name(Text) | duplicate_name(Text)
+pub type BadSchema = invalid_name(Text) | duplicate_name(Text) | invalid_start(Text)
 
 pub BadSchema is Shown {
   fn text(self) -> Text {
     match self {
       :invalid_name(name) => "the name of the field '{name}' is empty, or has a dot or a bracket"
       :duplicate_name(name) => "two fields are named '{name}'"
+      :invalid_start(name) => "the field '{name}' starts as a value that it would reject"
     }
   }
 }
 
 pub fn Schema.new(take fields: List<Field>) -> Schema fails BadSchema {
-  check_names(fields, "")
+  check_fields(fields, "")
   Schema { fields }
 }
 
-// Either mistake would let one submitted name stand for two controls, or for none.
-fn check_names(fields: [Field], parent: Str) fails BadSchema {
+// A bad name would let one submitted name stand for two controls, or for none.
+fn check_fields(fields: [Field], parent: Str) fails BadSchema {
   var seen = Set<Str>()
   for field in fields {
     name = names.of_field(parent, field.name)
@@ -67,9 +85,11 @@ fn check_names(fields: [Field], parent: Str) fails BadSchema {
     seen.add(field.name)
 
     match field.kind {
-      :control(_) => {}
-      :group(inner) => check_names(inner, name)
-      :rows(inner, _) => check_names(inner, names.of_row(name, ""))
+      :control(control) => _ = control.input.read(control.start) catch _ {
+        fail BadSchema.invalid_start(name)
+      }
+      :group(inner) => check_fields(inner, name)
+      :rows(inner, _) => check_fields(inner, names.of_row(name, ""))
     }
   }
 }

@@ -10,6 +10,10 @@ test "two fields can share a name only in different groups" {
   expect Schema.new([Field.rows("stops", [city, city])]) fails :duplicate_name("stops[].city")
 }
 
+test "a field can't start as a value that it would reject" {
+  expect Schema.new([Field.single("qty", :integer, starts_as: "one")]) fails :invalid_start("qty")
+}
+
 fn has(schema: Schema, name: Str) -> Bool {
   names.parse(name) is some(steps) and schema.target(steps) == :control
 }
