@@ -3,6 +3,7 @@
 import ./formats { Format }
 
 // `name` is spelled as the form spelled it, so it has the labels of the rows that were submitted.
+// It's empty for a problem with the whole form.
 pub data Problem { name: Text, reason: Reason }
 
 pub type Reason =
@@ -10,17 +11,21 @@ pub type Reason =
   | conflicting  // A control that holds one value was sent different ones.
   | malformed(Format)
   | not_a_tick
+  | refused(Text)  // The caller's own type or rule refused it, with this message.
 
-// Finishes a sentence that begins with the control's label. It has nothing that was submitted.
+// Finishes a sentence that begins with the control's label.
 pub fn Reason.message(self) -> Text {
   match self {
     :required => "is required"
     :conflicting => "was sent with different values"
     :malformed(format) => "must be {format.description()}"
     :not_a_tick => "must be ticked or left unticked"
+    :refused(message) => message
   }
 }
 
 pub Problem is Shown {
-  fn text(self) -> Text { "{@name} {@reason.message()}" }
+  fn text(self) -> Text {
+    "{if @name.is_empty() { "the form" } else { @name }} {@reason.message()}"
+  }
 }

@@ -1,9 +1,11 @@
 // A decoded form: its record or its problems, and its raw text.
 
+import json { Json }
 import url
+import ./as_json { Document }
 import ./assembly { Assembly }
 import ./notes { Controls, Note, UnknownName }
-import ./problems { Problem }
+import ./problems { Problem, Reason }
 import ./raw { Raw, gather }
 import ./records { Record }
 import ./schemas { Schema }
@@ -29,4 +31,38 @@ pub fn decode(schema: Schema, shown: Controls, pairs: [url.Param]) -> Submission
 // Returns none if the form has any problem.
 pub fn Submission.record(self) -> read Record? {
   if @problems.is_empty() { @draft } else { none }
+}
+
+// The record as JSON, or none if the form has any problem. What wasn't shown is left out, and what
+// was left blank is null.
+pub fn Submission.json(self) -> Text? { Document.of(try @record()).text }
+
+// Reads the record as a type of your own, or returns none if the form has any problem. If your type
+// refuses a value, as a `where` may, the first such refusal is added to `problems`.
+//
+// Make a field a `T?` if it may be blank or not be shown, or a `T??` to tell those apart. Careful:
+// a field that wasn't shown takes its default, so `Bool = false` would untick it.
+//
+// It fails if your type lacks a field that was shown, or needs one that wasn't, since no change to
+// the form could mend that.
+pub fn Submission.to<T: Json + Owned>(edit self) -> T? fails json.Error {
+  document = Document.of(try @record())
+  json.decode_strict<T>(document.text) catch strict {
+    // A lenient reading skips the names that T lacks, so whatever it refuses is a value.
+    _ = json.decode<T>(document.text) catch refusal {
+      @problems.push(problem_of(refusal, document) else fail refusal)
+      return none
+    }
+
+    fail strict
+  }
+}
+
+// Returns none if the error isn't about a value that the form gave.
+fn problem_of(error: json.Error, document: Document) -> Problem? {
+  if error.cause is not :invalid { return none }
+  offset = try error.offset
+  is_blank = document.text.bytes[offset..].starts_with("null")
+  reason: Reason = if is_blank { :required } else { :refused("{error.reason_as_sentence()}") }
+  Problem { name: document.name_at(offset), reason }
 }

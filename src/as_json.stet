@@ -1,0 +1,65 @@
+// Writes a record as JSON, which is also how it's read into a type of the caller's.
+
+import decimal
+import json
+import ./formats { Scalar }
+import ./records { Record, Value }
+
+// `names` has what the form called the value that starts at each offset of `text`.
+internal type Document { internal readonly text: Text = "", names: List<(Int, Text)> = [] }
+
+// What wasn't shown is left out, and what was left blank is null.
+internal fn Document.of(record: Record) -> Document {
+  var document = Document {}
+  document.add_record(record)
+  document
+}
+
+// What the form called the value at an offset. One of several choices has its control's name.
+internal fn Document.name_at(self, offset: Int) -> Str {
+  (@names.last_where(((start, _)) => start <= offset) else panic("the form starts at 0")).1
+}
+
+fn Document.add_record(edit self, record: Record) {
+  @names.push((@text.size, record.name))
+  @text.add("\{")
+  for member in record.members {
+    if member.value is :not_shown { continue }
+    if not @text.ends_with("\{") { @text.add(",") }
+    @text.add("{json.quote(member.field)}:")
+    @names.push((@text.size, member.name))
+    @add_value(member.value)
+  }
+
+  @text.add("}")
+}
+
+fn Document.add_value(edit self, value: Value) {
+  match value {
+    :not_shown => panic("a member that wasn't shown is skipped")
+    :blank => @text.add("null")
+    :bool(is_ticked) => @text.add("{is_ticked}")
+    :single(scalar) => @text.add(scalar_json(scalar))
+    :multiple(scalars) => @text.add("[{scalars.map(scalar_json).join(",")}]")
+    :group(record) => @add_record(record)
+    :rows(rows) => {
+      @text.add("[")
+      for position, row in rows {
+        if position > 0 { @text.add(",") }
+        @add_record(row)
+      }
+
+      @text.add("]")
+    }
+  }
+}
+
+fn scalar_json(scalar: Scalar) -> Text {
+  match scalar {
+    :text(text) => json.quote(text)
+    :integer(number) => "{number}"
+    :decimal(units, places) => decimal.text(units, places)
+    :date(date) => json.quote("{date}")
+    :time(time) => json.quote("{time}")
+  }
+}
