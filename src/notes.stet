@@ -7,7 +7,7 @@ import ./schemas { Schema }
 // covers that row. `items[].qty` is a control in every row, including those that a script adds.
 pub type Controls = all | only(List<Text>)
 
-// The caller used a name that the schema doesn't have.
+// The caller used a name that the schema or the record doesn't have.
 pub data UnknownName { name: Text }
 
 pub UnknownName is Shown {

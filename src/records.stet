@@ -1,6 +1,7 @@
 // The typed data that a form is decoded to.
 
 import ./formats { Scalar }
+import ./names { Step }
 
 pub type Value =
   | not_shown  // The form says nothing about it, so leave what you have.
@@ -21,4 +22,17 @@ pub data Member { field: Text, name: Text, value: Value }
 // Returns none only if the schema has no such field here.
 pub fn Record.get(self, field: Str) -> read Value? {
   (try @members.first_where(member => member.field == field)).value
+}
+
+// What the form called the value at a path, whose rows are given by position and not by label.
+internal fn Record.name_at(self, path: [Step]) -> Text? {
+  first = path.first() else return @name
+  member = try @members.first_where(member => first is :field(field) and member.field == field)
+  if path.size == 1 { return member.name }
+
+  match (member.value, path[1]) {
+    (:group(inner), _) => inner.name_at(path[1..])
+    (:rows(rows), :row(position)) => (try rows.get(try position.to_int())).name_at(path[2..])
+    else => none
+  }
 }

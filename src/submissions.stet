@@ -4,6 +4,7 @@ import json { Json }
 import url
 import ./as_json { Document }
 import ./assembly { Assembly }
+import ./names
 import ./notes { Controls, Note, UnknownName }
 import ./problems { Problem, Reason }
 import ./raw { Raw, gather }
@@ -13,7 +14,7 @@ import ./schemas { Schema }
 pub type Submission {
   pub readonly raw: Raw,
 
-  // These are in the schema's order.
+  // These are in the schema's order, followed by any that `to` or `reject` added.
   pub readonly problems: List<Problem>,
 
   // This has a blank wherever there's a problem, so it's never given out while there is one.
@@ -26,6 +27,15 @@ pub fn decode(schema: Schema, shown: Controls, pairs: [url.Param]) -> Submission
   var problems = List<Problem>()
   draft = Assembly { note, raw }.record(schema.fields, "", note.of_form(), edit problems)
   Submission { raw, problems, draft }
+}
+
+// What to say beside a control, a row or a list, by the name that the form gave it.
+pub fn Submission.messages(self, name: Str) -> List<Text> {
+  @problems.filter_map(problem => if problem.name == name {
+    problem.reason.message()
+  } else {
+    none
+  })
 }
 
 // Returns none if the form has any problem.
@@ -65,4 +75,16 @@ fn problem_of(error: json.Error, document: Document) -> Problem? {
   is_blank = document.text.bytes[offset..].starts_with("null")
   reason: Reason = if is_blank { :required } else { :refused("{error.reason_as_sentence()}") }
   Problem { name: document.name_at(offset), reason }
+}
+
+// Adds a problem that a rule of your own found. `path` is where the value is in the record, so
+// `items[0].qty` is in the first row that was kept, and the problem gets that row's label. An empty
+// path means the whole form. It fails if the record has nothing there.
+pub fn Submission.reject(edit self, path: Str, message: Str) fails UnknownName {
+  name = @submitted_name(path) else fail UnknownName { name: path }
+  @problems.push(Problem { name, reason: :refused(message) })
+}
+
+fn Submission.submitted_name(self, path: Str) -> Text? {
+  if path.is_empty() { "" } else { @draft.name_at(try names.parse(path)) }
 }

@@ -38,3 +38,9 @@ test "a rejected form has all of its problems and its text, and no record" {
 
   expect submission.raw.text("home.floor") == "third" and submission.raw.is_ticked("news")
 }
+
+test "the caller can reject a control in a group" {
+  var submission = profile("name=Ann&home.floor=13")
+  submission.reject("home.floor", "doesn't exist")
+  expect submission.messages("home.floor") == ["doesn't exist"]
+}

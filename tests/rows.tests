@@ -83,3 +83,26 @@ test "a row that wasn't shown can't be added" {
   rows = items(order("items[1].sku=a&items[2].sku=b", :only(["items[1]"])))
   expect rows.map(row => row.name) == ["items[1]"]
 }
+
+const with_gaps = "items[2].sku=&items[4].sku=a&items[9].sku=b&items[9].parts[30].size=1"
+
+test "the caller's own problem is given by position, and reported by label" {
+  var submission = order(with_gaps)
+  submission.reject("items[1].parts[0].size", "is out of stock")
+  submission.reject("items[0]", "is discontinued")
+  submission.reject("items", "are too heavy")
+  submission.reject("", "has expired")
+
+  expect submission.record() is none
+  expect problem_names(submission) == ["items[9].parts[30].size", "items[4]", "items", ""]
+  expect submission.messages("items[4]") == ["is discontinued"]
+  expect submission.messages("items[4].sku").is_empty()
+  expect "{submission.problems[3]}" == "the form has expired"
+}
+
+test "a problem can't be put where the record has nothing" {
+  var submission = order(with_gaps)
+  path = each("items[2].sku", "items[].sku", "items.sku", "items[0].price", "items[0].sku.x", "[")
+  expect submission.reject(path, "is wrong") fails formpairs.UnknownName { .. }
+  expect submission.problems.is_empty()
+}
