@@ -15,7 +15,10 @@ pub type Submission {
   pub readonly raw: Raw,
 
   // These are in the schema's order, followed by any that `to` or `reject` added.
-  pub readonly problems: List<Problem>,
+  pub readonly problems: List<Problem> = [],
+
+  // A page asks for each control's messages, so a search of `problems` would take quadratic time.
+  messages_by_name: Map<Text, List<Text>> = Map(),
 
   // This has a blank wherever there's a problem, so it's never given out while there is one.
   draft: Record,
@@ -26,17 +29,19 @@ pub fn decode(schema: Schema, shown: Controls, pairs: [url.Param]) -> Submission
   raw = gather(schema, note, pairs)
   var problems = List<Problem>()
   draft = Assembly { note, raw }.record(schema.fields, "", note.of_form(), edit problems)
-  Submission { raw, problems, draft }
+
+  var submission = Submission { raw, draft }
+  for problem in take problems { submission.add_problem(problem) }
+  submission
+}
+
+fn Submission.add_problem(edit self, take problem: Problem) {
+  @messages_by_name.get_or_insert(problem.name, []).push(problem.reason.message())
+  @problems.push(problem)
 }
 
 // What to say beside a control, a row or a list, by the name that the form gave it.
-pub fn Submission.messages(self, name: Str) -> List<Text> {
-  @problems.filter_map(problem => if problem.name == name {
-    problem.reason.message()
-  } else {
-    none
-  })
-}
+pub fn Submission.messages(self, name: Str) -> [Text] { @messages_by_name.get(name) else [] }
 
 // Returns none if the form has any problem.
 pub fn Submission.record(self) -> read Record? {
@@ -60,7 +65,7 @@ pub fn Submission.to<T: Json + Owned>(edit self) -> T? fails json.Error {
   json.decode_strict<T>(document.text) catch strict {
     // A lenient reading skips the names that T lacks, so whatever it refuses is a value.
     _ = json.decode<T>(document.text) catch refusal {
-      @problems.push(problem_of(refusal, document) else fail refusal)
+      @add_problem(problem_of(refusal, document) else fail refusal)
       return none
     }
 
@@ -82,7 +87,7 @@ fn problem_of(error: json.Error, document: Document) -> Problem? {
 // path means the whole form. It fails if the record has nothing there.
 pub fn Submission.reject(edit self, path: Str, message: Str) fails UnknownName {
   name = @submitted_name(path) else fail UnknownName { name: path }
-  @problems.push(Problem { name, reason: :refused(message) })
+  @add_problem(Problem { name, reason: :refused(message) })
 }
 
 fn Submission.submitted_name(self, path: Str) -> Text? {

@@ -1,0 +1,70 @@
+// Decodes large and hostile forms. Any step whose cost grew with the square of a form's size, or
+// with the value of a label, would take minutes, where each takes under a second.
+import formpairs { Field, Pair, Schema }
+import json { Json }
+
+const count = 100_000
+
+data Item { sku: Text, qty: Int, gift: Bool }
+data Order is Json { tags: List<Text>, items: List<Item> }
+
+fn order_schema() -> Schema {
+  item = [Field.single("sku", :text), Field.single("qty", :integer), Field.checkbox("gift")]
+  Schema.new([Field.multiple("tags", :text), Field.rows("items", item)])
+}
+
+// The rows come last first, with wide gaps between their labels.
+fn rows(qty: Str) -> List<Pair> {
+  var pairs = List<Pair>()
+  for number in reverse 0..count {
+    pairs.push(Pair { name: "items[{number}000].sku", value: "{number}" })
+    pairs.push(Pair { name: "items[{number}000].qty", value: qty })
+  }
+
+  pairs
+}
+
+fn has_rows_in_order(shown: formpairs.Controls) -> Bool {
+  var form = formpairs.decode(order_schema(), shown, rows("1"))
+  order = form.to<Order>() else return false
+  order.items.map(item => item.sku) == List.filled_by(count, number => "{number}")
+}
+
+fn reports_every_row() -> Bool {
+  form = formpairs.decode(order_schema(), :all, rows("x"))
+  form.problems.size == count
+    and form.raw.labels("items").all(label => form.messages("items[{label}].qty").size == 1)
+}
+
+fn gathers_one_name() -> Bool {
+  pairs = List.filled_by(count, number => Pair { name: "tags", value: "{number}" })
+  var form = formpairs.decode(order_schema(), :all, pairs)
+  form.to<Order>() is some(order) and order.tags.size == count
+}
+
+fn survives_long_names() -> Bool {
+  names = [
+    "items[{"9".repeat(10 * count)}].sku",
+    "items[0].".repeat(count),
+    "a.".repeat(count) + "a",
+  ]
+  form = formpairs.decode(order_schema(), :all, names.map(name => Pair { name, value: "x" }))
+  form.problems.is_empty() and form.raw.labels("items").size == 1 and form.raw.ignored.size == 2
+}
+
+fn check<E>(what: Str, holds: fn() -> Bool fails E) fails E {
+  start = Clock.monotonic()
+  if not holds() { panic("wrong answer for {what}") }
+  elapsed = Clock.monotonic() - start
+  Console.print("{what}: {elapsed.ms()} ms")
+  if elapsed > 20s { panic("too slow for {what}") }
+}
+
+fn main() {
+  each_row = List.filled_by(count, number => "items[{number}000]")
+  check("many rows", () => has_rows_in_order(:all))
+  check("a note that lists each row", () => has_rows_in_order(:only(each_row + ["tags"])))
+  check("a problem in each row", reports_every_row)
+  check("one name many times", gathers_one_name)
+  check("long names", survives_long_names)
+}
