@@ -11,6 +11,12 @@ internal data Control { input: Input, is_required: Bool = false, start: List<Tex
 
 // This is only for a control that was shown, since it gives a meaning to having no texts.
 internal fn Control.read(self, texts: [Text]) -> Value fails Reason {
+  claim if succeeds { result is :blank | :bool(_) | :single(_) | :multiple(_) }
+  claim if succeeds and @is_required { result is not (:blank | :bool(false) | :multiple([])) }
+  claim if @input is :checkbox and texts.is_empty() {
+    if @is_required { fails } else { succeeds and result is :bool(false) }
+  }
+
   value = @input.read(texts)
   if @is_required and is_empty(value) { fail Reason.required }
   value
@@ -19,6 +25,9 @@ internal fn Control.read(self, texts: [Text]) -> Value fails Reason {
 // Whether these texts are a reason to keep the row that they're in. A mistake is one, so that it's
 // reported. Clearing a text isn't, but unticking a box is, since false is an answer.
 internal fn Control.is_touched(self, texts: [Text]) -> Bool {
+  // Where a text starts blank, anything that's typed keeps its row, and nothing else does.
+  claim if @input is :single(_) and @start.all(is_blank) { result == not texts.all(is_blank) }
+
   {
     value = @input.read(texts)
     value is not :blank and not is_same_answer(value, @input.read(@start))
@@ -49,6 +58,16 @@ fn is_empty(value: Value) -> Bool { value is :blank | :bool(false) | :multiple([
 // Blank texts are skipped, since pages put a hidden blank before radio buttons and selects. Neither
 // the first text nor the last wins, since that would lose the other without a word.
 fn read_single(format: Format, texts: [Text]) -> Value fails Reason {
+  // Every text that isn't blank means the value that's returned, so none was overwritten.
+  claim if succeeds { (result is :blank) == texts.all(is_blank) }
+  claim if succeeds {
+    every text in texts {
+      is_blank(text) or (result is :single(scalar) and format.read(text) == some(scalar))
+    }
+  }
+
+  claim if texts is [text] and format.read(text) is not none { succeeds }
+
   first = texts.first_where(text => not is_blank(text)) else return :blank
   if texts.any(text => not is_blank(text) and text != first) { fail Reason.conflicting }
   :single(format.read(first) else fail Reason.malformed(format))
@@ -56,6 +75,21 @@ fn read_single(format: Format, texts: [Text]) -> Value fails Reason {
 
 // A choice counts once however often it's sent, but a number or a text may be meant twice.
 fn read_multiple(format: Format, texts: [Text]) -> List<Scalar> fails Reason {
+  claim fails == texts.any(text => not is_blank(text) and format.read(text) is none)
+
+  // Nothing that was sent is lost, and nothing is made up.
+  claim if succeeds {
+    every text in texts {
+      is_blank(text) or (format.read(text) is some(read) and result.has(read))
+    }
+  }
+
+  claim if succeeds {
+    every scalar in result {
+      any text in texts { format.read(text) == some(scalar) }
+    }
+  }
+
   var scalars = List<Scalar>()
   for text in texts {
     if is_blank(text) { continue }

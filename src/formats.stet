@@ -24,6 +24,11 @@ pub type Scalar =
 // Returns none if the text doesn't have this format. Free text keeps the space around it, which
 // may be part of a password, and a choice has to match exactly, since nobody types one.
 internal fn Format.read(self, text: Str) -> Scalar? {
+  claim if self is :choice(options) { (result is not none) == options.has(text) }
+  claim if self is :text | :choice(_) and result is some(scalar) {
+    scalar is :text(kept) and kept == text
+  }
+
   trimmed = unicode.trim(text)
   match self {
     :text => :text(text)

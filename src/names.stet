@@ -45,6 +45,8 @@ internal fn parse(name: Str) -> List<Step>? {
 // Puts row labels in numeric order. They're compared as text, so that a label can be of any size.
 // Labels such as 7 and 007 stay apart, since merging them would mix up two rows.
 internal fn in_order(labels: [Text]) -> List<Text> {
+  claim is_permutation(result, labels)
+
   labels.sorted_by(label => (significant(label).size, significant(label), label.size))
 }
 

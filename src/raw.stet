@@ -16,6 +16,13 @@ pub type Raw {
 }
 
 internal fn gather(schema: Schema, note: Note, pairs: [url.Param]) -> Raw {
+  // A control has exactly the texts that were sent for it, and no other name has any.
+  claim every name: Text {
+    if accepted_steps(schema, note, name) returns steps {
+      result.texts(name) == if steps is none { [] } else { sent_for(name, pairs) }
+    }
+  }
+
   var by_name = Map<Text, List<Text>>(), labels = Map<Text, Set<Text>>(), ignored = Set<Text>()
   for pair in pairs {
     if accepted_steps(schema, note, pair.name) is some(steps) {
@@ -29,6 +36,10 @@ internal fn gather(schema: Schema, note: Note, pairs: [url.Param]) -> Raw {
   var by_list = Map<Text, List<Text>>()
   for list, found in labels { by_list[list] = names.in_order(found.keys()) }
   Raw { by_name, by_list, ignored }
+}
+
+spec fn sent_for(name: Str, pairs: [url.Param]) -> [Text] {
+  pairs.filter(pair => pair.name == name).map(pair => pair.value)
 }
 
 // A control that wasn't shown is refused too, or anyone could set a field that their page left out.

@@ -45,6 +45,8 @@ pub fn Submission.messages(self, name: Str) -> [Text] { @messages_by_name.get(na
 
 // Returns none if the form has any problem.
 pub fn Submission.record(self) -> read Record? {
+  claim (result is none) == (@problems.size > 0)
+
   if @problems.is_empty() { @draft } else { none }
 }
 
