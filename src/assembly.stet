@@ -1,6 +1,7 @@
 // Builds the record by walking the schema and looking up each control's text. No submitted name is
 // ever copied into it.
 
+import ./controls { Control }
 import ./names
 import ./notes { Cover, Note }
 import ./problems { Problem }
@@ -18,6 +19,14 @@ internal fn Assembly.record(
   cover: Cover,
   edit problems: List<Problem>,
 ) -> Record {
+  claim result.name == name and has_fields(result, fields)
+  claim every at, member in result.members {
+    member.name == names.of_field(name, fields[at].name)
+      and (member.value is :not_shown) == (@note.enter(cover, :field(fields[at].name)) is :nothing)
+  }
+
+  claim only_added_inside(name, old problems, problems)
+
   var members = List<Member>()
   for field in fields {
     member_name = names.of_field(name, field.name)
@@ -35,6 +44,23 @@ fn Assembly.value(
   cover: Cover,
   edit problems: List<Problem>,
 ) -> Value {
+  claim has_kind(result, kind)
+  claim (result is :not_shown) == (cover is :nothing)
+  claim if cover is :nothing { problems == old problems }
+  claim only_added_inside(name, old problems, problems)
+
+  // A control that was shown has the value of its own texts, or else a problem under its own name.
+  claim if cover is not :nothing and kind is :control(control) {
+    (control.read(@raw.texts(name)) returns read and result == read and problems == old problems)
+      or (problems.size == (old problems).size + 1 and problems[problems.size - 1].name == name)
+  }
+
+  // A missing box is false if it was shown.
+  claim if cover is not :nothing
+      and kind is :control(Control { input: :checkbox, is_required: false, .. }) {
+    if @raw.texts(name).is_empty() { result is :bool(false) }
+  }
+
   if cover is :nothing { return :not_shown }
 
   match kind {
@@ -59,8 +85,22 @@ fn Assembly.rows(
   cover: Cover,
   edit problems: List<Problem>,
 ) -> List<Record> {
+  claim every row in result { has_fields(row, fields) }
+  claim only_added_inside(list, old problems, problems)
+
+  // The rows are the touched ones, in the order of their labels.
+  claim result.map(row => row.name) == @touched_rows(fields, list, cover, @raw.labels(list))
+
+  // Each new problem is inside a row that was submitted and kept.
+  claim every problem in problems[(old problems).size..] {
+    any row in result { problem.name.starts_with(row.name) }
+  }
+
   var rows = List<Record>()
-  for label in @raw.labels(list) {
+  labels = @raw.labels(list)
+  for at, label in labels {
+    invariant rows.map(row => row.name) == @touched_rows(fields, list, cover, labels[..at])
+
     name = names.of_row(list, label)
     row_cover = @note.enter(cover, :row(label))
     if @is_touched(fields, name, row_cover) {
@@ -84,4 +124,41 @@ fn Assembly.is_touched(self, fields: [Field], parent: Str, outer: Cover) -> Bool
       })
     }
   })
+}
+
+// A record has the schema's fields and no others, at every depth.
+internal spec fn has_fields(record: Record, fields: [Field]) -> Bool {
+  record.members.size == fields.size and every at, member in record.members {
+    member.field == fields[at].name and has_kind(member.value, fields[at].kind)
+  }
+}
+
+spec fn has_kind(value: Value, kind: Kind) -> Bool {
+  match value {
+    :not_shown => true
+    :blank | :bool(_) | :single(_) | :multiple(_) => kind is :control(_)
+    :group(record) => kind is :group(fields) and has_fields(record, fields)
+    :rows(rows) => kind is :rows(fields, _) and every row in rows { has_fields(row, fields) }
+  }
+}
+
+spec fn Assembly.touched_rows(
+  self,
+  fields: [Field],
+  list: Str,
+  cover: Cover,
+  labels: [Text],
+) -> [Text] {
+  labels
+    .filter(
+      label => @is_touched(fields, names.of_row(list, label), @note.enter(cover, :row(label)))
+    )
+    .map(label => names.of_row(list, label))
+}
+
+// No problem was removed, and the name of each new one begins with `name`.
+spec fn only_added_inside(name: Str, before: [Problem], after: [Problem]) -> Bool {
+  after.size >= before.size
+    and after[..before.size] == before
+    and every at in before.size..after.size { after[at].name.starts_with(name) }
 }

@@ -3,7 +3,7 @@
 import json { Json }
 import url
 import ./as_json { Document }
-import ./assembly { Assembly }
+import ./assembly { Assembly, has_fields }
 import ./names
 import ./notes { Controls, Note, UnknownName }
 import ./problems { Problem, Reason }
@@ -25,6 +25,8 @@ pub type Submission {
 }
 
 pub fn decode(schema: Schema, shown: Controls, pairs: [url.Param]) -> Submission fails UnknownName {
+  claim if succeeds and result.record() is some(record) { has_fields(record, schema.fields) }
+
   note = Note.new(schema, shown)
   raw = gather(schema, note, pairs)
   var problems = List<Problem>()
