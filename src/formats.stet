@@ -35,7 +35,11 @@ internal fn Format.read(self, text: Str) -> Scalar? {
     :integer => :integer(try trimmed.to_int())
     :decimal(places) => :decimal(try decimal.read_entered(trimmed, places), places)
     :date => :date(try time.Date.parse(trimmed))
-    :time => :time(try time.TimeOfDay.parse(trimmed))
+    :time => {
+      // The parser would drop any digits after the milliseconds.
+      if trimmed.size > "14:30:00.000".size { return none }
+      :time(try time.TimeOfDay.parse(trimmed))
+    }
     :choice(options) => if options.has(text) { :text(text) } else { none }
   }
 }

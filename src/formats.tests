@@ -19,7 +19,7 @@ test "dates and times are read as browsers send them" {
   expect Format.date.read(each("2027-02-29", "31/01/2027")) is none
 
   expect Format.time.read(each("14:30", "14:30:00")) is some(:time(read)) and read.minute == 30
-  expect Format.time.read(each("25:00", "2pm")) is none
+  expect Format.time.read(each("25:00", "2pm", "14:30:00.0005")) is none
 }
 
 test "a choice has to be exactly one that was offered" {

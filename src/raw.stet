@@ -1,7 +1,7 @@
 // The text that was submitted, sorted by control.
 
 import url
-import ./formats { read_tick }
+import ./formats { is_blank, read_tick }
 import ./names
 import ./notes { Note }
 import ./schemas { Schema }
@@ -69,9 +69,11 @@ pub fn Raw.labels(self, list: Str) -> [Text] { @by_list.get(list) else [] }
 // All that was sent under a name, in order. An option was selected if this has it.
 pub fn Raw.texts(self, name: Str) -> [Text] { @by_name.get(name) else [] }
 
-// What to put back in an input: the first text that isn't empty, if there is one.
+// What to put back in an input: the text that its value is read from, or else any spaces that
+// were typed.
 pub fn Raw.text(self, name: Str) -> Str {
-  @texts(name).first_where(text => not text.is_empty()) else ""
+  texts = @texts(name)
+  texts.first_where(text => not is_blank(text)) else texts.max_by(text => text.size) else ""
 }
 
 pub fn Raw.is_ticked(self, name: Str) -> Bool { @texts(name).any(text => read_tick(text) == true) }

@@ -12,6 +12,11 @@ test "text is kept as it was typed, even if it isn't valid" {
   expect raw.is_ticked("news")
 }
 
+test "a blank text doesn't hide the one that counts" {
+  expect gathered("age=+&age=4&age=+++").text("age") == "4"
+  expect gathered("age=&age=+").text("age") == " "
+}
+
 test "a control that wasn't sent is empty" {
   raw = gathered("")
   expect raw.texts("age").is_empty() and raw.text("age") == "" and not raw.is_ticked("news")

@@ -66,9 +66,9 @@ pub fn Submission.json(self) -> Text? { Document.of(try @record()).text }
 // the form could mend that.
 pub fn Submission.to<T: Json + Owned>(edit self) -> T? fails json.Error {
   document = Document.of(try @record())
-  json.decode_strict<T>(document.text) catch strict {
+  json.decode_strict<T>(document.text, accepts_non_finite: false) catch strict {
     // A lenient reading skips the names that T lacks, so whatever it refuses is a value.
-    _ = json.decode<T>(document.text) catch refusal {
+    _ = json.decode<T>(document.text, accepts_non_finite: false) catch refusal {
       @add_problem(problem_of(refusal, document) else fail refusal)
       return none
     }

@@ -81,6 +81,18 @@ test "what the type refuses is a problem with the label that was submitted" {
   expect submission.record() is none
 }
 
+data Measured is Json { note: F64?, at: time.TimeOfDay? }
+
+test "a NaN can't be typed into a float, where it would pass any range check" {
+  var submission = order("note=NaN", :only(["note"]))
+  expect submission.to<Measured>() is none and submission.problems[0].name == "note"
+}
+
+test "a time keeps its milliseconds" {
+  var submission = order("at=09:30:05.250", :only(["at"]))
+  expect submission.to<Measured>() is some(Measured { at: some(at), .. }) and at.ms == 250
+}
+
 data OnlyNews is Json { news: Bool }
 
 test "a type that doesn't fit the form is the caller's mistake" {
