@@ -2,6 +2,9 @@
 
 pub module
 
+// Anyone can submit a form, so no index or conversion is left to be tested at run time.
+must only panic explicitly
+
 import url
 import ./src/formats
 import ./src/notes

@@ -81,8 +81,14 @@ pub fn Submission.to<T: Json + Owned>(edit self) -> T? fails json.Error {
 fn problem_of(error: json.Error, document: Document) -> Problem? {
   if error.cause is not :invalid { return none }
   offset = try error.offset
-  is_blank = document.text.bytes[offset..].starts_with("null")
-  reason: Reason = if is_blank { :required } else { :refused("{error.reason_as_sentence()}") }
+  rest =
+    document.text.bytes.slice(offset, document.text.size) else panic("the error is in this text")
+  reason: Reason = if rest.starts_with("null") {
+    :required
+  } else {
+    :refused("{error.reason_as_sentence()}")
+  }
+
   Problem { name: document.name_at(offset), reason }
 }
 
