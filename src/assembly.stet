@@ -25,6 +25,11 @@ internal fn Assembly.record(
       and (member.value is :not_shown) == (@note.enter(cover, :field(fields[at].name)) is :nothing)
   }
 
+  // A missing box is false if it was shown.
+  claim every at, member in result.members {
+    if @is_missing_box(fields[at].kind, member.name) { member.value is :not_shown | :bool(false) }
+  }
+
   claim only_added_inside(name, old problems, problems)
 
   var members = List<Member>()
@@ -55,11 +60,7 @@ fn Assembly.value(
       or (problems.size == (old problems).size + 1 and problems[problems.size - 1].name == name)
   }
 
-  // A missing box is false if it was shown.
-  claim if cover is not :nothing
-      and kind is :control(Control { input: :checkbox, is_required: false, .. }) {
-    if @raw.texts(name).is_empty() { result is :bool(false) }
-  }
+  claim if cover is not :nothing and @is_missing_box(kind, name) { result is :bool(false) }
 
   if cover is :nothing { return :not_shown }
 
@@ -140,6 +141,12 @@ spec fn has_kind(value: Value, kind: Kind) -> Bool {
     :group(record) => kind is :group(fields) and has_fields(record, fields)
     :rows(rows) => kind is :rows(fields, _) and every row in rows { has_fields(row, fields) }
   }
+}
+
+// A required box is left out, since it's a problem when it's missing.
+spec fn Assembly.is_missing_box(self, kind: Kind, name: Str) -> Bool {
+  kind is :control(Control { input: :checkbox, is_required: false, .. })
+    and @raw.texts(name).is_empty()
 }
 
 spec fn Assembly.touched_rows(
