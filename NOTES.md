@@ -19,3 +19,22 @@
 5. A rejected form comes back with exactly what I typed.
 6. A form with a mistake in it gives no record. Nothing is guessed, rounded or overwritten.
 7. No submitted form crashes the program.
+
+## Other rules that a user would notice
+- A text of nothing but white space is blank. Other free text is kept exactly, with its spaces and
+  its CR LF. Numbers, dates and times may have space around them, and a choice may not.
+- A decimal with too many places is a problem, even if they're zeros. So is a time that's finer than
+  a millisecond.
+- A single control may be sent blanks, or the same text again. Two different texts are a problem.
+- A multiple control skips blanks and keeps the order that was sent. It keeps a repeated choice
+  once, and any other repeated value each time.
+- A box is ticked by `on`, `1`, `true` or `yes`, in any case, even beside a hidden `off`, `0`,
+  `false`, `no` or blank. Any other text is a problem. A required box has to be ticked.
+- A control has at most one problem from decoding. `to` adds only the first value that the caller's
+  type refuses, and only if the form had no other problem.
+- Labels such as `7` and `07` are different rows, and the shorter comes first. A name whose label
+  isn't digits, such as a template's `items[new].qty`, is outside the schema.
+- `starts_as` and `starts_ticked` only decide whether a row was touched. They're never a default.
+- A mistake in the calling program is a failure, and not a problem with the form: a bad schema, an
+  unknown name in the note or in `reject`, or a type that lacks a field that was shown or needs one
+  that wasn't.
