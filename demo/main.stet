@@ -10,6 +10,8 @@ type Quantity = Int where 1 <= it <= 99
 data Item { sku: Text, qty: Quantity, gift: Bool }
 data Order is Json { name: Text, rush: Bool?, items: List<Item> }
 
+const new_quantity = "1"
+
 const samples = [
   "name=Ann&items[10].sku=jam&items[10].qty=1&items[2].sku=tea&items[2].qty=3&items[2].gift=on"
     + "&items[5].sku=&items[5].qty=1&rush=on&price=0",
@@ -19,7 +21,7 @@ const samples = [
 fn order_schema() -> Schema {
   item = [
     Field.single("sku", :text, required: true),
-    Field.single("qty", :integer, required: true, starts_as: "1"),
+    Field.single("qty", :integer, required: true, starts_as: new_quantity),
     Field.checkbox("gift"),
   ]
 
@@ -43,25 +45,37 @@ fn respond(schema: Schema, body: Str) -> Text {
 }
 
 fn form_again(form: Submission) -> Html {
-  // A form that had no rows gets an empty one to fill in.
-  labels = form.raw.labels("items")
-  rows = if labels.is_empty() {
-    [row(form, "items[0]")]
-  } else {
-    labels.map(label => row(form, "items[{label}]"))
-  }
+  var rows = form.raw.labels("items").map(label => {
+    name = "items[{label}]"
+    row(form, name, form.raw.text("{name}.qty"))
+  })
 
-  "<form method='post'>\n{input(form, "name")}{messages(form, "items")}{rows}<button>Order</button>\n</form>"
+  if rows.is_empty() { rows.push(row(form, "items[0]", new_quantity)) }
+
+  """
+    <form method='post'>
+    {input(form, "Name", "name", form.raw.text("name"))}
+    <p>At least one item {messages(form, "items")}</p>
+    {rows}<button>Order</button>
+    </form>
+    """
 }
 
-fn row(form: Submission, name: Str) -> Html {
+fn row(form: Submission, name: Str, quantity: Str) -> Html {
+  sku = "{name}.sku"
   gift = "{name}.gift"
-  box: Html = "<input type='checkbox' name='{gift}' checked={form.raw.is_ticked(gift)}>"
-  "{input(form, "{name}.sku")}{input(form, "{name}.qty")}{box}{messages(form, gift)}\n"
+  """
+    <p>
+      {input(form, "Product", sku, form.raw.text(sku))}
+      {input(form, "Quantity", "{name}.qty", quantity)}
+      <label>Gift <input type='checkbox' name='{gift}' checked={form.raw.is_ticked(gift)}></label>
+    </p>
+
+    """
 }
 
-fn input(form: Submission, name: Str) -> Html {
-  "<input name='{name}' value='{form.raw.text(name)}'>{messages(form, name)}\n"
+fn input(form: Submission, label: Str, name: Str, text: Str) -> Html {
+  "<label>{label} <input name='{name}' value='{text}'>{messages(form, name)}</label>"
 }
 
 fn messages(form: Submission, name: Str) -> List<Html> {
