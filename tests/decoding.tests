@@ -44,3 +44,13 @@ test "the caller can reject a control in a group" {
   submission.reject("home.floor", "doesn't exist")
   expect submission.messages("home.floor") == ["doesn't exist"]
 }
+
+test "a name keeps all of its messages, in order" {
+  var submission = profile("home.floor=third")
+  submission.reject("home.floor", "is too high")
+  submission.reject("name", "is taken")
+  submission.reject("home.floor", "is too high")
+  expect submission.messages("name") == ["is required", "is taken"]
+  expect submission.messages("home.floor")
+    == ["must be a whole number", "is too high", "is too high"]
+}

@@ -68,3 +68,19 @@ test "untouched rows don't satisfy a required list" {
   submission = order("items[8].sku=a&items[8].parts[1].size=")
   expect submission.problems.map(problem => "{problem}") == ["items[8].parts is required"]
 }
+
+fn keeps_sizes(start: List<Text>, sent: [Text]) -> Bool {
+  row = [Field.single("sku", :text), Field.multiple("sizes", :text, starts_as: start)]
+  body = "items[0].sku=" + sent.map(size => "&items[0].sizes={size}").join("")
+  schema = Schema.new([Field.rows("items", row)])
+  not is_dropped(formpairs.decode(schema, :all, url.parse_query(body)))
+}
+
+test "repeated values are untouched only if each comes as often as it started" {
+  expect keeps_sizes(["a", "b"], ["a", "a"])
+  expect keeps_sizes(["a", "a"], ["a", "b"])
+  expect keeps_sizes(["a", "a", "b"], ["a", "b", "b"])
+  expect keeps_sizes(["a", "a"], ["a"])
+  expect keeps_sizes(["a"], [])
+  expect not keeps_sizes(["a", "a", "b"], ["b", "a", "", "a"])
+}
