@@ -1,69 +1,91 @@
-// Compares the package with a slow model of one form, which is written from the spec's words and
-// uses none of the package's code. There are few names and texts, so that pairs often collide.
-import formpairs { Field, Pair, Schema }
-
-// The form has a box, a number and rows, and so has each of its rows, to this depth.
-const depth = 2
-
-fn fields(levels: Int) -> List<Field> {
-  var all: List<Field> = [Field.checkbox("box"), Field.single("qty", :integer)]
-  if levels > 0 { all.push(Field.rows("rows", fields(levels - 1))) }
-  all
-}
+// A slow model of decoding, which is written from the words of the spec and the notes, and uses
+// none of the package's code. It only knows the labels and the words that the tests send.
+import formpairs { Controls, Field, Pair, Schema, Submission }
 
 // These are in numeric order, which isn't their order as text.
-table Label | text: Str {
-  two       | "2"
-  nine      | "9"
-  padded    | "09"
-  ten       | "10"
+pub table Label | text: Str {
+  two           | "2"
+  nine          | "9"
+  padded        | "09"
+  ten           | "10"
 }
 
-table Word | text: Str {
-  empty    | ""
-  space    | " "
-  zero     | "0"
-  one      | "1"
-  also_one | "1"
-  junk     | "x"
+pub type Sort = box | number | words | numbers | choices
+
+pub data Control { sort: Sort, is_required: Bool = false, start: List<Text> = [] }
+
+pub type Kind = control(Control) | group(List<Spec>) | rows(List<Spec>, is_required: Bool)
+
+pub data Spec { name: Text, kind: Kind }
+
+pub fn schema_of(specs: [Spec]) -> Schema { Schema.new(fields_of(specs)) }
+
+fn fields_of(specs: [Spec]) -> List<Field> {
+  specs.map(one => match one.kind {
+    :control(control) => control.field(one.name)
+    :group(inner) => Field.group(one.name, fields_of(inner))
+    :rows(inner, is_required) => Field.rows(one.name, fields_of(inner), is_required)
+  })
 }
 
-type Leaf = box | qty | rows | stranger
-
-data Sent { outer: Label?, inner: Label?, leaf: Leaf, word: Word }
-
-// A label that's none means every row, and a leaf that's none means the whole of the row.
-type Listed = top(Leaf) | in_row(Label?, Leaf?) | in_inner_row(Label?, Label?, Leaf?)
-
-fn sent_name(sent: Sent) -> Text {
-  var name = ""
-  for label in [sent.outer, sent.inner] {
-    if label is some(found) { name += "rows[{found.text}]." }
-  }
-
-  name + sent.leaf.name
-}
-
-fn row_name(label: Label?) -> Text { "rows[{label?.text else ""}]" }
-
-fn leaf_name(leaf: Leaf?) -> Text {
-  if leaf is some(found) { ".{found.name}" } else { "" }
-}
-
-// Returns none for a name that the schema doesn't have.
-fn listed_name(listed: Listed) -> Text? {
-  match listed {
-    :top(:stranger) | :in_row(_, some(:stranger)) => none
-    :in_inner_row(_, _, some(:stranger | :rows)) => none
-    :top(leaf) => leaf.name
-    :in_row(label, leaf) => row_name(label) + leaf_name(leaf)
-    :in_inner_row(outer, inner, leaf) => "{row_name(outer)}.{row_name(inner)}{leaf_name(leaf)}"
+fn Control.field(self, name: Str) -> Field {
+  match @sort {
+    :box => Field.checkbox(name, @is_required, starts_ticked: @start.has("1"))
+    :number => Field.single(name, :integer, @is_required, @start.first() else "")
+    :words => Field.single(name, :text, @is_required, @start.first() else "")
+    :numbers => Field.multiple(name, :integer, @is_required, @start)
+    :choices => Field.multiple(name, :choice(["0", "1"]), @is_required, @start)
   }
 }
 
-// Whether a name in the note is this name or the start of it, where [] matches any label.
+// What the texts say, each as JSON. A box that isn't ticked says nothing.
+fn Control.answers(self, texts: [Text]) -> List<Text> {
+  typed = texts.filter(text => not text.is_blank())
+  match @sort {
+    :box => if typed.has("1") { ["true"] } else { [] }
+    :number => Set.of(typed).keys()
+    :numbers => typed
+    :words | :choices => Set.of(typed).keys().map(quoted)
+  }
+}
+
+fn Control.mistake(self, texts: [Text]) -> Text? {
+  if @sort is :number | :words and @answers(texts).size > 1 {
+    return "was sent with different values"
+  }
+
+  if not texts.has("x") { return none }
+  match @sort {
+    :box => "must be ticked or left unticked"
+    :number | :numbers => "must be a whole number"
+    :words => none
+    :choices => "must be one of the choices"
+  }
+}
+
+fn Control.expected(self, name: Str, texts: [Text]) -> Expected {
+  if @mistake(texts) is some(message) {
+    return Expected { json: "", problems: [(name, message)], is_touched: true }
+  }
+
+  answers = @answers(texts)
+  is_cleared = @sort is :number | :words and answers.is_empty()
+  Expected {
+    json: match @sort {
+      :box => answers.first() else "false"
+      :number | :words => answers.first() else "null"
+      :numbers | :choices => "[{answers.join(",")}]"
+    },
+    problems: if @is_required and answers.is_empty() { [(name, "is required")] } else { [] },
+    is_touched: not is_cleared and answers.sorted() != @answers(@start).sorted(),
+  }
+}
+
+fn quoted(text: Str) -> Text { "\"" + text.replace(`\`, `\\`).replace(`"`, `\"`) + "\"" }
+
+// Whether a name in the note is this name or that of something around it. [] matches any label.
 fn covers(listed: [u8], name: [u8]) -> Bool {
-  if listed.is_empty() { return true }
+  if listed.is_empty() { return name.is_empty() or name[0] is '.' | '[' }
   if listed.starts_with("[]") and name.starts_with("[") {
     return covers(listed[2..], name[name.find_or_end(']') + 1..])
   }
@@ -71,87 +93,104 @@ fn covers(listed: [u8], name: [u8]) -> Bool {
   name.first() == listed[0] and covers(listed[1..], name[1..])
 }
 
-data Model { note: List<Text>, pairs: List<Pair> }
+pub data Model { fields: List<Spec>, shown: Controls, pairs: List<Pair> }
 
-fn Model.is_shown(self, name: Str) -> Bool { @note.any(listed => covers(listed, name)) }
-
-// Whether any control in any row of a list was shown.
-fn Model.is_partly_shown(self, list: Str, levels: Int) -> Bool {
-  levels > 0 and Label.all.any(label => {
-    row = "{list}[{label.text}]"
-    @is_shown("{row}.box") or @is_shown("{row}.qty") or @is_partly_shown("{row}.rows", levels - 1)
-  })
+fn Model.is_shown(self, name: Str) -> Bool {
+  :only(note) = @shown else return true
+  note.any(listed => covers(listed, name))
 }
 
-fn Model.texts(self, name: Str) -> List<Text> {
-  @pairs.filter(pair => pair.name == name and @is_shown(name)).map(pair => pair.value)
+fn Model.is_partly_shown(self, name: Str, kind: Kind) -> Bool {
+  @is_shown(name) or match kind {
+    :control(_) => false
+    :group(inner) => inner.any(field => @is_partly_shown("{name}.{field.name}", field.kind))
+    :rows(inner, _) =>
+      Label.all.any(label => { @is_partly_shown("{name}[{label.text}]", :group(inner)) })
+  }
 }
 
-// `json` is only right if there are no problems.
-data Expected { json: Text, problems: List<Text>, is_touched: Bool }
+// `json` is only right if there are no problems, each of which is a name and a message. `controls`
+// and `lists` have the names of those that were shown, even in a row that's dropped.
+pub data Expected {
+  json: Text,
+  problems: List<(Text, Text)> = [],
+  is_touched: Bool = false,
+  controls: List<Text> = [],
+  lists: List<Text> = [],
+}
 
-fn Model.expected(self, prefix: Str, levels: Int) -> Expected {
-  var members = List<Text>(), problems = List<Text>()
+fn Expected.include(edit self, part: Expected) {
+  @problems += part.problems
+  @is_touched = @is_touched or part.is_touched
+  @controls += part.controls
+  @lists += part.lists
+}
 
-  ticks = @texts("{prefix}box")
-  if @is_shown("{prefix}box") { members.push(`"box":` + "{ticks.has("1")}") }
-  if ticks.has("x") { problems.push("{prefix}box") }
+fn Model.sent_for(self, name: Str) -> List<Text> {
+  @pairs.filter(pair => pair.name == name).map(pair => pair.value)
+}
 
-  numbers = Set.of(@texts("{prefix}qty").filter(text => not text.is_blank())).keys()
-  if @is_shown("{prefix}qty") { members.push(`"qty":` + (numbers.first() else "null")) }
-  if numbers.size > 1 or numbers.has("x") { problems.push("{prefix}qty") }
+fn Model.value(self, name: Str, kind: Kind) -> Expected {
+  match kind {
+    :control(control) => Expected { ..control.expected(name, @sent_for(name)), controls: [name] }
+    :group(inner) => @record("{name}.", inner)
+    :rows(inner, is_required) => @rows(name, inner, is_required)
+  }
+}
 
-  var rows = List<Text>()
-  if @is_partly_shown("{prefix}rows", levels) {
-    for label in Label.all {
-      row = @expected("{prefix}rows[{label.text}].", levels - 1)
-      if row.is_touched { rows.push(row.json) }
-      problems += row.problems
+fn Model.record(self, prefix: Str, fields: [Spec]) -> Expected {
+  var record = Expected { json: "" }, members = List<Text>()
+  for field in fields {
+    if not @is_partly_shown(prefix + field.name, field.kind) { continue }
+    value = @value(prefix + field.name, field.kind)
+    record.include(value)
+    members.push("{quoted(field.name)}:{value.json}")
+  }
+
+  Expected { ..record, json: "\{{members.join(",")}}" }
+}
+
+fn Model.rows(self, name: Str, fields: [Spec], is_required: Bool) -> Expected {
+  var list = Expected { json: "", lists: [name] }, kept = List<Text>()
+  for label in Label.all {
+    row = @record("{name}[{label.text}].", fields)
+    if row.is_touched and @pairs.any(pair => row.controls.has(pair.name)) {
+      list.include(row)
+      kept.push(row.json)
+    } else {
+      list.include(Expected { ..row, problems: [], is_touched: false })
     }
-
-    members.push(`"rows":[` + rows.join(",") + "]")
   }
 
-  is_touched = ticks.has("1") or ticks.has("x") or not numbers.is_empty() or not rows.is_empty()
-  Expected { json: "\{{members.join(",")}}", problems, is_touched }
+  if is_required and kept.is_empty() { list.problems.push((name, "is required")) }
+  Expected { ..list, json: "[{kept.join(",")}]" }
 }
 
-fn compare(note: List<Text>, sent: [Sent]) {
-  pairs = sent.map(one => Pair { name: sent_name(one), value: one.word.text })
-  submission = formpairs.decode(Schema.new(fields(depth)), :only(note), pairs)
-  model = Model { note, pairs }
-  expected = model.expected("", depth)
+pub fn Model.expected(self) -> Expected { @record("", @fields) }
 
-  expect submission.problems.map(problem => problem.name) == expected.problems
+pub fn Model.decoded(self) -> Submission { formpairs.decode(schema_of(@fields), @shown, @pairs) }
+
+pub fn Model.compare(self) {
+  submission = @decoded()
+  expected = @expected()
+
   expect submission.json() == if expected.problems.is_empty() { some(expected.json) } else { none }
-  for index, pair in pairs {
-    is_used = sent[index].leaf is :box | :qty and model.is_shown(pair.name)
-    expect submission.raw.ignored.has(pair.name) == not is_used
-    expect submission.raw.texts(pair.name) == if is_used { model.texts(pair.name) } else { [] }
+  expect submission.problems.map(found => (found.name, found.reason.message())) == expected.problems
+  for name in expected.controls + expected.lists {
+    messages = expected.problems.filter(problem => problem.0 == name).map(problem => problem.1)
+    expect submission.messages(name) == messages
   }
-}
 
-test "it agrees with the model when everything was shown" (sent: List<Sent>) {
-  compare(["box", "qty", "rows"], sent)
-}
+  for pair in @pairs {
+    is_used = expected.controls.has(pair.name)
+    expect submission.raw.ignored.has(pair.name) == not is_used
+    expect submission.raw.texts(pair.name) == if is_used { @sent_for(pair.name) } else { [] }
+  }
 
-test "it agrees with the model for any note" (listed: List<Listed>, sent: List<Sent>) {
-  compare(listed.filter_map(listed_name), sent)
-}
-
-// A long form nearly always has a problem, which would leave its record unchecked.
-test "it agrees with the model on forms that are valid" (listed: List<Listed>, sent: List<Sent>) {
-  valid = sent.filter(one => one.word is not :junk and (one.word is not :zero or one.leaf is :box))
-  compare(listed.filter_map(listed_name), valid)
-}
-
-test "no pair makes it panic, and the order of different names doesn't matter" (
-  pairs: List<Pair>,
-  sent: List<Sent>,
-) {
-  schema = Schema.new(fields(depth))
-  all = pairs + sent.map(one => Pair { name: sent_name(one), value: one.word.text })
-  as_sent = formpairs.decode(schema, :all, all)
-  sorted = formpairs.decode(schema, :all, all.sorted_by(pair => pair.name[..]))
-  expect as_sent.problems == sorted.problems and as_sent.record() == sorted.record()
+  used = @pairs.filter(pair => expected.controls.has(pair.name))
+  for list in expected.lists {
+    sent =
+      Label.all.filter(label => used.any(pair => pair.name.starts_with("{list}[{label.text}]")))
+    expect submission.raw.labels(list) == sent.map(label => "{label.text}")
+  }
 }
