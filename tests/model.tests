@@ -109,6 +109,9 @@ fn Model.is_partly_shown(self, name: Str, kind: Kind) -> Bool {
   }
 }
 
+// A value that's in the record. Its `path` has rows' positions, where its `name` has their labels.
+pub data Place { path: Text, name: Text, json: Text }
+
 // `json` is only right if there are no problems, each of which is a name and a message. `controls`
 // and `lists` have the names of those that were shown, even in a row that's dropped.
 pub data Expected {
@@ -117,6 +120,7 @@ pub data Expected {
   is_touched: Bool = false,
   controls: List<Text> = [],
   lists: List<Text> = [],
+  places: List<Place> = [],
 }
 
 fn Expected.include(edit self, part: Expected) {
@@ -124,25 +128,28 @@ fn Expected.include(edit self, part: Expected) {
   @is_touched = @is_touched or part.is_touched
   @controls += part.controls
   @lists += part.lists
+  @places += part.places
 }
 
 fn Model.sent_for(self, name: Str) -> List<Text> {
   @pairs.filter(pair => pair.name == name).map(pair => pair.value)
 }
 
-fn Model.value(self, name: Str, kind: Kind) -> Expected {
+fn Model.value(self, name: Str, path: Str, kind: Kind) -> Expected {
   match kind {
     :control(control) => Expected { ..control.expected(name, @sent_for(name)), controls: [name] }
-    :group(inner) => @record("{name}.", inner)
-    :rows(inner, is_required) => @rows(name, inner, is_required)
+    :group(inner) => @record("{name}.", "{path}.", inner)
+    :rows(inner, is_required) => @rows(name, path, inner, is_required)
   }
 }
 
-fn Model.record(self, prefix: Str, fields: [Spec]) -> Expected {
+fn Model.record(self, prefix: Str, path: Str, fields: [Spec]) -> Expected {
   var record = Expected { json: "" }, members = List<Text>()
   for field in fields {
-    if not @is_partly_shown(prefix + field.name, field.kind) { continue }
-    value = @value(prefix + field.name, field.kind)
+    name = prefix + field.name
+    if not @is_partly_shown(name, field.kind) { continue }
+    value = @value(name, path + field.name, field.kind)
+    record.places.push(Place { path: path + field.name, name, json: value.json })
     record.include(value)
     members.push("{quoted(field.name)}:{value.json}")
   }
@@ -150,15 +157,17 @@ fn Model.record(self, prefix: Str, fields: [Spec]) -> Expected {
   Expected { ..record, json: "\{{members.join(",")}}" }
 }
 
-fn Model.rows(self, name: Str, fields: [Spec], is_required: Bool) -> Expected {
+fn Model.rows(self, name: Str, path: Str, fields: [Spec], is_required: Bool) -> Expected {
   var list = Expected { json: "", lists: [name] }, kept = List<Text>()
   for label in Label.all {
-    row = @record("{name}[{label.text}].", fields)
+    (row_name, row_path) = ("{name}[{label.text}]", "{path}[{kept.size}]")
+    row = @record("{row_name}.", "{row_path}.", fields)
     if row.is_touched and @pairs.any(pair => row.controls.has(pair.name)) {
+      list.places.push(Place { path: row_path, name: row_name, json: row.json })
       list.include(row)
       kept.push(row.json)
     } else {
-      list.include(Expected { ..row, problems: [], is_touched: false })
+      list.include(Expected { ..row, problems: [], is_touched: false, places: [] })
     }
   }
 
@@ -166,7 +175,7 @@ fn Model.rows(self, name: Str, fields: [Spec], is_required: Bool) -> Expected {
   Expected { ..list, json: "[{kept.join(",")}]" }
 }
 
-pub fn Model.expected(self) -> Expected { @record("", @fields) }
+pub fn Model.expected(self) -> Expected { @record("", "", @fields) }
 
 pub fn Model.decoded(self) -> Submission { formpairs.decode(schema_of(@fields), @shown, @pairs) }
 

@@ -1,0 +1,175 @@
+// Compares the package with the model on generated schemas, notes and forms. They're drawn from a
+// seed, since a form has to fit its schema, and most of them have to be valid.
+import formpairs { Controls, Pair }
+import json { Json }
+import random { Rng }
+import ./model { Control, Kind, Label, Model, Sort, Spec }
+
+const forms_per_seed = 4
+
+// Some names are the start of others, and one has to be escaped. `Level` has a field for each.
+table name_of(sort: Sort) -> Str {
+  :box     => "box"
+  :number  => "qty"
+  :words   => `é "\{`
+  :numbers => "qtys"
+  :choices => "boxes"
+}
+
+fn pick<T: Copy>(edit rng: Rng, items: [T]) -> T { rng.choice(items) else panic("there are some") }
+
+fn draw_fields(edit rng: Rng, levels: Int) -> List<Spec> {
+  var fields = List<Spec>()
+  for sort in Sort.all {
+    if rng.chance(0.5) { continue }
+    start = if rng.chance(0.5) { draw_texts(edit rng, sort) } else { [] }
+    control = Control { sort, is_required: rng.chance(0.1), start }
+    fields.push(Spec { name: name_of(sort), kind: :control(control) })
+  }
+
+  if levels > 0 and rng.chance(0.4) {
+    fields.push(Spec { name: "row", kind: :group(draw_fields(edit rng, levels - 1)) })
+  }
+
+  if levels > 0 and rng.chance(0.7) {
+    inner = draw_fields(edit rng, levels - 1)
+    fields.push(Spec { name: "rows", kind: :rows(inner, rng.chance(0.1)) })
+  }
+
+  rng.shuffle(edit fields)
+  fields
+}
+
+// A valid answer.
+fn draw_texts(edit rng: Rng, sort: Sort) -> List<Text> {
+  count = if sort is :numbers | :choices { rng.below(4) } else { rng.below(2) }
+  var texts = List<Text>()
+  for _ in 0..count { texts.push("{rng.below(2)}") }
+  texts
+}
+
+// Adds what a page would send, where each control has that chance of being changed. Some of the
+// pairs are stray ones, which may be mistakes or have names outside the schema.
+fn add_pairs(edit rng: Rng, name: Str, kind: Kind, changes: F64, edit pairs: List<Pair>) {
+  if rng.chance(0.04) {
+    stray = name + pick(edit rng, ["", "", "", ".box", "[2]", "[].box", "[2].box", "x"])
+    pairs.push(Pair { name: stray, value: pick(edit rng, ["0", "1", "x"]) })
+  }
+
+  match kind {
+    :control(control) => {
+      texts = if rng.chance(changes) { draw_texts(edit rng, control.sort) } else { control.start }
+      for value in texts { pairs.push(Pair { name, value }) }
+      if rng.chance(0.3) { pairs.push(Pair { name, value: pick(edit rng, ["", " "]) }) }
+    }
+    :group(inner) => for field in inner {
+      add_pairs(edit rng, "{name}.{field.name}", field.kind, changes, edit pairs)
+    }
+    :rows(inner, _) => for label in Label.all {
+      if rng.chance(0.5) { continue }
+      row_changes = pick(edit rng, [0.0, 0.3, 1.0])
+      add_pairs(edit rng, "{name}[{label.text}]", :group(inner), row_changes, edit pairs)
+    }
+  }
+}
+
+fn add_listed(edit rng: Rng, name: Str, kind: Kind, edit note: List<Text>) {
+  if rng.chance(if kind is :control(_) { 0.5 } else { 0.15 }) { note.push(name) }
+  match kind {
+    :control(_) => {}
+    :group(inner) => for field in inner {
+      add_listed(edit rng, "{name}.{field.name}", field.kind, edit note)
+    }
+    :rows(inner, _) => for label in ["", "2", "9", "09", "10"] {
+      if rng.chance(0.3) {
+        add_listed(edit rng, "{name}[{label}]", :group(inner), edit note)
+      }
+    }
+  }
+}
+
+fn draw_model(edit rng: Rng) -> Model {
+  fields = draw_fields(edit rng, rng.between(1, 3))
+  var pairs = List<Pair>(), note = List<Text>()
+  for field in fields {
+    add_pairs(edit rng, field.name, field.kind, 0.7, edit pairs)
+    add_listed(edit rng, field.name, field.kind, edit note)
+  }
+
+  rng.shuffle(edit pairs)
+  rng.shuffle(edit note)
+  shown: Controls = if rng.chance(0.3) { :all } else { :only(note) }
+  Model { fields, shown, pairs }
+}
+
+fn models(seed: u64) -> List<Model> {
+  var rng = random.new(seed), drawn = List<Model>()
+  for _ in 0..forms_per_seed { drawn.push(draw_model(edit rng)) }
+  drawn
+}
+
+test "it agrees with the model for any schema" (seed: u64) {
+  set_time_limit(120s)
+  for form in models(seed) { form.compare() }
+}
+
+test "the generated forms are a mix of valid and rejected ones, with rows inside rows" {
+  var expected = List<model.Expected>()
+  for seed in 0..25 { expected += models(u64(seed)).map(form => form.expected()) }
+  valid = expected.filter(form => form.problems.is_empty())
+  expect 30 <= valid.size <= 80
+  expect valid.any(form => form.json.count(`"rows":[{`) > 1)
+}
+
+// This can hold any generated form, and is written back as the JSON that it was read from.
+data Level<Number> {
+  box: Bool?,
+  qty: Number??,
+  words: Text??,
+  qtys: List<Int>?,
+  boxes: List<Text>?,
+  row: Box<Level<Number>>?,
+  rows: List<Level<Number>>?,
+}
+
+Level<Number: Json + Owned> is Json { words as `é "\{` }
+
+test "`to` gives the model's values, and none for what wasn't shown" (seed: u64) {
+  set_time_limit(120s)
+  for form in models(seed) {
+    var submission = form.decoded()
+    expected = form.expected()
+    typed = submission.to<Level<Int>>()
+    expect (typed is none) == (expected.problems.size > 0)
+    expect submission.problems.size == expected.problems.size
+    if typed is some(level) { expect json.equals(json.encode_deep(level), expected.json) }
+  }
+}
+
+type Positive = Int where it > 0
+
+test "what the type refuses is reported under the name that sent it" (seed: u64) {
+  set_time_limit(120s)
+  for form in models(seed) {
+    var submission = form.decoded()
+    expected = form.expected()
+    if expected.problems.size > 0 { continue }
+
+    zero = expected.places.first_where(place => place.name.ends_with("qty") and place.json == "0")
+    expect (submission.to<Level<Positive>>() is none) == (zero is not none)
+    expect submission.problems.map(problem => problem.name)
+      == if zero is some(place) { [place.name] } else { [] }
+  }
+}
+
+test "`reject` finds each value's label from its position" (seed: u64) {
+  set_time_limit(120s)
+  for form in models(seed) {
+    var submission = form.decoded()
+    for place in form.expected().places {
+      submission.reject(place.path, "is wrong")
+      expect submission.problems.last()?.name == place.name
+      expect submission.messages(place.name).last() == "is wrong"
+    }
+  }
+}
