@@ -10,6 +10,11 @@
   told from one that a script removed. A row that's already saved should carry a hidden id.
 - **How are nested names spelled?** The spec doesn't say. There is one spelling, `address.city` and
   `items[7].qty`, and a row's label is a run of digits.
+- **May the caller's type give a default to what wasn't shown?** Not if that could make a box false,
+  which would break the first rule below. So `to` fails on `Bool = false`, on a `Bool?` with any
+  default but none, and on a default for a group whose type has a Bool outside a list or a Map,
+  since it can't see what those last two are. Other defaults are taken, including `Bool = true`, and
+  `= []` for a multiple control, even one that the page draws as boxes.
 
 ## Rules that always hold
 1. A box that I wasn't shown never turns false, and one that I was shown and left unticked does.
@@ -36,5 +41,5 @@
   isn't digits, such as a template's `items[new].qty`, is outside the schema.
 - `starts_as` and `starts_ticked` only decide whether a row was touched. They're never a default.
 - A mistake in the calling program is a failure, and not a problem with the form: a bad schema, an
-  unknown name in the note or in `reject`, or a type that lacks a field that was shown or needs one
-  that wasn't.
+  unknown name in the note or in `reject`, or a type that lacks a field that was shown, needs one
+  that wasn't, or could untick a box. `to` only finds these in a valid form, and in rows that were kept.

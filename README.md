@@ -76,7 +76,8 @@ What wasn't shown is `:not_shown` in the record and isn't required, and any pair
 | `raw.ignored` | The names that weren't used. Look here if a control seems to have no effect. |
 
 In your type, use `T?` for what may be blank or not be shown, or `T??` to tell those apart. A field
-that wasn't shown takes its default, so write `Bool?` and not `Bool = false`.
+that wasn't shown takes its default. But `to` fails if that could untick a box, so write `Bool?` and
+not `Bool = false`, and likewise for a group that has a box.
 
 Time and memory grow with the number of pairs times the fields in a row, and not with a label's
 value. 100,000 rows take about 0.15 s. The package sets no limits, so limit the body's size.

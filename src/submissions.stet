@@ -1,9 +1,11 @@
 // A decoded form: its record or its problems, and its raw text.
 
+import format
 import json { Json }
 import url
 import ./as_json { Document }
 import ./assembly { Assembly, has_fields }
+import ./defaults
 import ./names
 import ./notes { Controls, Note, UnknownName }
 import ./problems { Problem, Reason }
@@ -59,13 +61,20 @@ pub fn Submission.json(self) -> Text? { Document.of(try @record()).text }
 // Reads the record as a type of your own, or returns none if the form has any problem. If your type
 // refuses a value, as a `where` may, the first such refusal is added to `problems`.
 //
-// Make a field a `T?` if it may be blank or not be shown, or a `T??` to tell those apart. Careful:
-// a field that wasn't shown takes its default, so `Bool = false` would untick it.
+// Make a field a `T?` if it may be blank or not be shown, or a `T??` to tell those apart. A field
+// that wasn't shown takes its default, unless that could untick a box, as `Bool = false` would.
 //
-// It fails if your type lacks a field that was shown, or needs one that wasn't, since no change to
-// the form could mend that.
+// It fails if your type has such a default, lacks a field that was shown, or needs one that wasn't,
+// since no change to the form could mend that.
 pub fn Submission.to<T: Json + Owned>(edit self) -> T? fails json.Error {
-  document = Document.of(try @record())
+  record = try @record()
+  if defaults.find_unticked(format.layout<T, json.Format>, record) is some(path) {
+    reason: LogLine =
+      "wasn't shown, and its default could untick a box, so make it an optional with no default"
+    fail json.Error { path, reason, cause: :missing }
+  }
+
+  document = Document.of(record)
   json.decode_strict<T>(document.text, accepts_non_finite: false) catch strict {
     // A lenient reading skips the names that T lacks, so whatever it refuses is a value.
     _ = json.decode<T>(document.text, accepts_non_finite: false) catch refusal {

@@ -30,6 +30,14 @@ fn has_rows_in_order(shown: formpairs.Controls) -> Bool {
   order.items.map(item => item.sku) == List.filled_by(count, number => "{number}")
 }
 
+data Line { sku: Text, qty: Int, gift: Bool? }
+data Lines is Json { items: List<Line> }
+
+fn leaves_every_box_alone() -> Bool {
+  var form = formpairs.decode(order_schema(), :only(["items[].sku", "items[].qty"]), rows("1"))
+  form.to<Lines>() is some(lines) and lines.items.count(line => line.gift is none) == count
+}
+
 fn reports_every_row() -> Bool {
   form = formpairs.decode(order_schema(), :all, rows("x"))
   form.problems.size == count
@@ -64,6 +72,7 @@ fn main() {
   each_row = List.filled_by(count, number => "items[{number}000]")
   check("many rows", () => has_rows_in_order(:all))
   check("a note that lists each row", () => has_rows_in_order(:only(each_row + ["tags"])))
+  check("a box left out of each row", leaves_every_box_alone)
   check("a problem in each row", reports_every_row)
   check("one name many times", gathers_one_name)
   check("long names", survives_long_names)

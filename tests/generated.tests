@@ -146,6 +146,30 @@ test "`to` gives the model's values, and none for what wasn't shown" (seed: u64)
   }
 }
 
+data Unticking {
+  box: Bool = false,
+  row: Box<Unticking>?,
+  rows: List<Unticking>?,
+  rest: json.Unknown,
+}
+
+Unticking is Json
+
+test "`to` fails just when a default would untick a box" (seed: u64) {
+  set_time_limit(120s)
+  for form in models(seed) {
+    var submission = form.decoded()
+    expected = form.expected()
+    if expected.problems.size > 0 { continue }
+
+    if expected.not_shown.first_where(name => name.ends_with("box")) is some(box) {
+      expect submission.to<Unticking>() fails json.Error { path, .. } and path == box
+    } else {
+      expect submission.to<Unticking>() is not none
+    }
+  }
+}
+
 type Positive = Int where it > 0
 
 test "what the type refuses is reported under the name that sent it" (seed: u64) {

@@ -121,6 +121,7 @@ pub data Expected {
   controls: List<Text> = [],
   lists: List<Text> = [],
   places: List<Place> = [],
+  not_shown: List<Text> = [],
 }
 
 fn Expected.include(edit self, part: Expected) {
@@ -129,6 +130,7 @@ fn Expected.include(edit self, part: Expected) {
   @controls += part.controls
   @lists += part.lists
   @places += part.places
+  @not_shown += part.not_shown
 }
 
 fn Model.sent_for(self, name: Str) -> List<Text> {
@@ -147,7 +149,11 @@ fn Model.record(self, prefix: Str, path: Str, fields: [Spec]) -> Expected {
   var record = Expected { json: "" }, members = List<Text>()
   for field in fields {
     name = prefix + field.name
-    if not @is_partly_shown(name, field.kind) { continue }
+    if not @is_partly_shown(name, field.kind) {
+      record.not_shown.push(name)
+      continue
+    }
+
     value = @value(name, path + field.name, field.kind)
     record.places.push(Place { path: path + field.name, name, json: value.json })
     record.include(value)
@@ -167,7 +173,8 @@ fn Model.rows(self, name: Str, path: Str, fields: [Spec], is_required: Bool) -> 
       list.include(row)
       kept.push(row.json)
     } else {
-      list.include(Expected { ..row, problems: [], is_touched: false, places: [] })
+      list.controls += row.controls
+      list.lists += row.lists
     }
   }
 

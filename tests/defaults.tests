@@ -1,0 +1,96 @@
+import format
+import formpairs { Field, Schema, Submission }
+import json { Json }
+import url
+
+fn settings(shown: List<Text>, body: Str = "") -> Submission {
+  inner = [Field.single("kind", :text), Field.checkbox("news")]
+  schema = Schema.new(inner + [Field.group("alerts", inner), Field.rows("items", inner)])
+  formpairs.decode(schema, :only(shown), url.parse_query(body))
+}
+
+// Where the type would have unticked a box, if `to` says that it would.
+fn unticked<T: Json + Owned>(shown: List<Text>, body: Str = "") -> Text? {
+  var submission = settings(shown, body)
+  typed = submission.to<T>() catch error {
+    expect error.cause is :missing and "{error}".contains("could untick a box")
+    expect submission.problems.is_empty()
+    return error.path
+  }
+
+  expect typed is not none
+  none
+}
+
+type Consent = distinct Bool
+
+data Unticked is Json { kind: Text?, news: Bool = false }
+data Optional is Json { news: Bool? = false }
+data Wrapped is Json { news: Consent = Consent(false) }
+data Renamed { wants_news: Bool = false }
+data Flattened is Json { rest: format.Flat<Unticked> }
+
+Renamed is Json {
+  wants_news as "news"
+  omits_defaults = true
+}
+
+test "a type's default can't untick a box that wasn't shown" {
+  expect unticked<Unticked>([]) == "news"
+  expect unticked<Optional>([]) == "news"
+  expect unticked<Wrapped>([]) == "news"
+  expect unticked<Renamed>([]) == "news"
+  expect unticked<Flattened>([]) == "news"
+}
+
+test "the same type is fine for a page that showed the box" {
+  var ticked = settings(["news"], "news=on"), left = settings(["news"])
+  expect ticked.to<Unticked>()?.news == true and left.to<Unticked>()?.news == false
+}
+
+data Nested is Json { alerts: Unticked?, items: List<Unticked> = [] }
+data Whole is Json { alerts: Unticked = Unticked { kind: none } }
+
+test "nor can it in a group or a row, or by a default for the whole group" {
+  expect unticked<Nested>(["alerts.kind"]) == "alerts.news"
+  expect unticked<Whole>([]) == "alerts"
+  expect unticked<Nested>([]) is none
+
+  body = "items[2].kind=a&items[7].kind=b"
+  expect unticked<Nested>(["items[].kind", "items[2].news"], body) == "items[7].news"
+  expect unticked<Nested>(["items[].kind", "items[2].news", "items[7]"], body) is none
+}
+
+type Tagged = mail(Optional) | never_ask
+type Named = alerts(Unticked) | nothing
+type Untagged = one(Unticked) | many(List<Untagged>)
+
+Tagged is Json { tag = :member("kind") }
+Named is Json
+Untagged is Json { tag = :untagged }
+
+test "nor inside a variant or a Map" {
+  expect unticked<Tagged>(["kind"], "kind=mail") == "news"
+  expect unticked<Named>(["alerts.kind"]) == "alerts.news"
+  expect unticked<Untagged>(["kind"]) == "news"
+  expect unticked<Map<Text, Unticked>>(["alerts.kind"]) == "alerts.news"
+}
+
+data Others is Json { kind: Text = "guest", news: Bool = true, alerts: Map<Text, Bool> = Map() }
+
+test "a default that unticks nothing is still taken" {
+  var submission = settings([])
+  expect submission.to<Others>() == Others {}
+  expect unticked<Map<Text, Bool>>(["news"]) is none
+  expect unticked<json.Tree>(["alerts.kind"]) is none
+}
+
+type Secret { text: Text }
+
+Secret is format.Confidential
+
+data SignIn is Json { kind: Secret, news: Bool? }
+
+test "a type that can't be written as JSON can still be read" {
+  expect unticked<SignIn>(["kind"], "kind=hunter2") is none
+}
