@@ -1,5 +1,7 @@
 // How a control's name is spelled: `email`, `address.city` or `items[7].qty`.
 
+part lemmas/names
+
 // A row's label is a run of digits. It's empty in `items[]`, by which a note means every row.
 internal type Step = field(Str) | row(Str)
 
@@ -7,6 +9,8 @@ const punctuation = ascii_set(".[]")
 
 // Whether a field can have this name, so that names which contain it are read back correctly.
 internal fn is_field_name(name: Str) -> Bool {
+  claim result == is_word(name)
+
   not name.is_empty() and name.find_in(punctuation) is none
 }
 
@@ -26,8 +30,17 @@ internal fn of_step(parent: Str, step: Step) -> Text {
 
 // Takes a name apart, or returns none if `of_field` and `of_row` couldn't have made it.
 internal fn parse(name: Str) -> List<Step>? {
+  claim (result is not none) == is_name(name)
+  claim if result is some(path) { path.size > 0 and is_path(path) and spelled(path) == name }
+
   var steps = List<Step>()
   for part in name.split('.') {
+    invariant is_path(steps)
+    invariant _rest.remaining().size <= name.parts('.').size
+    invariant (steps.size == 0) == (_rest.remaining().size == name.parts('.').size)
+    invariant spelled(steps)
+      == name.parts('.')[..name.parts('.').size - _rest.remaining().size].join(".")
+
     (field, bracketed) = part.cut('[')
     if not is_field_name(field) { return none }
     steps.push(:field(field))
@@ -39,6 +52,7 @@ internal fn parse(name: Str) -> List<Step>? {
     }
   }
 
+  proof parts_rejoin(name, name.parts('.'), ".")
   steps
 }
 
@@ -46,8 +60,82 @@ internal fn parse(name: Str) -> List<Step>? {
 // Labels such as 7 and 007 stay apart, since merging them would mix up two rows.
 internal fn in_order(labels: [Text]) -> List<Text> {
   claim is_permutation(result, labels)
+  claim if every label in labels { is_digits(label) } {
+    every i in 0..result.size {
+      every j in i + 1..result.size { not comes_before(result[j], result[i]) }
+    }
+  }
 
-  labels.sorted_by(label => (significant(label).size, significant(label), label.size))
+  sorted = labels.sorted_by(label => sort_key(label))
+  prove every a in sorted {
+    every b in sorted {
+      if is_digits(a) and is_digits(b) and comes_before(a, b) { sort_key(a) < sort_key(b) }
+    }
+  } by {
+    compares_as_text(a, b)
+  }
+
+  sorted
+}
+
+fn sort_key(label: Str) -> (Int, Str, Int) {
+  (significant(label).size, significant(label), label.size)
 }
 
 fn significant(label: Str) -> Str { label[label.skip(0, "0")..] }
+
+// The smaller number comes first, and of two that are equal, the one with fewer leading zeros.
+internal spec fn comes_before(a: Str, b: Str) -> Bool {
+  number(a) < number(b) or (number(a) == number(b) and a.size < b.size)
+}
+
+spec fn number(digits: [u8]) -> Int {
+  last = digits.last() else return 0
+  10 * number(digits[..digits.size - 1]) + last - '0'
+}
+
+// A path is the steps that lead from the form to something in it, and this is its name.
+internal spec fn spelled(path: [Step]) -> [u8] {
+  last = path.last() else return []
+  extended(spelled(path[..path.size - 1]), last)
+}
+
+internal spec fn extended(parent: [u8], step: Step) -> [u8] {
+  match step {
+    :field(field) => if parent.size == 0 { field.bytes } else { parent + ['.'] + field.bytes }
+    :row(label) => parent + ['['] + label.bytes + [']']
+  }
+}
+
+// A row comes straight after the field that is its list.
+internal spec fn is_path(path: [Step]) -> Bool {
+  every at, step in path {
+    match step {
+      :field(field) => is_word(field)
+      :row(label) => is_digits(label) and at > 0 and path[at - 1] is :field(_)
+    }
+  }
+}
+
+internal spec fn is_word(text: [u8]) -> Bool {
+  text.size > 0 and every byte in text { byte != '.' and byte != '[' and byte != ']' }
+}
+
+internal spec fn is_digits(text: [u8]) -> Bool {
+  every byte in text { '0' <= byte <= '9' }
+}
+
+// Between its dots, a name has words, each of which may be followed by digits in brackets.
+internal spec fn is_name(name: [u8]) -> Bool {
+  every part in name.parts('.') { is_part(part) }
+}
+
+spec fn is_part(part: [u8]) -> Bool {
+  (field, bracketed) = part.cut('[')
+  is_word(field)
+    and if bracketed is some(rest) {
+      rest.size > 0 and rest[rest.size - 1] == ']' and is_digits(rest[..rest.size - 1])
+    } else {
+      true
+    }
+}
