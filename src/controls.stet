@@ -17,6 +17,9 @@ internal fn Control.read(self, texts: [Text]) -> Value fails Reason {
     if @is_required { fails } else { succeeds and result is :bool(false) }
   }
 
+  claim succeeds == @accepts(texts)
+  claim if succeeds { @input.means(texts, result) }
+
   value = @input.read(texts)
   if @is_required and is_empty(value) { fail Reason.required }
   value
@@ -25,6 +28,8 @@ internal fn Control.read(self, texts: [Text]) -> Value fails Reason {
 // Whether these texts are a reason to keep the row that they're in. A mistake is one, so that it's
 // reported. Clearing a text isn't, but unticking a box is, since false is an answer.
 internal fn Control.is_touched(self, texts: [Text]) -> Bool {
+  claim if @input.can_read(@start) { result == @is_changed(texts) }
+
   // Where a text starts blank, anything that's typed keeps its row, and nothing else does.
   claim if @input is :single(_) and @start.all(is_blank) { result == not texts.all(is_blank) }
 
@@ -38,7 +43,10 @@ internal fn Control.is_touched(self, texts: [Text]) -> Bool {
 
 // A page may list its options in another order than the schema's `starts_as` does.
 fn is_same_answer(a: Value, b: Value) -> Bool {
+  claim if a is :multiple(left) and b is :multiple(right) { result == is_permutation(left, right) }
+
   if a is :multiple(left) and b is :multiple(right) {
+    proof same_counts_suffice(left, right)
     left.size == right.size and left.all(x => left.count(y => y == x) == right.count(y => y == x))
   } else {
     a == b
@@ -46,6 +54,9 @@ fn is_same_answer(a: Value, b: Value) -> Bool {
 }
 
 internal fn Input.read(self, texts: [Text]) -> Value fails Reason {
+  claim succeeds == @can_read(texts)
+  claim if succeeds { @means(texts, result) }
+
   match self {
     :single(format) => read_single(format, texts)
     :multiple(format) => :multiple(read_multiple(format, texts))
@@ -90,8 +101,12 @@ fn read_multiple(format: Format, texts: [Text]) -> List<Scalar> fails Reason {
     }
   }
 
+  claim if succeeds { result == gathered(format, texts) }
+
   var scalars = List<Scalar>()
-  for text in texts {
+  for at, text in texts {
+    invariant scalars == gathered(format, texts[..at])
+
     if is_blank(text) { continue }
     scalar = format.read(text) else fail Reason.malformed(format)
     if not (format is :choice(_) and scalars.has(scalar)) { scalars.push(scalar) }
@@ -104,4 +119,81 @@ fn read_multiple(format: Format, texts: [Text]) -> List<Scalar> fails Reason {
 fn read_checkbox(texts: [Text]) -> Bool fails Reason {
   if texts.any(text => read_tick(text) is none) { fail Reason.not_a_tick }
   texts.any(text => read_tick(text) == true)
+}
+
+// Whether the texts have no mistake, and give an answer if one is required.
+internal spec fn Control.accepts(self, texts: [Text]) -> Bool {
+  @input.can_read(texts) and (not @is_required or @input.is_answered(texts))
+}
+
+internal spec fn Input.can_read(self, texts: [Text]) -> Bool {
+  match self {
+    :single(format) => every text in texts {
+      is_blank(text)
+        or (format.read(text) is not none
+          and every other in texts { is_blank(other) or other == text })
+    }
+    :multiple(format) => every text in texts { is_blank(text) or format.read(text) is not none }
+    :checkbox => every text in texts { read_tick(text) is not none }
+  }
+}
+
+internal spec fn Input.is_answered(self, texts: [Text]) -> Bool {
+  any text in texts {
+    if self is :checkbox { read_tick(text) == true } else { not is_blank(text) }
+  }
+}
+
+// Whether this is the value of texts that can be read.
+internal spec fn Input.means(self, texts: [Text], value: Value) -> Bool {
+  match (self, value) {
+    (:single(_), :blank) => not @is_answered(texts)
+    (:single(format), :single(scalar)) => @is_answered(texts)
+      and every text in texts { is_blank(text) or format.read(text) == some(scalar) }
+    (:multiple(format), :multiple(scalars)) => scalars == gathered(format, texts)
+    (:checkbox, :bool(is_ticked)) => is_ticked == @is_answered(texts)
+    else => false
+  }
+}
+
+// The values that were sent, in order, with each choice only once.
+spec fn gathered(format: Format, texts: [Text]) -> [Scalar] {
+  last = texts.last() else return []
+  before = gathered(format, texts[..texts.size - 1])
+  if not is_blank(last)
+      and format.read(last) is some(scalar)
+      and not (format is :choice(_) and before.has(scalar)) {
+    before + [scalar]
+  } else {
+    before
+  }
+}
+
+// Whether the texts have a mistake, or give another answer than a new row starts with.
+internal spec fn Control.is_changed(self, texts: [Text]) -> Bool {
+  not @input.can_read(texts) or match @input {
+    :single(format) => any text in texts {
+      not is_blank(text) and not any start in @start {
+        not is_blank(start) and format.read(start) == format.read(text)
+      }
+    }
+    :multiple(format) => not is_permutation(gathered(format, texts), gathered(format, @start))
+    :checkbox => @input.is_answered(texts) != @input.is_answered(@start)
+  }
+}
+
+// Lists of one size have no room to differ, once each item of the first is as often in both.
+proof fn same_counts_suffice(left: [Scalar], right: [Scalar]) {
+  claim if left.size == right.size and every x in left { left.count_of(x) == right.count_of(x) } {
+    is_permutation(left, right)
+  }
+
+  decreases left.size
+
+  if left.last() is some(last) and right.find(last) is some(at) {
+    (shorter, rest) = (left[..left.size - 1], right.without(at))
+    same_counts_suffice(shorter, rest)
+    prove every x in left + right { left.count_of(x) == shorter.count_of(x) + Int(x == last) }
+    prove every x in left + right { right.count_of(x) == rest.count_of(x) + Int(x == last) }
+  }
 }
