@@ -2,7 +2,7 @@
 
 import ./controls { Control }
 import ./formats { Format }
-import ./names
+import ./names { Step, is_word }
 
 pub type Field { internal name: Text, internal kind: Kind }
 
@@ -56,6 +56,7 @@ pub fn Field.rows(name: Str, take fields: List<Field>, required: Bool = false) -
 }
 
 pub type Schema { internal readonly fields: List<Field> }
+  claim are_valid(@fields)
 
 // Each case holds the field's full name.
 pub type BadSchema = invalid_name(Text) | duplicate_name(Text) | invalid_start(Text)
@@ -71,14 +72,24 @@ pub BadSchema is Shown {
 }
 
 pub fn Schema.new(take fields: List<Field>) -> Schema fails BadSchema {
+  claim succeeds == are_valid(old fields)
+
   check_fields(fields, "")
   Schema { fields }
 }
 
 // A bad name would let one submitted name stand for two controls, or for none.
 fn check_fields(fields: [Field], parent: Str) fails BadSchema {
+  claim succeeds == are_valid(fields)
+
   var seen = Set<Str>()
-  for field in fields {
+  for at, field in fields {
+    invariant are_valid(fields[..at])
+    invariant every earlier in fields[..at] { seen.has(earlier.name) }
+    invariant every known in seen {
+      any earlier in fields[..at] { earlier.name == known }
+    }
+
     name = names.of_field(parent, field.name)
     if not names.is_field_name(field.name) { fail :invalid_name(name) }
     if seen.has(field.name) { fail :duplicate_name(name) }
@@ -97,9 +108,17 @@ fn check_fields(fields: [Field], parent: Str) fails BadSchema {
 internal type Target = control | container
 
 // What a name's steps lead to, if they lead to anything.
-internal fn Schema.target(self, steps: [names.Step]) -> Target? { target_in(@fields, steps) }
+internal fn Schema.target(self, steps: [Step]) -> Target? {
+  claim (result is none) == (@kind_at(steps) is none)
+  claim (result == :control) == (@kind_at(steps) is some(:control(_)))
 
-fn target_in(fields: [Field], steps: [names.Step]) -> Target? {
+  target_in(@fields, steps)
+}
+
+fn target_in(fields: [Field], steps: [Step]) -> Target? {
+  claim (result is none) == (kind_in(:group(fields), steps) is none)
+  claim (result == :control) == (kind_in(:group(fields), steps) is some(:control(_)))
+
   first = steps.first() else return :container
   field = try fields.first_where(field => first is :field(name) and field.name == name)
   match field.kind {
@@ -110,5 +129,50 @@ fn target_in(fields: [Field], steps: [names.Step]) -> Target? {
       [_, :row(_), ..] => target_in(inner, steps[2..])
       else => none
     }
+  }
+}
+
+// At every depth, each field has a word of its own for a name, and starts as a value that it reads.
+internal spec fn are_valid(fields: [Field]) -> Bool {
+  every at, field in fields {
+    is_word(field.name)
+      and is_valid(field.kind)
+      and every before in 0..at { fields[before].name != field.name }
+  }
+}
+
+internal spec fn is_valid(kind: Kind) -> Bool {
+  match kind {
+    :control(control) => control.input.can_read(control.start)
+    :group(fields) | :rows(fields, _) => are_valid(fields)
+  }
+}
+
+// What the schema has at a path. The form and each row count as groups.
+internal spec fn Schema.kind_at(self, path: [Step]) -> Kind? { kind_in(:group(@fields), path) }
+
+internal spec fn kind_in(outer: Kind, path: [Step]) -> Kind? {
+  first = path.first() else return outer
+  kind_in(try step_into(outer, first), path[1..])
+}
+
+internal spec fn step_into(outer: Kind, step: Step) -> Kind? {
+  match (outer, step) {
+    (:group(fields), :field(name)) => (try fields.first_where(field => field.name == name)).kind
+    (:rows(fields, _), :row(_)) => Kind.group(fields)
+    else => none
+  }
+}
+
+internal proof fn follows_in_two_parts(outer: Kind, start: [Step], rest: [Step]) {
+  claim identical(
+    kind_in(outer, start + rest),
+    if kind_in(outer, start) is some(inner) { kind_in(inner, rest) } else { none },
+  )
+  decreases start.size
+
+  if start.first() is some(first) and step_into(outer, first) is some(inner) {
+    prove (start + rest)[1..] == start[1..] + rest
+    follows_in_two_parts(inner, start[1..], rest)
   }
 }
