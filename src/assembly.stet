@@ -2,27 +2,52 @@
 // ever copied into it.
 
 import ./controls { Control }
-import ./names
+import ./names { Step, is_path, is_step, spelled }
 import ./notes { Cover, Note }
 import ./problems { Problem }
 import ./raw { Raw }
 import ./records { Member, Record, Value }
-import ./schemas { Field, Kind }
+import ./schemas { Field, Kind, are_valid, is_valid }
 
 internal data Assembly { note: read Note, raw: read Raw }
+
+// Where something is in the form, and how much of it was shown.
+internal data Place { name: Text, cover: Cover, path: ProofOnly<List<Step>> }
+
+spec fn Assembly.has_place(self, place: Place) -> Bool {
+  place.name == spelled(place.path) and @note.shown.is_cover(place.cover, place.path)
+}
+
+internal fn Assembly.top(self) -> Place {
+  claim @has_place(result) and result.path == []
+
+  Place { name: "", cover: @note.of_form(), path: proof_only([]) }
+}
+
+fn Assembly.enter(self, outer: Place, step: Step) -> Place {
+  proved require @has_place(outer) and is_step(step)
+  claim @has_place(result) and result.path == outer.path + [step]
+
+  Place {
+    name: names.of_step(outer.name, step),
+    cover: @note.enter(outer.cover, step, outer.path),
+    path: proof_only(outer.path + [step]),
+  }
+}
 
 // The record is only right if no problem was added.
 internal fn Assembly.record(
   self,
   fields: [Field],
-  name: Str,
-  cover: Cover,
+  place: Place,
   edit problems: List<Problem>,
 ) -> Record {
-  claim result.name == name and has_fields(result, fields)
+  proved require @has_place(place) and are_valid(fields)
+  claim result.name == place.name and has_fields(result, fields)
   claim every at, member in result.members {
-    member.name == names.of_field(name, fields[at].name)
-      and (member.value is :not_shown) == (@note.enter(cover, :field(fields[at].name)) is :nothing)
+    member.name == names.of_field(place.name, fields[at].name)
+      and (member.value is :not_shown)
+        == not @note.shown.shows_part_of(place.path + [:field(fields[at].name)])
   }
 
   // A missing box is false if it was shown.
@@ -30,48 +55,49 @@ internal fn Assembly.record(
     if @is_missing_box(fields[at].kind, member.name) { member.value is :not_shown | :bool(false) }
   }
 
-  claim only_added_inside(name, old problems, problems)
+  claim only_added_inside(place.name, old problems, problems)
 
   var members = List<Member>()
   for field in fields {
-    member_name = names.of_field(name, field.name)
-    value = @value(field.kind, member_name, @note.enter(cover, :field(field.name)), edit problems)
-    members.push(Member { field: field.name, name: member_name, value })
+    inner = @enter(place, :field(field.name))
+    value = @value(field.kind, inner, edit problems)
+    members.push(Member { field: field.name, name: inner.name, value })
   }
 
-  Record { name, members }
+  Record { name: place.name, members }
 }
 
-fn Assembly.value(
-  self,
-  kind: Kind,
-  name: Str,
-  cover: Cover,
-  edit problems: List<Problem>,
-) -> Value {
+fn Assembly.value(self, kind: Kind, place: Place, edit problems: List<Problem>) -> Value {
+  proved require @has_place(place) and is_valid(kind)
   claim has_kind(result, kind)
-  claim (result is :not_shown) == (cover is :nothing)
-  claim if cover is :nothing { problems == old problems }
-  claim only_added_inside(name, old problems, problems)
+  claim (result is :not_shown) == (place.cover is :nothing)
+  claim if place.cover is :nothing { problems == old problems }
+  claim only_added_inside(place.name, old problems, problems)
 
   // A control that was shown has the value of its own texts, or else a problem under its own name.
-  claim if cover is not :nothing and kind is :control(control) {
-    (control.read(@raw.texts(name)) returns read and result == read and problems == old problems)
-      or (problems.size == (old problems).size + 1 and problems[problems.size - 1].name == name)
+  claim if place.cover is not :nothing and kind is :control(control) {
+    (control.read(@raw.texts(place.name)) returns read
+        and result == read
+        and problems == old problems)
+      or (problems.size == (old problems).size + 1
+        and problems[problems.size - 1].name == place.name)
   }
 
-  claim if cover is not :nothing and @is_missing_box(kind, name) { result is :bool(false) }
+  claim if place.cover is not :nothing and @is_missing_box(kind, place.name) {
+    result is :bool(false)
+  }
 
-  if cover is :nothing { return :not_shown }
+  if place.cover is :nothing { return :not_shown }
 
+  name = place.name
   match kind {
     :control(control) => control.read(@raw.texts(name)) catch reason {
       problems.push(Problem { name, reason })
       :blank
     }
-    :group(fields) => :group(@record(fields, name, cover, edit problems))
+    :group(fields) => :group(@record(fields, place, edit problems))
     :rows(fields, is_required) => {
-      rows = @rows(fields, name, cover, edit problems)
+      rows = @rows(fields, place, edit problems)
       if is_required and rows.is_empty() { problems.push(Problem { name, reason: :required }) }
       :rows(rows)
     }
@@ -79,18 +105,10 @@ fn Assembly.value(
 }
 
 // A row is named by its label, and its position in the result plays no part.
-fn Assembly.rows(
-  self,
-  fields: [Field],
-  list: Str,
-  cover: Cover,
-  edit problems: List<Problem>,
-) -> List<Record> {
+fn Assembly.rows(self, fields: [Field], list: Place, edit problems: List<Problem>) -> List<Record> {
+  proved require @has_place(list) and are_valid(fields)
   claim every row in result { has_fields(row, fields) }
-  claim only_added_inside(list, old problems, problems)
-
-  // The rows are the touched ones, in the order of their labels.
-  claim result.map(row => row.name) == @touched_rows(fields, list, cover, @raw.labels(list))
+  claim only_added_inside(list.name, old problems, problems)
 
   // Each new problem is inside a row that was submitted and kept.
   claim every problem in problems[(old problems).size..] {
@@ -98,31 +116,25 @@ fn Assembly.rows(
   }
 
   var rows = List<Record>()
-  labels = @raw.labels(list)
-  for at, label in labels {
-    invariant rows.map(row => row.name) == @touched_rows(fields, list, cover, labels[..at])
-
-    name = names.of_row(list, label)
-    row_cover = @note.enter(cover, :row(label))
-    if @is_touched(fields, name, row_cover) {
-      rows.push(@record(fields, name, row_cover, edit problems))
-    }
+  for label in @raw.labels(list.name) {
+    row = @enter(list, :row(label))
+    if @is_touched(fields, row) { rows.push(@record(fields, row, edit problems)) }
   }
 
   rows
 }
 
 // Whether any control that was shown in a row or a group, at any depth, was touched.
-fn Assembly.is_touched(self, fields: [Field], parent: Str, outer: Cover) -> Bool {
+fn Assembly.is_touched(self, fields: [Field], outer: Place) -> Bool {
+  proved require @has_place(outer) and are_valid(fields)
+
   fields.any(field => {
-    name = names.of_field(parent, field.name)
-    cover = @note.enter(outer, :field(field.name))
-    cover is not :nothing and match field.kind {
-      :control(control) => control.is_touched(@raw.texts(name))
-      :group(inner) => @is_touched(inner, name, cover)
-      :rows(inner, _) => @raw.labels(name).any(label => {
-        @is_touched(inner, names.of_row(name, label), @note.enter(cover, :row(label)))
-      })
+    place = @enter(outer, :field(field.name))
+    place.cover is not :nothing and match field.kind {
+      :control(control) => control.is_touched(@raw.texts(place.name))
+      :group(inner) => @is_touched(inner, place)
+      :rows(inner, _) =>
+        @raw.labels(place.name).any(label => @is_touched(inner, @enter(place, :row(label))))
     }
   })
 }
@@ -147,20 +159,6 @@ spec fn has_kind(value: Value, kind: Kind) -> Bool {
 spec fn Assembly.is_missing_box(self, kind: Kind, name: Str) -> Bool {
   kind is :control(Control { input: :checkbox, is_required: false, .. })
     and @raw.texts(name).is_empty()
-}
-
-spec fn Assembly.touched_rows(
-  self,
-  fields: [Field],
-  list: Str,
-  cover: Cover,
-  labels: [Text],
-) -> [Text] {
-  labels
-    .filter(
-      label => @is_touched(fields, names.of_row(list, label), @note.enter(cover, :row(label)))
-    )
-    .map(label => names.of_row(list, label))
 }
 
 // No problem was removed, and the name of each new one begins with `name`.

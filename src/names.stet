@@ -30,6 +30,8 @@ internal fn of_step(parent: Str, step: Step) -> Text {
 
 // Takes a name apart, or returns none if `of_field` and `of_row` couldn't have made it.
 internal fn parse(name: Str) -> List<Step>? {
+  claim never panics
+  claim terminates
   claim (result is not none) == is_name(name)
   claim if result is some(path) { path.size > 0 and is_path(path) and spelled(path) == name }
 
@@ -106,6 +108,8 @@ internal spec fn extended(parent: [u8], step: Step) -> [u8] {
     :row(label) => parent + ['['] + label.bytes + [']']
   }
 }
+
+internal spec fn path_of(name: Str) -> [Step] { parse(name) else [] }
 
 // A row comes straight after the field that is its list.
 internal spec fn is_path(path: [Step]) -> Bool {

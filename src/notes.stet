@@ -1,11 +1,44 @@
 // The note of which controls a page showed.
 
-import ./names { Step }
+part lemmas/notes
+
+import ./names { Step, extended, is_path, is_step, path_of, spelled }
 import ./schemas { Schema }
 
 // A name in `only` stands for all that's inside it, so `home` covers `home.city`, and `items[7]`
 // covers that row. `items[].qty` is a control in every row, including those that a script adds.
 pub type Controls = all | only(List<Text>)
+
+// Whether the note has the name of what's at this path, or of something around it.
+internal spec fn Controls.shows(self, path: [Step]) -> Bool {
+  :only(listed) = self else return true
+  any name in listed {
+    path_of(name).size <= path.size and agree(path_of(name), path)
+  }
+}
+
+// The same, or the name of something inside it.
+internal spec fn Controls.shows_part_of(self, path: [Step]) -> Bool {
+  :only(listed) = self else return true
+  any name in listed { agree(path_of(name), path) }
+}
+
+// Whether the two take the same steps until one of them ends. In a note, `[]` is any row.
+spec fn agree(listed: [Step], path: [Step]) -> Bool {
+  every at in 0..min(listed.size, path.size) { matches(listed[at], path[at]) }
+}
+
+spec fn matches(listed: Step, step: Step) -> Bool {
+  listed == step or (listed is :row("") and step is :row(_))
+}
+
+// Whether the schema has each name in the note.
+internal spec fn Controls.fits(self, schema: Schema) -> Bool {
+  :only(listed) = self else return true
+  every name in listed {
+    names.parse(name) is some(path) and schema.kind_at(path) is not none
+  }
+}
 
 // The caller used a name that the schema or the record doesn't have.
 pub data UnknownName { name: Text }
@@ -15,7 +48,14 @@ pub UnknownName is Shown {
 }
 
 // `listed` has the note's names, and `ancestors` has those of what they're inside.
-internal type Note { is_all: Bool, listed: Set<Text> = Set(), ancestors: Set<Text> = Set() }
+internal type Note {
+  is_all: Bool,
+  listed: Set<Text> = Set(),
+  ancestors: Set<Text> = Set(),
+  internal readonly shown: ProofOnly<Controls>,
+}
+  claim @is_all == (@shown is :all)
+  claim if @shown is :only(given) { is_index_of(given, @listed, @ancestors) }
 
 // How much of the form, or of something in it, was shown. `part` has each name by which the note
 // knows it, such as `items[7]` and `items[]`, and is `nothing` if there are none.
@@ -23,43 +63,93 @@ internal type Cover = whole | part(List<Text>) | nothing
 
 // A misspelled name fails, since the control that was meant would be ignored without a word.
 internal fn Note.new(schema: Schema, shown: Controls) -> Note fails UnknownName {
-  :only(listed) = shown else return Note { is_all: true }
+  claim succeeds == shown.fits(schema)
+  claim if succeeds { result.shown == shown }
 
-  var note = Note { is_all: false }
-  for name in listed {
+  :only(given) = shown else return Note { is_all: true, shown: proof_only(shown) }
+
+  var listed = Set<Text>(), ancestors = Set<Text>()
+  for at, name in given {
+    invariant is_index_of(given[..at], listed, ancestors)
+
     steps = names.parse(name) else fail UnknownName { name }
     if schema.target(steps) is none { fail UnknownName { name } }
 
-    var ancestor = ""
-    for step in steps {
-      note.ancestors.add(ancestor)
-      ancestor = names.of_step(ancestor, step)
-    }
-
-    note.listed.add(name)
+    add_ancestors(edit ancestors, steps)
+    listed.add(name)
   }
 
-  note
+  Note { is_all: false, listed, ancestors, shown: proof_only(shown) }
+}
+
+fn add_ancestors(edit ancestors: Set<Text>, steps: [Step]) {
+  claim every name in old ancestors { ancestors.has(name) }
+  claim every size in 0..steps.size { is_in(ancestors, spelled(steps[..size])) }
+  claim every name in ancestors { (old ancestors).has(name) or is_ancestor(name, steps) }
+
+  var ancestor = ""
+  for at, step in steps {
+    invariant ancestor == spelled(steps[..at])
+
+    ancestors.add(ancestor)
+    ancestor = names.of_step(ancestor, step)
+  }
 }
 
 internal fn Note.of_form(self) -> Cover {
+  claim result is not :nothing and @shown.is_cover(result, [])
+
   if @is_all { :whole } else { :part([""]) }
 }
 
-// How much was shown of what's one step further in.
-internal fn Note.enter(self, outer: Cover, step: Step) -> Cover {
+// How much was shown of what's one step further in than `path`.
+internal fn Note.enter(self, outer: Cover, step: Step, path: ProofOnly<List<Step>>) -> Cover {
+  proved require @shown.is_cover(outer, path) and is_step(step)
+  claim @shown.is_cover(result, path + [step])
+
+  proof keeps_its_answer(@shown, path, step)
   :part(parents) = outer else return outer
 
   var spellings = parents.map(parent => names.of_step(parent, step))
   if step is :row(_) { spellings += parents.map(parent => names.of_row(parent, "")) }
+  prove are_extended(spellings, parents, step)
+  proof if @shown is :only(given) {
+    narrows(given, @listed, @ancestors, parents, spellings, path, step)
+  }
+
   if spellings.any(name => @listed.has(name)) { return :whole }
 
+  spec all = spellings
   spellings.retain(name => @ancestors.has(name))
+  proof if @shown is :only(given) {
+    keeps_spellings(given, @listed, @ancestors, all, spellings, path + [step])
+  }
+
   if spellings.is_empty() { :nothing } else { :part(spellings) }
 }
 
 internal fn Note.shows(self, steps: [Step]) -> Bool {
+  proved require is_path(steps)
+  claim result == @shown.shows(steps)
+
   var cover = @of_form()
-  for step in steps { cover = @enter(cover, step) }
+  for at, step in steps {
+    invariant @shown.is_cover(cover, steps[..at])
+
+    cover = @enter(cover, step, proof_only(steps[..at]))
+  }
+
   cover is :whole
+}
+
+// Whether a cover tells how much was shown at a path.
+internal spec fn Controls.is_cover(self, cover: Cover, path: [Step]) -> Bool {
+  match cover {
+    :whole => @shows(path)
+    :nothing => not @shows_part_of(path)
+    :part(spellings) => self is :only(given)
+      and not @shows(path)
+      and (path.size == 0 or @shows_part_of(path))
+      and are_spellings(spellings, given, path)
+  }
 }

@@ -32,7 +32,8 @@ pub fn decode(schema: Schema, shown: Controls, pairs: [url.Param]) -> Submission
   note = Note.new(schema, shown)
   raw = gather(schema, note, pairs)
   var problems = List<Problem>()
-  draft = Assembly { note, raw }.record(schema.fields, "", note.of_form(), edit problems)
+  assembly = Assembly { note, raw }
+  draft = assembly.record(schema.fields, assembly.top(), edit problems)
 
   var submission = Submission { raw, draft }
   for problem in take problems { submission.add_problem(problem) }

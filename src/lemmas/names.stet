@@ -14,14 +14,14 @@ internal proof fn one_path_per_name(a: [Step], b: [Step]) {
   }
 }
 
-spec fn is_step(step: Step) -> Bool {
+internal spec fn is_step(step: Step) -> Bool {
   match step {
     :field(field) => is_word(field)
     :row(label) => is_digits(label)
   }
 }
 
-proof fn one_last_step(a: [u8], a_step: Step, b: [u8], b_step: Step) {
+internal proof fn one_last_step(a: [u8], a_step: Step, b: [u8], b_step: Step) {
   require is_step(a_step), is_step(b_step), extended(a, a_step) == extended(b, b_step)
   claim a == b and a_step == b_step
 
@@ -119,4 +119,13 @@ proof fn same_size_compares_as_text(a: [u8], b: [u8]) {
     prove if b[..n] < a[..n] { b < a }
     prove if a[..n] == b[..n] { (a < b) == (a[n] < b[n]) }
   }
+}
+
+internal proof fn parses_back(name: Str, path: [Step]) {
+  require is_path(path), path.size > 0, spelled(path) == name
+  claim parse(name) is not none and path_of(name) == path
+
+  spells_a_name(path)
+  prove parse(name) is not none
+  one_path_per_name(path_of(name), path)
 }

@@ -1,0 +1,166 @@
+// Why looking up spellings in a note's two sets finds just the names that agree with a path.
+
+part of notes
+
+spec fn is_ancestor(name: [u8], path: [Step]) -> Bool {
+  any size in 0..path.size { name == spelled(path[..size]) }
+}
+
+spec fn is_in(set: Set<Text>, name: [u8]) -> Bool {
+  any member in set { member == name }
+}
+
+spec fn is_index_of(given: [Text], listed: Set<Text>, ancestors: Set<Text>) -> Bool {
+  (every name in given {
+    path = path_of(name)
+    path.size > 0
+      and is_path(path)
+      and spelled(path) == name
+      and listed.has(name)
+      and every size in 0..path.size { is_in(ancestors, spelled(path[..size])) }
+  })
+    and (every name in listed { given.has(name) })
+    and every ancestor in ancestors {
+      any name in given { is_ancestor(ancestor, path_of(name)) }
+    }
+}
+
+// Of the given names and their ancestors, `spellings` has those that stand for the path.
+spec fn are_spellings(spellings: [Text], given: [Text], path: [Step]) -> Bool {
+  every name in given { picks_out(spellings, path_of(name), path) }
+}
+
+spec fn picks_out(spellings: [Text], listed: [Step], path: [Step]) -> Bool {
+  every size in 0..=listed.size {
+    has_name(spellings, spelled(listed[..size])) == (size == path.size and agree(listed, path))
+  }
+}
+
+spec fn has_name(spellings: [Text], name: [u8]) -> Bool {
+  any spelling in spellings { spelling == name }
+}
+
+spec fn are_extended(spellings: [Text], parents: [Text], step: Step) -> Bool {
+  (every spelling in spellings {
+    any parent in parents {
+      spelling == extended(parent, step)
+        or (step is :row(_) and spelling == extended(parent, :row("")))
+    }
+  })
+    and every parent in parents {
+      has_name(spellings, extended(parent, step))
+        and (step is :field(_) or has_name(spellings, extended(parent, :row(""))))
+    }
+}
+
+// What's inside something that was shown whole, or not at all, is the same.
+proof fn keeps_its_answer(shown: Controls, path: [Step], step: Step) {
+  claim if shown.shows(path) { shown.shows(path + [step]) }
+  claim if shown.shows_part_of(path + [step]) { shown.shows_part_of(path) }
+}
+
+proof fn picks_out_next(
+  parents: [Text],
+  spellings: [Text],
+  listed: [Step],
+  path: [Step],
+  step: Step,
+  size: Int,
+) {
+  require is_path(listed), is_step(step), 0 <= size <= listed.size
+  require picks_out(parents, listed, path), are_extended(spellings, parents, step)
+  claim has_name(spellings, spelled(listed[..size]))
+    == (size == path.size + 1 and agree(listed, path + [step]))
+
+  if size > 0 {
+    (start, last) = (spelled(listed[..size - 1]), listed[size - 1])
+    prove listed[..size][..size - 1] == listed[..size - 1]
+    prove spelled(listed[..size]) == extended(start, last)
+    prove every parent in parents {
+      if extended(parent, step) == extended(start, last) { parent == start and step == last }
+    } by {
+      names.one_last_step(parent, step, start, last)
+    }
+
+    prove every parent in parents {
+      if extended(parent, :row("")) == extended(start, last) {
+        parent == start and last == :row("")
+      }
+    } by {
+      names.one_last_step(parent, :row(""), start, last)
+    }
+
+    prove has_name(spellings, extended(start, last))
+      == (has_name(parents, start) and matches(last, step))
+    prove has_name(parents, start) == (size - 1 == path.size and agree(listed, path))
+    prove if size == path.size + 1 {
+      agree(listed, path + [step]) == (agree(listed, path) and matches(last, step))
+    }
+  }
+}
+
+proof fn narrows(
+  given: [Text],
+  listed: Set<Text>,
+  ancestors: Set<Text>,
+  parents: [Text],
+  spellings: [Text],
+  path: [Step],
+  step: Step,
+) {
+  require is_index_of(given, listed, ancestors), is_step(step)
+  require are_spellings(parents, given, path), are_extended(spellings, parents, step)
+
+  spec next = path + [step]
+  claim are_spellings(spellings, given, next)
+  claim (any spelling in spellings { listed.has(spelling) }) == any name in given {
+    path_of(name).size == next.size and agree(path_of(name), next)
+  }
+
+  claim (any spelling in spellings { ancestors.has(spelling) }) == any name in given {
+    path_of(name).size > next.size and agree(path_of(name), next)
+  }
+
+  prove every name in given {
+    every size in 0..=path_of(name).size {
+      has_name(spellings, spelled(path_of(name)[..size]))
+        == (size == next.size and agree(path_of(name), next))
+    }
+  } by {
+    picks_out_next(parents, spellings, path_of(name), path, step, size)
+  }
+
+  prove every name in given {
+    has_name(spellings, name) == (path_of(name).size == next.size and agree(path_of(name), next))
+  } by {
+    prove path_of(name)[..path_of(name).size] == path_of(name)
+  }
+}
+
+proof fn keeps_spellings(
+  given: [Text],
+  listed: Set<Text>,
+  ancestors: Set<Text>,
+  all: [Text],
+  kept: [Text],
+  path: [Step],
+) {
+  require is_index_of(given, listed, ancestors), are_spellings(all, given, path)
+  require every spelling in all { not listed.has(spelling) }
+  require kept == all.filter(spelling => ancestors.has(spelling))
+  claim are_spellings(kept, given, path)
+
+  prove every name in given {
+    every size in 0..=path_of(name).size {
+      has_name(kept, spelled(path_of(name)[..size]))
+        == has_name(all, spelled(path_of(name)[..size]))
+    }
+  } by {
+    prove path_of(name)[..path_of(name).size] == path_of(name)
+    prove if size < path_of(name).size {
+      is_in(ancestors, spelled(path_of(name)[..size]))
+    } else {
+      not has_name(all, name)
+    }
+  }
+}
