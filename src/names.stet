@@ -62,11 +62,7 @@ internal fn parse(name: Str) -> List<Step>? {
 // Labels such as 7 and 007 stay apart, since merging them would mix up two rows.
 internal fn in_order(labels: [Text]) -> List<Text> {
   claim is_permutation(result, labels)
-  claim if every label in labels { is_digits(label) } {
-    every i in 0..result.size {
-      every j in i + 1..result.size { not comes_before(result[j], result[i]) }
-    }
-  }
+  claim if are_different_numbers(labels) { are_rising(result) }
 
   sorted = labels.sorted_by(label => sort_key(label))
   prove every a in sorted {
@@ -77,6 +73,14 @@ internal fn in_order(labels: [Text]) -> List<Text> {
     compares_as_text(a, b)
   }
 
+  prove every a in sorted {
+    every b in sorted {
+      if is_digits(a) and is_digits(b) and a.size == b.size and number(a) == number(b) { a == b }
+    }
+  } by {
+    same_size_compares_as_text(a, b)
+  }
+
   sorted
 }
 
@@ -85,6 +89,18 @@ fn sort_key(label: Str) -> (Int, Str, Int) {
 }
 
 fn significant(label: Str) -> Str { label[label.skip(0, "0")..] }
+
+internal spec fn are_different_numbers(labels: [Text]) -> Bool {
+  every at, label in labels {
+    is_digits(label) and every before in 0..at { labels[before] != label }
+  }
+}
+
+internal spec fn are_rising(labels: [Text]) -> Bool {
+  every at, label in labels {
+    every before in 0..at { comes_before(labels[before], label) }
+  }
+}
 
 // The smaller number comes first, and of two that are equal, the one with fewer leading zeros.
 internal spec fn comes_before(a: Str, b: Str) -> Bool {

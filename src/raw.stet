@@ -2,7 +2,8 @@
 
 import url
 import ./formats { is_blank, read_tick }
-import ./names
+import ./forms { Form, is_in_row, sent_for }
+import ./names { Step, comes_before, is_digits, path_of, spelled }
 import ./notes { Note }
 import ./schemas { Schema }
 
@@ -16,15 +17,26 @@ pub type Raw {
 }
 
 internal fn gather(schema: Schema, note: Note, pairs: [url.Param]) -> Raw {
-  // A control has exactly the texts that were sent for it, and no other name has any.
+  spec form = Form { schema, shown: note.shown, pairs }
+  claim result.has_texts_of(form) and result.has_labels_of(form)
   claim every name: Text {
-    if accepted_steps(schema, note, name) returns steps {
-      result.texts(name) == if steps is none { [] } else { sent_for(name, pairs) }
-    }
+    result.ignored.has(name) == (not form.uses(name) and pairs.any(pair => pair.name == name))
   }
 
   var by_name = Map<Text, List<Text>>(), labels = Map<Text, Set<Text>>(), ignored = Set<Text>()
-  for pair in pairs {
+  for at, pair in pairs {
+    invariant every name: Text {
+      (by_name.get(name) else []) == if form.uses(name) { sent_for(name, pairs[..at]) } else { [] }
+    }
+
+    invariant every list: Text {
+      every label: Text {
+        has_label(labels, list, label) == any sent in pairs[..at] {
+          form.uses(sent.name) and is_in_row(path_of(sent.name), list, label)
+        }
+      }
+    }
+
     if accepted_steps(schema, note, pair.name) is some(steps) {
       by_name.get_or_insert(pair.name, []).push(pair.value)
       add_labels(edit labels, steps)
@@ -33,17 +45,33 @@ internal fn gather(schema: Schema, note: Note, pairs: [url.Param]) -> Raw {
     }
   }
 
-  var by_list = Map<Text, List<Text>>()
-  for list, found in labels { by_list[list] = names.in_order(found.keys()) }
-  Raw { by_name, by_list, ignored }
+  prove every list: Text {
+    every label: Text { has_label(labels, list, label) == form.has_row(list, label) }
+  }
+
+  Raw { by_name, by_list: ordered(labels), ignored }
 }
 
-spec fn sent_for(name: Str, pairs: [url.Param]) -> [Text] {
-  pairs.filter(pair => pair.name == name).map(pair => pair.value)
+// A control that was shown has exactly the texts that were sent for it, and no other name has any.
+internal spec fn Raw.has_texts_of(self, form: Form) -> Bool {
+  every name: Text {
+    @texts(name) == if form.uses(name) { sent_for(name, form.pairs) } else { [] }
+  }
+}
+
+// A list has the labels of just the rows that were sent, once each, in numeric order.
+internal spec fn Raw.has_labels_of(self, form: Form) -> Bool {
+  every list: Text {
+    names.are_rising(@labels(list))
+      and every label: Text { @labels(list).has(label) == form.has_row(list, label) }
+  }
 }
 
 // A control that wasn't shown is refused too, or anyone could set a field that their page left out.
-fn accepted_steps(schema: Schema, note: Note, name: Str) -> List<names.Step>? {
+fn accepted_steps(schema: Schema, note: Note, name: Str) -> List<Step>? {
+  claim (result is not none) == Form { schema, shown: note.shown, pairs: [] }.uses(name)
+  claim if result is some(path) { path == path_of(name) }
+
   steps = try names.parse(name)
   has_every_label = not steps.any(step => step is :row(""))
   if has_every_label and schema.target(steps) == :control and note.shows(steps) {
@@ -54,12 +82,49 @@ fn accepted_steps(schema: Schema, note: Note, name: Str) -> List<names.Step>? {
 }
 
 // Records each row that a control is inside, under the name of its list.
-fn add_labels(edit labels: Map<Text, Set<Text>>, steps: [names.Step]) {
+fn add_labels(edit labels: Map<Text, Set<Text>>, steps: [Step]) {
+  claim every list: Text {
+    every label: Text {
+      has_label(labels, list, label)
+        == (has_label(old labels, list, label) or is_in_row(steps, list, label))
+    }
+  }
+
   var name = ""
-  for step in steps {
+  for at, step in steps {
+    invariant name == spelled(steps[..at])
+    invariant every list: Text {
+      every label: Text {
+        has_label(labels, list, label)
+          == (has_label(old labels, list, label) or any before in 0..at {
+            steps[before] is :row(found) and found == label and spelled(steps[..before]) == list
+          })
+      }
+    }
+
     if step is :row(label) { labels.get_or_insert(name, Set()).add(label) }
     name = names.of_step(name, step)
   }
+}
+
+spec fn has_label(labels: Map<Text, Set<Text>>, list: Str, label: Str) -> Bool {
+  labels.get(list) is some(found) and found.has(label)
+}
+
+fn ordered(labels: Map<Text, Set<Text>>) -> Map<Text, List<Text>> {
+  proved require every _, found in labels {
+    every label in found { is_digits(label) }
+  }
+
+  claim every list: Text {
+    names.are_rising(result.get(list) else []) and every label: Text {
+      (result.get(list) else []).has(label) == has_label(labels, list, label)
+    }
+  }
+
+  var by_list = Map<Text, List<Text>>()
+  for list, found in labels { by_list[list] = names.in_order(found.keys()) }
+  by_list
 }
 
 // The labels of the rows that were submitted for a list, such as `items` or `items[7].parts`, in
