@@ -1,22 +1,18 @@
 // Builds the record by walking the schema and looking up each control's text. No submitted name is
 // ever copied into it.
 
-import ./controls { Control }
-import ./names { Step, is_path, is_step, spelled }
+import ./forms { Form, names_of }
+import ./names { Step, is_step, spelled }
 import ./notes { Cover, Note }
 import ./problems { Problem }
 import ./raw { Raw }
 import ./records { Member, Record, Value }
-import ./schemas { Field, Kind, are_valid, is_valid }
+import ./schemas { Field, Kind }
 
-internal data Assembly { note: read Note, raw: read Raw }
+internal data Assembly { note: read Note, raw: read Raw, form: ProofOnly<Form> }
 
 // Where something is in the form, and how much of it was shown.
 internal data Place { name: Text, cover: Cover, path: ProofOnly<List<Step>> }
-
-spec fn Assembly.has_place(self, place: Place) -> Bool {
-  place.name == spelled(place.path) and @note.shown.is_cover(place.cover, place.path)
-}
 
 internal fn Assembly.top(self) -> Place {
   claim @has_place(result) and result.path == []
@@ -38,27 +34,21 @@ fn Assembly.enter(self, outer: Place, step: Step) -> Place {
 // The record is only right if no problem was added.
 internal fn Assembly.record(
   self,
-  fields: [Field],
+  fields: List<Field>,
   place: Place,
   edit problems: List<Problem>,
 ) -> Record {
-  proved require @has_place(place) and are_valid(fields)
-  claim result.name == place.name and has_fields(result, fields)
-  claim every at, member in result.members {
-    member.name == names.of_field(place.name, fields[at].name)
-      and (member.value is :not_shown)
-        == not @note.shown.shows_part_of(place.path + [:field(fields[at].name)])
-  }
-
-  // A missing box is false if it was shown.
-  claim every at, member in result.members {
-    if @is_missing_box(fields[at].kind, member.name) { member.value is :not_shown | :bool(false) }
-  }
-
-  claim only_added_inside(place.name, old problems, problems)
+  proved require @is_at(place, :group(fields))
+  claim @form.gives_record(fields, place.path, result)
+  claim names_of(problems) == names_of(old problems) + @form.faults(fields, place.path)
+  claim has_fields(result, fields)
 
   var members = List<Member>()
-  for field in fields {
+  for at, field in fields {
+    invariant @form.gives_record(fields[..at], place.path, Record { name: place.name, members })
+    invariant names_of(problems) == names_of(old problems) + @form.faults(fields[..at], place.path)
+
+    proof forms.leads_to_field(@form, place.path, fields, field)
     inner = @enter(place, :field(field.name))
     value = @value(field.kind, inner, edit problems)
     members.push(Member { field: field.name, name: inner.name, value })
@@ -68,27 +58,14 @@ internal fn Assembly.record(
 }
 
 fn Assembly.value(self, kind: Kind, place: Place, edit problems: List<Problem>) -> Value {
-  proved require @has_place(place) and is_valid(kind)
+  proved require @is_at(place, kind) and place.path.size > 0
+  claim @form.gives_value(kind, place.path, result)
+  claim names_of(problems) == names_of(old problems) + @form.faults_of(kind, place.path)
   claim has_kind(result, kind)
-  claim (result is :not_shown) == (place.cover is :nothing)
-  claim if place.cover is :nothing { problems == old problems }
-  claim only_added_inside(place.name, old problems, problems)
-
-  // A control that was shown has the value of its own texts, or else a problem under its own name.
-  claim if place.cover is not :nothing and kind is :control(control) {
-    (control.read(@raw.texts(place.name)) returns read
-        and result == read
-        and problems == old problems)
-      or (problems.size == (old problems).size + 1
-        and problems[problems.size - 1].name == place.name)
-  }
-
-  claim if place.cover is not :nothing and @is_missing_box(kind, place.name) {
-    result is :bool(false)
-  }
 
   if place.cover is :nothing { return :not_shown }
 
+  proof finds_what_was_sent(self, place, kind)
   name = place.name
   match kind {
     :control(control) => control.read(@raw.texts(name)) catch reason {
@@ -97,46 +74,137 @@ fn Assembly.value(self, kind: Kind, place: Place, edit problems: List<Problem>) 
     }
     :group(fields) => :group(@record(fields, place, edit problems))
     :rows(fields, is_required) => {
-      rows = @rows(fields, place, edit problems)
-      if is_required and rows.is_empty() { problems.push(Problem { name, reason: :required }) }
+      rows = @rows(fields, is_required, place, edit problems)
       :rows(rows)
     }
   }
 }
 
 // A row is named by its label, and its position in the result plays no part.
-fn Assembly.rows(self, fields: [Field], list: Place, edit problems: List<Problem>) -> List<Record> {
-  proved require @has_place(list) and are_valid(fields)
-  claim every row in result { has_fields(row, fields) }
-  claim only_added_inside(list.name, old problems, problems)
-
-  // Each new problem is inside a row that was submitted and kept.
-  claim every problem in problems[(old problems).size..] {
-    any row in result { problem.name.starts_with(row.name) }
+fn Assembly.rows(
+  self,
+  fields: List<Field>,
+  is_required: Bool,
+  list: Place,
+  edit problems: List<Problem>,
+) -> List<Record> {
+  proved require @is_at(list, :rows(fields, is_required))
+  spec kept = @form.kept_labels(fields, list.path)
+  claim result.size == kept.size and every at, label in kept {
+    @form.gives_record(fields, list.path + [:row(label)], result[at])
   }
 
+  claim names_of(problems)
+    == names_of(old problems)
+      + if is_required and kept.size == 0 {
+        [spelled(list.path)]
+      } else {
+        @form.faults_in_rows(fields, list.path, kept)
+      }
+
+  claim every row in result { has_fields(row, fields) }
+
+  proof finds_what_was_sent(self, list, :rows(fields, is_required))
   var rows = List<Record>()
-  for label in @raw.labels(list.name) {
+  labels = @raw.labels(list.name)
+  spec var done: [Text] = []
+  for at, label in labels {
+    invariant done
+      == labels[..at].filter(each => @form.is_touched(fields, list.path + [:row(each)]))
+    invariant rows.size == done.size and every i, each in done {
+      @form.gives_record(fields, list.path + [:row(each)], rows[i])
+    }
+
+    invariant names_of(problems)
+      == names_of(old problems) + @form.faults_in_rows(fields, list.path, done)
+
+    proof forms.leads_to_row(@form, list.path, fields, is_required, label)
     row = @enter(list, :row(label))
-    if @is_touched(fields, row) { rows.push(@record(fields, row, edit problems)) }
+    if @is_touched(fields, row) {
+      rows.push(@record(fields, row, edit problems))
+      spec done = done + [label]
+    }
+  }
+
+  if is_required and rows.is_empty() {
+    problems.push(Problem { name: list.name, reason: :required })
   }
 
   rows
 }
 
 // Whether any control that was shown in a row or a group, at any depth, was touched.
-fn Assembly.is_touched(self, fields: [Field], outer: Place) -> Bool {
-  proved require @has_place(outer) and are_valid(fields)
+fn Assembly.is_touched(self, fields: List<Field>, outer: Place) -> Bool {
+  proved require @is_at(outer, :group(fields))
+  claim result == @form.is_touched(fields, outer.path)
 
-  fields.any(field => {
-    place = @enter(outer, :field(field.name))
-    place.cover is not :nothing and match field.kind {
-      :control(control) => control.is_touched(@raw.texts(place.name))
-      :group(inner) => @is_touched(inner, place)
-      :rows(inner, _) =>
-        @raw.labels(place.name).any(label => @is_touched(inner, @enter(place, :row(label))))
+  for field in fields {
+    proof forms.leads_to_field(@form, outer.path, fields, field)
+    if @is_changed(field.kind, @enter(outer, :field(field.name))) { return true }
+  }
+
+  false
+}
+
+fn Assembly.is_changed(self, kind: Kind, place: Place) -> Bool {
+  proved require @is_at(place, kind) and place.path.size > 0
+  claim result == @form.is_changed(kind, place.path)
+
+  if place.cover is :nothing { return false }
+
+  proof finds_what_was_sent(self, place, kind)
+  match kind {
+    :control(control) => control.is_touched(@raw.texts(place.name))
+    :group(fields) => @is_touched(fields, place)
+    :rows(fields, is_required) => {
+      for label in @raw.labels(place.name) {
+        proof forms.leads_to_row(@form, place.path, fields, is_required, label)
+        if @is_touched(fields, @enter(place, :row(label))) { return true }
+      }
+
+      false
     }
-  })
+  }
+}
+
+spec fn Assembly.has_place(self, place: Place) -> Bool {
+  place.name == spelled(place.path) and @note.shown.is_cover(place.cover, place.path)
+}
+
+internal spec fn Assembly.is_at(self, place: Place, kind: Kind) -> Bool {
+  @note.shown == @form.shown
+    and @form.shown.fits(@form.schema)
+    and @raw.has_texts_of(@form)
+    and @raw.has_labels_of(@form)
+    and @has_place(place)
+    and @form.leads_to(place.path, kind)
+}
+
+proof fn finds_what_was_sent(assembly: Assembly, place: Place, kind: Kind) {
+  spec form = assembly.form
+
+  require assembly.is_at(place, kind)
+
+  claim if kind is :control(_) and form.shown.shows_part_of(place.path) {
+    assembly.raw.texts(place.name) == form.texts(place.path)
+  }
+
+  claim assembly.raw.labels(place.name) == form.labels(place.path)
+  claim every label in form.labels(place.path) { names.is_digits(label) and label.size > 0 }
+
+  if kind is :control(_) {
+    names.parses_back(place.name, place.path)
+    forms.shows_control_whole(form, place.path)
+  }
+
+  forms.has_its_labels(form, place.path)
+  prove every label: Text {
+    assembly.raw.labels(place.name).has(label) == form.has_row(place.name, label)
+  }
+
+  prove every label in assembly.raw.labels(place.name) { form.has_row(spelled(place.path), label) }
+  prove every label in form.labels(place.path) { form.has_row(place.name, label) }
+  forms.one_rising_order(assembly.raw.labels(place.name), form.labels(place.path))
 }
 
 // A record has the schema's fields and no others, at every depth.
@@ -153,17 +221,4 @@ spec fn has_kind(value: Value, kind: Kind) -> Bool {
     :group(record) => kind is :group(fields) and has_fields(record, fields)
     :rows(rows) => kind is :rows(fields, _) and every row in rows { has_fields(row, fields) }
   }
-}
-
-// A required box is left out, since it's a problem when it's missing.
-spec fn Assembly.is_missing_box(self, kind: Kind, name: Str) -> Bool {
-  kind is :control(Control { input: :checkbox, is_required: false, .. })
-    and @raw.texts(name).is_empty()
-}
-
-// No problem was removed, and the name of each new one begins with `name`.
-spec fn only_added_inside(name: Str, before: [Problem], after: [Problem]) -> Bool {
-  after.size >= before.size
-    and after[..before.size] == before
-    and every at in before.size..after.size { after[at].name.starts_with(name) }
 }

@@ -129,18 +129,20 @@ internal spec fn Control.accepts(self, texts: [Text]) -> Bool {
 internal spec fn Input.can_read(self, texts: [Text]) -> Bool {
   match self {
     :single(format) => every text in texts {
-      is_blank(text)
-        or (format.read(text) is not none
-          and every other in texts { is_blank(other) or other == text })
+      not is_filled(text)
+        or (scalar_of(format, text) is not none
+          and every other in texts { not is_filled(other) or other == text })
     }
-    :multiple(format) => every text in texts { is_blank(text) or format.read(text) is not none }
-    :checkbox => every text in texts { read_tick(text) is not none }
+    :multiple(format) => every text in texts {
+      not is_filled(text) or scalar_of(format, text) is not none
+    }
+    :checkbox => every text in texts { tick_of(text) is not none }
   }
 }
 
 internal spec fn Input.is_answered(self, texts: [Text]) -> Bool {
   any text in texts {
-    if self is :checkbox { read_tick(text) == true } else { not is_blank(text) }
+    if self is :checkbox { tick_of(text) == true } else { is_filled(text) }
   }
 }
 
@@ -148,8 +150,9 @@ internal spec fn Input.is_answered(self, texts: [Text]) -> Bool {
 internal spec fn Input.means(self, texts: [Text], value: Value) -> Bool {
   match (self, value) {
     (:single(_), :blank) => not @is_answered(texts)
-    (:single(format), :single(scalar)) => @is_answered(texts)
-      and every text in texts { is_blank(text) or format.read(text) == some(scalar) }
+    (:single(format), :single(scalar)) => @is_answered(texts) and every text in texts {
+      not is_filled(text) or scalar_of(format, text) == some(scalar)
+    }
     (:multiple(format), :multiple(scalars)) => scalars == gathered(format, texts)
     (:checkbox, :bool(is_ticked)) => is_ticked == @is_answered(texts)
     else => false
@@ -160,8 +163,8 @@ internal spec fn Input.means(self, texts: [Text], value: Value) -> Bool {
 spec fn gathered(format: Format, texts: [Text]) -> [Scalar] {
   last = texts.last() else return []
   before = gathered(format, texts[..texts.size - 1])
-  if not is_blank(last)
-      and format.read(last) is some(scalar)
+  if is_filled(last)
+      and scalar_of(format, last) is some(scalar)
       and not (format is :choice(_) and before.has(scalar)) {
     before + [scalar]
   } else {
@@ -173,13 +176,24 @@ spec fn gathered(format: Format, texts: [Text]) -> [Scalar] {
 internal spec fn Control.is_changed(self, texts: [Text]) -> Bool {
   not @input.can_read(texts) or match @input {
     :single(format) => any text in texts {
-      not is_blank(text) and not any start in @start {
-        not is_blank(start) and format.read(start) == format.read(text)
+      is_filled(text) and not any start in @start {
+        is_filled(start) and scalar_of(format, start) == scalar_of(format, text)
       }
     }
     :multiple(format) => not is_permutation(gathered(format, texts), gathered(format, @start))
     :checkbox => @input.is_answered(texts) != @input.is_answered(@start)
   }
+}
+
+// These read one text as the code does. A proof's text may be larger than any that code can hold.
+spec fn is_filled(text: Str) -> Bool { text.size > Size.max_items() or not is_blank(text) }
+
+spec fn scalar_of(format: Format, text: Str) -> Scalar? {
+  if text.size <= Size.max_items() { format.read(text) } else { none }
+}
+
+spec fn tick_of(text: Str) -> Bool? {
+  if text.size <= Size.max_items() { read_tick(text) } else { none }
 }
 
 // Lists of one size have no room to differ, once each item of the first is as often in both.

@@ -35,9 +35,11 @@ internal fn parse(name: Str) -> List<Step>? {
   claim (result is not none) == is_name(name)
   claim if result is some(path) { path.size > 0 and is_path(path) and spelled(path) == name }
 
+  proof parts_fit(name)
   var steps = List<Step>()
   for part in name.split('.') {
     invariant is_path(steps)
+    invariant steps.size + _rest.remaining().sum(rest => rest.size) <= name.size
     invariant _rest.remaining().size <= name.parts('.').size
     invariant (steps.size == 0) == (_rest.remaining().size == name.parts('.').size)
     invariant spelled(steps)
@@ -125,7 +127,10 @@ internal spec fn extended(parent: [u8], step: Step) -> [u8] {
   }
 }
 
-internal spec fn path_of(name: Str) -> [Step] { parse(name) else [] }
+// The path that has this name, or an empty one if it isn't a name.
+internal spec fn path_of(name: Str) -> [Step] {
+  if name.size <= Size.max_items() and parse(name) is some(path) { path } else { [] }
+}
 
 // A row comes straight after the field that is its list.
 internal spec fn is_path(path: [Step]) -> Bool {

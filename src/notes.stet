@@ -24,7 +24,7 @@ internal spec fn Controls.shows_part_of(self, path: [Step]) -> Bool {
 }
 
 // Whether the two take the same steps until one of them ends. In a note, `[]` is any row.
-spec fn agree(listed: [Step], path: [Step]) -> Bool {
+internal spec fn agree(listed: [Step], path: [Step]) -> Bool {
   every at in 0..min(listed.size, path.size) { matches(listed[at], path[at]) }
 }
 
@@ -36,7 +36,7 @@ spec fn matches(listed: Step, step: Step) -> Bool {
 internal spec fn Controls.fits(self, schema: Schema) -> Bool {
   :only(listed) = self else return true
   every name in listed {
-    names.parse(name) is some(path) and schema.kind_at(path) is not none
+    path_of(name).size > 0 and schema.kind_at(path_of(name)) is not none
   }
 }
 

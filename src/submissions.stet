@@ -6,6 +6,7 @@ import url
 import ./as_json { Document }
 import ./assembly { Assembly, has_fields }
 import ./defaults
+import ./forms { Form, names_of }
 import ./names
 import ./notes { Controls, Note, UnknownName }
 import ./problems { Problem, Reason }
@@ -32,7 +33,7 @@ pub fn decode(schema: Schema, shown: Controls, pairs: [url.Param]) -> Submission
   note = Note.new(schema, shown)
   raw = gather(schema, note, pairs)
   var problems = List<Problem>()
-  assembly = Assembly { note, raw }
+  assembly = Assembly { note, raw, form: proof_only(Form { schema, shown, pairs }) }
   draft = assembly.record(schema.fields, assembly.top(), edit problems)
 
   var submission = Submission { raw, draft }

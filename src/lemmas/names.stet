@@ -122,10 +122,27 @@ proof fn same_size_compares_as_text(a: [u8], b: [u8]) {
 }
 
 internal proof fn parses_back(name: Str, path: [Step]) {
-  require is_path(path), path.size > 0, spelled(path) == name
-  claim parse(name) is not none and path_of(name) == path
+  require is_path(path), path.size > 0, spelled(path) == name, name.size <= Size.max_items()
+  claim path_of(name) == path
 
   spells_a_name(path)
   prove parse(name) is not none
   one_path_per_name(path_of(name), path)
 }
+
+internal proof fn never_ties(a: Str, b: Str) {
+  require is_digits(a), is_digits(b)
+  claim a == b or comes_before(a, b) or comes_before(b, a)
+
+  if a.size == b.size { same_size_compares_as_text(a, b) }
+}
+
+// This bounds the list that `parse` builds, which shows that it returns.
+proof fn parts_fit(name: [u8]) {
+  claim name.parts('.').sum(part => part.size) <= name.size
+
+  parts_rejoin(name, name.parts('.'), ".")
+  joined_size(name.parts('.'))
+}
+
+proof fn joined_size(parts: [[u8]]) { claim parts.sum(part => part.size) <= parts.join(".").size }

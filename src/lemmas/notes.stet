@@ -130,6 +130,14 @@ proof fn narrows(
     picks_out_next(parents, spellings, path_of(name), path, step, size)
   }
 
+  // This step keeps the search short.
+  prove every name in given {
+    if path_of(name).size > next.size and agree(path_of(name), next) {
+      has_name(spellings, spelled(path_of(name)[..next.size]))
+        and is_in(ancestors, spelled(path_of(name)[..next.size]))
+    }
+  }
+
   prove every name in given {
     has_name(spellings, name) == (path_of(name).size == next.size and agree(path_of(name), next))
   } by {
