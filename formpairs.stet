@@ -42,5 +42,7 @@ pub type UnknownName = notes.UnknownName
 // It fails only if `shown` has a name that the schema doesn't. What's wrong with the form itself is
 // in the submission's `problems`.
 pub fn decode(schema: Schema, shown: Controls, pairs: [Pair]) -> Submission fails UnknownName {
+  claim same as submissions.decode
+
   submissions.decode(schema, shown, pairs)
 }

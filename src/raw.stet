@@ -18,10 +18,7 @@ pub type Raw {
 
 internal fn gather(schema: Schema, note: Note, pairs: [url.Param]) -> Raw {
   spec form = Form { schema, shown: note.shown, pairs }
-  claim result.has_texts_of(form) and result.has_labels_of(form)
-  claim every name: Text {
-    result.ignored.has(name) == (not form.uses(name) and pairs.any(pair => pair.name == name))
-  }
+  claim result.is_of(form)
 
   var by_name = Map<Text, List<Text>>(), labels = Map<Text, Set<Text>>(), ignored = Set<Text>()
   for at, pair in pairs {
@@ -50,6 +47,12 @@ internal fn gather(schema: Schema, note: Note, pairs: [url.Param]) -> Raw {
   }
 
   Raw { by_name, by_list: ordered(labels), ignored }
+}
+
+internal spec fn Raw.is_of(self, form: Form) -> Bool {
+  @has_texts_of(form) and @has_labels_of(form) and every name: Text {
+    @ignored.has(name) == (not form.uses(name) and form.pairs.any(pair => pair.name == name))
+  }
 }
 
 // A control that was shown has exactly the texts that were sent for it, and no other name has any.
@@ -137,6 +140,9 @@ pub fn Raw.texts(self, name: Str) -> [Text] { @by_name.get(name) else [] }
 // What to put back in an input: the text that its value is read from, or else any spaces that
 // were typed.
 pub fn Raw.text(self, name: Str) -> Str {
+  claim if @texts(name).is_empty() { result == "" } else { @texts(name).has(result) }
+  claim is_blank(result) == @texts(name).all(is_blank)
+
   texts = @texts(name)
   texts.first_where(text => not is_blank(text)) else texts.max_by(text => text.size) else ""
 }

@@ -26,8 +26,24 @@ pub type Submission {
   // This has a blank wherever there's a problem, so it's never given out while there is one.
   draft: Record,
 }
+  // Each problem's message is under its name, in order.
+  claim every name: Text {
+    (@messages_by_name.get(name) else []) == messages_in(@problems, name)
+  }
+
+spec fn messages_in(problems: [Problem], name: Str) -> [Text] {
+  problems.filter(problem => problem.name == name).map(problem => problem.reason.message())
+}
 
 pub fn decode(schema: Schema, shown: Controls, pairs: [url.Param]) -> Submission fails UnknownName {
+  spec form = Form { schema, shown, pairs }
+  claim succeeds == shown.fits(schema)
+  claim if succeeds { result.raw.is_of(form) }
+  claim if succeeds { names_of(result.problems) == form.faults(schema.fields, []) }
+  claim if succeeds and result.record() is some(record) {
+    form.gives_record(schema.fields, [], record)
+  }
+
   claim if succeeds and result.record() is some(record) { has_fields(record, schema.fields) }
 
   note = Note.new(schema, shown)
@@ -42,12 +58,19 @@ pub fn decode(schema: Schema, shown: Controls, pairs: [url.Param]) -> Submission
 }
 
 fn Submission.add_problem(edit self, take problem: Problem) {
+  claim @problems == old @problems + [old problem]
+  claim identical(@raw, old @raw) and identical(@draft, old @draft)
+
   @messages_by_name.get_or_insert(problem.name, []).push(problem.reason.message())
   @problems.push(problem)
 }
 
 // What to say beside a control, a row or a list, by the name that the form gave it.
-pub fn Submission.messages(self, name: Str) -> [Text] { @messages_by_name.get(name) else [] }
+pub fn Submission.messages(self, name: Str) -> [Text] {
+  claim result == messages_in(@problems, name)
+
+  @messages_by_name.get(name) else []
+}
 
 // Returns none if the form has any problem.
 pub fn Submission.record(self) -> read Record? {
@@ -58,7 +81,11 @@ pub fn Submission.record(self) -> read Record? {
 
 // The record as JSON, or none if the form has any problem. What wasn't shown is left out, and what
 // was left blank is null.
-pub fn Submission.json(self) -> Text? { Document.of(try @record()).text }
+pub fn Submission.json(self) -> Text? {
+  claim (result is none) == (@problems.size > 0)
+
+  Document.of(try @record()).text
+}
 
 // Reads the record as a type of your own, or returns none if the form has any problem. If your type
 // refuses a value, as a `where` may, the first such refusal is added to `problems`.
@@ -69,6 +96,10 @@ pub fn Submission.json(self) -> Text? { Document.of(try @record()).text }
 // It fails if your type has such a default, lacks a field that was shown, or needs one that wasn't,
 // since no change to the form could mend that.
 pub fn Submission.to<T: Json + Owned>(edit self) -> T? fails json.Error {
+  claim if succeeds { (result is none) == (@problems.size > 0) }
+  claim if fails or old @problems.size > 0 { @problems == old @problems }
+  claim identical(@raw, old @raw)
+
   record = try @record()
   if defaults.find_unticked(format.layout<T, json.Format>, record) is some(path) {
     reason: LogLine =
@@ -107,6 +138,13 @@ fn problem_of(error: json.Error, document: Document) -> Problem? {
 // `items[0].qty` is in the first row that was kept, and the problem gets that row's label. An empty
 // path means the whole form. It fails if the record has nothing there.
 pub fn Submission.reject(edit self, path: Str, message: Str) fails UnknownName {
+  claim if fails { @problems == old @problems }
+  claim if succeeds {
+    @problems.size == old @problems.size + 1 and (old @problems).is_prefix_of(@problems)
+  }
+
+  claim identical(@raw, old @raw)
+
   name = @submitted_name(path) else fail UnknownName { name: path }
   @add_problem(Problem { name, reason: :refused(message) })
 }
