@@ -10,6 +10,7 @@ import ./forms { Form, names_of }
 import ./names
 import ./notes { Controls, Note, UnknownName }
 import ./problems { Problem, Reason }
+import ./promises { hides_no_mistake, invents_nothing, loses_nothing, points_to_my_form }
 import ./raw { Raw, gather }
 import ./records { Record }
 import ./schemas { Schema }
@@ -46,11 +47,31 @@ pub fn decode(schema: Schema, shown: Controls, pairs: [url.Param]) -> Submission
 
   claim if succeeds and result.record() is some(record) { has_fields(record, schema.fields) }
 
+  // These follow from the claims above, and are worded without the rules that those restate.
+  claim if succeeds and result.record() is some(record) {
+    every name: Text { invents_nothing(form, record, name) }
+  }
+
+  claim if succeeds and result.record() is some(record) {
+    every pair in pairs { loses_nothing(form, record, pair.name) }
+  }
+
+  claim if succeeds {
+    every pair in pairs { hides_no_mistake(form, result.problems, pair.name) }
+  }
+
+  claim if succeeds {
+    every problem in result.problems { points_to_my_form(form, problem.name) }
+  }
+
   note = Note.new(schema, shown)
   raw = gather(schema, note, pairs)
   var problems = List<Problem>()
-  assembly = Assembly { note, raw, form: proof_only(Form { schema, shown, pairs }) }
+  assembly = Assembly { note, raw, form: proof_only(form) }
   draft = assembly.record(schema.fields, assembly.top(), edit problems)
+
+  proof promises.problems_keep_them(form, problems)
+  proof if problems.is_empty() { promises.record_keeps_them(form, draft) }
 
   var submission = Submission { raw, draft }
   for problem in take problems { submission.add_problem(problem) }

@@ -54,7 +54,7 @@ spec fn are_extended(spellings: [Text], parents: [Text], step: Step) -> Bool {
 }
 
 // What's inside something that was shown whole, or not at all, is the same.
-proof fn keeps_its_answer(shown: Controls, path: [Step], step: Step) {
+internal proof fn keeps_its_answer(shown: Controls, path: [Step], step: Step) {
   claim if shown.shows(path) { shown.shows(path + [step]) }
   claim if shown.shows_part_of(path + [step]) { shown.shows_part_of(path) }
 }
