@@ -45,7 +45,6 @@ internal fn Assembly.record(
 
   var members = List<Member>()
   for at, field in fields {
-    invariant @form.gives_record(fields[..at], place.path, Record { name: place.name, members })
     invariant names_of(problems) == names_of(old problems) + @form.faults(fields[..at], place.path)
 
     proof forms.leads_to_field(@form, place.path, fields, field)
@@ -73,10 +72,7 @@ fn Assembly.value(self, kind: Kind, place: Place, edit problems: List<Problem>) 
       :blank
     }
     :group(fields) => :group(@record(fields, place, edit problems))
-    :rows(fields, is_required) => {
-      rows = @rows(fields, is_required, place, edit problems)
-      :rows(rows)
-    }
+    :rows(fields, is_required) => @rows(fields, is_required, place, edit problems)
   }
 }
 
@@ -87,42 +83,32 @@ fn Assembly.rows(
   is_required: Bool,
   list: Place,
   edit problems: List<Problem>,
-) -> List<Record> {
-  proved require @is_at(list, :rows(fields, is_required))
-  spec kept = @form.kept_labels(fields, list.path)
-  claim result.size == kept.size and every at, label in kept {
-    @form.gives_record(fields, list.path + [:row(label)], result[at])
-  }
+) -> Value {
+  spec kind = Kind.rows(fields, is_required)
+  proved require @is_at(list, kind) and @form.shown.shows_part_of(list.path)
+  claim @form.gives_value(kind, list.path, result)
+  claim names_of(problems) == names_of(old problems) + @form.faults_of(kind, list.path)
+  claim has_kind(result, kind)
 
-  claim names_of(problems)
-    == names_of(old problems)
-      + if is_required and kept.size == 0 {
-        [spelled(list.path)]
-      } else {
-        @form.faults_in_rows(fields, list.path, kept)
-      }
-
-  claim every row in result { has_fields(row, fields) }
-
-  proof finds_what_was_sent(self, list, :rows(fields, is_required))
+  proof finds_what_was_sent(self, list, kind)
   var rows = List<Record>()
   labels = @raw.labels(list.name)
-  spec var done: [Text] = []
+  spec var kept: [Text] = []
   for at, label in labels {
-    invariant done
+    invariant kept
       == labels[..at].filter(each => @form.is_touched(fields, list.path + [:row(each)]))
-    invariant rows.size == done.size and every i, each in done {
+    invariant rows.size == kept.size and every i, each in kept {
       @form.gives_record(fields, list.path + [:row(each)], rows[i])
     }
 
     invariant names_of(problems)
-      == names_of(old problems) + @form.faults_in_rows(fields, list.path, done)
+      == names_of(old problems) + @form.faults_in_rows(fields, list.path, kept)
 
     proof forms.leads_to_row(@form, list.path, fields, is_required, label)
     row = @enter(list, :row(label))
     if @is_touched(fields, row) {
       rows.push(@record(fields, row, edit problems))
-      spec done = done + [label]
+      spec kept = kept + [label]
     }
   }
 
@@ -130,7 +116,7 @@ fn Assembly.rows(
     problems.push(Problem { name: list.name, reason: :required })
   }
 
-  rows
+  :rows(rows)
 }
 
 // Whether any control that was shown in a row or a group, at any depth, was touched.
@@ -198,12 +184,7 @@ proof fn finds_what_was_sent(assembly: Assembly, place: Place, kind: Kind) {
   }
 
   forms.has_its_labels(form, place.path)
-  prove every label: Text {
-    assembly.raw.labels(place.name).has(label) == form.has_row(place.name, label)
-  }
 
-  prove every label in assembly.raw.labels(place.name) { form.has_row(spelled(place.path), label) }
-  prove every label in form.labels(place.path) { form.has_row(place.name, label) }
   forms.one_rising_order(assembly.raw.labels(place.name), form.labels(place.path))
 }
 

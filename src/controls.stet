@@ -104,9 +104,7 @@ fn read_multiple(format: Format, texts: [Text]) -> List<Scalar> fails Reason {
   claim if succeeds { result == gathered(format, texts) }
 
   var scalars = List<Scalar>()
-  for at, text in texts {
-    invariant scalars == gathered(format, texts[..at])
-
+  for text in texts {
     if is_blank(text) { continue }
     scalar = format.read(text) else fail Reason.malformed(format)
     if not (format is :choice(_) and scalars.has(scalar)) { scalars.push(scalar) }
@@ -207,7 +205,5 @@ proof fn same_counts_suffice(left: [Scalar], right: [Scalar]) {
   if left.last() is some(last) and right.find(last) is some(at) {
     (shorter, rest) = (left[..left.size - 1], right.without(at))
     same_counts_suffice(shorter, rest)
-    prove every x in left + right { left.count_of(x) == shorter.count_of(x) + Int(x == last) }
-    prove every x in left + right { right.count_of(x) == rest.count_of(x) + Int(x == last) }
   }
 }

@@ -45,6 +45,7 @@ internal fn parse(name: Str) -> List<Step>? {
     invariant spelled(steps)
       == name.parts('.')[..name.parts('.').size - _rest.remaining().size].join(".")
 
+    spec before = spelled(steps)
     (field, bracketed) = part.cut('[')
     if not is_field_name(field) { return none }
     steps.push(:field(field))
@@ -54,6 +55,9 @@ internal fn parse(name: Str) -> List<Step>? {
       if not label.bytes.all(byte => byte.is_digit()) { return none }
       steps.push(:row(label))
     }
+
+    // The steps that were just added spell this part.
+    prove spelled(steps) == extended(before, :field(part))
   }
 
   proof parts_rejoin(name, name.parts('.'), ".")

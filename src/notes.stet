@@ -107,12 +107,10 @@ internal fn Note.enter(self, outer: Cover, step: Step, path: ProofOnly<List<Step
   proved require @shown.is_cover(outer, path) and is_step(step)
   claim @shown.is_cover(result, path + [step])
 
-  proof keeps_its_answer(@shown, path, step)
   :part(parents) = outer else return outer
 
   var spellings = parents.map(parent => names.of_step(parent, step))
   if step is :row(_) { spellings += parents.map(parent => names.of_row(parent, "")) }
-  prove are_extended(spellings, parents, step)
   proof if @shown is :only(given) {
     narrows(given, @listed, @ancestors, parents, spellings, path, step)
   }
@@ -133,11 +131,7 @@ internal fn Note.shows(self, steps: [Step]) -> Bool {
   claim result == @shown.shows(steps)
 
   var cover = @of_form()
-  for at, step in steps {
-    invariant @shown.is_cover(cover, steps[..at])
-
-    cover = @enter(cover, step, proof_only(steps[..at]))
-  }
+  for at, step in steps { cover = @enter(cover, step, proof_only(steps[..at])) }
 
   cover is :whole
 }

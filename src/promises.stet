@@ -6,7 +6,6 @@ part lemmas/promises
 import url
 import ./forms { Form, has_labels, names_of, sent_for }
 import ./names { Step, is_path, path_of, spelled }
-import ./notes
 import ./problems { Problem }
 import ./records { Record, Value }
 import ./schemas { Field, Kind, follows_in_two_parts, kind_in, step_into }

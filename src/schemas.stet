@@ -84,7 +84,6 @@ fn check_fields(fields: [Field], parent: Str) fails BadSchema {
 
   var seen = Set<Str>()
   for at, field in fields {
-    invariant are_valid(fields[..at])
     invariant every earlier in fields[..at] { seen.has(earlier.name) }
     invariant every known in seen {
       any earlier in fields[..at] { earlier.name == known }
@@ -172,7 +171,6 @@ internal proof fn follows_in_two_parts(outer: Kind, start: [Step], rest: [Step])
   decreases start.size
 
   if start.first() is some(first) and step_into(outer, first) is some(inner) {
-    prove (start + rest)[1..] == start[1..] + rest
     follows_in_two_parts(inner, start[1..], rest)
   }
 }

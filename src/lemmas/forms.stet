@@ -22,10 +22,26 @@ internal proof fn has_its_labels(form: Form, list: [Step]) {
     finds_label(path_of(pair.name), spelled(list), label)
   }
 
-  sent = form.pairs
-    .filter(pair => form.uses(pair.name))
-    .flat_map(pair => labels_in(path_of(pair.name), spelled(list)))
-  prove every label: Text { sent.has(label) == form.has_row(spelled(list), label) }
+  used = form.pairs.filter(pair => form.uses(pair.name))
+  sent = used.flat_map(pair => labels_in(path_of(pair.name), spelled(list)))
+
+  // This step keeps the search short.
+  prove every pair in used {
+    every label: Text {
+      if labels_in(path_of(pair.name), spelled(list)).has(label) {
+        form.has_row(spelled(list), label)
+      }
+    }
+  }
+
+  prove every label: Text {
+    if sent.has(label) { form.has_row(spelled(list), label) }
+  }
+
+  prove every label: Text {
+    if form.has_row(spelled(list), label) { sent.has(label) }
+  }
+
   prove every label in sent { label.size <= Size.max_items() }
   prove every label in sent { form.has_row(spelled(list), label) }
   prove every label in sent { is_digits(label) and label.size > 0 } by {
@@ -38,12 +54,6 @@ internal proof fn has_its_labels(form: Form, list: [Step]) {
 proof fn row_has_digits(form: Form, list: [u8], label: [u8]) {
   require form.has_row(list, label)
   claim is_digits(label) and label.size > 0
-
-  prove every pair in form.pairs {
-    every step in path_of(pair.name) {
-      if form.uses(pair.name) and step is :row(found) { is_digits(found) and found.size > 0 }
-    }
-  }
 }
 
 proof fn finds_label(path: [Step], list: [u8], label: Text) {
@@ -53,7 +63,6 @@ proof fn finds_label(path: [Step], list: [u8], label: Text) {
   if path.size > 0 {
     start = path[..path.size - 1]
     finds_label(start, list, label)
-    prove every at in 0..start.size { start[..at] == path[..at] }
   }
 }
 
@@ -81,10 +90,7 @@ internal proof fn one_rising_order(a: [Text], b: [Text]) {
   claim a == b
   decreases a.size
 
-  if a.size > 0 and b.size > 0 {
-    prove a[a.size - 1] == b[b.size - 1]
-    one_rising_order(a[..a.size - 1], b[..b.size - 1])
-  }
+  if a.size > 0 and b.size > 0 { one_rising_order(a[..a.size - 1], b[..b.size - 1]) }
 }
 
 // Whether a submitted name could lead along this path, to something of this kind.
@@ -99,8 +105,6 @@ internal spec fn Form.leads_to(self, path: [Step], kind: Kind) -> Bool {
 internal proof fn leads_to_field(form: Form, path: [Step], fields: List<Field>, field: Field) {
   require form.leads_to(path, :group(fields)), any other in fields { identical(other, field) }
   claim is_word(field.name) and form.leads_to(path + [:field(field.name)], field.kind)
-
-  prove identical(step_into(:group(fields), :field(field.name)), some(field.kind))
 
   follows_in_two_parts(:group(form.schema.fields), path, [:field(field.name)])
 }
@@ -140,7 +144,6 @@ proof fn ends_by_the_control(outer: Kind, listed: [Step], path: [Step]) {
   decreases path.size
 
   if listed.size > 0 and path.size > 0 and step_into(outer, path[0]) is some(inner) {
-    prove identical(step_into(outer, listed[0]), some(inner))
     ends_by_the_control(inner, listed[1..], path[1..])
   }
 }

@@ -9,6 +9,8 @@ internal proof fn one_path_per_name(a: [Step], b: [Step]) {
 
   if a.size > 0 and b.size > 0 {
     (a_start, b_start) = (a[..a.size - 1], b[..b.size - 1])
+
+    // A name shows where its last step begins.
     one_last_step(spelled(a_start), a[a.size - 1], spelled(b_start), b[b.size - 1])
     one_path_per_name(a_start, b_start)
   }
@@ -21,28 +23,9 @@ internal spec fn is_step(step: Step) -> Bool {
   }
 }
 
-internal proof fn one_last_step(a: [u8], a_step: Step, b: [u8], b_step: Step) {
+proof fn one_last_step(a: [u8], a_step: Step, b: [u8], b_step: Step) {
   require is_step(a_step), is_step(b_step), extended(a, a_step) == extended(b, b_step)
   claim a == b and a_step == b_step
-
-  name = extended(a, a_step)
-  match (a_step, b_step) {
-    (:field(x), :field(y)) => {
-      if a.size > 0 { prove name[a.size] == '.' }
-      if b.size > 0 { prove name[b.size] == '.' }
-      prove name[name.size - x.size..] == x.bytes and name[name.size - y.size..] == y.bytes
-      prove x.size == y.size
-    }
-    (:row(x), :row(y)) => {
-      prove name[a.size] == '[' and name[b.size] == '['
-      prove name[a.size + 1..name.size - 1] == x.bytes
-        and name[b.size + 1..name.size - 1] == y.bytes
-      prove a.size == b.size
-    }
-    (:field(x), :row(_)) | (:row(_), :field(x)) => {
-      prove name[name.size - 1] == ']' and name[name.size - 1] == x[x.size - 1]
-    }
-  }
 }
 
 internal proof fn spells_a_name(path: [Step]) {
@@ -54,8 +37,6 @@ internal proof fn spells_a_name(path: [Step]) {
     :field(field) => {
       start = path[..path.size - 1]
       if start.size > 0 { spells_a_name(start) }
-      parts_join(spelled(start), '.', field.bytes)
-      prove is_part(field.bytes)
     }
     :row(label) => if path[path.size - 2] is :field(field) {
       start = path[..path.size - 2]
@@ -79,10 +60,8 @@ proof fn compares_as_text(a: Str, b: Str) {
   (x, y) = (significant(a).bytes, significant(b).bytes)
   zeros_add_nothing(a, a.size - x.size)
   zeros_add_nothing(b, b.size - y.size)
-  prove number(x) == number(a) and number(y) == number(b)
   if x.size > y.size { longer_is_larger(y, x) }
   if x.size == y.size { same_size_compares_as_text(x, y) }
-  if x.size < y.size { longer_is_larger(x, y) }
 }
 
 proof fn zeros_add_nothing(digits: [u8], zeros: Int) {
@@ -115,9 +94,6 @@ proof fn same_size_compares_as_text(a: [u8], b: [u8]) {
     same_size_compares_as_text(a[..n], b[..n])
     same_size_compares_as_text(b[..n], a[..n])
     prove a == a[..n] + [a[n]] and b == b[..n] + [b[n]]
-    prove if a[..n] < b[..n] { a < b }
-    prove if b[..n] < a[..n] { b < a }
-    prove if a[..n] == b[..n] { (a < b) == (a[n] < b[n]) }
   }
 }
 
@@ -126,23 +102,13 @@ internal proof fn parses_back(name: Str, path: [Step]) {
   claim path_of(name) == path
 
   spells_a_name(path)
-  prove parse(name) is not none
   one_path_per_name(path_of(name), path)
 }
 
 internal proof fn never_ties(a: Str, b: Str) {
   require is_digits(a), is_digits(b)
   claim a == b or comes_before(a, b) or comes_before(b, a)
-
-  if a.size == b.size { same_size_compares_as_text(a, b) }
 }
 
 // This bounds the list that `parse` builds, which shows that it returns.
-proof fn parts_fit(name: [u8]) {
-  claim name.parts('.').sum(part => part.size) <= name.size
-
-  parts_rejoin(name, name.parts('.'), ".")
-  joined_size(name.parts('.'))
-}
-
-proof fn joined_size(parts: [[u8]]) { claim parts.sum(part => part.size) <= parts.join(".").size }
+proof fn parts_fit(name: [u8]) { claim name.parts('.').sum(part => part.size) <= name.size }

@@ -53,12 +53,6 @@ spec fn are_extended(spellings: [Text], parents: [Text], step: Step) -> Bool {
     }
 }
 
-// What's inside something that was shown whole, or not at all, is the same.
-internal proof fn keeps_its_answer(shown: Controls, path: [Step], step: Step) {
-  claim if shown.shows(path) { shown.shows(path + [step]) }
-  claim if shown.shows_part_of(path + [step]) { shown.shows_part_of(path) }
-}
-
 proof fn picks_out_next(
   parents: [Text],
   spellings: [Text],
@@ -74,27 +68,8 @@ proof fn picks_out_next(
 
   if size > 0 {
     (start, last) = (spelled(listed[..size - 1]), listed[size - 1])
-    prove listed[..size][..size - 1] == listed[..size - 1]
-    prove spelled(listed[..size]) == extended(start, last)
     prove every parent in parents {
       if extended(parent, step) == extended(start, last) { parent == start and step == last }
-    } by {
-      names.one_last_step(parent, step, start, last)
-    }
-
-    prove every parent in parents {
-      if extended(parent, :row("")) == extended(start, last) {
-        parent == start and last == :row("")
-      }
-    } by {
-      names.one_last_step(parent, :row(""), start, last)
-    }
-
-    prove has_name(spellings, extended(start, last))
-      == (has_name(parents, start) and matches(last, step))
-    prove has_name(parents, start) == (size - 1 == path.size and agree(listed, path))
-    prove if size == path.size + 1 {
-      agree(listed, path + [step]) == (agree(listed, path) and matches(last, step))
     }
   }
 }
@@ -162,13 +137,6 @@ proof fn keeps_spellings(
     every size in 0..=path_of(name).size {
       has_name(kept, spelled(path_of(name)[..size]))
         == has_name(all, spelled(path_of(name)[..size]))
-    }
-  } by {
-    prove path_of(name)[..path_of(name).size] == path_of(name)
-    prove if size < path_of(name).size {
-      is_in(ancestors, spelled(path_of(name)[..size]))
-    } else {
-      not has_name(all, name)
     }
   }
 }

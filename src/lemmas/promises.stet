@@ -37,13 +37,11 @@ internal proof fn problems_keep_them(form: Form, problems: [Problem]) {
         and kind_of(form, path) is :control(control)
         and not control.input.can_read(sent_for(pair.name, form.pairs)) {
       changed_control_is_reached(form, pair)
-      prove faults_at(form, path) == [pair.name.bytes]
       reports_what_is_reached(form, path, pair.name)
     }
   }
 
   prove every problem in problems { points_to_my_form(form, problem.name) } by {
-    prove names_of(problems).has(problem.name.bytes)
     fields_point_to_form(form, form.schema.fields, [], problem.name)
   }
 }
@@ -93,8 +91,6 @@ proof fn reached_is_in_schema(form: Form, path: [Step]) {
   if path.last() is some(last) {
     start = path[..path.size - 1]
     reached_is_in_schema(form, start)
-    prove path == start + [last]
-    prove every at in 0..start.size { start[..at] == path[..at] }
     match (kind_of(form, start), last) {
       (:group(fields), :field(name)) => if fields.first_where(field => field.name == name)
           is some(field) {
@@ -119,7 +115,6 @@ proof fn finds_just_what_is_reached(form: Form, record: Record, path: [Step]) {
   if path.last() is some(last) {
     start = path[..path.size - 1]
     finds_just_what_is_reached(form, record, start)
-    prove path == start + [last]
     if value_at(record, start) is some(outer) {
       reached_is_in_schema(form, start)
       match (kind_of(form, start), outer, last) {
@@ -140,14 +135,8 @@ proof fn finds_member(form: Form, fields: List<Field>, start: [Step], record: Re
   claim (found is not none) == any field in fields { field.name == name }
   claim if found is some(member) { gives(form, start + [:field(name)], member.value) }
 
-  prove every at, field in fields { record.members[at].field == field.name }
   if record.members.find_where(member => member.field == name) is some(at) {
     forms.leads_to_field(form, start, fields, fields[at])
-    prove form.gives_value(
-      fields[at].kind,
-      start + [:field(fields[at].name)],
-      record.members[at].value,
-    )
   }
 }
 
@@ -170,12 +159,8 @@ proof fn finds_row(
   kept = form.kept_labels(fields, start)
   forms.has_its_labels(form, start)
   prove every at, other in kept { rows[at].name == names.extended(spelled(start), :row(other)) }
-  prove spelled(start + [:row(label)]) == names.extended(spelled(start), :row(label))
   if rows.find_where(row => row.name == spelled(start + [:row(label)])) is some(at) {
-    prove form.labels(start).has(kept[at])
-    names.one_last_step(spelled(start), :row(kept[at]), spelled(start), :row(label))
     forms.leads_to_row(form, start, fields, is_required, label)
-    prove form.gives_record(fields, start + [:row(kept[at])], rows[at])
   }
 }
 
@@ -201,7 +186,6 @@ proof fn reports_what_is_reached(form: Form, path: [Step], name: [u8]) {
       (:rows(fields, is_required), :row(label)) => {
         forms.leads_to_row(form, start, fields, is_required, label)
         faults_of_each_row(form, fields, start, form.kept_labels(fields, start), name)
-        prove form.faults_in_rows(fields, start, form.kept_labels(fields, start)).has(name)
       }
       else => {}
     }
@@ -238,10 +222,7 @@ proof fn change_is_reached(form: Form, path: [Step]) {
   if path.last() is some(last) {
     start = path[..path.size - 1]
     prove path == start + [last]
-    prove every at in 0..start.size { start[..at] == path[..at] }
     follows_in_two_parts(:group(form.schema.fields), start, [last])
-    prove identical(form.schema.kind_at(path), step_into(kind_of(form, start), last))
-    notes.keeps_its_answer(form.shown, start, last)
     match (kind_of(form, start), last) {
       (:group(fields), :field(name)) => if fields.first_where(field => field.name == name)
           is some(field) {
@@ -250,8 +231,6 @@ proof fn change_is_reached(form: Form, path: [Step]) {
       }
       (:rows(fields, _), :row(label)) => {
         forms.has_its_labels(form, start)
-        prove form.has_row(spelled(start), label)
-        prove form.labels(start).has(label) and form.is_touched(fields, start + [:row(label)])
         prove form.kept_labels(fields, start).has(label)
       }
       else => {}
@@ -274,11 +253,6 @@ proof fn changed_control_is_reached(form: Form, pair: url.Param) {
   }
 
   follows_in_two_parts(:group(form.schema.fields), path[..path.size - 1], [path[path.size - 1]])
-  prove path[..path.size - 1] + [path[path.size - 1]] == path
-  prove not is_record_path(path)
-  prove every at, step in path {
-    if step is :row(label) { forms.is_in_row(path, spelled(path[..at]), label) }
-  }
 
   if kind_of(form, path) is :control(control) and control.is_changed(form.texts(path)) {
     change_is_reached(form, path)
@@ -295,7 +269,6 @@ proof fn fields_point_to_form(form: Form, fields: List<Field>, path: [Step], nam
     }
   } by {
     forms.leads_to_field(form, path, fields, field)
-    prove every at in 0..=path.size { (path + [:field(field.name)])[..at] == path[..at] }
     kind_points_to_form(form, field.kind, path + [:field(field.name)], name)
   }
 }
@@ -317,9 +290,7 @@ proof fn kind_points_to_form(form: Form, kind: Kind, path: [Step], name: Str) {
       if kept.first_where(label => form.faults(fields, path + [:row(label)]).has(name.bytes))
           is some(label) {
         forms.has_its_labels(form, path)
-        prove form.labels(path).has(label)
         forms.leads_to_row(form, path, fields, is_required, label)
-        prove every at in 0..=path.size { (path + [:row(label)])[..at] == path[..at] }
         fields_point_to_form(form, fields, path + [:row(label)], name)
       }
     }
