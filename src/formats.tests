@@ -29,6 +29,9 @@ test "a choice has to be exactly one that was offered" {
 }
 
 expect Format.decimal(1).description() == "a number with at most 1 decimal place"
+expect Format.decimal(0).description() == "a whole number"
+expect Format.date.description() == "a date, such as 2027-01-31"
+expect Format.time.description() == "a time, such as 14:30"
 expect is_blank(" \r\n\u{3000}") and not is_blank(" 0")
 
 test "a checkbox's text is a known word, or is refused" {

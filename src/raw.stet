@@ -1,6 +1,7 @@
 // The text that was submitted, sorted by control.
 
 import url
+import ./controls { Input }
 import ./formats { is_blank, read_tick }
 import ./forms { Form, is_in_row, sent_for }
 import ./names { Step, comes_before, is_digits, path_of, spelled }
@@ -147,4 +148,9 @@ pub fn Raw.text(self, name: Str) -> Str {
   texts.first_where(text => not is_blank(text)) else texts.max_by(text => text.size) else ""
 }
 
-pub fn Raw.is_ticked(self, name: Str) -> Bool { @texts(name).any(text => read_tick(text) == true) }
+pub fn Raw.is_ticked(self, name: Str) -> Bool {
+  // A box comes back as it would have been decoded.
+  claim Input.checkbox.means(@texts(name), :bool(result))
+
+  @texts(name).any(text => read_tick(text) == true)
+}

@@ -27,3 +27,7 @@ test "other names are listed, and their text isn't kept" {
   expect raw.ignored.keys() == ["csrf", "age.x", ""]
   expect raw.texts("csrf").is_empty()
 }
+
+test "a box that was only sent its hidden 0 comes back unticked" {
+  expect not gathered(each("news=0", "news=", "news=maybe")).is_ticked("news")
+}

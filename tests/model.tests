@@ -203,6 +203,13 @@ pub fn Model.compare(self) {
     expect submission.raw.texts(pair.name) == if is_used { @sent_for(pair.name) } else { [] }
   }
 
+  for name in expected.controls {
+    texts = @sent_for(name)
+    expect submission.raw.is_ticked(name) == texts.has("1")
+    expect submission.raw.text(name)
+      == (texts.first_where(text => not text.is_blank()) else texts.max() else "")
+  }
+
   used = @pairs.filter(pair => expected.controls.has(pair.name))
   for list in expected.lists {
     sent =
