@@ -40,62 +40,62 @@ fn find_inside(layout: Layout, written: Written, value: Value) -> Text? {
   }
 }
 
-// Looks through optionals, lists, wrappers and a variant's cases, for the members of an object.
 fn slots_of(layout: Layout, written: Written) -> List<Slot> {
-  var slots = List<Slot>(), waiting: List<Written> = [written], seen = Set<Int>()
-  while waiting.pop() is some(next) {
-    match next {
-      :map(_, value, _, _) => slots.push(Slot { name: none, value })
-      :named(at) if seen.has(at) => {}
-      :named(at) => {
-        seen.add(at)
-        match laid_at(layout, at) {
-          :record(record) => for member in record.members {
-            if member.role is :flat {
-              waiting.push(member.value)
-            } else {
-              slots.push(slot_of(layout, member))
-            }
-          }
-          :variant(variant)
-            if variant.tag is none and not variant.is_untagged => for case in variant.cases {
-              slots += case.values.map(value => Slot { name: case.name, value })
-            }
-          other => waiting += other.parts()
-        }
-      }
-      else => waiting += next.parts()
-    }
-  }
-
+  var slots = List<Slot>(), seen = Set<Int>()
+  add_slots(layout, written, edit seen, edit slots)
   slots
+}
+
+// Looks through optionals, lists, wrappers and a variant's cases, for the members of an object.
+// `seen` has the declared types that were opened, since one may contain itself.
+fn add_slots(layout: Layout, written: Written, edit seen: Set<Int>, edit slots: List<Slot>) {
+  match written {
+    :map(_, value, _, _) => slots.push(Slot { name: none, value })
+    :named(at) if seen.has(at) => {}
+    :named(at) => {
+      seen.add(at)
+      match laid_at(layout, at) {
+        :record(record) => for member in record.members {
+          if member.role is :flat {
+            add_slots(layout, member.value, edit seen, edit slots)
+          } else {
+            slots.push(slot_of(layout, member))
+          }
+        }
+        :variant(variant)
+          if variant.tag is none and not variant.is_untagged => for case in variant.cases {
+            slots += case.values.map(value => Slot { name: case.name, value })
+          }
+        other => for inner in other.parts() { add_slots(layout, inner, edit seen, edit slots) }
+      }
+    }
+    else => for inner in written.parts() { add_slots(layout, inner, edit seen, edit slots) }
+  }
 }
 
 // A layout only tells a default that's a single value, so any other is taken to be false.
 fn slot_of(layout: Layout, member: format.Member) -> Slot {
+  var seen = Set<Int>()
   may_untick = member.has_default
     and member.default is not some(:bool(true))
-    and holds_bool(layout, member.value)
+    and holds_bool(layout, member.value, edit seen)
   Slot { name: member.name, value: member.value, may_untick }
 }
 
 // A list or a Map isn't searched, since an empty one says nothing about any box.
-fn holds_bool(layout: Layout, written: Written) -> Bool {
-  var waiting: List<Written> = [written], seen = Set<Int>()
-  while waiting.pop() is some(next) {
-    match next {
-      :bool => return true
-      :list(_, _) | :set(_) | :map(_, _, _, _) => {}
-      :named(at) if seen.has(at) => {}
-      :named(at) => {
-        seen.add(at)
-        waiting += laid_at(layout, at).parts()
-      }
-      else => waiting += next.parts()
+fn holds_bool(layout: Layout, written: Written, edit seen: Set<Int>) -> Bool {
+  parts = match written {
+    :bool => return true
+    :list(_, _) | :set(_) | :map(_, _, _, _) => return false
+    :named(at) if seen.has(at) => return false
+    :named(at) => {
+      seen.add(at)
+      laid_at(layout, at).parts()
     }
+    else => written.parts()
   }
 
-  false
+  parts.any(inner => holds_bool(layout, inner, edit seen))
 }
 
 fn laid_at(layout: Layout, at: Int) -> read format.Laid {

@@ -125,7 +125,9 @@ pub fn Submission.to<T: Json + Owned>(edit self) -> T? fails json.Error {
   if defaults.find_unticked(format.layout<T, json.Format>, record) is some(path) {
     reason: LogLine =
       "wasn't shown, and its default could untick a box, so make it an optional with no default"
-    fail json.Error { path, reason, cause: :missing }
+
+    // The path has only the schema's names and digits, so a log may show it.
+    fail json.Error { path, reason, cause: :missing }.with_logged_path("{path}")
   }
 
   document = Document.of(record)

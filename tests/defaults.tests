@@ -14,6 +14,7 @@ fn unticked<T: Json + Owned>(shown: List<Text>, body: Str = "") -> Text? {
   var submission = settings(shown, body)
   typed = submission.to<T>() catch error {
     expect error.cause is :missing and "{error}".contains("could untick a box")
+    expect "{error}".contains(error.path)
     expect submission.problems.is_empty()
     return error.path
   }
