@@ -42,4 +42,5 @@
 - `starts_as` and `starts_ticked` only decide whether a row was touched. They're never a default.
 - A mistake in the calling program is a failure, and not a problem with the form: a bad schema, an
   unknown name in the note or in `reject`, or a type that lacks a field that was shown, needs one
-  that wasn't, or could untick a box. `to` only finds these in a valid form, and in rows that were kept.
+  that wasn't, or could untick a box. `to` only finds a type's mistakes in a valid form, and in
+  rows that were kept.

@@ -83,19 +83,44 @@ Time and memory grow with the number of pairs times the fields in a row, and not
 value. 100,000 rows take about 0.15 s. The package sets no limits, so limit the body's size.
 
 ## What's proved
-- A decoded record has the schema's fields and no others, at every depth.
-- A field is `:not_shown` exactly where the note is found not to cover it. A missing box that it
-  covers is false, unless it's required. Working out what a note covers is only tested.
-- A list has exactly its touched rows, in the order of `raw.labels`, and each problem from a row is
-  named under that row's label. Finding the labels, their numeric order and which rows were touched
-  are only tested.
-- A name that's accepted keeps exactly the texts that were sent for it, and no other has any. Which
-  names are accepted is only tested.
-- If a single or multiple control is read without a problem, each of its texts that isn't blank is
-  in its value, so none is overwritten. Reading numbers, dates and times is only tested.
-- `record()` gives nothing while there's a problem.
-- No index or conversion in the package can go out of range. Recursion goes only as deep as the
-  schema, and the stack's depth and three assumptions about the JSON are checked at run time.
+These hold of the submission that `decode` returns, for every schema, note and list of pairs.
+src/forms.stet says what a form means, and src/promises.stet what must never happen.
 
-`to`, `json`, `reject` and `messages` are only tested. The tests also compare decoding with a slow
-model on generated forms and notes, and run large and hostile forms.
+- `decode` fails just when the note has a name that the schema doesn't.
+- A record has the schema's fields and no others, at every depth. A field is `:not_shown` just when
+  the note names neither it, nor something around it, nor something inside it.
+- A control has a value only if it was shown, and that's the value of the texts that were sent under
+  its name, with none overwritten. So a box is false only if it was shown and not ticked, and such a
+  box is false in every record and row that's given out.
+- A list has just the rows that were sent and touched, once each, in the numeric order of their
+  labels. A row is touched if a control that was shown in it, at any depth, has a mistake or another
+  answer than it starts with. Clearing a single value doesn't count.
+- There's one problem for each shown control that has a mistake or lacks a required answer, and for
+  each shown, required list that has no rows, and there are no others. Dropped rows have none. Each
+  is under the name and the labels that were submitted.
+- `raw.texts` has exactly what was sent for a control that was shown, `raw.labels` has the labels of
+  the rows that those were in, and `raw.ignored` has every other name. `raw.text` is one of those
+  texts if there are any, and is blank only if all are. `raw.is_ticked` agrees with the box's value.
+
+These hold afterward too.
+
+- `record()`, `json()` and `to` give nothing while there's a problem, and give data otherwise,
+  unless `to` fails or finds a problem. For `to`, that's proved for sample types, and not for yours.
+- `messages(name)` has the message of each problem under that name, in order. `reject` adds one
+  problem or fails, and neither it nor `to` changes the raw text.
+- No index or conversion in the package can go out of range.
+
+## What's only tested
+- **Reading one text.** The proofs take as given which texts are blank, which tick a box, and what
+  number, date or time a text is. Free text and choices are proved to be kept exactly.
+- **The way from the record to your data:** the text of `json()`, the value that `to` gives, its
+  refusal of a default that could untick a box, and where it puts a problem. That refusal goes by
+  your type's declared fields, so it can't see into a reader or an `upgrade` that you wrote by hand.
+- Which label `reject` finds for a position, which reason a problem has, and that `Field`'s
+  functions make the field that you asked for.
+
+The tests compare these with a slow model, on generated schemas, notes and forms, and have examples
+for decimals, dates and times. A script runs large and hostile forms.
+
+The stack's depth, and four assumptions about the JSON and your type's layout, are checked at run
+time. Recursion goes only as deep as the schema, or as your type's declaration.
