@@ -48,6 +48,7 @@ fn slots_of(layout: Layout, written: Written) -> List<Slot> {
 
 // Looks through optionals, lists, wrappers and a variant's cases, for the members of an object.
 // `seen` has the declared types that were opened, since one may contain itself.
+// allow(may-not-terminate): each declared type is opened once, and any other has smaller parts.
 fn add_slots(layout: Layout, written: Written, edit seen: Set<Int>, edit slots: List<Slot>) {
   match written {
     :map(_, value, _, _) => slots.push(Slot { name: none, value })
@@ -83,6 +84,7 @@ fn slot_of(layout: Layout, member: format.Member) -> Slot {
 }
 
 // A list or a Map isn't searched, since an empty one says nothing about any box.
+// allow(may-not-terminate): each declared type is opened once, and any other has smaller parts.
 fn holds_bool(layout: Layout, written: Written, edit seen: Set<Int>) -> Bool {
   parts = match written {
     :bool => return true
