@@ -80,7 +80,8 @@ that wasn't shown takes its default. But `to` fails if that could untick a box, 
 not `Bool = false`, and likewise for a group that has a box.
 
 Time and memory grow with the number of pairs times the fields in a row, and not with a label's
-value. 100,000 rows take about 0.15 s. The package sets no limits, so limit the body's size.
+value. 100,000 rows take about 0.15 s. Each choice that's sent also costs a search of its options.
+The package sets no limits, so limit the body's size.
 
 ## What's proved
 These hold of the submission that `decode` returns, for every schema, note and list of pairs.

@@ -81,7 +81,7 @@ fn read_single(format: Format, texts: [Text]) -> Value fails Reason {
 
   first = texts.first_where(text => not is_blank(text)) else return :blank
   if texts.any(text => not is_blank(text) and text != first) { fail Reason.conflicting }
-  :single(format.read(first) else fail Reason.malformed(format))
+  :single(format.read(first) else fail Reason.for_format(format))
 }
 
 // A choice counts once however often it's sent, but a number or a text may be meant twice.
@@ -106,7 +106,7 @@ fn read_multiple(format: Format, texts: [Text]) -> List<Scalar> fails Reason {
   var scalars = List<Scalar>()
   for text in texts {
     if is_blank(text) { continue }
-    scalar = format.read(text) else fail Reason.malformed(format)
+    scalar = format.read(text) else fail Reason.for_format(format)
     if not (format is :choice(_) and scalars.has(scalar)) { scalars.push(scalar) }
   }
 

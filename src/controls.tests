@@ -22,7 +22,7 @@ test "a single value may be repeated or come with blanks, but can't have a rival
 test "choices are gathered in the order that they came, once each" {
   expect colors.read([]) == :multiple([])
   expect colors.read(["", "green", "red", "green"]) == :multiple([:text("green"), :text("red")])
-  expect colors.read(["red", "blue"]) fails :malformed(:choice(_))
+  expect colors.read(["red", "blue"]) fails :not_a_choice
 }
 
 test "other repeated values are all kept" {

@@ -8,10 +8,17 @@ pub data Problem { name: Text, reason: Reason }
 
 pub type Reason =
   | required
-  | conflicting  // A control that holds one value was sent different ones.
-  | malformed(Format)
+  | conflicting        // A control that holds one value was sent different ones.
+  | malformed(Format)  // The format is never a choice.
+  | not_a_choice
   | not_a_tick
   | refused(Text)  // The caller's own type or rule refused it, with this message.
+
+// Why a text doesn't have this format. It leaves out a choice's options, since a small form with a
+// wrong choice in each row would fill the memory with copies of them.
+internal fn Reason.for_format(format: Format) -> Reason {
+  if format is :choice(_) { :not_a_choice } else { :malformed(format) }
+}
 
 // Finishes a sentence that begins with the control's label.
 pub fn Reason.message(self) -> Text {
@@ -19,6 +26,7 @@ pub fn Reason.message(self) -> Text {
     :required => "is required"
     :conflicting => "was sent with different values"
     :malformed(format) => "must be {format.description()}"
+    :not_a_choice => "must be one of the choices"
     :not_a_tick => "must be ticked or left unticked"
     :refused(message) => message
   }
