@@ -4,8 +4,9 @@ import json { Json }
 import url
 
 fn settings(shown: List<Text>, body: Str = "") -> Submission {
-  inner = [Field.single("kind", :text), Field.checkbox("news")]
-  schema = Schema.new(inner + [Field.group("alerts", inner), Field.rows("items", inner)])
+  item = [Field.single("kind", :text), Field.checkbox("news")]
+  inner = item[..] + [Field.multiple("topics", :choice(["sales", "tips"]))]
+  schema = Schema.new(inner + [Field.group("alerts", inner), Field.rows("items", item)])
   formpairs.decode(schema, :only(shown), url.parse_query(body))
 }
 
@@ -75,6 +76,32 @@ test "nor inside a variant or a Map" {
   expect unticked<Named>(["alerts.kind"]) == "alerts.news"
   expect unticked<Untagged>(["kind"]) == "news"
   expect unticked<Map<Text, Unticked>>(["alerts.kind"]) == "alerts.news"
+}
+
+data Topics is Json { topics: List<Text> = [] }
+data AllTopics is Json { alerts: Topics = Topics {} }
+
+test "nor can it untick boxes that share a name" {
+  expect unticked<Topics>([]) == "topics"
+  expect unticked<AllTopics>([]) == "alerts"
+  expect unticked<Topics>(["topics"]) is none
+}
+
+data Switches is Json { alerts: Map<Text, Bool> = Map.of_pairs([("news", false)]) }
+
+test "nor by a Map that has the box in it" { expect unticked<Switches>([]) == "alerts" }
+
+data Saved { wants_news: Bool }
+
+Saved is Json {
+  is_saved = true
+  version = 2
+
+  fn upgrade(take old: Unticked) -> Saved { Saved { wants_news: old.news } }
+}
+
+test "nor in the older version of itself that a saved type is read as" {
+  expect unticked<Saved>([]) == "news"
 }
 
 data Others is Json { kind: Text = "guest", news: Bool = true, alerts: Map<Text, Bool> = Map() }
