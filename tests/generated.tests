@@ -162,10 +162,48 @@ test "`to` fails just when a default would untick a box" (seed: u64) {
     expected = form.expected()
     if expected.problems.size > 0 { continue }
 
-    if expected.not_shown.first_where(name => name.ends_with("box")) is some(box) {
-      expect submission.to<Unticking>() fails json.Error { path, .. } and path == box
+    if expected.not_shown.first_where(field => field.name.ends_with("box")) is some(box) {
+      expect submission.to<Unticking>() fails json.Error { path, .. } and path == box.name
     } else {
       expect submission.to<Unticking>() is not none
+    }
+  }
+}
+
+// This has a default for every field, and no field's type tells whether it's a box.
+data Defaulting {
+  box: json.Tree = json.Tree.bool(false),
+  qty: json.Tree = json.Tree.null,
+  qtys: List<Int> = [],
+  boxes: Set<Text> = Set(),
+  row: Map<Text, json.Tree> = Map(),
+  rows: List<Defaulting> = [],
+  rest: json.Unknown,
+}
+
+Defaulting is Json
+
+fn may_be_ticked(kind: Kind) -> Bool {
+  match kind {
+    :control(control) => control.sort is :box | :numbers | :choices
+    :group(inner) => inner.any(field => may_be_ticked(field.kind))
+    :rows(_, _) => false
+  }
+}
+
+test "no box that wasn't shown takes a default, whatever type it's read as" (seed: u64) {
+  set_time_limit(120s)
+  for form in models(seed) {
+    var submission = form.decoded()
+    expected = form.expected()
+    if expected.problems.size > 0 { continue }
+
+    // What's inside `row` goes in a Map, and so has no default.
+    defaulted = expected.not_shown.filter(field => not field.name.contains("row."))
+    if defaulted.first_where(field => may_be_ticked(field.kind)) is some(box) {
+      expect submission.to<Defaulting>() fails json.Error { path, .. } and path == box.name
+    } else {
+      expect submission.to<Defaulting>() is not none
     }
   }
 }

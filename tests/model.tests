@@ -113,7 +113,8 @@ fn Model.is_partly_shown(self, name: Str, kind: Kind) -> Bool {
 pub data Place { path: Text, name: Text, json: Text }
 
 // `json` is only right if there are no problems, each of which is a name and a message. `controls`
-// and `lists` have the names of those that were shown, even in a row that's dropped.
+// and `lists` have the names of those that were shown, even in a row that's dropped. The fields in
+// `not_shown` have their full names.
 pub data Expected {
   json: Text,
   problems: List<(Text, Text)> = [],
@@ -121,7 +122,7 @@ pub data Expected {
   controls: List<Text> = [],
   lists: List<Text> = [],
   places: List<Place> = [],
-  not_shown: List<Text> = [],
+  not_shown: List<Spec> = [],
 }
 
 fn Expected.include(edit self, part: Expected) {
@@ -150,7 +151,7 @@ fn Model.record(self, prefix: Str, path: Str, fields: [Spec]) -> Expected {
   for field in fields {
     name = prefix + field.name
     if not @is_partly_shown(name, field.kind) {
-      record.not_shown.push(name)
+      record.not_shown.push(Spec { name, kind: field.kind })
       continue
     }
 
