@@ -10,11 +10,11 @@
   told from one that a script removed. A row that's already saved should carry a hidden id.
 - **How are nested names spelled?** The spec doesn't say. There is one spelling, `address.city` and
   `items[7].qty`, and a row's label is a run of digits.
-- **May the caller's type give a default to what wasn't shown?** Not if that could make a box false,
-  which would break the first rule below. So `to` fails on `Bool = false`, on a `Bool?` with any
-  default but none, and on a default for a group whose type has a Bool outside a list or a Map,
-  since it can't see what those last two are. Other defaults are taken, including `Bool = true`, and
-  `= []` for a multiple control, even one that the page draws as boxes.
+- **May the caller's type give a default to what wasn't shown?** Not if that could untick a box,
+  which would break the first rule below. So `to` fails on any default but none or `true` for a box,
+  for a multiple control (which a page may draw as boxes), or for a group that has either. Two others
+  are taken, though they too can change what's saved: `Bool = true` ticks a box that nobody saw, and
+  a default for a list of rows stands in for the rows. Refusing those would make callers write `T?`.
 
 ## Rules that always hold
 1. A box that I wasn't shown never turns false, and one that I was shown and left unticked does.

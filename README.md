@@ -77,7 +77,7 @@ What wasn't shown is `:not_shown` in the record and isn't required, and any pair
 
 In your type, use `T?` for what may be blank or not be shown, or `T??` to tell those apart. A field
 that wasn't shown takes its default. But `to` fails if that could untick a box, so write `Bool?` and
-not `Bool = false`, and likewise for a group that has a box.
+not `Bool = false`, and likewise for a multiple control, or a group that has one or a box.
 
 Time and memory grow with the number of pairs times the fields in a row, and not with a label's
 value. 100,000 rows take about 0.15 s. Each choice that's sent also costs a search of its options.
@@ -116,7 +116,7 @@ These hold afterward too.
   number, date or time a text is. Free text and choices are proved to be kept exactly.
 - **The way from the record to your data:** the text of `json()`, the value that `to` gives, its
   refusal of a default that could untick a box, and where it puts a problem. That refusal goes by
-  your type's declared fields, so it can't see into a reader or an `upgrade` that you wrote by hand.
+  your type's declared fields, so it can't see what your own reader or `upgrade` does with a none.
 - Which label `reject` finds for a position, which reason a problem has, and that `Field`'s
   functions make the field that you asked for.
 

@@ -2,41 +2,52 @@
 // a box out, so a field such as `Bool = false` would untick it without a word.
 
 import format { Layout, Written }
-import ./records { Record, Value }
+import ./records { Member, Record }
+import ./schemas { Field, Kind }
 
 // A member that the type may read from an object. A Map's has no name, since it takes any.
 data Slot { name: Text?, value: Written, may_untick: Bool = false }
 
-// The name of a box that wasn't shown and might be read as false, or of a group around one.
-internal fn find_unticked(layout: Layout, record: Record) -> Text? {
-  find_in_record(layout, slots_of(layout, layout.root), record)
+// The name of a box that wasn't shown and might be read as unticked, or of a group around one.
+internal fn find_unticked(layout: Layout, fields: [Field], record: Record) -> Text? {
+  find_in_record(layout, slots_of(layout, layout.root), fields, record)
 }
 
-fn find_in_record(layout: Layout, slots: [Slot], record: Record) -> Text? {
-  for member in record.members {
+fn find_in_record(layout: Layout, slots: [Slot], fields: [Field], record: Record) -> Text? {
+  for at, member in record.members {
     if member.value is :blank | :bool(_) | :single(_) | :multiple(_) { continue }
+    field = fields.get(at) else panic("a record has a member for each field")
     for slot in slots {
       if slot.name is some(name) and name != member.field { continue }
-      if member.value is :not_shown and slot.may_untick { return member.name }
-      if find_inside(layout, slot.value, member.value) is some(name) { return name }
+      if find_in_member(layout, slot, field.kind, member) is some(name) { return name }
     }
   }
 
   none
 }
 
-fn find_inside(layout: Layout, written: Written, value: Value) -> Text? {
-  match value {
-    :group(record) => find_in_record(layout, slots_of(layout, written), record)
+fn find_in_member(layout: Layout, slot: Slot, kind: Kind, member: Member) -> Text? {
+  match member.value {
+    :not_shown => if slot.may_untick and has_box(kind) { member.name } else { none }
+    :group(record) => find_in_record(layout, slots_of(layout, slot.value), kind.fields(), record)
     :rows(rows) => {
-      slots = slots_of(layout, written)
+      slots = slots_of(layout, slot.value)
       for row in rows {
-        if find_in_record(layout, slots, row) is some(name) { return name }
+        if find_in_record(layout, slots, kind.fields(), row) is some(name) { return name }
       }
 
       none
     }
-    :not_shown | :blank | :bool(_) | :single(_) | :multiple(_) => none
+    :blank | :bool(_) | :single(_) | :multiple(_) => none
+  }
+}
+
+// A page may draw any multiple control as boxes. A list that wasn't shown has no rows to have any.
+fn has_box(kind: Kind) -> Bool {
+  match kind {
+    :control(control) => control.input is :checkbox | :multiple(_)
+    :group(fields) => fields.any(field => has_box(field.kind))
+    :rows(_, _) => false
   }
 }
 
@@ -56,11 +67,18 @@ fn add_slots(layout: Layout, written: Written, edit seen: Set<Int>, edit slots: 
     :named(at) => {
       seen.add(at)
       match laid_at(layout, at) {
-        :record(record) => for member in record.members {
-          if member.role is :flat {
-            add_slots(layout, member.value, edit seen, edit slots)
-          } else {
-            slots.push(slot_of(layout, member))
+        :record(record) => {
+          // A form has no version, so a saved type is read as its first one and then upgraded.
+          if record.before is some(before) {
+            return add_slots(layout, before, edit seen, edit slots)
+          }
+
+          for member in record.members {
+            if member.role is :flat {
+              add_slots(layout, member.value, edit seen, edit slots)
+            } else {
+              slots.push(slot_of(member))
+            }
           }
         }
         :variant(variant)
@@ -74,30 +92,10 @@ fn add_slots(layout: Layout, written: Written, edit seen: Set<Int>, edit slots: 
   }
 }
 
-// A layout only tells a default that's a single value, so any other is taken to be false.
-fn slot_of(layout: Layout, member: format.Member) -> Slot {
-  var seen = Set<Int>()
-  may_untick = member.has_default
-    and member.default is not some(:bool(true))
-    and holds_bool(layout, member.value, edit seen)
+// A layout only tells a default that's a single value, so any but true is taken to untick.
+fn slot_of(member: format.Member) -> Slot {
+  may_untick = member.has_default and member.default is not some(:bool(true))
   Slot { name: member.name, value: member.value, may_untick }
-}
-
-// A list or a Map isn't searched, since an empty one says nothing about any box.
-// allow(may-not-terminate): each declared type is opened once, and any other has smaller parts.
-fn holds_bool(layout: Layout, written: Written, edit seen: Set<Int>) -> Bool {
-  parts = match written {
-    :bool => return true
-    :list(_, _) | :set(_) | :map(_, _, _, _) => return false
-    :named(at) if seen.has(at) => return false
-    :named(at) => {
-      seen.add(at)
-      laid_at(layout, at).parts()
-    }
-    else => written.parts()
-  }
-
-  parts.any(inner => holds_bool(layout, inner, edit seen))
 }
 
 fn laid_at(layout: Layout, at: Int) -> read format.Laid {

@@ -11,6 +11,14 @@ internal type Kind =
   | group(List<Field>)
   | rows(fields: List<Field>, is_required: Bool)
 
+// The fields of a group, or of each row.
+internal fn Kind.fields(self) -> [Field] {
+  match self {
+    :control(_) => []
+    :group(fields) | :rows(fields, _) => fields
+  }
+}
+
 // An input, a text area, a select or a set of radio buttons.
 //
 // If the page fills it in for each new row, as a select with no blank option does, give that text

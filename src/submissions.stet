@@ -13,7 +13,7 @@ import ./problems { Problem, Reason }
 import ./promises { hides_no_mistake, invents_nothing, loses_nothing, points_to_my_form }
 import ./raw { Raw, gather }
 import ./records { Record }
-import ./schemas { Schema }
+import ./schemas { Field, Schema }
 
 pub type Submission {
   pub readonly raw: Raw,
@@ -26,6 +26,9 @@ pub type Submission {
 
   // This has a blank wherever there's a problem, so it's never given out while there is one.
   draft: Record,
+
+  // The record doesn't say what kind of field is behind a value that wasn't shown.
+  fields: List<Field>,
 }
   // Each problem's message is under its name, in order.
   claim every name: Text {
@@ -73,7 +76,7 @@ pub fn decode(schema: Schema, shown: Controls, pairs: [url.Param]) -> Submission
   proof promises.problems_keep_them(form, problems)
   proof if problems.is_empty() { promises.record_keeps_them(form, draft) }
 
-  var submission = Submission { raw, draft }
+  var submission = Submission { raw, draft, fields: schema.fields }
   for problem in take problems { submission.add_problem(problem) }
   submission
 }
@@ -112,7 +115,8 @@ pub fn Submission.json(self) -> Text? {
 // refuses a value, as a `where` may, the first such refusal is added to `problems`.
 //
 // Make a field a `T?` if it may be blank or not be shown, or a `T??` to tell those apart. A field
-// that wasn't shown takes its default, unless that could untick a box, as `Bool = false` would.
+// that wasn't shown takes its default, unless that could untick a box, as `Bool = false` would, or
+// `= []` for a multiple control.
 //
 // It fails if your type has such a default, lacks a field that was shown, or needs one that wasn't,
 // since no change to the form could mend that.
@@ -122,7 +126,7 @@ pub fn Submission.to<T: Json + Owned>(edit self) -> T? fails json.Error {
   claim identical(@raw, old @raw)
 
   record = try @record()
-  if defaults.find_unticked(format.layout<T, json.Format>, record) is some(path) {
+  if defaults.find_unticked(format.layout<T, json.Format>, @fields, record) is some(path) {
     reason: LogLine =
       "wasn't shown, and its default could untick a box, so make it an optional with no default"
 

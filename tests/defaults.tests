@@ -88,8 +88,12 @@ test "nor can it untick boxes that share a name" {
 }
 
 data Switches is Json { alerts: Map<Text, Bool> = Map.of_pairs([("news", false)]) }
+data NoSwitches is Json { alerts: Map<Text, Bool> = Map() }
 
-test "nor by a Map that has the box in it" { expect unticked<Switches>([]) == "alerts" }
+test "nor by a Map that has the box in it, which can't be told from an empty one" {
+  expect unticked<Switches>([]) == "alerts"
+  expect unticked<NoSwitches>([]) == "alerts"
+}
 
 data Saved { wants_news: Bool }
 
@@ -104,7 +108,7 @@ test "nor in the older version of itself that a saved type is read as" {
   expect unticked<Saved>([]) == "news"
 }
 
-data Others is Json { kind: Text = "guest", news: Bool = true, alerts: Map<Text, Bool> = Map() }
+data Others is Json { kind: Text = "guest", news: Bool = true, items: List<Unticked> = [] }
 
 test "a default that unticks nothing is still taken" {
   var submission = settings([])
