@@ -22,3 +22,28 @@ test "a value that's repeated in a Set is a problem with the form" {
   expect problems<Set<Text>>(Field.multiple("a", :text), "a=x&a=x") == ["a appears twice"]
   expect problems<Set<Line>>(lines, "a[3].qty=1&a[8].qty=1") == ["a[8] appears twice"]
 }
+
+type Digit = Int where 0 <= it <= 3
+type Positive = Int where it > 0
+type Few = List<Int> where it.size <= 2
+type FewLines = List<Line> where it.size <= 2
+
+fn as_values(numbers: [Digit]) -> Text { numbers.map(number => "a={number}").join("&") }
+
+fn as_lines(numbers: [Digit]) -> Text {
+  List.filled_by(numbers.size, at => "a[{at}5].qty={numbers[at]}").join("&")
+}
+
+test "nothing that's sent makes `to` fail, whichever collection it's read into" (
+  sent: List<Digit>,
+) {
+  (field, body) = (Field.multiple("a", :integer), as_values(sent))
+  are_different = Set.of(sent).size == sent.size
+  expect problems<List<Positive>>(field, body).is_empty() == not sent.has(0)
+  expect problems<Set<Int>>(field, body).is_empty() == are_different
+  expect problems<[Int; 2]>(field, body).is_empty() == (sent.size == 2)
+  expect problems<(Int, Int)>(field, body).is_empty() == (sent.size == 2)
+  expect problems<Few>(field, body).is_empty() == (sent.size <= 2)
+  expect problems<Set<Line>>(lines, as_lines(sent)).is_empty() == are_different
+  expect problems<FewLines>(lines, as_lines(sent)).is_empty() == (sent.size <= 2)
+}
