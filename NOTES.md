@@ -32,7 +32,8 @@
   a millisecond.
 - A single control may be sent blanks, or the same text again. Two different texts are a problem.
 - A multiple control skips blanks and keeps the order that was sent. It keeps a repeated choice
-  once, and any other repeated value each time.
+  once, and any other repeated value each time. If `to` reads values or rows into a Set, a repeat is
+  a problem.
 - A box is ticked by `on`, `1`, `true` or `yes`, in any case, even beside a hidden `off`, `0`,
   `false`, `no` or blank. Any other text is a problem. A required box has to be ticked.
 - A control has at most one problem from decoding. `to` adds only the first value that the caller's

@@ -148,7 +148,8 @@ pub fn Submission.to<T: Json + Owned>(edit self) -> T? fails json.Error {
 
 // Returns none if the error isn't about a value that the form gave.
 fn problem_of(error: json.Error, document: Document) -> Problem? {
-  if error.cause is not :invalid { return none }
+  // A record's names are never repeated, so a duplicate is a value that's twice in a Set.
+  if error.cause is not (:invalid | :duplicate_name) { return none }
   offset = try error.offset
   rest =
     document.text.bytes.slice(offset, document.text.size) else panic("the error is in this text")
