@@ -47,3 +47,7 @@ test "nothing that's sent makes `to` fail, whichever collection it's read into" 
   expect problems<Set<Line>>(lines, as_lines(sent)).is_empty() == are_different
   expect problems<FewLines>(lines, as_lines(sent)).is_empty() == (sent.size <= 2)
 }
+
+test "having too many rows is a problem with the list, and not with one of them" {
+  expect problems<FewLines>(lines, as_lines([0, 1, 2, 3])) == ["a must have at most 2 items"]
+}
