@@ -51,3 +51,33 @@ test "nothing that's sent makes `to` fail, whichever collection it's read into" 
 test "having too many rows is a problem with the list, and not with one of them" {
   expect problems<FewLines>(lines, as_lines([0, 1, 2, 3])) == ["a must have at most 2 items"]
 }
+
+data FullLine { qty: Int } where qty * qty > 0
+
+type SomeLines = List<Line> where it.size >= 2
+type Worded = List<Line> where it.size <= 2, "has too many"
+
+// The same lines are read in a list of their own, and in one that's inside a row.
+fn blamed<T: Json + Owned>(sent: [Digit]) -> Text? {
+  outer = problems<T>(lines, as_lines(sent))
+  if sent.size > 0 {
+    body = as_lines(sent).replace("a[", "a[9].a[")
+    expect problems<List<One<T>>>(Field.rows("a", [lines]), body)
+      == outer.map(text => "a[9].{text}")
+  }
+
+  (try outer.first()).cut(' ').0
+}
+
+fn list_if(is_wrong: Bool) -> Text? {
+  if is_wrong { "a" } else { none }
+}
+
+test "a rule on a list blames the list, and a rule on a row blames that row" (sent: List<Digit>) {
+  expect blamed<FewLines>(sent) == list_if(sent.size > 2)
+  expect blamed<Worded>(sent) == list_if(sent.size > 2)
+  expect blamed<SomeLines>(sent) == list_if(sent.size < 2)
+  expect blamed<[Line; 2]>(sent) == list_if(sent.size != 2)
+  expect blamed<(Line, Line)>(sent) == list_if(sent.size != 2)
+  expect blamed<List<FullLine>>(sent) == sent.find(0).map(at => "a[{at}5]")
+}
