@@ -159,7 +159,15 @@ fn problem_of(error: json.Error, document: Document) -> Problem? {
     :refused("{error.reason_as_sentence()}")
   }
 
-  Problem { name: document.name_at(offset), reason }
+  Problem { name: refused_name(error, document.name_at(offset)), reason }
+}
+
+// A reader gives up on a list that's too long at one of its extra rows. The error's path is then
+// the list's, or if the list's size is fixed, the error is one of form.
+fn refused_name(error: json.Error, stopped_at: Str) -> Text {
+  is_about_list =
+    stopped_at.ends_with("]") and (not error.path.ends_with("]") or error.has_wrong_form())
+  if is_about_list { stopped_at.cut_last('[').0 } else { stopped_at }
 }
 
 // Adds a problem that a rule of your own found. `path` is where the value is in the record, so
