@@ -81,3 +81,12 @@ test "a rule on a list blames the list, and a rule on a row blames that row" (se
   expect blamed<(Line, Line)>(sent) == list_if(sent.size != 2)
   expect blamed<List<FullLine>>(sent) == sent.find(0).map(at => "a[{at}5]")
 }
+
+test "a type that can't hold its field is the caller's mistake" {
+  expect problems<Int>(Field.single("a", :text), "a=5") fails json.Error { path: "a", .. }
+  expect problems<Int>(Field.single("a", :decimal(2)), "a=5") fails json.Error { path: "a", .. }
+  expect problems<List<Line>>(
+    Field.rows("a", [Field.checkbox("qty")]),
+    "a[7].qty=on",
+  ) fails json.Error { .. }
+}
