@@ -1,6 +1,7 @@
 // What `to` does when the caller's type refuses part of a valid form.
 import formpairs { Field, Schema }
 import json { Json }
+import time
 import url
 
 data One<T> { a: T }
@@ -89,4 +90,60 @@ test "a type that can't hold its field is the caller's mistake" {
     Field.rows("a", [Field.checkbox("qty")]),
     "a[7].qty=on",
   ) fails json.Error { .. }
+}
+
+type Wrap = bow | box
+type Either = line(Line) | count(Int) | words(List<Text>)
+type Sized = qty(Int, Int) | unsized
+
+Either is Json { tag = :untagged }
+
+// Each kind of field, with answers that between them suit every type below that can hold it.
+fn answers() -> List<(Field, List<Text>)> {
+  [
+    (Field.single("a", :text), ["a=x", "a=5", "a=bow", "a=2027-01-31", "a=2027-01-31T10:00:00Z"]),
+    (Field.single("a", :integer), ["a=0", "a=500"]),
+    (Field.single("a", :decimal(0)), ["a=0", "a=500"]),
+    (Field.single("a", :decimal(2)), ["a=5", "a=5.55"]),
+    (Field.single("a", :date), ["a=2027-01-31"]),
+    (Field.checkbox("a"), ["a=on", ""]),
+    (Field.multiple("a", :text), ["a=bow", "a=x&a=y"]),
+    (Field.multiple("a", :integer), ["a=1", "a=0&a=1"]),
+    (Field.group("a", [Field.single("qty", :integer)]), ["a.qty=0", "a.qty=1"]),
+    (Field.group("a", [Field.multiple("qty", :integer)]), ["a.qty=1", "a.qty=1&a.qty=2"]),
+    (lines, ["a[3].qty=0", "a[3].qty=1"]),
+  ]
+}
+
+// Nobody is asked to mend what no answer could, and if some answer suits, no other one fails.
+fn expect_fair<T: Json + Owned>() {
+  for (field, bodies) in answers() {
+    counts = bodies.map(body => some(problems<T>(field, body).size) catch json.Error(_) { none })
+    can_hold = counts.has(some(0))
+    for at, body in bodies { expect (body, counts[at] is not none) == (body, can_hold) }
+  }
+}
+
+type Tenths = Decimal(1)
+
+test "`to` fails just when no answer would suit the type" {
+  expect_fair<Text>()
+  expect_fair<Char>()
+  expect_fair<Bool?>()
+  expect_fair<Positive>()
+  expect_fair<u8>()
+  expect_fair<F64>()
+  expect_fair<Tenths>()
+  expect_fair<time.Date>()
+  expect_fair<Moment>()
+  expect_fair<Wrap>()
+  expect_fair<Either>()
+  expect_fair<Sized>()
+  expect_fair<List<Wrap>>()
+  expect_fair<Set<Positive>>()
+  expect_fair<(Int, Int)>()
+  expect_fair<Box<FullLine>>()
+  expect_fair<List<FullLine>>()
+  expect_fair<Map<Text, Positive>>()
+  expect_fair<json.Tree>()
 }
