@@ -1,0 +1,59 @@
+// Finds the members of a caller's type, as the JSON reader sees them.
+
+import format { Layout, Written }
+
+// A member that the type may read from an object. A Map's has no name, since it takes any.
+internal data Slot { name: Text?, value: Written, may_untick: Bool = false }
+
+internal fn Slot.reads(self, field: Str) -> Bool { @name is none or @name == field }
+
+internal fn slots_of(layout: Layout, written: Written) -> List<Slot> {
+  var slots = List<Slot>(), seen = Set<Int>()
+  add_slots(layout, written, edit seen, edit slots)
+  slots
+}
+
+// Looks through optionals, lists, wrappers and a variant's cases, for the members of an object.
+// `seen` has the declared types that were opened, since one may contain itself.
+// allow(may-not-terminate): each declared type is opened once, and any other has smaller parts.
+fn add_slots(layout: Layout, written: Written, edit seen: Set<Int>, edit slots: List<Slot>) {
+  match written {
+    :map(_, value, _, _) => slots.push(Slot { name: none, value })
+    :named(at) if seen.has(at) => {}
+    :named(at) => {
+      seen.add(at)
+      match laid_at(layout, at) {
+        :record(record) => {
+          // A form has no version, so a saved type is read as its first one and then upgraded.
+          if record.before is some(before) {
+            return add_slots(layout, before, edit seen, edit slots)
+          }
+
+          for member in record.members {
+            if member.role is :flat {
+              add_slots(layout, member.value, edit seen, edit slots)
+            } else {
+              slots.push(slot_of(member))
+            }
+          }
+        }
+        :variant(variant)
+          if variant.tag is none and not variant.is_untagged => for case in variant.cases {
+            slots += case.values.map(value => Slot { name: case.name, value })
+          }
+        other => for inner in other.parts() { add_slots(layout, inner, edit seen, edit slots) }
+      }
+    }
+    else => for inner in written.parts() { add_slots(layout, inner, edit seen, edit slots) }
+  }
+}
+
+// A layout only tells a default that's a single value, so any but true is taken to untick.
+fn slot_of(member: format.Member) -> Slot {
+  may_untick = member.has_default and member.default is not some(:bool(true))
+  Slot { name: member.name, value: member.value, may_untick }
+}
+
+internal fn laid_at(layout: Layout, at: Int) -> read format.Laid {
+  (layout.types.get(at) else panic("a layout has each type that it names")).laid
+}
