@@ -8,6 +8,14 @@
   or is a single value that was cleared. So a row that someone wanted exactly as it started is
   dropped too. So is a row that sends no pair at all, even if the note lists it, since that can't be
   told from one that a script removed. A row that's already saved should carry a hidden id.
+  This loses a row whose only change was to untick a box, if nothing else in it sends a pair. The
+  alternative is to keep a row that the note lists by its label, which a script then couldn't remove.
+- **Should line endings count as a change?** A browser sends a text area's as CR LF, and we compare
+  `starts_as` exactly. So unless that has CR LF too, a row that was left alone is kept, against the
+  fourth rule below. The alternative is to take LF and CR LF as the same in that comparison.
+- **May a variant's case leave out a field that was shown?** Today it can't, so with
+  `card(Card) | cash`, choosing cash makes `to` fail if the page also showed the card's number. The
+  alternative is to skip such a field when it's blank, and make it a problem otherwise.
 - **How are nested names spelled?** The spec doesn't say. There is one spelling, `address.city` and
   `items[7].qty`, and a row's label is a run of digits.
 - **May the caller's type give a default to what wasn't shown?** Not if that could untick a box,
@@ -43,5 +51,8 @@
 - `starts_as` and `starts_ticked` only decide whether a row was touched. They're never a default.
 - A mistake in the calling program is a failure, and not a problem with the form: a bad schema, an
   unknown name in the note or in `reject`, or a type that lacks a field that was shown, needs one
-  that wasn't, or could untick a box. `to` only finds a type's mistakes in a valid form, and in
-  rows that were kept.
+  that wasn't, could untick a box, or can't hold any of a field's values, as an Int can't a `:text`.
+  `to` only finds a type's mistakes in a valid form, and in rows that were kept. A type that reads
+  its own text is taken to fit, so a Date for a `:time` gives a problem.
+- A type's rule on the number of rows gives a problem on the list, and not on a row.
+- A float in the caller's type gets the nearest value, so use an Int or a Decimal for an exact one.

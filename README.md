@@ -55,7 +55,9 @@ demo/main.stet also shows a rejected form again as HTML. Build it with
 A format is `:text`, `:integer`, `:decimal(places)`, `:date`, `:time` or `:choice(options)`. All
 fields but a group take `required: true`. If a new row comes with something filled in, say so with
 `starts_as` or `starts_ticked`, so that the row is still dropped when nobody touches it. Give a row
-that's already saved a hidden id, so that it's never taken for an untouched one.
+that's already saved a hidden id, so that it's never taken for an untouched one. Put a hidden `0`
+before a box that starts ticked, since a row that sends nothing is dropped. Write a text area's
+`starts_as` with CR LF, as a browser sends it.
 
 ## The note of what was shown
 Pass `:all`, or `:only(names)`. A name covers all that's inside it: `home`, `items`, `items[7]`,
@@ -115,7 +117,8 @@ These hold afterward too.
 - **Reading one text.** The proofs take as given which texts are blank, which tick a box, and what
   number, date or time a text is. Free text and choices are proved to be kept exactly.
 - **The way from the record to your data:** the text of `json()`, the value that `to` gives, its
-  refusal of a default that could untick a box, and where it puts a problem. That refusal goes by
+  refusal of a default that could untick a box, where it puts a problem, and whether it blames the
+  form or your type. That refusal goes by
   your type's declared fields, so it can't see what your own reader or `upgrade` does with a none.
 - Which label `reject` finds for a position, which reason a problem has, and that `Field`'s
   functions make the field that you asked for.

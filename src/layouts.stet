@@ -39,7 +39,8 @@ fn add_slots(layout: Layout, written: Written, edit seen: Set<Int>, edit slots: 
         }
         :variant(variant)
           if variant.tag is none and not variant.is_untagged => for case in variant.cases {
-            slots += case.values.map(value => Slot { name: case.name, value })
+            value = if case.values is [only] { only } else { Written.tuple(case.values) }
+            slots.push(Slot { name: case.name, value })
           }
         other => for inner in other.parts() { add_slots(layout, inner, edit seen, edit slots) }
       }

@@ -7,6 +7,7 @@ import ./as_json { Document }
 import ./assembly { Assembly, has_fields }
 import ./defaults
 import ./forms { Form, names_of }
+import ./misfits
 import ./names
 import ./notes { Controls, Note, UnknownName }
 import ./problems { Problem, Reason }
@@ -118,32 +119,43 @@ pub fn Submission.json(self) -> Text? {
 // that wasn't shown takes its default, unless that could untick a box, as `Bool = false` would, or
 // `= []` for a multiple control.
 //
-// It fails if your type has such a default, lacks a field that was shown, or needs one that wasn't,
-// since no change to the form could mend that.
+// It fails if your type has such a default, lacks a field that was shown, needs one that wasn't, or
+// can't hold any of a field's values, since no change to the form could mend that.
 pub fn Submission.to<T: Json + Owned>(edit self) -> T? fails json.Error {
   claim if succeeds { (result is none) == (@problems.size > 0) }
   claim if fails or old @problems.size > 0 { @problems == old @problems }
   claim identical(@raw, old @raw)
 
   record = try @record()
-  if defaults.find_unticked(format.layout<T, json.Format>, @fields, record) is some(path) {
-    reason: LogLine =
-      "wasn't shown, and its default could untick a box, so make it an optional with no default"
-
-    // The path has only the schema's names and digits, so a log may show it.
-    fail json.Error { path, reason, cause: :missing }.with_logged_path("{path}")
+  layout = format.layout<T, json.Format>
+  if defaults.find_unticked(layout, @fields, record) is some(name) {
+    fail type_error(
+      name,
+      :missing,
+      "wasn't shown, and its default could untick a box, so make it an optional with no default",
+    )
   }
 
   document = Document.of(record)
   json.decode_strict<T>(document.text, accepts_non_finite: false) catch strict {
     // A lenient reading skips the names that T lacks, so whatever it refuses is a value.
     _ = json.decode<T>(document.text, accepts_non_finite: false) catch refusal {
-      @add_problem(problem_of(refusal, document) else fail refusal)
+      problem = problem_of(refusal, document) else fail refusal
+      if misfits.refuses_all(layout, @fields, problem.name) {
+        fail type_error(problem.name, :invalid, "has a type that can't hold what its field gives")
+      }
+
+      @add_problem(problem)
       return none
     }
 
     fail strict
   }
+}
+
+fn type_error(name: Str, cause: json.Cause, take reason: LogLine) -> json.Error {
+  // The name has only the schema's words and digits, so a log may show it.
+  json.Error { path: name, reason, cause }.with_logged_path("{name}")
 }
 
 // Returns none if the error isn't about a value that the form gave.

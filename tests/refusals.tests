@@ -94,7 +94,7 @@ test "a type that can't hold its field is the caller's mistake" {
 
 type Wrap = bow | box
 type Either = line(Line) | count(Int) | words(List<Text>)
-type Sized = qty(Int, Int) | unsized
+type Sized = qty(Int, Int) | bow
 
 Either is Json { tag = :untagged }
 

@@ -85,7 +85,7 @@ data Measured is Json { note: F64?, at: time.TimeOfDay? }
 
 test "a NaN can't be typed into a float, where it would pass any range check" {
   var submission = order("note=NaN", :only(["note"]))
-  expect submission.to<Measured>() is none and submission.problems[0].name == "note"
+  expect submission.to<Measured>() fails json.Error { path: "note", cause: :invalid, .. }
 }
 
 test "a time keeps its milliseconds" {
