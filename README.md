@@ -89,6 +89,7 @@ The package sets no limits, so limit the body's size.
 These hold of the submission that `decode` returns, for every schema, note and list of pairs.
 src/forms.stet says what a form means, and src/promises.stet what must never happen.
 
+- A schema has exactly the fields that `Schema.new` was given.
 - `decode` fails just when the note has a name that the schema doesn't.
 - A record has the schema's fields and no others, at every depth. A field is `:not_shown` just when
   the note names neither it, nor something around it, nor something inside it.
@@ -110,7 +111,8 @@ These hold afterward too.
 - `record()`, `json()` and `to` give nothing while there's a problem, and give data otherwise,
   unless `to` fails or finds a problem. For `to`, that's proved for sample types, and not for yours.
 - `messages(name)` has the message of each problem under that name, in order. `reject` adds one
-  problem or fails, and neither it nor `to` changes the raw text.
+  problem with your message, or fails, and neither it nor `to` changes the raw text.
+- A record's `get` gives the value of the field that you name, and none only if it has no such field.
 - No index or conversion in the package can go out of range.
 
 ## What's only tested
@@ -126,5 +128,5 @@ These hold afterward too.
 The tests compare these with a slow model, on generated schemas, notes and forms, and have examples
 for decimals, dates and times. A script runs large and hostile forms.
 
-The stack's depth, and four assumptions about the JSON and your type's layout, are checked at run
-time. Recursion goes only as deep as the schema, or as your type's declaration.
+The stack's depth, and a few assumptions about the record, its JSON and your type's layout, are
+checked at run time. Recursion goes only as deep as the schema, or as your type's declaration.

@@ -21,6 +21,11 @@ pub data Member { field: Text, name: Text, value: Value }
 
 // Returns none only if the schema has no such field here.
 pub fn Record.get(self, field: Str) -> read Value? {
+  claim (result is none) == @members.all(member => member.field != field)
+  claim if result is some(value) {
+    any member in @members { member.field == field and identical(member.value, value) }
+  }
+
   (try @members.first_where(member => member.field == field)).value
 }
 

@@ -81,6 +81,7 @@ pub BadSchema is Shown {
 
 pub fn Schema.new(take fields: List<Field>) -> Schema fails BadSchema {
   claim succeeds == are_valid(old fields)
+  claim if succeeds { identical(result.fields, old fields) }
 
   check_fields(fields, "")
   Schema { fields }

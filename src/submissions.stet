@@ -191,6 +191,10 @@ pub fn Submission.reject(edit self, path: Str, message: Str) fails UnknownName {
     @problems.size == old @problems.size + 1 and (old @problems).is_prefix_of(@problems)
   }
 
+  claim if succeeds {
+    @problems.last() is some(added) and added.reason is :refused(text) and text == message
+  }
+
   claim identical(@raw, old @raw)
 
   name = @submitted_name(path) else fail UnknownName { name: path }
