@@ -44,7 +44,11 @@ fn draw_fields(edit rng: Rng, levels: Int) -> List<Spec> {
 fn draw_texts(edit rng: Rng, sort: Sort) -> List<Text> {
   count = if sort is :numbers | :choices { rng.below(4) } else { rng.below(2) }
   var texts = List<Text>()
-  for _ in 0..count { texts.push("{rng.below(2)}") }
+  for _ in 0..count {
+    ending = if sort is :words { pick(edit rng, ["", "\n", "\r", "\r\n", "\n\r"]) } else { "" }
+    texts.push("{rng.below(2)}{ending}")
+  }
+
   texts
 }
 

@@ -77,11 +77,19 @@ fn Control.expected(self, name: Str, texts: [Text]) -> Expected {
       :numbers | :choices => "[{answers.join(",")}]"
     },
     problems: if @is_required and answers.is_empty() { [(name, "is required")] } else { [] },
-    is_touched: not is_cleared and answers.sorted() != @answers(@start).sorted(),
+    is_touched: not is_cleared and compared(answers) != compared(@answers(@start)),
   }
 }
 
-fn quoted(text: Str) -> Text { "\"" + text.replace(`\`, `\\`).replace(`"`, `\"`) + "\"" }
+// Neither the order of answers nor the spelling of a line break is a change. Only words have those.
+fn compared(answers: [Text]) -> List<Text> {
+  answers.map(answer => answer.replace(`\r\n`, "¶").replace(`\r`, "¶").replace(`\n`, "¶")).sorted()
+}
+
+fn quoted(text: Str) -> Text {
+  escaped = text.replace(`\`, `\\`).replace(`"`, `\"`).replace("\r", `\r`).replace("\n", `\n`)
+  "\"{escaped}\""
+}
 
 // Whether a name in the note is this name or that of something around it. [] matches any label.
 fn covers(listed: [u8], name: [u8]) -> Bool {
