@@ -10,9 +10,6 @@
   told from one that a script removed. A row that's already saved should carry a hidden id.
   This loses a row whose only change was to untick a box, if nothing else in it sends a pair. The
   alternative is to keep a row that the note lists by its label, which a script then couldn't remove.
-- **Should line endings count as a change?** A browser sends a text area's as CR LF, and we compare
-  `starts_as` exactly. So unless that has CR LF too, a row that was left alone is kept, against the
-  fourth rule below. The alternative is to take LF and CR LF as the same in that comparison.
 - **May a variant's case leave out a field that was shown?** Today it can't, so with
   `card(Card) | cash`, choosing cash makes `to` fail if the page also showed the card's number. The
   alternative is to skip such a field when it's blank, and make it a problem otherwise.
@@ -28,7 +25,8 @@
 1. A box that I wasn't shown never turns false, and one that I was shown and left unticked does.
 2. Nobody gets a name into the record that the schema doesn't have, or that their page didn't show.
 3. An error points to the row that I submitted, whatever gaps were closed.
-4. No row that I filled in is lost, merged or out of order, and one that I left alone is dropped.
+4. No row that I filled in is lost, merged or out of order, and one that I left alone is dropped,
+   however its line breaks were sent.
 5. A rejected form comes back with exactly what I typed.
 6. A form with a mistake in it gives no record. Nothing is guessed, rounded or overwritten.
 7. No submitted form crashes the program.
@@ -36,6 +34,8 @@
 ## Other rules that a user would notice
 - A text of nothing but white space is blank. Other free text is kept exactly, with its spaces and
   its CR LF. Numbers, dates and times may have space around them, and a choice may not.
+- CR LF, a lone LF and a lone CR are each the same one line break when free text, single or
+  multiple, is compared with what it starts as. Everywhere else they differ, as in a choice.
 - A decimal with too many places is a problem, even if they're zeros. So is a time that's finer than
   a millisecond.
 - A single control may be sent blanks, or the same text again. Two different texts are a problem.

@@ -56,8 +56,8 @@ A format is `:text`, `:integer`, `:decimal(places)`, `:date`, `:time` or `:choic
 fields but a group take `required: true`. If a new row comes with something filled in, say so with
 `starts_as` or `starts_ticked`, so that the row is still dropped when nobody touches it. Give a row
 that's already saved a hidden id, so that it's never taken for an untouched one. Put a hidden `0`
-before a box that starts ticked, since a row that sends nothing is dropped. Write a text area's
-`starts_as` with CR LF, as a browser sends it.
+before a box that starts ticked, since a row that sends nothing is dropped. When free text is
+compared with its `starts_as`, CR LF, LF and CR are the same line break.
 
 ## The note of what was shown
 Pass `:all`, or `:only(names)`. A name covers all that's inside it: `home`, `items`, `items[7]`,
@@ -116,8 +116,9 @@ These hold afterward too.
 - No index or conversion in the package can go out of range.
 
 ## What's only tested
-- **Reading one text.** The proofs take as given which texts are blank, which tick a box, and what
-  number, date or time a text is. Free text and choices are proved to be kept exactly.
+- **Reading one text.** The proofs take as given which texts are blank, which tick a box, what
+  number, date or time a text is, and which texts differ only in how their line breaks are spelled.
+  Free text and choices are proved to be kept exactly.
 - **The way from the record to your data:** the text of `json()`, the value that `to` gives, its
   refusal of a default that could untick a box, where it puts a problem, and whether it blames the
   form or your type. That refusal goes by

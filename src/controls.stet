@@ -35,22 +35,32 @@ internal fn Control.is_touched(self, texts: [Text]) -> Bool {
 
   {
     value = @input.read(texts)
-    value is not :blank and not is_same_answer(value, @input.read(@start))
+    value is not :blank and not @input.is_same_answer(value, @input.read(@start))
   } catch _ {
     true
   }
 }
 
-// A page may list its options in another order than the schema's `starts_as` does.
-fn is_same_answer(a: Value, b: Value) -> Bool {
-  claim if a is :multiple(left) and b is :multiple(right) { result == is_permutation(left, right) }
+fn Input.is_same_answer(self, a: Value, b: Value) -> Bool {
+  claim if self is :multiple(format) and a is :multiple(left) and b is :multiple(right) {
+    result == is_permutation(compared(format, left), compared(format, right))
+  }
 
-  if a is :multiple(left) and b is :multiple(right) {
-    proof same_counts_suffice(left, right)
-    left.size == right.size and left.all(x => left.count(y => y == x) == right.count(y => y == x))
+  if self is :single(format) and a is :single(left) and b is :single(right) {
+    format.comparable(left) == format.comparable(right)
+  } else if self is :multiple(format) and a is :multiple(left) and b is :multiple(right) {
+    have_same_values(left.map(x => format.comparable(x)), right.map(x => format.comparable(x)))
   } else {
     a == b
   }
+}
+
+// A page may list its options in another order than the schema's `starts_as` does.
+fn have_same_values(left: [Scalar], right: [Scalar]) -> Bool {
+  claim result == is_permutation(left, right)
+
+  proof same_counts_suffice(left, right)
+  left.size == right.size and left.all(x => left.count(y => y == x) == right.count(y => y == x))
 }
 
 internal fn Input.read(self, texts: [Text]) -> Value fails Reason {
@@ -175,12 +185,22 @@ internal spec fn Control.is_changed(self, texts: [Text]) -> Bool {
   not @input.can_read(texts) or match @input {
     :single(format) => any text in texts {
       is_filled(text) and not any start in @start {
-        is_filled(start) and scalar_of(format, start) == scalar_of(format, text)
+        is_filled(start)
+          and scalar_of(format, start) is some(before)
+          and scalar_of(format, text) is some(after)
+          and format.comparable(before) == format.comparable(after)
       }
     }
-    :multiple(format) => not is_permutation(gathered(format, texts), gathered(format, @start))
+    :multiple(format) => not is_permutation(
+      compared(format, gathered(format, texts)),
+      compared(format, gathered(format, @start)),
+    )
     :checkbox => @input.is_answered(texts) != @input.is_answered(@start)
   }
+}
+
+spec fn compared(format: Format, scalars: [Scalar]) -> [Scalar] {
+  scalars.map(scalar => format.comparable(scalar))
 }
 
 // These read one text as the code does. A proof's text may be larger than any that code can hold.

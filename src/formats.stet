@@ -44,6 +44,16 @@ internal fn Format.read(self, text: Str) -> Scalar? {
   }
 }
 
+// What a value is compared by, to tell whether it's still as it started. A browser sends a text
+// area's line breaks as CR LF, however the page wrote them.
+internal fn Format.comparable(self, scalar: Scalar) -> Scalar {
+  if self is :text and scalar is :text(text) {
+    :text(text.replace("\r\n", "\n").replace("\r", "\n"))
+  } else {
+    scalar
+  }
+}
+
 // Finishes a sentence that begins with "must be".
 internal fn Format.description(self) -> Text {
   match self {

@@ -214,7 +214,7 @@ pub fn Model.compare(self) {
 
   for name in expected.controls {
     texts = @sent_for(name)
-    expect submission.raw.is_ticked(name) == texts.has("1")
+    expect submission.raw.is_ticked(name) == texts.any(text => text.trim() == "1")
     expect submission.raw.text(name)
       == (texts.first_where(text => not text.is_blank()) else texts.max() else "")
   }
