@@ -35,6 +35,17 @@ internal spec fn Form.has_row(self, list: [u8], label: [u8]) -> Bool {
   }
 }
 
+// Whether each row along a path was sent, or is named in the note by its label.
+internal spec fn Form.has_rows(self, path: [Step]) -> Bool {
+  every at, step in path {
+    if step is :row(label) {
+      @has_row(spelled(path[..at]), label) or @shown.names_row(path[..at], label)
+    } else {
+      true
+    }
+  }
+}
+
 internal spec fn is_in_row(path: [Step], list: [u8], label: [u8]) -> Bool {
   any at in 0..path.size {
     path[at] is :row(found) and found == label and spelled(path[..at]) == list

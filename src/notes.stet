@@ -23,6 +23,20 @@ internal spec fn Controls.shows_part_of(self, path: [Step]) -> Bool {
   any name in listed { agree(path_of(name), path) }
 }
 
+// Whether a name in the note goes through the list at this path, and then has this very label.
+internal spec fn Controls.names_row(self, list: [Step], label: [u8]) -> Bool {
+  :only(listed) = self else return false
+  any name in listed { gives_label(path_of(name), list, label) }
+}
+
+internal spec fn gives_label(listed: [Step], list: [Step], label: [u8]) -> Bool {
+  list.size < listed.size
+    and listed[list.size] is :row(found)
+    and found == label
+    and label.size > 0
+    and agree(listed, list)
+}
+
 // Whether the two take the same steps until one of them ends. In a note, `[]` is any row.
 internal spec fn agree(listed: [Step], path: [Step]) -> Bool {
   every at in 0..min(listed.size, path.size) { matches(listed[at], path[at]) }

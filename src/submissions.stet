@@ -60,6 +60,13 @@ pub fn decode(schema: Schema, shown: Controls, pairs: [url.Param]) -> Submission
     every pair in pairs { loses_nothing(form, record, pair.name) }
   }
 
+  // A control can be changed and send no pair, as a box that was unticked does.
+  claim if succeeds and result.record() is some(record) {
+    every name: Text {
+      if form.has_rows(names.path_of(name)) { loses_nothing(form, record, name) }
+    }
+  }
+
   claim if succeeds {
     every pair in pairs { hides_no_mistake(form, result.problems, pair.name) }
   }

@@ -108,6 +108,15 @@ fn Model.is_shown(self, name: Str) -> Bool {
   note.any(listed => covers(listed, name))
 }
 
+// Whether a name in the note goes through this row, and gives the row's own label.
+fn Model.is_named(self, row: Str, label: Label) -> Bool {
+  :only(note) = @shown else return false
+  note.any(listed => {
+    start = listed.split('.').list().first_items(row.count(".") + 1).join(".")
+    start.count(".") == row.count(".") and start.ends_with("[{label.text}]") and covers(start, row)
+  })
+}
+
 fn Model.is_partly_shown(self, name: Str, kind: Kind) -> Bool {
   @is_shown(name) or match kind {
     :control(_) => false
@@ -122,13 +131,14 @@ pub data Place { path: Text, name: Text, json: Text }
 
 // `json` is only right if there are no problems, each of which is a name and a message. `controls`
 // and `lists` have the names of those that were shown, even in a row that's dropped. The fields in
-// `not_shown` have their full names.
+// `not_shown` have their full names. `rows` has those that were sent or named, even if dropped.
 pub data Expected {
   json: Text,
   problems: List<(Text, Text)> = [],
   is_touched: Bool = false,
   controls: List<Text> = [],
   lists: List<Text> = [],
+  rows: List<Text> = [],
   places: List<Place> = [],
   not_shown: List<Spec> = [],
 }
@@ -138,6 +148,7 @@ fn Expected.include(edit self, part: Expected) {
   @is_touched = @is_touched or part.is_touched
   @controls += part.controls
   @lists += part.lists
+  @rows += part.rows
   @places += part.places
   @not_shown += part.not_shown
 }
@@ -177,13 +188,16 @@ fn Model.rows(self, name: Str, path: Str, fields: [Spec], is_required: Bool) -> 
   for label in Label.all {
     (row_name, row_path) = ("{name}[{label.text}]", "{path}[{kept.size}]")
     row = @record("{row_name}.", "{row_path}.", fields)
-    if row.is_touched and @pairs.any(pair => row.controls.has(pair.name)) {
+    is_there = @pairs.any(pair => row.controls.has(pair.name)) or @is_named(row_name, label)
+    if is_there { list.rows.push(row_name) }
+    if is_there and row.is_touched {
       list.places.push(Place { path: row_path, name: row_name, json: row.json })
       list.include(row)
       kept.push(row.json)
     } else {
       list.controls += row.controls
       list.lists += row.lists
+      if is_there { list.rows += row.rows }
     }
   }
 
@@ -219,10 +233,8 @@ pub fn Model.compare(self) {
       == (texts.first_where(text => not text.is_blank()) else texts.max() else "")
   }
 
-  used = @pairs.filter(pair => expected.controls.has(pair.name))
   for list in expected.lists {
-    sent =
-      Label.all.filter(label => used.any(pair => pair.name.starts_with("{list}[{label.text}]")))
-    expect submission.raw.labels(list) == sent.map(label => "{label.text}")
+    labels = Label.all.filter(label => expected.rows.has("{list}[{label.text}]"))
+    expect submission.raw.labels(list) == labels.map(label => "{label.text}")
   }
 }
