@@ -6,10 +6,7 @@
 - **What is an untouched blank row?** We take it to be one in which every control that was shown
   still has the value that the schema says a new row starts with (blank, unless it says otherwise),
   or is a single value that was cleared. So a row that someone wanted exactly as it started is
-  dropped too. So is a row that sends no pair at all, even if the note lists it, since that can't be
-  told from one that a script removed. A row that's already saved should carry a hidden id.
-  This loses a row whose only change was to untick a box, if nothing else in it sends a pair. The
-  alternative is to keep a row that the note lists by its label, which a script then couldn't remove.
+  dropped too. A row that's already saved should carry a hidden id.
 - **May a variant's case leave out a field that was shown?** Today it can't, so with
   `card(Card) | cash`, choosing cash makes `to` fail if the page also showed the card's number. The
   alternative is to skip such a field when it's blank, and make it a problem otherwise.
@@ -22,7 +19,8 @@
   a default for a list of rows stands in for the rows. Refusing those would make callers write `T?`.
 
 ## Rules that always hold
-1. A box that I wasn't shown never turns false, and one that I was shown and left unticked does.
+1. A box that I wasn't shown never turns false, and one that I was shown and left unticked does. One
+   that starts ticked and that I untick comes back false, in every row that the note names by label.
 2. Nobody gets a name into the record that the schema doesn't have, or that their page didn't show.
 3. An error points to the row that I submitted, whatever gaps were closed.
 4. No row that I filled in is lost, merged or out of order, and one that I left alone is dropped,
@@ -46,6 +44,8 @@
   `false`, `no` or blank. Any other text is a problem. A required box has to be ticked.
 - A control has at most one problem from decoding. `to` adds only the first value that the caller's
   type refuses, and only if the form had no other problem.
+- A label in the note names its row even beside a name that covers the whole list, as `users[9]`
+  does beside `users`.
 - Labels such as `7` and `07` are different rows, and the shorter comes first. A name whose label
   isn't digits, such as a template's `items[new].qty`, is outside the schema.
 - `starts_as` and `starts_ticked` only decide whether a row was touched. They're never a default.

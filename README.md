@@ -55,8 +55,7 @@ demo/main.stet also shows a rejected form again as HTML. Build it with
 A format is `:text`, `:integer`, `:decimal(places)`, `:date`, `:time` or `:choice(options)`. All
 fields but a group take `required: true`. If a new row comes with something filled in, say so with
 `starts_as` or `starts_ticked`, so that the row is still dropped when nobody touches it. Give a row
-that's already saved a hidden id, so that it's never taken for an untouched one. Put a hidden `0`
-before a box that starts ticked, since a row that sends nothing is dropped. When free text is
+that's already saved a hidden id, so that it's never taken for an untouched one. When free text is
 compared with its `starts_as`, CR LF, LF and CR are the same line break.
 
 ## The note of what was shown
@@ -66,6 +65,14 @@ Work the note out on the server, and never take it from the form.
 
 What wasn't shown is `:not_shown` in the record and isn't required, and any pair for it is ignored.
 
+A row that the note names by its label, as `users[9]` or `users[9].mail` does, counts as sent even
+if it sends no pair, so unticking its only box gives false. `teams[2].users[9]` names both rows, and
+`teams[].users[9]` names row 9 in each team that was sent or named. **A page whose script removes
+rows mustn't name those rows by label,** since a removed row would look as if it had been emptied.
+
+`:all`, `users` and `users[]` name no label, so under those a row that sends nothing is absent, even
+if a box in it was unticked. There, put a hidden `0` before a box that starts ticked.
+
 ## The submission
 | Call | What it gives |
 |-|-|
@@ -74,16 +81,17 @@ What wasn't shown is `:not_shown` in the record and isn't required, and any pair
 | `problems`, `messages(name)` | What's wrong, under the names that were submitted. |
 | `reject("items[0].qty", message)` | Adds your own problem. You give a row's position, and the problem has its label. |
 | `raw.text(name)`, `raw.texts(name)`, `raw.is_ticked(name)` | What was sent, not escaped. |
-| `raw.labels("items")` | The labels of the rows that were sent, in order, including blank rows. |
+| `raw.labels("items")` | The labels of the rows that were sent or named, in order, including blank rows. |
 | `raw.ignored` | The names that weren't used. Look here if a control seems to have no effect. |
 
 In your type, use `T?` for what may be blank or not be shown, or `T??` to tell those apart. A field
 that wasn't shown takes its default. But `to` fails if that could untick a box, so write `Bool?` and
 not `Bool = false`, and likewise for a multiple control, or a group that has one or a box.
 
-Time and memory grow with the number of pairs times the fields in a row, and not with a label's
-value. 100,000 rows take about 0.15 s. Each choice that's sent also costs a search of its options.
-The package sets no limits, so limit the body's size.
+Time and memory grow with the number of pairs and named rows, times the fields in a row, and not with
+a label's value. 100,000 rows take about 0.15 s. Each choice that's sent also costs a search of its
+options, and each name such as `teams[].users[9]` costs a visit to every team. The package sets no
+limits, so limit the body's size.
 
 ## What's proved
 These hold of the submission that `decode` returns, for every schema, note and list of pairs.
@@ -96,15 +104,19 @@ src/forms.stet says what a form means, and src/promises.stet what must never hap
 - A control has a value only if it was shown, and that's the value of the texts that were sent under
   its name, with none overwritten. So a box is false only if it was shown and not ticked, and such a
   box is false in every record and row that's given out.
-- A list has just the rows that were sent and touched, once each, in the numeric order of their
-  labels. A row is touched if a control that was shown in it, at any depth, has a mistake or another
-  answer than it starts with. Clearing a single value doesn't count.
+- Of the rows that were sent or that the note names by label, a list has just those that were
+  touched, once each, in the numeric order of their labels. A row is touched if a control that was
+  shown in it, at any depth, has a mistake or another answer than it starts with. Clearing a single
+  value doesn't count.
+- A shown control that was changed is in the record, if each row around it was sent or named. That
+  includes a box that was unticked, and so sent nothing.
 - There's one problem for each shown control that has a mistake or lacks a required answer, and for
   each shown, required list that has no rows, and there are no others. Dropped rows have none. Each
-  is under the name and the labels that were submitted.
+  is under its name in the form, with the labels that were submitted or named.
 - `raw.texts` has exactly what was sent for a control that was shown, `raw.labels` has the labels of
-  the rows that those were in, and `raw.ignored` has every other name. `raw.text` is one of those
-  texts if there are any, and is blank only if all are. `raw.is_ticked` agrees with the box's value.
+  the rows that those were in or that the note names, and `raw.ignored` has every other name that
+  was sent. `raw.text` is one of those texts if there are any, and is blank only if all are.
+  `raw.is_ticked` agrees with the box's value.
 
 These hold afterward too.
 

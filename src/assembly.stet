@@ -169,7 +169,7 @@ internal spec fn Assembly.is_at(self, place: Place, kind: Kind) -> Bool {
 proof fn finds_what_was_sent(assembly: Assembly, place: Place, kind: Kind) {
   spec form = assembly.form
 
-  require assembly.is_at(place, kind)
+  require assembly.is_at(place, kind), place.path.size > 0
 
   claim if kind is :control(_) and form.shown.shows_part_of(place.path) {
     assembly.raw.texts(place.name) == form.texts(place.path)
@@ -178,10 +178,8 @@ proof fn finds_what_was_sent(assembly: Assembly, place: Place, kind: Kind) {
   claim assembly.raw.labels(place.name) == form.labels(place.path)
   claim every label in form.labels(place.path) { names.is_digits(label) and label.size > 0 }
 
-  if kind is :control(_) {
-    names.parses_back(place.name, place.path)
-    forms.shows_control_whole(form, place.path)
-  }
+  names.parses_back(place.name, place.path)
+  if kind is :control(_) { forms.shows_control_whole(form, place.path) }
 
   forms.has_its_labels(form, place.path)
 

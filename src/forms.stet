@@ -5,7 +5,7 @@ part lemmas/forms
 
 import url
 import ./names { Step, are_rising, comes_before, is_digits, is_path, is_word, path_of, spelled }
-import ./notes { Controls, agree }
+import ./notes { Controls, agree, gives_label }
 import ./problems { Problem }
 import ./records { Record, Value }
 import ./schemas { Field, Kind, Schema, follows_in_two_parts, is_valid, kind_in, step_into }
@@ -29,7 +29,7 @@ internal spec fn sent_for(name: [u8], pairs: [url.Param]) -> [Text] {
 }
 
 // Whether a pair that's used is in the row that has this label, of the list that has this name.
-internal spec fn Form.has_row(self, list: [u8], label: [u8]) -> Bool {
+internal spec fn Form.sends_row(self, list: [u8], label: [u8]) -> Bool {
   any pair in @pairs {
     @uses(pair.name) and is_in_row(path_of(pair.name), list, label)
   }
@@ -39,11 +39,16 @@ internal spec fn Form.has_row(self, list: [u8], label: [u8]) -> Bool {
 internal spec fn Form.has_rows(self, path: [Step]) -> Bool {
   every at, step in path {
     if step is :row(label) {
-      @has_row(spelled(path[..at]), label) or @shown.names_row(path[..at], label)
+      @sends_row(spelled(path[..at]), label) or @shown.names_row(path[..at], label)
     } else {
       true
     }
   }
+}
+
+// Whether the note names a row by its label, in a list that's on the page.
+internal spec fn Form.names_row(self, list: [Step], label: [u8]) -> Bool {
+  @shown.names_row(list, label) and @has_rows(list)
 }
 
 internal spec fn is_in_row(path: [Step], list: [u8], label: [u8]) -> Bool {
@@ -52,13 +57,28 @@ internal spec fn is_in_row(path: [Step], list: [u8], label: [u8]) -> Bool {
   }
 }
 
-// The labels of the rows that were sent for the list at this path, in numeric order.
+// The labels of the rows that were sent or named for the list at this path, in numeric order.
 internal spec fn Form.labels(self, list: [Step]) -> [Text] {
-  rising(
-    @pairs
-      .filter(pair => @uses(pair.name))
-      .flat_map(pair => labels_in(path_of(pair.name), spelled(list)))
-  )
+  rising(@sent_labels(list) + @named_labels(list))
+}
+
+spec fn Form.sent_labels(self, list: [Step]) -> [Text] {
+  @pairs
+    .filter(pair => @uses(pair.name))
+    .flat_map(pair => labels_in(path_of(pair.name), spelled(list)))
+}
+
+spec fn Form.named_labels(self, list: [Step]) -> [Text] {
+  :only(listed) = @shown else return []
+  if @has_rows(list) { listed.flat_map(name => label_after(path_of(name), list)) } else { [] }
+}
+
+spec fn label_after(listed: [Step], list: [Step]) -> [Text] {
+  if listed.get(list.size) is some(:row(label)) and gives_label(listed, list, label) {
+    [label]
+  } else {
+    []
+  }
 }
 
 spec fn labels_in(path: [Step], list: [u8]) -> [Text] {

@@ -7,6 +7,9 @@ import ./schemas { Schema }
 
 // A name in `only` stands for all that's inside it, so `home` covers `home.city`, and `items[7]`
 // covers that row. `items[].qty` is a control in every row, including those that a script adds.
+//
+// A row that's named by its label, as in `items[7]` or `items[7].qty`, counts as sent even if it
+// sends no pair. So don't give the label of a row that a script may remove.
 pub type Controls = all | only(List<Text>)
 
 // Whether the note has the name of what's at this path, or of something around it.
@@ -69,6 +72,7 @@ internal type Note {
   internal readonly shown: ProofOnly<Controls>,
 }
   claim @is_all == (@shown is :all)
+  claim if @is_all { @listed.is_empty() }
   claim if @shown is :only(given) { is_index_of(given, @listed, @ancestors) }
 
 // How much of the form, or of something in it, was shown. `part` has each name by which the note
@@ -110,6 +114,13 @@ fn add_ancestors(edit ancestors: Set<Text>, steps: [Step]) {
   }
 }
 
+// The steps of each name in the note, once each.
+internal fn Note.paths(self) -> List<List<Step>> {
+  claim @shown.has_paths(result)
+
+  @listed.filter_map(name => names.parse(name))
+}
+
 internal fn Note.of_form(self) -> Cover {
   claim result is not :nothing and @shown.is_cover(result, [])
 
@@ -148,6 +159,16 @@ internal fn Note.shows(self, steps: [Step]) -> Bool {
   for at, step in steps { cover = @enter(cover, step, proof_only(steps[..at])) }
 
   cover is :whole
+}
+
+internal spec fn Controls.has_paths(self, paths: [List<Step>]) -> Bool {
+  :only(listed) = self else return paths.size == 0
+  (every path in paths {
+    any name in listed { path == path_of(name) }
+  })
+    and every name in listed {
+      any path in paths { path == path_of(name) }
+    }
 }
 
 // Whether a cover tells how much was shown at a path.

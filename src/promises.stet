@@ -3,7 +3,6 @@
 
 part lemmas/promises
 
-import url
 import ./forms { Form, has_labels, names_of, sent_for }
 import ./names { Step, is_path, path_of, spelled }
 import ./problems { Problem }
@@ -61,17 +60,12 @@ internal spec fn hides_no_mistake(form: Form, problems: [Problem], name: Str) ->
   }
 }
 
-// A problem is about something that I was shown, and each row in its name is one that I sent.
+// A problem is about something that I was shown, and each row in its name is one that I sent, or
+// that the note names.
 internal spec fn points_to_my_form(form: Form, name: Str) -> Bool {
   path = path_of(name)
   path.size > 0
     and form.schema.kind_at(path) is not none
     and form.shown.shows_part_of(path)
-    and was_sent(form, path)
-}
-
-spec fn was_sent(form: Form, path: [Step]) -> Bool {
-  every at, step in path {
-    if step is :row(label) { form.has_row(spelled(path[..at]), label) } else { true }
-  }
+    and form.has_rows(path)
 }

@@ -1,11 +1,13 @@
 // The text that was submitted, sorted by control.
 
+part lemmas/raw
+
 import url
 import ./controls { Input }
 import ./formats { is_blank, read_tick }
 import ./forms { Form, is_in_row, sent_for }
-import ./names { Step, comes_before, is_digits, path_of, spelled }
-import ./notes { Note }
+import ./names { Step, comes_before, extended, is_digits, is_path, path_of, spelled }
+import ./notes { Note, agree, gives_label, has_name }
 import ./schemas { Schema }
 
 // What each control was sent, byte for byte, to show a form again. None of it is escaped.
@@ -44,9 +46,12 @@ internal fn gather(schema: Schema, note: Note, pairs: [url.Param]) -> Raw {
   }
 
   prove every list: Text {
-    every label: Text { has_label(labels, list, label) == form.has_row(list, label) }
+    every label: Text {
+      has_label(labels, list, label) == form.sends_row(list, label)
+    }
   }
 
+  add_named_rows(edit labels, note.paths(), proof_only(form))
   Raw { by_name, by_list: ordered(labels), ignored }
 }
 
@@ -63,12 +68,16 @@ internal spec fn Raw.has_texts_of(self, form: Form) -> Bool {
   }
 }
 
-// A list has the labels of just the rows that were sent, once each, in numeric order.
+// A list has the labels of just the rows that were sent or named, once each, in numeric order.
 internal spec fn Raw.has_labels_of(self, form: Form) -> Bool {
   every list: Text {
     names.are_rising(@labels(list))
-      and every label: Text { @labels(list).has(label) == form.has_row(list, label) }
+      and every label: Text { @labels(list).has(label) == has_row(form, list, label) }
   }
+}
+
+spec fn has_row(form: Form, list: Str, label: Str) -> Bool {
+  form.sends_row(list, label) or form.names_row(path_of(list), label)
 }
 
 // A control that wasn't shown is refused too, or anyone could set a field that their page left out.
@@ -111,6 +120,107 @@ fn add_labels(edit labels: Map<Text, Set<Text>>, steps: [Step]) {
   }
 }
 
+// Records each row that the note names by its label. It works inward, since `teams[].users[9]` is
+// also in the teams that other names add.
+fn add_named_rows(edit labels: Map<Text, Set<Text>>, listed: [List<Step>], form: ProofOnly<Form>) {
+  proved require form.shown.has_paths(listed) and has_rows_to(labels, form, 0, [])
+  claim every list: Text {
+    every label: Text { has_label(labels, list, label) == has_row(form, list, label) }
+  }
+
+  deepest = listed.map(steps => steps.size).max() else return
+  for depth in 0..deepest {
+    invariant has_rows_to(labels, form, depth, [])
+
+    for at, steps in listed {
+      invariant has_rows_to(labels, form, depth, listed[..at])
+
+      spec before = labels
+      add_named_row(edit labels, steps, depth, form)
+      proof adds_one_name(before, labels, form, depth, listed, at)
+    }
+
+    proof ends_a_depth(labels, form, depth, listed)
+  }
+}
+
+// If a name in the note has a label at this depth, adds that row to each list that it stands for.
+fn add_named_row(
+  edit labels: Map<Text, Set<Text>>,
+  steps: [Step],
+  depth: Size,
+  form: ProofOnly<Form>,
+) {
+  proved require is_in_note(form, steps) and has_outer_rows(labels, form, depth)
+  claim adds_rows_of(old labels, labels, form, depth, steps)
+
+  if steps.get(depth) is some(:row(label)) and not label.is_empty() {
+    lists = names_for(labels, steps[..depth], form)
+    proof finds_each_list(form, lists, steps, depth)
+    add_to_each(edit labels, lists, label)
+  }
+}
+
+fn add_to_each(edit labels: Map<Text, Set<Text>>, lists: [Text], added: Str) {
+  claim every list: Text {
+    every label: Text {
+      has_label(labels, list, label)
+        == (has_label(old labels, list, label) or (lists.has(list) and label == added))
+    }
+  }
+
+  for at, name in lists {
+    invariant every list: Text {
+      every label: Text {
+        has_label(labels, list, label)
+          == (has_label(old labels, list, label) or (lists[..at].has(list) and label == added))
+      }
+    }
+
+    labels.get_or_insert(name, Set()).add(added)
+  }
+}
+
+// The names in the form that a note's steps stand for, where `[]` is each row of its list.
+fn names_for(labels: Map<Text, Set<Text>>, steps: [Step], form: ProofOnly<Form>) -> List<Text> {
+  proved require is_in_note(form, steps) and has_outer_rows(labels, form, steps.size)
+  claim are_names_for(form, result, steps)
+
+  var found: List<Text> = [""]
+  for at, step in steps {
+    invariant are_names_for(form, found, steps[..at])
+
+    inner = names_inside(labels, found, step)
+    proof goes_one_step_in(labels, form, found, inner, steps[..at], step)
+    prove steps[..at + 1] == steps[..at] + [step]
+    found = inner
+  }
+
+  found
+}
+
+fn names_inside(labels: Map<Text, Set<Text>>, outers: [Text], step: Step) -> List<Text> {
+  claim are_inside(labels, result, outers, step)
+
+  if step is not :row("") { return outers.map(outer => names.of_step(outer, step)) }
+  outers.flat_map(list => rows_of(labels, list))
+}
+
+fn rows_of(labels: Map<Text, Set<Text>>, list: Str) -> List<Text> {
+  claim every row in result {
+    any label: Text {
+      has_label(labels, list, label) and row == extended(list, :row(label))
+    }
+  }
+
+  claim every label: Text {
+    if has_label(labels, list, label) { has_name(result, extended(list, :row(label))) }
+  }
+
+  found = labels.get(list) else return []
+  found.keys().map(label => names.of_row(list, label))
+}
+
 spec fn has_label(labels: Map<Text, Set<Text>>, list: Str, label: Str) -> Bool {
   labels.get(list) is some(found) and found.has(label)
 }
@@ -131,8 +241,9 @@ fn ordered(labels: Map<Text, Set<Text>>) -> Map<Text, List<Text>> {
   by_list
 }
 
-// The labels of the rows that were submitted for a list, such as `items` or `items[7].parts`, in
-// numeric order. Blank rows are included, so that the form comes back as it was.
+// The labels of the rows of a list, such as `items` or `items[7].parts`, that were submitted or
+// that the note names by label. They're in numeric order, and include blank rows, so that the form
+// comes back as it was.
 pub fn Raw.labels(self, list: Str) -> [Text] { @by_list.get(list) else [] }
 
 // All that was sent under a name, in order. An option was selected if this has it.

@@ -60,6 +60,23 @@ fn survives_long_names() -> Bool {
   form.problems.is_empty() and form.raw.labels("items").size == 1 and form.raw.ignored.size == 2
 }
 
+data User { mail: Bool }
+data Team { users: List<User> }
+data League is Json { teams: List<Team> }
+
+// The name with `[]` is in the note once for each team, as a page's loop might put it there.
+fn keeps_silent_rows() -> Bool {
+  users = Field.rows("users", [Field.checkbox("mail", starts_ticked: true)])
+  var note = List<Text>()
+  for number in 0..count {
+    note += ["teams[].users[9]", "teams[{number}].users[1].mail"]
+  }
+
+  var form = formpairs.decode(Schema.new([Field.rows("teams", [users])]), :only(note), [])
+  league = form.to<League>() else return false
+  league.teams == List.filled(count, Team { users: List.filled(2, User { mail: false }) })
+}
+
 fn check<E>(what: Str, holds: fn() -> Bool fails E) fails E {
   start = Clock.monotonic()
   if not holds() { panic("wrong answer for {what}") }
@@ -72,6 +89,7 @@ fn main() {
   each_row = List.filled_by(count, number => "items[{number}000]")
   check("many rows", () => has_rows_in_order(:all))
   check("a note that lists each row", () => has_rows_in_order(:only(each_row + ["tags"])))
+  check("named rows that send nothing", keeps_silent_rows)
   check("a box left out of each row", leaves_every_box_alone)
   check("a problem in each row", reports_every_row)
   check("one name many times", gathers_one_name)

@@ -5,12 +5,30 @@ part of forms
 internal proof fn has_its_labels(form: Form, list: [Step]) {
   claim are_rising(form.labels(list))
   claim every label in form.labels(list) { is_digits(label) and label.size > 0 }
-  claim every label in form.labels(list) {
-    form.has_row(spelled(list), label) and label.size <= Size.max_items()
+  claim every label in form.labels(list) { label.size <= Size.max_items() }
+  claim every label: Text {
+    form.labels(list).has(label)
+      == (form.sends_row(spelled(list), label) or form.names_row(list, label))
   }
 
+  has_sent_labels(form, list)
+  has_named_labels(form, list)
+  keeps_each_label(form.sent_labels(list) + form.named_labels(list))
+}
+
+spec fn is_label(label: [u8]) -> Bool { is_digits(label) and 0 < label.size <= Size.max_items() }
+
+proof fn has_named_labels(form: Form, list: [Step]) {
+  claim every label in form.named_labels(list) { is_label(label) }
   claim every label: Text {
-    form.labels(list).has(label) == form.has_row(spelled(list), label)
+    form.named_labels(list).has(label) == form.names_row(list, label)
+  }
+}
+
+proof fn has_sent_labels(form: Form, list: [Step]) {
+  claim every label in form.sent_labels(list) { is_label(label) }
+  claim every label: Text {
+    form.sent_labels(list).has(label) == form.sends_row(spelled(list), label)
   }
 
   prove every pair in form.pairs {
@@ -29,30 +47,28 @@ internal proof fn has_its_labels(form: Form, list: [Step]) {
   prove every pair in used {
     every label: Text {
       if labels_in(path_of(pair.name), spelled(list)).has(label) {
-        form.has_row(spelled(list), label)
+        form.sends_row(spelled(list), label)
       }
     }
   }
 
   prove every label: Text {
-    if sent.has(label) { form.has_row(spelled(list), label) }
+    if sent.has(label) { form.sends_row(spelled(list), label) }
   }
 
   prove every label: Text {
-    if form.has_row(spelled(list), label) { sent.has(label) }
+    if form.sends_row(spelled(list), label) { sent.has(label) }
   }
 
   prove every label in sent { label.size <= Size.max_items() }
-  prove every label in sent { form.has_row(spelled(list), label) }
+  prove every label in sent { form.sends_row(spelled(list), label) }
   prove every label in sent { is_digits(label) and label.size > 0 } by {
     row_has_digits(form, spelled(list), label)
   }
-
-  keeps_each_label(sent)
 }
 
 proof fn row_has_digits(form: Form, list: [u8], label: [u8]) {
-  require form.has_row(list, label)
+  require form.sends_row(list, label)
   claim is_digits(label) and label.size > 0
 }
 

@@ -36,7 +36,7 @@ spec fn picks_out(spellings: [Text], listed: [Step], path: [Step]) -> Bool {
   }
 }
 
-spec fn has_name(spellings: [Text], name: [u8]) -> Bool {
+internal spec fn has_name(spellings: [Text], name: [u8]) -> Bool {
   any spelling in spellings { spelling == name }
 }
 

@@ -7,6 +7,9 @@ internal proof fn record_keeps_them(form: Form, record: Record) {
   require form.faults(form.schema.fields, []).size == 0
   claim every name: Text { invents_nothing(form, record, name) }
   claim every pair in form.pairs { loses_nothing(form, record, pair.name) }
+  claim every name: Text {
+    if form.has_rows(path_of(name)) { loses_nothing(form, record, name) }
+  }
 
   prove every name: Text { invents_nothing(form, record, name) } by {
     path = path_of(name)
@@ -18,11 +21,17 @@ internal proof fn record_keeps_them(form: Form, record: Record) {
     }
   }
 
-  prove every pair in form.pairs { loses_nothing(form, record, pair.name) } by {
-    if form.uses(pair.name) {
-      changed_control_is_reached(form, pair)
-      finds_just_what_is_reached(form, record, path_of(pair.name))
+  prove every name: Text {
+    if form.has_rows(path_of(name)) { loses_nothing(form, record, name) }
+  } by {
+    if form.uses(name) and form.has_rows(path_of(name)) {
+      changed_control_is_reached(form, name)
+      finds_just_what_is_reached(form, record, path_of(name))
     }
+  }
+
+  prove every pair in form.pairs { loses_nothing(form, record, pair.name) } by {
+    if form.uses(pair.name) { prove form.has_rows(path_of(pair.name)) }
   }
 }
 
@@ -36,7 +45,7 @@ internal proof fn problems_keep_them(form: Form, problems: [Problem]) {
     if form.uses(pair.name)
         and kind_of(form, path) is :control(control)
         and not control.input.can_read(sent_for(pair.name, form.pairs)) {
-      changed_control_is_reached(form, pair)
+      changed_control_is_reached(form, pair.name)
       reports_what_is_reached(form, path, pair.name)
     }
   }
@@ -85,7 +94,7 @@ proof fn reached_is_in_schema(form: Form, path: [Step]) {
   require reaches(form, path)
   claim form.leads_to(path, kind_of(form, path))
   claim if is_record_path(path) { kind_of(form, path) is :group(_) }
-  claim was_sent(form, path)
+  claim form.has_rows(path)
   decreases path.size
 
   if path.last() is some(last) {
@@ -214,7 +223,7 @@ spec fn is_changed_at(form: Form, path: [Step]) -> Bool {
 
 // A change keeps each row that it's in, from the inside out.
 proof fn change_is_reached(form: Form, path: [Step]) {
-  require is_path(path), form.schema.kind_at(path) is not none, was_sent(form, path)
+  require is_path(path), form.schema.kind_at(path) is not none, form.has_rows(path)
   require form.shown.shows_part_of(path), is_changed_at(form, path)
   claim reaches(form, path)
   decreases path.size
@@ -240,11 +249,11 @@ proof fn change_is_reached(form: Form, path: [Step]) {
   }
 }
 
-proof fn changed_control_is_reached(form: Form, pair: url.Param) {
-  require form.pairs.has(pair), form.uses(pair.name), pair.name.size <= Size.max_items()
+proof fn changed_control_is_reached(form: Form, name: Str) {
+  require form.uses(name), form.has_rows(path_of(name))
 
-  spec path = path_of(pair.name)
-  claim spelled(path) == pair.name
+  spec path = path_of(name)
+  claim spelled(path) == name
     and is_path(path)
     and not is_record_path(path)
     and form.shown.shows_part_of(path)
@@ -260,7 +269,7 @@ proof fn changed_control_is_reached(form: Form, pair: url.Param) {
 }
 
 proof fn fields_point_to_form(form: Form, fields: List<Field>, path: [Step], name: Str) {
-  require form.leads_to(path, :group(fields)), was_sent(form, path), name.size <= Size.max_items()
+  require form.leads_to(path, :group(fields)), form.has_rows(path), name.size <= Size.max_items()
   claim if form.faults(fields, path).has(name.bytes) { points_to_my_form(form, name) }
 
   prove every field in fields {
@@ -276,7 +285,7 @@ proof fn fields_point_to_form(form: Form, fields: List<Field>, path: [Step], nam
 proof fn kind_points_to_form(form: Form, kind: Kind, path: [Step], name: Str) {
   require form.leads_to(path, kind),
     path.size > 0,
-    was_sent(form, path),
+    form.has_rows(path),
     name.size <= Size.max_items()
   claim if form.faults_of(kind, path).has(name.bytes) { points_to_my_form(form, name) }
 
