@@ -192,7 +192,6 @@ fn names_for(labels: Map<Text, Set<Text>>, steps: [Step], form: ProofOnly<Form>)
 
     inner = names_inside(labels, found, step)
     proof goes_one_step_in(labels, form, found, inner, steps[..at], step)
-    prove steps[..at + 1] == steps[..at] + [step]
     found = inner
   }
 

@@ -194,14 +194,9 @@ proof fn misses_no_name(
 
   path = path_of(name)
   start = path[..steps.size]
-  prove is_under(form, steps, path)
-  prove has_name(outers, spelled(start))
-  prove spelled(path[..steps.size + 1]) == extended(spelled(start), path[steps.size])
   if outers.first_where(outer => outer == spelled(start)) is some(list)
       and path[steps.size] is :row(label) {
     names.parses_back(list, start)
-    prove has_row(form, list, label)
-    prove has_label(labels, list, label)
   }
 }
 
