@@ -1,22 +1,17 @@
 # Notes
 ## Open questions about the spec
-- **What if a control that wasn't shown is submitted anyway?** The spec only covers one that's
-  missing. Its pair is ignored, since otherwise anyone could tick an `is_admin` box that their page
-  didn't have. So a hidden input has to be in the note too.
-- **What is an untouched blank row?** We take it to be one in which every control that was shown
-  still has the value that the schema says a new row starts with (blank, unless it says otherwise),
-  or is a single value that was cleared. So a row that someone wanted exactly as it started is
-  dropped too. A row that's already saved should carry a hidden id.
-- **May a variant's case leave out a field that was shown?** Today it can't, so with
-  `card(Card) | cash`, choosing cash makes `to` fail if the page also showed the card's number. The
-  alternative is to skip such a field when it's blank, and make it a problem otherwise.
-- **How are nested names spelled?** The spec doesn't say. There is one spelling, `address.city` and
-  `items[7].qty`, and a row's label is a run of digits.
-- **May the caller's type give a default to what wasn't shown?** Not if that could untick a box,
-  which would break the first rule below. So `to` fails on any default but none or `true` for a box,
-  for a multiple control (which a page may draw as boxes), or for a group that has either. Two others
-  are taken, though they too can change what's saved: `Bool = true` ticks a box that nobody saw, and
-  a default for a list of rows stands in for the rows. Refusing those would make callers write `T?`.
+- **Which comes first, a value that the type refuses or a field that must be left blank?** `to` adds
+  only one problem, and we give the refusal, wherever the two are in the schema.
+- **Which fields does a case with a `json.Unknown` or a flattened Map have?** We say every one that
+  isn't declared beside its variant, so in such a type no shown field is the caller's mistake. But
+  an Unknown or a Map beside a flattened variant doesn't get the fields that another case declares.
+
+## Settled by the owner
+- A pair for a control that wasn't shown is ignored. So a hidden input has to be in the note too.
+- Names have one spelling, `address.city` and `items[7].qty`, and a row's label is a run of digits.
+- A row that's exactly as a new one starts is dropped, so a saved row carries a hidden id.
+- `to` accepts `Bool = true`, and a default for a list of rows that wasn't shown, since a new record
+  may want them.
 
 ## Rules that always hold
 1. A box that I wasn't shown never turns false, and one that I was shown and left unticked does. One
@@ -28,6 +23,8 @@
 5. A rejected form comes back with exactly what I typed.
 6. A form with a mistake in it gives no record. Nothing is guessed, rounded or overwritten.
 7. No submitted form crashes the program.
+8. Whichever case I pick, I get my data or my form back, and nothing that I filled in is thrown away
+   unannounced.
 
 ## Other rules that a user would notice
 - A text of nothing but white space is blank. Other free text is kept exactly, with its spaces and
@@ -43,12 +40,19 @@
 - A box is ticked by `on`, `1`, `true` or `yes`, in any case, even beside a hidden `off`, `0`,
   `false`, `no` or blank. Any other text is a problem. A required box has to be ticked.
 - A control has at most one problem from decoding. `to` adds only the first value that the caller's
-  type refuses, and only if the form had no other problem.
+  type refuses, or else the first that must be left blank, and only if there was no other problem.
 - A label in the note names its row even beside a name that covers the whole list, as `users[9]`
   does beside `users`.
 - Labels such as `7` and `07` are different rows, and the shorter comes first. A name whose label
   isn't digits, such as a template's `items[new].qty`, is outside the schema.
-- `starts_as` and `starts_ticked` only decide whether a row was touched. They're never a default.
+- `starts_as` and `starts_ticked` only decide whether a row, or a field of a case that wasn't
+  picked, was touched. They're never a default.
+- For a box that wasn't shown, a multiple control, or a group that has either, `to` fails on any
+  default but none or `true`. That includes a default in a case that wasn't picked.
+- A field that the picked case lacks may be inside a group or a row that it shares with another
+  case. If a tag is blank or names no case, the problem is on the tag.
+- A shown field that no case has makes `to` fail even if another field must be left blank, and even
+  inside a group or a kept row that only another case has.
 - A mistake in the calling program is a failure, and not a problem with the form: a bad schema, an
   unknown name in the note or in `reject`, or a type that lacks a field that was shown, needs one
   that wasn't, could untick a box, or can't hold any of a field's values, as an Int can't a `:text`.

@@ -87,11 +87,22 @@ if a box in it was unticked. There, put a hidden `0` before a box that starts ti
 In your type, use `T?` for what may be blank or not be shown, or `T??` to tell those apart. A field
 that wasn't shown takes its default. But `to` fails if that could untick a box, so write `Bool?` and
 not `Bool = false`, and likewise for a multiple control, or a group that has one or a box.
+**Any default overwrites what's saved if you store the result over it,** including `Bool = true` and
+a default for a list of rows, which `to` accepts. For a form that edits a record, use optionals.
 
-Time and memory grow with the number of pairs and named rows, times the fields in a row, and not with
-a label's value. 100,000 rows take about 0.15 s. Each choice that's sent also costs a search of its
-options, and each name such as `teams[].users[9]` costs a visit to every team. The package sets no
-limits, so limit the body's size.
+A field can pick a variant's case, as `kind` does for `card(Card) | cash` with
+`tag = :member("kind")`. `to` then looks at each shown field that the picked case lacks and another
+has. It skips a control that's empty or as it started, and a list with no kept rows, and a group
+goes by what's inside it. The first of any others, in the schema's order, has the problem "must be
+left blank for this choice", whose reason is `:refused`. A shown field that no case has makes `to`
+fail. The schema's formats and `required` apply whichever case is picked, so let your type say that
+a card needs its number. `record()` and `json()` have every shown field.
+
+Time and memory grow with the number of pairs and named rows, times the fields in a row, and not
+with a label's value. 100,000 rows take about 0.15 s. Each choice that's sent also costs a search of
+its options, and each name such as `teams[].users[9]` costs a visit to every team. In `to`, a field
+that the picked case lacks costs a search of the other cases. The package sets no limits, so limit
+the body's size.
 
 ## What's proved
 These hold of the submission that `decode` returns, for every schema, note and list of pairs.
@@ -124,7 +135,8 @@ These hold afterward too.
   unless `to` fails or finds a problem. For `to`, that's proved for sample types, and not for yours.
 - `messages(name)` has the message of each problem under that name, in order. `reject` adds one
   problem with your message, or fails, and neither it nor `to` changes the raw text.
-- A record's `get` gives the value of the field that you name, and none only if it has no such field.
+- A record's `get` gives the value of the field that you name, and none only if it has no such
+  field.
 - No index or conversion in the package can go out of range.
 
 ## What's only tested
@@ -132,14 +144,15 @@ These hold afterward too.
   number, date or time a text is, and which texts differ only in how their line breaks are spelled.
   Free text and choices are proved to be kept exactly.
 - **The way from the record to your data:** the text of `json()`, the value that `to` gives, its
-  refusal of a default that could untick a box, where it puts a problem, and whether it blames the
-  form or your type. That refusal goes by
-  your type's declared fields, so it can't see what your own reader or `upgrade` does with a none.
+  refusal of a default that could untick a box, what it does with the fields of a case that wasn't
+  picked, where it puts a problem, and whether it blames the form or your type. It goes by your
+  type's declared fields and cases, so it can't see what your own reader or `upgrade` does.
 - Which label `reject` finds for a position, which reason a problem has, and that `Field`'s
   functions make the field that you asked for.
 
 The tests compare these with a slow model, on generated schemas, notes and forms, and have examples
-for decimals, dates and times. A script runs large and hostile forms.
+for decimals, dates and times. Cases are tested on generated picks and answers, for one variant in
+many containers. A script runs large and hostile forms.
 
 The stack's depth, and a few assumptions about the record, its JSON and your type's layout, are
 checked at run time. Recursion goes only as deep as the schema, or as your type's declaration.

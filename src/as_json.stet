@@ -8,10 +8,10 @@ import ./records { Record, Value }
 // `names` has what the form called the value that starts at each offset of `text`.
 internal type Document { internal readonly text: Text = "", names: List<(Int, Text)> = [] }
 
-// What wasn't shown is left out, and what was left blank is null.
-internal fn Document.of(record: Record) -> Document {
+// What wasn't shown is left out, as are the names in `skipped`. What was left blank is null.
+internal fn Document.of(record: Record, skipped: Set<Text> = Set()) -> Document {
   var document = Document {}
-  document.add_record(record)
+  document.add_record(record, skipped)
   document
 }
 
@@ -20,33 +20,33 @@ internal fn Document.name_at(self, offset: Int) -> Str {
   (@names.last_where(((start, _)) => start <= offset) else panic("the form starts at 0")).1
 }
 
-fn Document.add_record(edit self, record: Record) {
+fn Document.add_record(edit self, record: Record, skipped: Set<Text>) {
   @names.push((@text.size, record.name))
   @text.add("\{")
   for member in record.members {
-    if member.value is :not_shown { continue }
+    if member.value is :not_shown or skipped.has(member.name) { continue }
     if not @text.ends_with("\{") { @text.add(",") }
     @text.add("{json.quote(member.field)}:")
     @names.push((@text.size, member.name))
-    @add_value(member.value)
+    @add_value(member.value, skipped)
   }
 
   @text.add("}")
 }
 
-fn Document.add_value(edit self, value: Value) {
+fn Document.add_value(edit self, value: Value, skipped: Set<Text>) {
   match value {
     :not_shown => panic("a member that wasn't shown is skipped")
     :blank => @text.add("null")
     :bool(is_ticked) => @text.add("{is_ticked}")
     :single(scalar) => @text.add(scalar_json(scalar))
     :multiple(scalars) => @text.add("[{scalars.map(scalar_json).join(",")}]")
-    :group(record) => @add_record(record)
+    :group(record) => @add_record(record, skipped)
     :rows(rows) => {
       @text.add("[")
       for position, row in rows {
         if position > 0 { @text.add(",") }
-        @add_record(row)
+        @add_record(row, skipped)
       }
 
       @text.add("]")
@@ -54,7 +54,7 @@ fn Document.add_value(edit self, value: Value) {
   }
 }
 
-fn scalar_json(scalar: Scalar) -> Text {
+internal fn scalar_json(scalar: Scalar) -> Text {
   match scalar {
     :text(text) => json.quote(text)
     :integer(number) => "{number}"

@@ -74,7 +74,7 @@ internal fn Input.read(self, texts: [Text]) -> Value fails Reason {
   }
 }
 
-fn is_empty(value: Value) -> Bool { value is :blank | :bool(false) | :multiple([]) }
+internal fn is_empty(value: Value) -> Bool { value is :blank | :bool(false) | :multiple([]) }
 
 // Blank texts are skipped, since pages put a hidden blank before radio buttons and selects. Neither
 // the first text nor the last wins, since that would lose the other without a word.

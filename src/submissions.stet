@@ -7,6 +7,7 @@ import ./as_json { Document }
 import ./assembly { Assembly, has_fields }
 import ./defaults
 import ./forms { Form, names_of }
+import ./leftovers { Leftovers }
 import ./misfits
 import ./names
 import ./notes { Controls, Note, UnknownName }
@@ -128,6 +129,9 @@ pub fn Submission.json(self) -> Text? {
 //
 // It fails if your type has such a default, lacks a field that was shown, needs one that wasn't, or
 // can't hold any of a field's values, since no change to the form could mend that.
+//
+// Where a field is a variant's tag, the fields that only the other cases have are skipped if
+// they're empty or as they started. Otherwise the first of them is a problem.
 pub fn Submission.to<T: Json + Owned>(edit self) -> T? fails json.Error {
   claim if succeeds { (result is none) == (@problems.size > 0) }
   claim if fails or old @problems.size > 0 { @problems == old @problems }
@@ -143,8 +147,13 @@ pub fn Submission.to<T: Json + Owned>(edit self) -> T? fails json.Error {
     )
   }
 
-  document = Document.of(record)
-  json.decode_strict<T>(document.text, accepts_non_finite: false) catch strict {
+  leftovers = Leftovers.find(layout, @fields, record, @raw)
+  if leftovers.unknown is some(name) {
+    fail type_error(name, :invalid, "was shown, and no case of the type has it")
+  }
+
+  document = Document.of(record, skipped: leftovers.names)
+  typed = json.decode_strict<T>(document.text, accepts_non_finite: false) catch strict {
     // A lenient reading skips the names that T lacks, so whatever it refuses is a value.
     _ = json.decode<T>(document.text, accepts_non_finite: false) catch refusal {
       problem = problem_of(refusal, document) else fail refusal
@@ -158,6 +167,13 @@ pub fn Submission.to<T: Json + Owned>(edit self) -> T? fails json.Error {
 
     fail strict
   }
+
+  if leftovers.first_filled is some(name) {
+    @add_problem(Problem { name, reason: :refused("must be left blank for this choice") })
+    return none
+  }
+
+  typed
 }
 
 fn type_error(name: Str, cause: json.Cause, take reason: LogLine) -> json.Error {

@@ -77,6 +77,18 @@ fn keeps_silent_rows() -> Bool {
   league.teams == List.filled(count, Team { users: List.filled(2, User { mail: false }) })
 }
 
+type Entry = item(Item) | gap
+data Entries is Json { items: List<Entry> }
+
+Entry is Json { tag = :member("kind") }
+
+fn skips_fields_in_every_row() -> Bool {
+  entry = [Field.single("kind", :text), Field.single("sku", :text), Field.checkbox("gift")]
+  pairs = List.filled_by(count, number => Pair { name: "items[{number}].kind", value: "gap" })
+  var form = formpairs.decode(Schema.new([Field.rows("items", entry)]), :all, pairs)
+  form.to<Entries>() is some(entries) and entries.items == List.filled(count, Entry.gap)
+}
+
 fn check<E>(what: Str, holds: fn() -> Bool fails E) fails E {
   start = Clock.monotonic()
   if not holds() { panic("wrong answer for {what}") }
@@ -91,6 +103,7 @@ fn main() {
   check("a note that lists each row", () => has_rows_in_order(:only(each_row + ["tags"])))
   check("named rows that send nothing", keeps_silent_rows)
   check("a box left out of each row", leaves_every_box_alone)
+  check("a case picked in each row", skips_fields_in_every_row)
   check("a problem in each row", reports_every_row)
   check("one name many times", gathers_one_name)
   check("long names", survives_long_names)

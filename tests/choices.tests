@@ -1,4 +1,5 @@
 // What `to` does when a field of the form picks one of a type's cases.
+import format { Flat }
 import formpairs { Controls, Field, Schema, Submission }
 import json { Json }
 import url
@@ -67,5 +68,114 @@ test "in a list, that problem has the row's label" {
 test "a field that no case has is the caller's mistake, whatever else was filled in" {
   with_memo = Field.group("pay", payment + [Field.single("memo", :text)])
   body = "pay.kind=cash&pay.memo=" + each("", "&pay.number=4242")
-  expect problems<Checkout>(with_memo, body) fails json.Error { .. }
+  expect problems<Checkout>(with_memo, body) fails json.Error { path: "pay.memo", .. }
+}
+
+type Bill = now(Checkout) | split(Split) | later
+
+Bill is Json { tag = :member("when") }
+
+test "so is one inside a group or a kept row that only another case has" {
+  inner = payment + [Field.single("memo", :text)]
+  (field, body, name) = each(
+    (Field.group("pay", inner), "pay.kind=cash", "pay.memo"),
+    (Field.rows("pays", inner), "pays[4].kind=cash", "pays[4].memo"),
+  )
+
+  schema = Schema.new([Field.single("when", :text), field])
+  var submission = formpairs.decode(schema, :all, url.parse_query("when=later&{body}"))
+  expect submission.to<Bill>() fails json.Error { path, .. } and path == name
+  expect submission.problems == []
+}
+
+test "a field that wasn't shown is neither a problem nor a mistake" {
+  with_memo = Field.group("pay", payment + [Field.single("memo", :text)])
+  var submission = decoded(with_memo, "pay.kind=cash&pay.number=4242", :only(["pay.kind"]))
+  expect submission.to<Checkout>() == Checkout { pay: :cash }
+}
+
+test "the schema's formats and `required` apply whichever case is picked" {
+  needy = Field.group("pay", [payment[0], Field.single("number", :text, required: true)])
+  expect problems<Checkout>(needy, "pay.kind=cash") == ["pay.number is required"]
+  expect problems<Checkout>(pay, "pay.kind=cash&pay.brand=x")
+    == ["pay.brand must be one of the choices"]
+}
+
+test "if no case is picked, the problem is on the choice" {
+  loose = Field.group("pay", [Field.single("number", :text), Field.single("kind", :text)])
+  expect problems<Checkout>(loose, "pay.number=4242") == ["pay.kind is required"]
+  expect problems<Checkout>(loose, "pay.number=4242&pay.kind=x")
+    == ["pay.kind must be card or cash"]
+}
+
+test "a value that the type refuses is the one problem, even beside a field that should be blank" {
+  body = "pays[2].kind=cash&pays[2].save=on&pays[8].kind=card&pays[8].brand=visa"
+  expect problems<Split>(Field.rows("pays", payment), body) == ["pays[8].number is required"]
+}
+
+data Both is Json { pays: (json.Tree, Payment) }
+
+test "each row of a tuple goes by its own type" {
+  body = "pays[2].kind=cash&pays[2].save=on&pays[8].kind=cash"
+  expect problems<Both>(Field.rows("pays", payment), body) == []
+  expect problems<Both>(Field.rows("pays", payment), "{body}&pays[8].save=on")
+    == unwanted("pays[8].save")
+}
+
+data Voucher { rest: json.Unknown }
+type Open = card(Card) | cash | voucher(Voucher) | other(json.Unknown)
+data Tipped is Json { how: Flat<Open>, tip: Int }
+
+Open is Json { tag = :member("kind") }
+
+test "a case that keeps unknown names has every field that isn't declared beside its variant" {
+  texts = ["kind", "number", "memo"].map(name => Field.single(name, :text))
+  open = Field.group("pay", texts + [Field.single("tip", :integer)])
+  name = each("pay.number", "pay.memo")
+
+  var kept = decoded(open, "pay.kind={each("voucher", "cheque")}&pay.tip=1&{name}=4242")
+  expect kept.to<Map<Text, Tipped>>() is some(read) and json.encode(read).contains("4242")
+  expect problems<Map<Text, Tipped>>(open, "pay.kind=cash&pay.tip=1") == []
+  expect problems<Map<Text, Tipped>>(open, "pay.kind=cash&pay.tip=1&{name}=4242") == unwanted(name)
+}
+
+data Saved { is_cash: Bool }
+
+Saved is Json {
+  is_saved = true
+  version = 2
+
+  fn upgrade(take old: Checkout) -> Saved { Saved { is_cash: old.pay is :cash } }
+}
+
+test "a case is picked in the older version of itself that a saved type is read as" {
+  var submission = decoded(pay, "pay.kind=cash")
+  expect submission.to<Saved>() == Saved { is_cash: true }
+}
+
+type Day = gala(Card) | closed
+
+Day is Json {
+  tag = :member("day")
+  gala as "2027-01-31"
+}
+
+test "a date picks a case as a text does" {
+  dated = Field.group("pay", payment[1..] + [Field.single("day", :date)])
+  expect problems<Map<Text, Day>>(dated, "pay.day=2027-01-31&pay.number=1&pay.brand=visa") == []
+}
+
+type Route = left(Turn) | right(Turn) | stop
+data Turn is Json { next: Box<Route> }
+
+Route is Json { tag = :member("way") }
+
+test "cases that contain their own variant don't double the work at each depth" {
+  way = Field.single("way", :text)
+  var next = Field.group("next", [way])
+  for _ in 0..50 { next = Field.group("next", [way, next]) }
+
+  body = "next.way=left&next.next.way=stop"
+  expect problems<Turn>(next, body) == []
+  expect problems<Turn>(next, "{body}&next.next.next.way=left") == unwanted("next.next.next.way")
 }

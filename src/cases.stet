@@ -1,0 +1,157 @@
+// Follows a caller's type into a record, and tells the cases that the form picked from the others.
+// Unlike `layouts.slots_of`, which merges all that a type might read, it keeps each apart.
+
+import format { Layout, Variant, Written }
+import json
+import ./as_json { scalar_json }
+import ./layouts { laid_at }
+import ./records { Member, Record }
+
+// A type that a part of the record is read as, or would be if the form had picked other cases.
+internal data Reading { type: Written, is_picked: Bool = true }
+
+// Whether a field could pick a case anywhere in the type.
+internal fn has_tag(layout: Layout) -> Bool {
+  layout.types.any(declared => declared.laid is :variant(variant) and variant.tag is not none)
+}
+
+// The readings of one member, given those of its record. Each is kept once, or cases that contain
+// their own variant would multiply them at every depth.
+internal fn of_member(
+  layout: Layout,
+  outer: [Reading],
+  record: Record,
+  member: Member,
+) -> List<Reading> {
+  var readings = List<Reading>()
+  for reading in outer {
+    found = Lookup { layout, record, member }.in_type(reading.type, reading.is_picked)
+    for inner in take found.readings { readings.push_unique(inner) }
+  }
+
+  readings
+}
+
+// The readings of one row, where this is a reading of its list.
+// allow(may-not-terminate): a type can't contain itself through wrappers alone.
+internal fn Reading.of_row(self, layout: Layout, position: Int) -> List<Reading> {
+  match @type {
+    :list(row, _) | :array(row, _, _) | :set(row) => [@with_type(row)]
+    :tuple(rows) => if rows.get(position) is some(row) { [@with_type(row)] } else { [] }
+    other if reads_anything(layout, other) => [self]
+    other =>
+      wrapped(layout, other).flat_map(inner => @with_type(copy inner).of_row(layout, position))
+  }
+}
+
+fn Reading.with_type(self, take type: Written) -> Reading {
+  Reading { type, is_picked: @is_picked }
+}
+
+// A search for what reads one member of a record.
+data Lookup { layout: read Layout, record: read Record, member: read Member }
+
+// `is_declared` says that a type has the field by name, where a Map or an Unknown takes any.
+data Found { readings: List<Reading> = [], is_declared: Bool = false }
+
+fn Found.one(take type: Written, is_picked: Bool, is_declared: Bool) -> Found {
+  Found { readings: [Reading { type, is_picked }], is_declared }
+}
+
+fn Found.include(edit self, take other: Found) {
+  @is_declared = @is_declared or other.is_declared
+  @readings.append(take other.readings)
+}
+
+// allow(may-not-terminate): a type only contains itself in a member or a row, and this enters none.
+fn Lookup.in_type(self, written: Written, is_picked: Bool) -> Found {
+  if written is :map(_, value, _, :object) {
+    return Found.one(value, is_picked, is_declared: false)
+  }
+
+  if reads_anything(@layout, written) { return Found.one(written, is_picked, is_declared: false) }
+  if written is :named(at) {
+    match laid_at(@layout, at) {
+      :record(record) if record.before is none => return @in_members(record.members, is_picked)
+      :variant(variant) if not variant.is_untagged => return @in_variant(variant, is_picked)
+      else => {}
+    }
+  }
+
+  var found = Found {}
+  for inner in wrapped(@layout, written) { found.include(@in_type(inner, is_picked)) }
+  found
+}
+
+// A Map or an Unknown only gets a field that none of the members beside it declares.
+fn Lookup.in_members(self, members: [format.Member], is_picked: Bool) -> Found {
+  var rest = Found {}
+  for slot in members {
+    if slot.role is :flat | :keeps {
+      found = @in_type(slot.value, is_picked)
+      if found.is_declared { return found }
+      rest.include(found)
+    } else if slot.role is :value and slot.name == @member.field {
+      return Found.one(slot.value, is_picked, is_declared: true)
+    }
+  }
+
+  rest
+}
+
+fn Lookup.in_variant(self, variant: Variant, is_picked: Bool) -> Found {
+  // Without a tag, a case is written as a member that has its name.
+  tag = variant.tag else {
+    case = variant.cases.first_where(case => case.name == @member.field) else return Found {}
+    value = if case.values is [only] { only } else { Written.tuple(case.values) }
+    return Found.one(value, is_picked, is_declared: true)
+  }
+
+  if tag == @member.field { return Found.one(:text, is_picked, is_declared: true) }
+
+  picked = picked_case(variant, tag, @record)
+
+  // Most members are controls that the picked case has, and then the other cases don't matter.
+  if picked is some(at)
+      and @member.value is not (:group(_) | :rows(_))
+      and variant.cases[at].values is [only] {
+    own = @in_type(only, is_picked)
+    if own.is_declared { return own }
+  }
+
+  var found = Found {}
+  for at, case in variant.cases {
+    for value in case.values { found.include(@in_type(value, is_picked and picked == at)) }
+  }
+
+  found
+}
+
+// A name that no case has picks the one that holds an Unknown, if there is one.
+fn picked_case(variant: Variant, tag: Str, record: Record) -> Int? {
+  some(:single(scalar)) = record.get(tag) else return none
+  name = try json.unquote(scalar_json(scalar))
+  variant.cases.find_where(case => case.name == name)
+    else variant.cases.find_where(case => case.role is :keeps)
+}
+
+// A layout doesn't say what such a type has, so it's taken to lack nothing.
+fn reads_anything(layout: Layout, written: Written) -> Bool {
+  written is :anything | :unknown | :by_hand(_)
+    or (written is :named(at) and laid_at(layout, at) is :by_hand)
+}
+
+// The types that this one hands the whole of its JSON to.
+fn wrapped(layout: Layout, written: Written) -> List<Written> {
+  match written {
+    :optional(inner) | :boxed(inner) | :frozen(inner) | :flat(inner) => [inner]
+    :named(at) => match laid_at(layout, at) {
+      :wrapper(inner, _, _) | :stand_in(inner, _) => [inner]
+      // A form has no version, so a saved type is read as its first one and then upgraded.
+      :record(format.Record { before: some(before), .. }) => [before]
+      :variant(variant) if variant.is_untagged => variant.cases.flat_map(case => case.values)
+      else => []
+    }
+    else => []
+  }
+}
