@@ -1,10 +1,13 @@
 # Notes
 ## Open questions about the spec
-- **Which comes first, a value that the type refuses or a field that must be left blank?** `to` adds
-  only one problem, and we give the refusal, wherever the two are in the schema.
-- **Which fields does a case with a `json.Unknown` or a flattened Map have?** We say every one that
-  isn't declared beside its variant, so in such a type no shown field is the caller's mistake. But
-  an Unknown or a Map beside a flattened variant doesn't get the fields that another case declares.
+- **What if a saved row has a member with its removal box's name?** Decoding without a saved record
+  writes one. The box "is never in the result", but no saved value may change. We say that it's no
+  saved value: it's never shown as ticked, and it's left out of every row of the result.
+- **Can a page be saved if it shows a value that its control would reject,** such as a choice that's
+  no longer offered, or 2.5 for an integer? A shown control is "checked as today", so we give its
+  problem even if nobody touched it.
+- **May the caller's type lack a saved member?** We say that `to` fails, since storing its answer
+  would wipe that member. Only one that another case has is skipped.
 
 ## Settled by the owner
 - A pair for a control that wasn't shown is ignored. So a hidden input has to be in the note too.
@@ -12,19 +15,31 @@
 - A row that's exactly as a new one starts is dropped, so a saved row carries a hidden id.
 - `to` accepts `Bool = true`, and a default for a list of rows that wasn't shown, since a new record
   may want them.
+- `to` adds only one problem. A value that the type refuses comes before a field that must be left
+  blank, wherever the two are in the schema.
+- A case with a `json.Unknown` or a flattened Map has every field that isn't declared beside its
+  variant. An Unknown or a Map beside a flattened variant doesn't get the fields that another case
+  declares.
+- A default that could untick a box makes `to` fail even in a case that wasn't picked.
 
 ## Rules that always hold
 1. A box that I wasn't shown never turns false, and one that I was shown and left unticked does. One
    that starts ticked and that I untick comes back false, in every row that the note names by label.
 2. Nobody gets a name into the record that the schema doesn't have, or that their page didn't show.
-3. An error points to the row that I submitted, whatever gaps were closed.
-4. No row that I filled in is lost, merged or out of order, and one that I left alone is dropped,
-   however its line breaks were sent.
+3. An error points to the row that I submitted, whatever gaps were closed, and whatever was removed
+   or added.
+4. No row that I filled in is lost, merged or out of order, unless I tick its removal box in an
+   edit. A new one that I left alone is dropped, however its line breaks were sent.
 5. A rejected form comes back with exactly what I typed.
-6. A form with a mistake in it gives no record. Nothing is guessed, rounded or overwritten.
+6. A form with a mistake in it gives no record. Nothing is guessed, rounded or overwritten. In a row
+   that an edit removes, only the key can have a mistake.
 7. No submitted form crashes the program.
 8. Whichever case I pick, I get my data or my form back, and nothing that I filled in is thrown away
    unannounced.
+9. Saving a page that I left alone changes no saved value, except that a shown box with none becomes
+   false.
+10. A saved row goes only if I tick its removal box or one around it, and nothing else that I wasn't
+    shown changes, whatever I submit. Picking another case is the one exception.
 
 ## Other rules that a user would notice
 - A text of nothing but white space is blank. Other free text is kept exactly, with its spaces and
@@ -48,7 +63,8 @@
 - `starts_as` and `starts_ticked` only decide whether a row, or a field of a case that wasn't
   picked, was touched. They're never a default.
 - For a box that wasn't shown, a multiple control, or a group that has either, `to` fails on any
-  default but none or `true`. That includes a default in a case that wasn't picked.
+  default but none or `true`. In an edit, that's only if the result lacks it, in any row, sent or
+  not. A removal box may have any default there.
 - A field that the picked case lacks may be inside a group or a row that it shares with another
   case. If a tag is blank or names no case, the problem is on the tag.
 - A shown field that no case has makes `to` fail even if another field must be left blank, and even
@@ -60,3 +76,20 @@
   its own text is taken to fit, so a Date for a `:time` gives a problem.
 - A type's rule on the number of rows gives a problem on the list, and not on a row.
 - A float in the caller's type gets the nearest value, so use an Int or a Decimal for an exact one.
+- A saved key that's null or blank is missing. An integer key that no Int can hold, such as 1.5, is
+  the wrong kind of JSON, and so is a null among a multiple control's values or a list's rows.
+- Keys are compared as answers are, so `041` is the integer 41, and line breaks are all the same.
+- A saved value that's missing or null stays so while its control is blank, and so does a list that
+  gets no row, or a group that gets no member. If it's missing and the caller's type needs it, `to`
+  reads it as a blank, as it would without a saved record.
+- A row whose key has a problem is checked as a new one, unless its removal box is ticked. So it
+  counts for a required list, and no key inside it matches a saved row.
+- A removed row's key is a problem if an earlier label has it, even if the saved list doesn't.
+- A ticked removal box makes its row a touched one, so editing fails if that row's key wasn't shown.
+- Editing fails for a shown list with no key even if no row around that list was sent.
+- Nothing is checked inside a saved row that wasn't sent, except by the caller's type. A problem
+  there is on the outermost list whose row wasn't sent.
+- In an edit, a list that only an unpicked case has must be left blank only if it keeps a row that
+  was sent.
+- A saved member outside the schema can have a problem from `reject` or from the caller's type, under
+  its own name. If it's the wrong kind of JSON for that type, `to` fails.
