@@ -7,7 +7,7 @@ import ./notes { Cover, Note }
 import ./problems { Problem }
 import ./raw { Raw }
 import ./records { Member, Record, Value }
-import ./schemas { Field, Kind }
+import ./schemas { Field, Kind, RowRules }
 
 internal data Assembly { note: read Note, raw: read Raw, form: ProofOnly<Form> }
 
@@ -72,7 +72,7 @@ fn Assembly.value(self, kind: Kind, place: Place, edit problems: List<Problem>) 
       :blank
     }
     :group(fields) => :group(@record(fields, place, edit problems))
-    :rows(fields, is_required) => @rows(fields, is_required, place, edit problems)
+    :rows(fields, rules) => @rows(fields, rules, place, edit problems)
   }
 }
 
@@ -80,11 +80,11 @@ fn Assembly.value(self, kind: Kind, place: Place, edit problems: List<Problem>) 
 fn Assembly.rows(
   self,
   fields: List<Field>,
-  is_required: Bool,
+  rules: RowRules,
   list: Place,
   edit problems: List<Problem>,
 ) -> Value {
-  spec kind = Kind.rows(fields, is_required)
+  spec kind = Kind.rows(fields, rules)
   proved require @is_at(list, kind) and @form.shown.shows_part_of(list.path)
   claim @form.gives_value(kind, list.path, result)
   claim names_of(problems) == names_of(old problems) + @form.faults_of(kind, list.path)
@@ -104,7 +104,7 @@ fn Assembly.rows(
     invariant names_of(problems)
       == names_of(old problems) + @form.faults_in_rows(fields, list.path, kept)
 
-    proof forms.leads_to_row(@form, list.path, fields, is_required, label)
+    proof forms.leads_to_row(@form, list.path, fields, rules, label)
     row = @enter(list, :row(label))
     if @is_touched(fields, row) {
       rows.push(@record(fields, row, edit problems))
@@ -112,7 +112,7 @@ fn Assembly.rows(
     }
   }
 
-  if is_required and rows.is_empty() {
+  if rules.is_required and rows.is_empty() {
     problems.push(Problem { name: list.name, reason: :required })
   }
 
@@ -142,9 +142,9 @@ fn Assembly.is_changed(self, kind: Kind, place: Place) -> Bool {
   match kind {
     :control(control) => control.is_touched(@raw.texts(place.name))
     :group(fields) => @is_touched(fields, place)
-    :rows(fields, is_required) => {
+    :rows(fields, rules) => {
       for label in @raw.labels(place.name) {
-        proof forms.leads_to_row(@form, place.path, fields, is_required, label)
+        proof forms.leads_to_row(@form, place.path, fields, rules, label)
         if @is_touched(fields, @enter(place, :row(label))) { return true }
       }
 

@@ -8,7 +8,9 @@ import ./names { Step, are_rising, comes_before, is_digits, is_path, is_word, pa
 import ./notes { Controls, agree, gives_label }
 import ./problems { Problem }
 import ./records { Record, Value }
-import ./schemas { Field, Kind, Schema, follows_in_two_parts, is_valid, kind_in, step_into }
+import ./schemas {
+  Field, Kind, RowRules, Schema, follows_in_two_parts, is_valid, kind_in, step_into,
+}
 
 internal spec data Form { schema: Schema, shown: Controls, pairs: List<url.Param> }
 
@@ -158,7 +160,7 @@ internal spec fn Form.faults_of(self, kind: Kind, path: [Step]) -> [[u8]] {
   match kind {
     :control(control) => if control.accepts(@texts(path)) { [] } else { [spelled(path)] }
     :group(fields) => @faults(fields, path)
-    :rows(fields, is_required) => if is_required and @kept_labels(fields, path).size == 0 {
+    :rows(fields, rules) => if rules.is_required and @kept_labels(fields, path).size == 0 {
       [spelled(path)]
     } else {
       @faults_in_rows(fields, path, @kept_labels(fields, path))

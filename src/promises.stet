@@ -7,7 +7,7 @@ import ./forms { Form, has_labels, names_of, sent_for }
 import ./names { Step, is_path, path_of, spelled }
 import ./problems { Problem }
 import ./records { Record, Value }
-import ./schemas { Field, Kind, follows_in_two_parts, kind_in, step_into }
+import ./schemas { Field, Kind, RowRules, follows_in_two_parts, kind_in, step_into }
 
 // What's at a path, whose rows are given by their labels. A row counts as a group.
 internal spec fn value_at(record: Record, path: [Step]) -> Value? {

@@ -1,6 +1,6 @@
 // The fields that a form may have.
 
-import ./controls { Control }
+import ./controls { Control, Input }
 import ./formats { Format }
 import ./names { Step, is_word }
 
@@ -9,7 +9,10 @@ pub type Field { internal name: Text, internal kind: Kind }
 internal type Kind =
   | control(Control)
   | group(List<Field>)
-  | rows(fields: List<Field>, is_required: Bool)
+  | rows(fields: List<Field>, rules: RowRules)
+
+// `key` and `removal_box` each name a field of the rows, and only matter in an edit.
+internal data RowRules { is_required: Bool = false, key: Text? = none, removal_box: Text? = none }
 
 // The fields of a group, or of each row.
 internal fn Kind.fields(self) -> [Field] {
@@ -59,15 +62,30 @@ pub fn Field.group(name: Str, take fields: List<Field>) -> Field {
 
 // A list of records, whose controls have names such as `items[7].qty`. If it's required, at least
 // one row has to be filled in.
-pub fn Field.rows(name: Str, take fields: List<Field>, required: Bool = false) -> Field {
-  Field { name, kind: :rows(fields, required) }
+//
+// To edit a saved list, name the field that tells its rows apart as `key`. That's a single text or
+// integer. With it you may name a checkbox as `removal_box`, which removes the row that it's ticked
+// in. Neither may be required or start filled. Without a saved record, both are ordinary controls.
+pub fn Field.rows(
+  name: Str,
+  take fields: List<Field>,
+  required: Bool = false,
+  take key: Text? = none,
+  take removal_box: Text? = none,
+) -> Field {
+  Field { name, kind: :rows(fields, RowRules { is_required: required, key, removal_box }) }
 }
 
 pub type Schema { internal readonly fields: List<Field> }
   claim are_valid(@fields)
 
 // Each case holds the field's full name.
-pub type BadSchema = invalid_name(Text) | duplicate_name(Text) | invalid_start(Text)
+pub type BadSchema =
+  | invalid_name(Text)
+  | duplicate_name(Text)
+  | invalid_start(Text)
+  | invalid_key(Text)
+  | invalid_removal_box(Text)
 
 pub BadSchema is Shown {
   fn text(self) -> Text {
@@ -75,6 +93,10 @@ pub BadSchema is Shown {
       :invalid_name(name) => "the name of the field '{name}' is empty, or has a dot or a bracket"
       :duplicate_name(name) => "two fields are named '{name}'"
       :invalid_start(name) => "the field '{name}' starts as a value that it would reject"
+      :invalid_key(name) =>
+        "the key '{name}' has to be a single text or integer that's optional and starts blank"
+      :invalid_removal_box(name) =>
+        "the removal box '{name}' needs a key, and has to be a box that's optional and unticked"
     }
   }
 }
@@ -108,9 +130,39 @@ fn check_fields(fields: [Field], parent: Str) fails BadSchema {
         fail BadSchema.invalid_start(name)
       }
       :group(inner) => check_fields(inner, name)
-      :rows(inner, _) => check_fields(inner, names.of_row(name, ""))
+      :rows(inner, rules) => {
+        row = names.of_row(name, "")
+        check_fields(inner, row)
+        check_rules(inner, rules, row)
+      }
     }
   }
+}
+
+// A new row has a blank key and an unticked box, so neither can need an answer or start with one.
+fn check_rules(fields: [Field], rules: RowRules, row: Str) fails BadSchema {
+  claim succeeds == rules.suit(fields)
+
+  if rules.key is some(key) and optional_input(fields, key) is not some(:single(:text | :integer)) {
+    fail :invalid_key(names.of_field(row, key))
+  }
+
+  if rules.removal_box is some(box)
+      and (rules.key is none or optional_input(fields, box) is not some(:checkbox)) {
+    fail :invalid_removal_box(names.of_field(row, box))
+  }
+}
+
+// The input of the control that has this name, unless it's required or starts filled.
+fn optional_input(fields: [Field], name: Str) -> Input? {
+  some(:control(control)) = kind_of(fields, name) else return none
+  start = control.input.read(control.start) catch _ { return none }
+  if not control.is_required and controls.is_empty(start) { control.input } else { none }
+}
+
+// The kind of the field that has this name.
+internal fn kind_of(fields: [Field], name: Str) -> read Kind? {
+  (try fields.first_where(field => field.name == name)).kind
 }
 
 internal type Target = control | container
@@ -152,8 +204,23 @@ internal spec fn are_valid(fields: [Field]) -> Bool {
 internal spec fn is_valid(kind: Kind) -> Bool {
   match kind {
     :control(control) => control.input.can_read(control.start)
-    :group(fields) | :rows(fields, _) => are_valid(fields)
+    :group(fields) => are_valid(fields)
+    :rows(fields, rules) => are_valid(fields) and rules.suit(fields)
   }
+}
+
+// A key is a single text or integer, and a removal box is a checkbox in a list that has a key.
+spec fn RowRules.suit(self, fields: [Field]) -> Bool {
+  (@key is not some(key) or unfilled_input(fields, key) is some(:single(:text | :integer)))
+    and (@removal_box is not some(box)
+      or (@key is not none and unfilled_input(fields, box) is some(:checkbox)))
+}
+
+spec fn unfilled_input(fields: [Field], name: Str) -> Input? {
+  :control(control) = (try fields.first_where(field => field.name == name)).kind else return none
+  is_unfilled =
+    control.input.can_read(control.start) and not control.input.is_answered(control.start)
+  if is_unfilled and not control.is_required { control.input } else { none }
 }
 
 // What the schema has at a path. The form and each row count as groups.

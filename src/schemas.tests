@@ -23,3 +23,41 @@ test "only a control's whole name leads to it" {
   expect has(schema, each("news", "home.city"))
   expect not has(schema, each("home", "city", "news.x", "news[0]", "home[0].city", "home.city.x"))
 }
+
+fn keyed(fields: List<Field>, key: Text?, removal_box: Text? = none) -> Schema {
+  Schema.new([
+    Field.group("cart", [Field.rows("items", fields, key: key, removal_box: removal_box)]),
+  ])
+}
+
+test "a key is a single text or integer that's optional and starts blank" {
+  _ = keyed([Field.single("id", each(Format.text, Format.integer), starts_as: each("", " "))], "id")
+
+  wrong = each(
+    Field.single("other", :text),
+    Field.single("id", :text, required: true),
+    Field.single("id", :integer, starts_as: "0"),
+    Field.single("id", :decimal(0)),
+    Field.single("id", :choice(["a"])),
+    Field.multiple("id", :text),
+    Field.checkbox("id"),
+    Field.group("id", [Field.single("id", :text)]),
+  )
+
+  expect keyed([wrong], "id") fails :invalid_key("cart.items[].id")
+}
+
+test "a removal box is an optional box that starts unticked, beside a key" {
+  id = Field.single("id", :text)
+  _ = keyed([id, Field.checkbox("drop")], "id", "drop")
+  expect keyed([id, Field.checkbox("drop")], none, "drop") fails :invalid_removal_box(_)
+
+  wrong = each(
+    Field.checkbox("other"),
+    Field.checkbox("drop", required: true),
+    Field.checkbox("drop", starts_ticked: true),
+    Field.single("drop", :text),
+  )
+
+  expect keyed([id, wrong], "id", "drop") fails :invalid_removal_box("cart.items[].drop")
+}

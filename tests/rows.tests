@@ -106,3 +106,11 @@ test "a problem can't be put where the record has nothing" {
   expect submission.reject(path, "is wrong") fails formpairs.UnknownName { .. }
   expect submission.problems.is_empty()
 }
+
+test "without a saved record, a key and a removal box are ordinary controls" {
+  item = [Field.single("id", :integer), Field.checkbox("remove")]
+  schema = Schema.new([Field.rows("items", item, key: "id", removal_box: "remove")])
+  pairs = url.parse_query("items[0].id=7&items[0].remove=on&items[1].id=7")
+  expect formpairs.decode(schema, :all, pairs).json()
+    == `{"items":[{"id":7,"remove":true},{"id":7,"remove":false}]}`
+}

@@ -129,10 +129,10 @@ internal proof fn leads_to_row(
   form: Form,
   path: [Step],
   fields: List<Field>,
-  is_required: Bool,
+  rules: RowRules,
   label: Str,
 ) {
-  require form.leads_to(path, :rows(fields, is_required)), is_digits(label), label.size > 0
+  require form.leads_to(path, :rows(fields, rules)), is_digits(label), label.size > 0
   claim form.leads_to(path + [:row(label)], :group(fields))
 
   follows_in_two_parts(:group(form.schema.fields), path, [:row(label)])

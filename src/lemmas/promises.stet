@@ -105,10 +105,10 @@ proof fn reached_is_in_schema(form: Form, path: [Step]) {
           is some(field) {
         forms.leads_to_field(form, start, fields, field)
       }
-      (:rows(fields, is_required), :row(label)) => {
+      (:rows(fields, rules), :row(label)) => {
         forms.has_its_labels(form, start)
         prove form.labels(start).has(label)
-        forms.leads_to_row(form, start, fields, is_required, label)
+        forms.leads_to_row(form, start, fields, rules, label)
       }
       else => {}
     }
@@ -129,8 +129,8 @@ proof fn finds_just_what_is_reached(form: Form, record: Record, path: [Step]) {
       match (kind_of(form, start), outer, last) {
         (:group(fields), :group(inner), :field(name)) =>
           finds_member(form, fields, start, inner, name)
-        (:rows(fields, is_required), :rows(rows), :row(label)) =>
-          finds_row(form, fields, is_required, start, rows, label)
+        (:rows(fields, rules), :rows(rows), :row(label)) =>
+          finds_row(form, fields, rules, start, rows, label)
         else => {}
       }
     }
@@ -152,13 +152,13 @@ proof fn finds_member(form: Form, fields: List<Field>, start: [Step], record: Re
 proof fn finds_row(
   form: Form,
   fields: List<Field>,
-  is_required: Bool,
+  rules: RowRules,
   start: [Step],
   rows: List<Record>,
   label: Str,
 ) {
-  require form.leads_to(start, :rows(fields, is_required)),
-    form.gives_value(:rows(fields, is_required), start, :rows(rows)),
+  require form.leads_to(start, :rows(fields, rules)),
+    form.gives_value(:rows(fields, rules), start, :rows(rows)),
     names.is_digits(label)
 
   spec found = rows.first_where(row => row.name == spelled(start + [:row(label)]))
@@ -169,7 +169,7 @@ proof fn finds_row(
   forms.has_its_labels(form, start)
   prove every at, other in kept { rows[at].name == names.extended(spelled(start), :row(other)) }
   if rows.find_where(row => row.name == spelled(start + [:row(label)])) is some(at) {
-    forms.leads_to_row(form, start, fields, is_required, label)
+    forms.leads_to_row(form, start, fields, rules, label)
   }
 }
 
@@ -192,8 +192,8 @@ proof fn reports_what_is_reached(form: Form, path: [Step], name: [u8]) {
         prove form.faults_of(field.kind, start + [:field(field.name)]).has(name)
         prove form.faults(fields, start).has(name)
       }
-      (:rows(fields, is_required), :row(label)) => {
-        forms.leads_to_row(form, start, fields, is_required, label)
+      (:rows(fields, rules), :row(label)) => {
+        forms.leads_to_row(form, start, fields, rules, label)
         faults_of_each_row(form, fields, start, form.kept_labels(fields, start), name)
       }
       else => {}
@@ -293,13 +293,13 @@ proof fn kind_points_to_form(form: Form, kind: Kind, path: [Step], name: Str) {
   match kind {
     :control(_) => {}
     :group(fields) => fields_point_to_form(form, fields, path, name)
-    :rows(fields, is_required) => {
+    :rows(fields, rules) => {
       kept = form.kept_labels(fields, path)
       faults_of_each_row(form, fields, path, kept, name)
       if kept.first_where(label => form.faults(fields, path + [:row(label)]).has(name.bytes))
           is some(label) {
         forms.has_its_labels(form, path)
-        forms.leads_to_row(form, path, fields, is_required, label)
+        forms.leads_to_row(form, path, fields, rules, label)
         fields_point_to_form(form, fields, path + [:row(label)], name)
       }
     }
