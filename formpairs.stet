@@ -11,6 +11,7 @@ import ./src/notes
 import ./src/problems
 import ./src/raw
 import ./src/records
+import ./src/saved
 import ./src/schemas
 import ./src/submissions
 
@@ -20,6 +21,7 @@ pub type Field = schemas.Field
 pub type Format = formats.Format
 pub type Controls = notes.Controls
 pub type Pair = url.Param
+pub type Saved = saved.Saved
 
 // What you get back.
 pub type Submission = submissions.Submission
@@ -33,6 +35,7 @@ pub type Scalar = formats.Scalar
 
 // Mistakes in your program, and not in the form.
 pub type BadSchema = schemas.BadSchema
+pub type BadSaved = saved.BadSaved
 pub type UnknownName = notes.UnknownName
 
 // Decodes the pairs that a browser sent, which `url.parse_query(body)` returns. `shown` says which

@@ -240,6 +240,15 @@ fn ordered(labels: Map<Text, Set<Text>>) -> Map<Text, List<Text>> {
   by_list
 }
 
+// These three build the raw text of a page that hasn't been submitted yet.
+internal fn Raw.empty() -> Raw { Raw { by_name: Map(), by_list: Map(), ignored: Set() } }
+
+internal fn Raw.set_texts(edit self, name: Str, take texts: List<Text>) { @by_name[name] = texts }
+
+internal fn Raw.add_label(edit self, list: Str, label: Str) {
+  @by_list.get_or_insert(list, []).push(label)
+}
+
 // The labels of the rows of a list, such as `items` or `items[7].parts`, that were submitted or
 // that the note names by label. They're in numeric order, and include blank rows, so that the form
 // comes back as it was.

@@ -1,0 +1,59 @@
+// A saved or updated record, as a tree of JSON. Unlike a `json.Tree`, it keeps each string as it
+// was written, even one with half a surrogate pair, and it has the labels that rows were sent
+// under.
+
+import json
+
+internal type Node =
+  | null
+  | bool(Bool)
+  | number(Text)
+  | string(quoted: Text)
+  | list(List<Item>)
+  | object(Members)
+  | unparsed(Text)  // It's nested more deeply than anything that's looked at.
+
+internal type Members = Map<Text, Node>
+
+// Only a row that the form sent has a label.
+internal data Item { node: Node, label: Text? = none }
+
+// allow(may-not-terminate): the parser limits the depth, and leaves what's deeper as raw text.
+internal fn Node.parsed(source: json.Node) -> Node {
+  match source.value() {
+    :missing | :null => :null
+    :bool(is_true) => :bool(is_true)
+    :number(written) => :number(written)
+    :text(_) => :string(source.json())
+    :raw => :unparsed(source.json())
+    :list(items) => :list(items.map(item => Item { node: Node.parsed(item) }))
+    :object(entries) => {
+      var members = Members()
+      for entry in entries { members[entry.name] = Node.parsed(entry.value) }
+      :object(members)
+    }
+  }
+}
+
+// What a control has in it when it's first shown with this value.
+internal fn Node.texts(self) -> List<Text> {
+  match self {
+    :bool(true) => ["on"]
+    :number(written) => [written]
+    :string(quoted) => [json.unquote(quoted) else panic("it was read or written as a string")]
+    :list(items) => items.flat_map(item => item.node.texts())
+    :null | :bool(false) | :object(_) | :unparsed(_) => []
+  }
+}
+
+internal fn Node.member(self, field: Str) -> read Node? {
+  if self is :object(members) { members.get(field) } else { none }
+}
+
+internal fn Node.items(self) -> [Item] {
+  if self is :list(items) { items } else { [] }
+}
+
+internal fn Node.remove(edit self, field: Str) {
+  if edit self is :object(members) { members.retain((name, _) => name != field) }
+}
