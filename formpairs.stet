@@ -6,12 +6,14 @@ pub module
 must only panic explicitly
 
 import url
+import ./src/edits
 import ./src/formats
+import ./src/merging
 import ./src/notes
 import ./src/problems
 import ./src/raw
 import ./src/records
-import ./src/saved
+import ./src/saved_records
 import ./src/schemas
 import ./src/submissions
 
@@ -21,10 +23,11 @@ pub type Field = schemas.Field
 pub type Format = formats.Format
 pub type Controls = notes.Controls
 pub type Pair = url.Param
-pub type Saved = saved.Saved
+pub type Saved = saved_records.Saved
 
 // What you get back.
 pub type Submission = submissions.Submission
+pub type Edit = edits.Edit
 pub type Raw = raw.Raw
 pub type Problem = problems.Problem
 pub type Reason = problems.Reason
@@ -35,7 +38,8 @@ pub type Scalar = formats.Scalar
 
 // Mistakes in your program, and not in the form.
 pub type BadSchema = schemas.BadSchema
-pub type BadSaved = saved.BadSaved
+pub type BadSaved = saved_records.BadSaved
+pub type BadEdit = merging.BadEdit
 pub type UnknownName = notes.UnknownName
 
 // Decodes the pairs that a browser sent, which `url.parse_query(body)` returns. `shown` says which
@@ -48,4 +52,16 @@ pub fn decode(schema: Schema, shown: Controls, pairs: [Pair]) -> Submission fail
   claim same as submissions.decode
 
   submissions.decode(schema, shown, pairs)
+}
+
+// Decodes a form that edits a saved record, and gives the whole updated record. What wasn't shown,
+// or is outside the schema, stays as it was saved.
+//
+// It also fails if a list that was shown has no key, or if a row was touched whose key wasn't
+// shown.
+pub fn decode_edit(saved: Saved, shown: Controls, pairs: [Pair]) -> Edit
+    fails UnknownName | BadEdit {
+  claim same as edits.decode
+
+  edits.decode(saved, shown, pairs)
 }

@@ -3,6 +3,8 @@
 import decimal
 import json
 import ./formats { Scalar }
+import ./names
+import ./nodes { Node }
 import ./records { Record, Value }
 
 // `names` has what the form called the value that starts at each offset of `text`.
@@ -12,6 +14,13 @@ internal type Document { internal readonly text: Text = "", names: List<(Int, Te
 internal fn Document.of(record: Record, skipped: Set<Text> = Set()) -> Document {
   var document = Document {}
   document.add_record(record, skipped)
+  document
+}
+
+// A row that the form didn't send has no label, so what's in it has names such as `items[].qty`.
+internal fn Document.of_node(record: Node) -> Document {
+  var document = Document {}
+  document.add_node(record, "")
   document
 }
 
@@ -50,6 +59,34 @@ fn Document.add_value(edit self, value: Value, skipped: Set<Text>) {
       }
 
       @text.add("]")
+    }
+  }
+}
+
+fn Document.add_node(edit self, node: Node, name: Str) {
+  @names.push((@text.size, name))
+  match node {
+    :null => @text.add("null")
+    :bool(is_true) => @text.add("{is_true}")
+    :number(written) | :string(written) | :unparsed(written) => @text.add(written)
+    :list(items) => {
+      @text.add("[")
+      for position, item in items {
+        if position > 0 { @text.add(",") }
+        @add_node(item.node, names.of_row(name, item.label else ""))
+      }
+
+      @text.add("]")
+    }
+    :object(members) => {
+      @text.add("\{")
+      for field, inner in members {
+        if not @text.ends_with("\{") { @text.add(",") }
+        @text.add("{json.quote(field)}:")
+        @add_node(inner, names.of_field(name, field))
+      }
+
+      @text.add("}")
     }
   }
 }

@@ -20,7 +20,7 @@ internal fn Assembly.top(self) -> Place {
   Place { name: "", cover: @note.of_form(), path: proof_only([]) }
 }
 
-fn Assembly.enter(self, outer: Place, step: Step) -> Place {
+internal fn Assembly.enter(self, outer: Place, step: Step) -> Place {
   proved require @has_place(outer) and is_step(step)
   claim @has_place(result) and result.path == outer.path + [step]
 
@@ -120,7 +120,7 @@ fn Assembly.rows(
 }
 
 // Whether any control that was shown in a row or a group, at any depth, was touched.
-fn Assembly.is_touched(self, fields: List<Field>, outer: Place) -> Bool {
+internal fn Assembly.is_touched(self, fields: List<Field>, outer: Place) -> Bool {
   proved require @is_at(outer, :group(fields))
   claim result == @form.is_touched(fields, outer.path)
 

@@ -41,7 +41,7 @@ internal fn Control.is_touched(self, texts: [Text]) -> Bool {
   }
 }
 
-fn Input.is_same_answer(self, a: Value, b: Value) -> Bool {
+internal fn Input.is_same_answer(self, a: Value, b: Value) -> Bool {
   claim if self is :multiple(format) and a is :multiple(left) and b is :multiple(right) {
     result == is_permutation(compared(format, left), compared(format, right))
   }

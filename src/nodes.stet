@@ -3,6 +3,9 @@
 // under.
 
 import json
+import ./as_json { scalar_json }
+import ./formats { Scalar }
+import ./records { Value }
 
 internal type Node =
   | null
@@ -35,6 +38,22 @@ internal fn Node.parsed(source: json.Node) -> Node {
   }
 }
 
+// The JSON of a control's answer.
+internal fn Node.of(value: Value) -> Node {
+  match value {
+    :blank => :null
+    :bool(is_ticked) => :bool(is_ticked)
+    :single(scalar) => Node.of_scalar(scalar)
+    :multiple(scalars) => :list(scalars.map(scalar => Item { node: Node.of_scalar(scalar) }))
+    :not_shown | :group(_) | :rows(_) => panic("it's the value of a control that was shown")
+  }
+}
+
+fn Node.of_scalar(scalar: Scalar) -> Node {
+  written = scalar_json(scalar)
+  if scalar is :integer(_) | :decimal(_, _) { :number(written) } else { :string(written) }
+}
+
 // What a control has in it when it's first shown with this value.
 internal fn Node.texts(self) -> List<Text> {
   match self {
@@ -52,6 +71,12 @@ internal fn Node.member(self, field: Str) -> read Node? {
 
 internal fn Node.items(self) -> [Item] {
   if self is :list(items) { items } else { [] }
+}
+
+// Sets a member, and makes this an object if it was null.
+internal fn Node.put(edit self, field: Str, take node: Node) {
+  if self is not :object(_) { self = :object(Map()) }
+  if edit self is :object(members) { members[field] = node }
 }
 
 internal fn Node.remove(edit self, field: Str) {

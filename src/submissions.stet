@@ -37,7 +37,7 @@ pub type Submission {
     (@messages_by_name.get(name) else []) == messages_in(@problems, name)
   }
 
-spec fn messages_in(problems: [Problem], name: Str) -> [Text] {
+internal spec fn messages_in(problems: [Problem], name: Str) -> [Text] {
   problems.filter(problem => problem.name == name).map(problem => problem.reason.message())
 }
 

@@ -1,5 +1,6 @@
 // The saved order that the tests of editing start from.
-import formpairs { Field, Saved, Schema }
+import formpairs { Controls, Edit, Field, Saved, Schema }
+import url
 
 pub const tea = `{"id":41,"sku":"tea","qty":2,"gift":true,"price":3.50}`
 pub const jam = `{"id":17,"sku":"jam","qty":1,"gift":false,"price":4.25}`
@@ -29,3 +30,28 @@ pub fn order_schema() -> Schema {
 }
 
 pub fn saved_order(text: Str) -> Saved { Saved.from_json(order_schema(), text) }
+
+pub fn edited(saved: Saved, shown: Controls, body: Str) -> Edit {
+  formpairs.decode_edit(saved, shown, url.parse_query(body))
+}
+
+pub fn edit_order(note: List<Text>, body: Str) -> Edit {
+  edited(saved_order(order()), :only(note), body)
+}
+
+pub fn problems_of(form: Edit) -> List<Text> { form.problems.map(problem => "{problem}") }
+
+pub fn teams(text: Str) -> Saved {
+  user = [Field.single("id", :integer), Field.checkbox("mail")]
+  team = [Field.single("id", :text), Field.checkbox("remove"), Field.rows("users", user, key: "id")]
+  Saved.from_json(Schema.new([Field.rows("teams", team, key: "id", removal_box: "remove")]), text)
+}
+
+pub const red = `{"id":"red","users":[{"id":1,"mail":true},{"id":2,"mail":true}]}`
+pub const blue = `{"id":"blue","users":[{"id":3,"mail":true}]}`
+
+pub fn league_with(rows: [Str]) -> Text { `{"teams":[` + rows.join(",") + "]}" }
+
+pub fn edit_league(shown: Controls, body: Str) -> Edit {
+  edited(teams(league_with([red, blue])), shown, body)
+}

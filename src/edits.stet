@@ -1,0 +1,94 @@
+// A form that was decoded with a saved record: the updated record or its problems, and its raw
+// text.
+
+import url
+import ./as_json { Document }
+import ./assembly { Assembly }
+import ./forms { Form }
+import ./merging { BadEdit, Merge }
+import ./names { Step }
+import ./nodes { Node }
+import ./notes { Controls, Note, UnknownName }
+import ./problems { Problem }
+import ./raw { Raw, gather }
+import ./saved_records { Saved }
+import ./schemas { Field, Kind }
+import ./submissions { messages_in }
+
+pub type Edit {
+  pub readonly raw: Raw,
+
+  // These are in the schema's order, followed by any that `to` or `reject` added.
+  pub readonly problems: List<Problem> = [],
+
+  // As in a Submission, this saves a search of `problems` for each control.
+  messages_by_name: Map<Text, List<Text>> = Map(),
+
+  // This is never given out while there's a problem.
+  draft: Node,
+}
+  // Each problem's message is under its name, in order.
+  claim every name: Text {
+    (@messages_by_name.get(name) else []) == messages_in(@problems, name)
+  }
+
+pub fn decode(saved: Saved, shown: Controls, pairs: [url.Param]) -> Edit
+    fails UnknownName | BadEdit {
+  spec form = Form { schema: saved.schema, shown, pairs }
+
+  fields = saved.schema.fields
+  note = Note.new(saved.schema, shown)
+  if shown is :all { check_keys(fields, "", []) }
+  for steps in note.paths() { check_keys(fields, "", steps) }
+
+  raw = gather(saved.schema, note, pairs)
+  var problems = List<Problem>()
+  assembly = Assembly { note, raw, form: proof_only(form) }
+  draft =
+    Merge { assembly }.record(fields, assembly.top(), saved.record, is_new: false, edit problems)
+
+  var edited = Edit { raw, draft }
+  for problem in take problems { edited.add_problem(problem) }
+  edited
+}
+
+// Checks the lists that a name in the note goes through, and all that are inside what it names.
+// This goes by the note and not by the rows that were sent, so that the mistake shows on the first
+// try.
+fn check_keys(fields: [Field], parent: Str, steps: [Step]) fails BadEdit {
+  for field in fields {
+    if field.kind is :control(_) or (steps is [:field(word), ..] and word != field.name) {
+      continue
+    }
+
+    name = names.of_field(parent, field.name)
+    if field.kind is :rows(inner, rules) {
+      if rules.key is none { fail :no_key(name) }
+      check_keys(inner, names.of_row(name, ""), if steps.size > 2 { steps[2..] } else { [] })
+    } else {
+      check_keys(field.kind.fields(), name, if steps.size > 1 { steps[1..] } else { [] })
+    }
+  }
+}
+
+fn Edit.add_problem(edit self, take problem: Problem) {
+  claim @problems == old @problems + [old problem]
+  claim identical(@raw, old @raw) and identical(@draft, old @draft)
+
+  @messages_by_name.get_or_insert(problem.name, []).push(problem.reason.message())
+  @problems.push(problem)
+}
+
+// What to say beside a control, a row or a list, by the name that the form gave it.
+pub fn Edit.messages(self, name: Str) -> [Text] {
+  claim result == messages_in(@problems, name)
+
+  @messages_by_name.get(name) else []
+}
+
+// The whole updated record as JSON, or none if the form has any problem.
+pub fn Edit.json(self) -> Text? {
+  claim (result is none) == (@problems.size > 0)
+
+  if @problems.is_empty() { Document.of_node(@draft).text } else { none }
+}
