@@ -2,8 +2,9 @@
 // shown.
 
 import ./assembly { Assembly, Place }
-import ./controls { Control }
+import ./controls { Control, Input }
 import ./keys { KeyField, Match, Matcher }
+import ./names
 import ./nodes { Item, Node }
 import ./problems { Problem, Reason }
 import ./schemas { Field, Kind, RowRules }
@@ -109,7 +110,10 @@ fn Merge.rows(
   edit problems: List<Problem>,
 ) -> List<Item> fails BadEdit {
   key = rules.key else panic("each list that was shown has a key")
-  var matcher = Matcher.new(KeyField.of(fields, key), saved), rows = copy saved
+  var matcher = Matcher.new(KeyField.of(fields, key), saved)
+
+  // A row that's removed leaves a gap until the end, so that the others keep their positions.
+  var rows: List<Item?> = saved.map(item => some(item))
   for label in @assembly.raw.labels(list.name) {
     row = @assembly.enter(list, :row(label))
     if not @assembly.is_touched(fields, row) { continue }
@@ -118,14 +122,33 @@ fn Merge.rows(
     if key_place.cover is :nothing { fail :key_not_shown(key_place.name) }
 
     found = matcher.find(@assembly.raw.texts(key_place.name))
-    if found is :saved(position) {
+    if @is_removed(rules, row) {
+      match found {
+        :saved(position) => rows[position] = none
+        :new | :unknown => {}  // It was never saved, or it has already gone.
+        :misplaced => problems.push(Problem { name: key_place.name, reason: no_match })
+        :unreadable(reason) => problems.push(Problem { name: key_place.name, reason })
+      }
+    } else if found is :saved(position) {
       rows[position] = @row(fields, rules, row, saved[position].node, found, label, edit problems)
     } else {
       rows.push(@row(fields, rules, row, :null, found, label, edit problems))
     }
   }
 
-  rows
+  var kept = List<Item>()
+  for row in take rows {
+    if take row is some(item) { kept.push(item) }
+  }
+
+  kept
+}
+
+// A box that was also sent a mistake removes nothing, and is reported with the rest of its row.
+fn Merge.is_removed(self, rules: RowRules, row: Place) -> Bool {
+  box = rules.removal_box else return false
+  texts = @assembly.raw.texts(names.of_field(row.name, box))
+  (Input.checkbox.read(texts) is :bool(true)) catch _ { false }
 }
 
 // A row whose key has a problem is checked as a new one, so that its other problems are reported.

@@ -39,6 +39,16 @@ pub fn edit_order(note: List<Text>, body: Str) -> Edit {
   edited(saved_order(order()), :only(note), body)
 }
 
+// Removes the tea, leaves the jam unsent, unticks the figs' box, and adds one of three new rows.
+pub fn busy_edit() -> Edit {
+  edit_order(
+    ["items"],
+    "items[0].id=41&items[0].sku=&items[0].qty=lots&items[0].remove=on"
+      + "&items[2].id=30&items[2].sku=figs&items[2].qty=5&items[5].sku=&items[5].qty=1"
+      + "&items[6].sku=oats&items[6].remove=on&items[8].id=&items[8].sku=rye&items[8].qty=2",
+  )
+}
+
 pub fn problems_of(form: Edit) -> List<Text> { form.problems.map(problem => "{problem}") }
 
 pub fn teams(text: Str) -> Saved {
