@@ -44,8 +44,8 @@ pub fn decode(saved: Saved, shown: Controls, pairs: [url.Param]) -> Edit
   raw = gather(saved.schema, note, pairs)
   var problems = List<Problem>()
   assembly = Assembly { note, raw, form: proof_only(form) }
-  draft =
-    Merge { assembly }.record(fields, assembly.top(), saved.record, is_new: false, edit problems)
+  merge = Merge { assembly, labeled_lists: note.labeled_lists() }
+  draft = merge.record(fields, assembly.top(), saved.record, is_new: false, edit problems)
 
   var edited = Edit { raw, draft }
   for problem in take problems { edited.add_problem(problem) }

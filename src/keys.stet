@@ -29,23 +29,33 @@ internal fn KeyField.read_saved(self, row: Node) -> Scalar? fails Reason {
 internal type Match = new | saved(position: Size) | unknown | misplaced | unreadable(Reason)
 
 // Finds the saved row for each row of one list, taken in the order of their labels.
-internal type Matcher { field: KeyField, positions: Map<Scalar, Size>, seen: Set<Scalar> = Set() }
+//
+// `is_labeled` says that the note names a row of this list by its label. Each saved row then has to
+// come back under the label that it was shown with, or swapping two keys would change a row whose
+// controls weren't shown.
+internal type Matcher {
+  field: KeyField,
+  is_labeled: Bool,
+  positions: Map<Scalar, Size>,
+  seen: Set<Scalar> = Set(),
+}
 
-internal fn Matcher.new(take field: KeyField, saved: [Item]) -> Matcher {
+internal fn Matcher.new(take field: KeyField, saved: [Item], is_labeled: Bool) -> Matcher {
   var positions = Map<Scalar, Size>()
   for position, row in saved {
     key = field.read_saved(row.node) catch _ { none }
     positions[key else panic("each saved row has a key")] = position
   }
 
-  Matcher { field, positions }
+  Matcher { field, is_labeled, positions }
 }
 
-internal fn Matcher.find(edit self, texts: [Text]) -> Match {
+internal fn Matcher.find(edit self, label: Str, texts: [Text]) -> Match {
   found = @field.read(texts) catch reason { return :unreadable(reason) }
   key = found else return :new
   if @seen.has(key) { return :misplaced }
   @seen.add(key)
 
-  :saved(@positions.get(key) else return :unknown)
+  position = @positions.get(key) else return :unknown
+  if @is_labeled and label != "{position}" { :misplaced } else { :saved(position) }
 }

@@ -26,7 +26,7 @@ const no_match = Reason.refused("doesn't match a saved row")
 // In these methods, `saved` is null for a value that's missing. `is_new` says that it's inside a
 // new row, which has every control that was shown. The result is only right if no problem was
 // added.
-internal data Merge { assembly: Assembly }
+internal data Merge { assembly: Assembly, labeled_lists: Set<Text> }
 
 // Updates the form's own record, a group or a row.
 internal fn Merge.record(
@@ -110,7 +110,7 @@ fn Merge.rows(
   edit problems: List<Problem>,
 ) -> List<Item> fails BadEdit {
   key = rules.key else panic("each list that was shown has a key")
-  var matcher = Matcher.new(KeyField.of(fields, key), saved)
+  var matcher = Matcher.new(KeyField.of(fields, key), saved, @is_labeled(list))
 
   // A row that's removed leaves a gap until the end, so that the others keep their positions.
   var rows: List<Item?> = saved.map(item => some(item))
@@ -121,7 +121,7 @@ fn Merge.rows(
     key_place = @assembly.enter(row, :field(key))
     if key_place.cover is :nothing { fail :key_not_shown(key_place.name) }
 
-    found = matcher.find(@assembly.raw.texts(key_place.name))
+    found = matcher.find(label, @assembly.raw.texts(key_place.name))
     if @is_removed(rules, row) {
       match found {
         :saved(position) => rows[position] = none
@@ -142,6 +142,12 @@ fn Merge.rows(
   }
 
   kept
+}
+
+// Whether the note names any row of a list by its label.
+fn Merge.is_labeled(self, list: Place) -> Bool {
+  steps = names.parse(list.name) else panic("a place has a name")
+  @assembly.note.spellings(steps).any(name => @labeled_lists.has(name))
 }
 
 // A box that was also sent a mistake removes nothing, and is reported with the rest of its row.

@@ -134,8 +134,7 @@ internal fn Note.enter(self, outer: Cover, step: Step, path: ProofOnly<List<Step
 
   :part(parents) = outer else return outer
 
-  var spellings = parents.map(parent => names.of_step(parent, step))
-  if step is :row(_) { spellings += parents.map(parent => names.of_row(parent, "")) }
+  var spellings = one_step_in(parents, step)
   proof if @shown is :only(given) {
     narrows(given, @listed, @ancestors, parents, spellings, path, step)
   }
@@ -159,6 +158,40 @@ internal fn Note.shows(self, steps: [Step]) -> Bool {
   for at, step in steps { cover = @enter(cover, step, proof_only(steps[..at])) }
 
   cover is :whole
+}
+
+// What the note calls each list in which it names a row by its label, such as `teams[].users`.
+internal fn Note.labeled_lists(self) -> Set<Text> {
+  var lists = Set<Text>()
+  for steps in @paths() { add_labeled_lists(edit lists, steps) }
+  lists
+}
+
+fn add_labeled_lists(edit lists: Set<Text>, steps: [Step]) {
+  var name = ""
+  for step in steps {
+    if step is :row(label) and not label.is_empty() { lists.add(name) }
+    name = names.of_step(name, step)
+  }
+}
+
+// The names by which the note knows what's at a path, if it names anything inside it. Unlike a
+// Cover, this has them even where another name shows the whole.
+internal fn Note.spellings(self, steps: [Step]) -> List<Text> {
+  var found: List<Text> = [""]
+  for step in steps {
+    found = one_step_in(found, step)
+    found.retain(name => @ancestors.has(name))
+  }
+
+  found
+}
+
+// A note may spell any row as `[]`.
+fn one_step_in(parents: [Text], step: Step) -> List<Text> {
+  var spellings = parents.map(parent => names.of_step(parent, step))
+  if step is :row(_) { spellings += parents.map(parent => names.of_row(parent, "")) }
+  spellings
 }
 
 internal spec fn Controls.has_paths(self, paths: [List<Step>]) -> Bool {
