@@ -12,7 +12,7 @@ import ./notes { Controls, Note, UnknownName }
 import ./problems { Problem }
 import ./raw { Raw, gather }
 import ./saved_records { Saved }
-import ./schemas { Field, Kind }
+import ./schemas { Field, kind_of, Kind }
 import ./submissions { messages_in }
 
 pub type Edit {
@@ -26,6 +26,7 @@ pub type Edit {
 
   // This is never given out while there's a problem.
   draft: Node,
+  fields: List<Field>,
 }
   // Each problem's message is under its name, in order.
   claim every name: Text {
@@ -47,7 +48,7 @@ pub fn decode(saved: Saved, shown: Controls, pairs: [url.Param]) -> Edit
   merge = Merge { assembly, labeled_lists: note.labeled_lists() }
   draft = merge.record(fields, assembly.top(), saved.record, is_new: false, edit problems)
 
-  var edited = Edit { raw, draft }
+  var edited = Edit { raw, draft, fields }
   for problem in take problems { edited.add_problem(problem) }
   edited
 }
@@ -92,3 +93,47 @@ pub fn Edit.json(self) -> Text? {
 
   if @problems.is_empty() { Document.of_node(@draft).text } else { none }
 }
+
+// Adds a problem that a rule of your own found. `path` is where the value is in the updated record,
+// so `items[0].qty` is in its first row. The problem gets the label that the row was sent under, or
+// goes on the list if it wasn't sent. An empty path means the whole form. It fails if the record
+// lacks such a row, or if neither it nor the schema has such a member.
+pub fn Edit.reject(edit self, path: Str, message: Str) fails UnknownName {
+  claim if fails { @problems == old @problems }
+  claim if succeeds {
+    @problems.size == old @problems.size + 1 and (old @problems).is_prefix_of(@problems)
+  }
+
+  claim if succeeds {
+    @problems.last() is some(added) and added.reason is :refused(text) and text == message
+  }
+
+  claim identical(@raw, old @raw)
+
+  name = @submitted_name(path) else fail UnknownName { name: path }
+  @add_problem(Problem { name: on_the_page(name), reason: :refused(message) })
+}
+
+fn Edit.submitted_name(self, path: Str) -> Text? {
+  if path.is_empty() { "" } else { name_at(@fields, @draft, "", try names.parse(path)) }
+}
+
+// What the form called the value at a path, where a row that it didn't send has an empty label.
+fn name_at(fields: [Field], node: Node, parent: Str, path: [Step]) -> Text? {
+  first = path.first() else return parent
+  :field(field) = first else return none
+  kind = kind_of(fields, field)
+  if kind is none and node.member(field) is none { return none }
+
+  inner = node.member(field) else Node.null
+  name = names.of_field(parent, field)
+  if path.get(1) is some(:row(position)) {
+    row = try inner.items().get(try position.to_int())
+    name_at(kind?.fields() else [], row.node, names.of_row(name, row.label else ""), path[2..])
+  } else {
+    name_at(if kind is some(:group(group)) { group } else { [] }, inner, name, path[1..])
+  }
+}
+
+// A row that wasn't sent has no place on the page, so its problems go on its list.
+fn on_the_page(name: Str) -> Str { name.cut_text("[]").0 }
