@@ -8,7 +8,6 @@ import ./assembly { Assembly, has_fields }
 import ./defaults
 import ./forms { Form, names_of }
 import ./leftovers { Leftovers }
-import ./misfits
 import ./names
 import ./notes { Controls, Note, UnknownName }
 import ./problems { Problem, Reason }
@@ -16,6 +15,7 @@ import ./promises { hides_no_mistake, invents_nothing, loses_nothing, points_to_
 import ./raw { Raw, gather }
 import ./records { Record }
 import ./schemas { Field, Schema }
+import ./typed
 
 pub type Submission {
   pub readonly raw: Raw,
@@ -139,70 +139,16 @@ pub fn Submission.to<T: Json + Owned>(edit self) -> T? fails json.Error {
 
   record = try @record()
   layout = format.layout<T, json.Format>
-  if defaults.find_unticked(layout, @fields, record) is some(name) {
-    fail type_error(
-      name,
-      :missing,
-      "wasn't shown, and its default could untick a box, so make it an optional with no default",
-    )
-  }
+  if defaults.find_unticked(layout, @fields, record) is some(name) { fail typed.could_untick(name) }
 
   leftovers = Leftovers.find(layout, @fields, record, @raw)
-  if leftovers.unknown is some(name) {
-    fail type_error(name, :invalid, "was shown, and no case of the type has it")
-  }
-
-  document = Document.of(record, skipped: leftovers.names)
-  typed = json.decode_strict<T>(document.text, accepts_non_finite: false) catch strict {
-    // A lenient reading skips the names that T lacks, so whatever it refuses is a value.
-    _ = json.decode<T>(document.text, accepts_non_finite: false) catch refusal {
-      problem = problem_of(refusal, document) else fail refusal
-      if misfits.refuses_all(layout, @fields, problem.name) {
-        fail type_error(problem.name, :invalid, "has a type that can't hold what its field gives")
-      }
-
+  match take typed.read<T>(Document.of(record, skipped: leftovers.names), leftovers, @fields) {
+    :accepted(value) => value
+    :refused(problem) => {
       @add_problem(problem)
-      return none
+      none
     }
-
-    fail strict
   }
-
-  if leftovers.first_filled is some(name) {
-    @add_problem(Problem { name, reason: :refused("must be left blank for this choice") })
-    return none
-  }
-
-  typed
-}
-
-fn type_error(name: Str, cause: json.Cause, take reason: LogLine) -> json.Error {
-  // The name has only the schema's words and digits, so a log may show it.
-  json.Error { path: name, reason, cause }.with_logged_path("{name}")
-}
-
-// Returns none if the error isn't about a value that the form gave.
-fn problem_of(error: json.Error, document: Document) -> Problem? {
-  // A record's names are never repeated, so a duplicate is a value that's twice in a Set.
-  if error.cause is not (:invalid | :duplicate_name) { return none }
-  offset = try error.offset
-  rest =
-    document.text.bytes.slice(offset, document.text.size) else panic("the error is in this text")
-  reason: Reason = if rest.starts_with("null") {
-    :required
-  } else {
-    :refused("{error.reason_as_sentence()}")
-  }
-
-  Problem { name: refused_name(error, document.name_at(offset)), reason }
-}
-
-// A reader gives up on a list that's too long at one of its extra rows. The error's path is then
-// the list's, or if the list's size is fixed, the error is one of form.
-fn refused_name(error: json.Error, stopped_at: Str) -> Text {
-  is_about_list =
-    stopped_at.ends_with("]") and (not error.path.ends_with("]") or error.has_wrong_form())
-  if is_about_list { stopped_at.cut_last('[').0 } else { stopped_at }
 }
 
 // Adds a problem that a rule of your own found. `path` is where the value is in the record, so
