@@ -5,10 +5,31 @@ import format { Layout, Variant, Written }
 import json
 import ./as_json { scalar_json }
 import ./layouts { laid_at }
-import ./records { Member, Record }
+import ./nodes { Node }
+import ./records { Record }
 
 // A type that a part of the record is read as, or would be if the form had picked other cases.
-internal data Reading { type: Written, is_picked: Bool = true }
+// `is_needed` says that it's a member which the JSON has to have.
+internal data Reading { type: Written, is_picked: Bool = true, is_needed: Bool = false }
+
+// What has the members, and the tags that pick their cases.
+internal type Object = record(read Record) | node(read Node)
+
+// The text of a member that may be a tag.
+fn Object.tag(self, field: Str) -> Text? {
+  match self {
+    :record(record) => if record.get(field) is some(:single(scalar)) {
+      json.unquote(scalar_json(scalar))
+    } else {
+      none
+    }
+    :node(node) => if node.member(field) is some(:string(quoted)) {
+      json.unquote(quoted)
+    } else {
+      none
+    }
+  }
+}
 
 // Whether a field could pick a case anywhere in the type.
 internal fn has_tag(layout: Layout) -> Bool {
@@ -20,12 +41,13 @@ internal fn has_tag(layout: Layout) -> Bool {
 internal fn of_member(
   layout: Layout,
   outer: [Reading],
-  record: Record,
-  member: Member,
+  object: Object,
+  field: Str,
+  has_parts: Bool,
 ) -> List<Reading> {
   var readings = List<Reading>()
   for reading in outer {
-    found = Lookup { layout, record, member }.in_type(reading.type, reading.is_picked)
+    found = Lookup { layout, object, field, has_parts }.in_type(reading.type, reading.is_picked)
     for inner in take found.readings { readings.push_unique(inner) }
   }
 
@@ -48,14 +70,20 @@ fn Reading.with_type(self, take type: Written) -> Reading {
   Reading { type, is_picked: @is_picked }
 }
 
-// A search for what reads one member of a record.
-data Lookup { layout: read Layout, record: read Record, member: read Member }
+// A search for what reads one member of a record. A control has no parts, and a group or a list
+// has.
+data Lookup { layout: read Layout, object: Object, field: Str, has_parts: Bool }
 
 // `is_declared` says that a type has the field by name, where a Map or an Unknown takes any.
 data Found { readings: List<Reading> = [], is_declared: Bool = false }
 
-fn Found.one(take type: Written, is_picked: Bool, is_declared: Bool) -> Found {
-  Found { readings: [Reading { type, is_picked }], is_declared }
+fn Found.one(
+  take type: Written,
+  is_picked: Bool,
+  is_declared: Bool,
+  is_needed: Bool = false,
+) -> Found {
+  Found { readings: [Reading { type, is_picked, is_needed }], is_declared }
 }
 
 fn Found.include(edit self, take other: Found) {
@@ -91,8 +119,13 @@ fn Lookup.in_members(self, members: [format.Member], is_picked: Bool) -> Found {
       found = @in_type(slot.value, is_picked)
       if found.is_declared { return found }
       rest.include(found)
-    } else if slot.role is :value and slot.name == @member.field {
-      return Found.one(slot.value, is_picked, is_declared: true)
+    } else if slot.role is :value and slot.name == @field {
+      return Found.one(
+        slot.value,
+        is_picked,
+        is_declared: true,
+        is_needed: slot.presence is :required,
+      )
     }
   }
 
@@ -102,19 +135,19 @@ fn Lookup.in_members(self, members: [format.Member], is_picked: Bool) -> Found {
 fn Lookup.in_variant(self, variant: Variant, is_picked: Bool) -> Found {
   // Without a tag, a case is written as a member that has its name.
   tag = variant.tag else {
-    case = variant.cases.first_where(case => case.name == @member.field) else return Found {}
+    case = variant.cases.first_where(case => case.name == @field) else return Found {}
     value = if case.values is [only] { only } else { Written.tuple(case.values) }
     return Found.one(value, is_picked, is_declared: true)
   }
 
-  if tag == @member.field { return Found.one(:text, is_picked, is_declared: true) }
+  if tag == @field {
+    return Found.one(:text, is_picked, is_declared: true, is_needed: true)
+  }
 
-  picked = picked_case(variant, tag, @record)
+  picked = picked_case(variant, tag, @object)
 
   // Most members are controls that the picked case has, and then the other cases don't matter.
-  if picked is some(at)
-      and @member.value is not (:group(_) | :rows(_))
-      and variant.cases[at].values is [only] {
+  if picked is some(at) and not @has_parts and variant.cases[at].values is [only] {
     own = @in_type(only, is_picked)
     if own.is_declared { return own }
   }
@@ -128,9 +161,8 @@ fn Lookup.in_variant(self, variant: Variant, is_picked: Bool) -> Found {
 }
 
 // A name that no case has picks the one that holds an Unknown, if there is one.
-fn picked_case(variant: Variant, tag: Str, record: Record) -> Int? {
-  some(:single(scalar)) = record.get(tag) else return none
-  name = try json.unquote(scalar_json(scalar))
+fn picked_case(variant: Variant, tag: Str, object: Object) -> Int? {
+  name = try object.tag(tag)
   variant.cases.find_where(case => case.name == name)
     else variant.cases.find_where(case => case.role is :keeps)
 }

@@ -1,10 +1,15 @@
 // A form that was decoded with a saved record: the updated record or its problems, and its raw
 // text.
 
+import format
+import json { Json }
 import url
 import ./as_json { Document }
 import ./assembly { Assembly }
+import ./cases { Reading }
+import ./fitting { Fitting }
 import ./forms { Form }
+import ./leftovers { Leftovers }
 import ./merging { BadEdit, Merge }
 import ./names { Step }
 import ./nodes { Node }
@@ -14,6 +19,7 @@ import ./raw { Raw, gather }
 import ./saved_records { Saved }
 import ./schemas { Field, kind_of, Kind }
 import ./submissions { messages_in }
+import ./typed
 
 pub type Edit {
   pub readonly raw: Raw,
@@ -27,6 +33,7 @@ pub type Edit {
   // This is never given out while there's a problem.
   draft: Node,
   fields: List<Field>,
+  note: Note,
 }
   // Each problem's message is under its name, in order.
   claim every name: Text {
@@ -48,7 +55,7 @@ pub fn decode(saved: Saved, shown: Controls, pairs: [url.Param]) -> Edit
   merge = Merge { assembly, labeled_lists: note.labeled_lists() }
   draft = merge.record(fields, assembly.top(), saved.record, is_new: false, edit problems)
 
-  var edited = Edit { raw, draft, fields }
+  var edited = Edit { raw, draft, fields, note }
   for problem in take problems { edited.add_problem(problem) }
   edited
 }
@@ -92,6 +99,31 @@ pub fn Edit.json(self) -> Text? {
   claim (result is none) == (@problems.size > 0)
 
   if @problems.is_empty() { Document.of_node(@draft).text } else { none }
+}
+
+// Reads the whole updated record as a type of your own, by the rules of `Submission.to`. A refusal
+// in a row that wasn't sent goes on its list.
+//
+// It also fails if your type lacks a saved member, since storing the result would wipe that. But
+// one that wasn't shown is skipped if only a case that wasn't picked has it.
+pub fn Edit.to<T: Json + Owned>(edit self) -> T? fails json.Error {
+  claim if succeeds { (result is none) == (@problems.size > 0) }
+  claim if fails or old @problems.size > 0 { @problems == old @problems }
+  claim identical(@raw, old @raw)
+
+  if @problems.size > 0 { return none }
+  layout = format.layout<T, json.Format>
+
+  var leftovers = Leftovers {}
+  fitting = Fitting { layout, note: @note, raw: @raw }
+  fitted = fitting.record([Reading { type: layout.root }], @fields, @draft, "", edit leftovers)
+  match take typed.read<T>(Document.of_node(fitted), leftovers, @fields) {
+    :accepted(value) => value
+    :refused(problem) => {
+      @add_problem(Problem { name: on_the_page(problem.name), reason: problem.reason })
+      none
+    }
+  }
 }
 
 // Adds a problem that a rule of your own found. `path` is where the value is in the updated record,

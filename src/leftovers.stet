@@ -40,7 +40,8 @@ fn Search.in_record(
   for at, member in record.members {
     if member.value is :not_shown { continue }
     field = fields.get(at) else panic("a record has a member for each field")
-    inner = cases.of_member(@layout, readings, record, member)
+    has_parts = field.kind is not :control(_)
+    inner = cases.of_member(@layout, readings, :record(record), member.field, has_parts)
     if inner.size > 0 {
       @in_member(inner, field.kind, member, edit found)
     } else if is_left_over(readings) and found.unknown is none {
@@ -65,7 +66,7 @@ fn Search.in_member(self, readings: [Reading], kind: Kind, member: Member, edit 
   }
 }
 
-fn is_left_over(readings: [Reading]) -> Bool {
+internal fn is_left_over(readings: [Reading]) -> Bool {
   readings.size > 0 and not readings.any(reading => reading.is_picked)
 }
 

@@ -5,21 +5,17 @@ import format { Layout, Written }
 import ./controls { Control }
 import ./layouts { laid_at, slots_of }
 import ./names { Step }
-import ./schemas { Field, Kind }
+import ./schemas { Field, Kind, kind_of }
 
-// Whether the type would refuse every answer to what has this name in the form.
-internal fn refuses_all(layout: Layout, fields: [Field], name: Str) -> Bool {
-  path: List<Step> = if name.is_empty() {
-    []
-  } else {
-    names.parse(name) else panic("the record gave this name")
-  }
+// Whether the type would refuse every answer to what has this name in the form. Returns none for a
+// saved member that's outside the schema.
+internal fn refuses_all(layout: Layout, fields: [Field], name: Str) -> Bool? {
+  path: List<Step> = if name.is_empty() { [] } else { try names.parse(name) }
 
   var kind = Kind.group(fields), types: List<Written> = [layout.root]
   for step in path {
     :field(word) = step else continue
-    kind =
-      (kind.fields().first_where(field => field.name == word) else panic("it's in the schema")).kind
+    kind = try kind_of(kind.fields(), word)
     slots = types.flat_map(written => slots_of(layout, written))
     types = slots.filter(slot => slot.reads(word)).map(slot => slot.value)
   }

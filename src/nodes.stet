@@ -69,6 +69,8 @@ internal fn Node.member(self, field: Str) -> read Node? {
   if self is :object(members) { members.get(field) } else { none }
 }
 
+internal fn Node.has_parts(self) -> Bool { self is :list(_) | :object(_) }
+
 internal fn Node.items(self) -> [Item] {
   if self is :list(items) { items } else { [] }
 }

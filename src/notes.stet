@@ -154,10 +154,23 @@ internal fn Note.shows(self, steps: [Step]) -> Bool {
   proved require is_path(steps)
   claim result == @shown.shows(steps)
 
+  @cover_at(steps) is :whole
+}
+
+// Whether any of what has this name was shown. Nothing was in a row with no label, as in `items[]`.
+internal fn Note.shows_part_of(self, name: Str) -> Bool {
+  steps = names.parse(name) else return false
+  not steps.any(step => step is :row("")) and @cover_at(steps) is not :nothing
+}
+
+fn Note.cover_at(self, steps: [Step]) -> Cover {
+  proved require is_path(steps)
+  claim @shown.is_cover(result, steps)
+
   var cover = @of_form()
   for at, step in steps { cover = @enter(cover, step, proof_only(steps[..at])) }
 
-  cover is :whole
+  cover
 }
 
 // What the note calls each list in which it names a row by its label, such as `teams[].users`.

@@ -1,0 +1,121 @@
+// Fits an updated record to a caller's type. It leaves out what only an unpicked case has, and
+// gives a blank for what the type needs and the record lacks because it was left blank.
+
+import format { Layout }
+import ./cases { Reading }
+import ./controls
+import ./leftovers { Leftovers, is_left_over }
+import ./names
+import ./nodes { Item, Members, Node }
+import ./notes { Note }
+import ./raw { Raw }
+import ./schemas { Field, Kind, kind_of }
+
+internal data Fitting { layout: read Layout, note: read Note, raw: read Raw }
+
+// The schema's fields come last and in its order, which is how their problems are looked for.
+internal fn Fitting.record(
+  self,
+  readings: [Reading],
+  fields: [Field],
+  record: Node,
+  parent: Str,
+  edit found: Leftovers,
+) -> Node {
+  var fitted = Members()
+  if record is :object(members) {
+    for field, node in members {
+      if kind_of(fields, field) is not none { continue }
+      inner = cases.of_member(@layout, readings, :node(record), field, node.has_parts())
+      if not is_left_over(inner) {
+        fitted[field] = @value(inner, [], node, names.of_field(parent, field), edit found)
+      }
+    }
+  }
+
+  for field in fields {
+    if @field(readings, field, record, parent, edit found) is some(node) {
+      fitted[field.name] = node
+    }
+  }
+
+  :object(fitted)
+}
+
+// What the type gets for one of the schema's fields, if it gets anything.
+fn Fitting.field(
+  self,
+  outer: [Reading],
+  field: Field,
+  record: Node,
+  parent: Str,
+  edit found: Leftovers,
+) -> Node? {
+  name = names.of_field(parent, field.name)
+  readings =
+    cases.of_member(@layout, outer, :node(record), field.name, field.kind is not :control(_))
+  node = record.member(field.name) else {
+    is_optional = readings.any(reading => reading.is_picked and not reading.is_needed)
+    if is_optional or not @note.shows_part_of(name) { return none }
+    blank(field.kind)
+  }
+
+  if readings.is_empty()
+      and is_left_over(outer)
+      and found.unknown is none
+      and @note.shows_part_of(name) {
+    found.unknown = name
+  }
+
+  if is_left_over(readings) and found.first_filled is none and @is_filled(field.kind, node, name) {
+    found.first_filled = name
+  }
+
+  fitted = @value(readings, field.kind.fields(), node, name, edit found)
+  if is_left_over(readings) { none } else { fitted }
+}
+
+fn Fitting.value(
+  self,
+  readings: [Reading],
+  fields: [Field],
+  node: Node,
+  name: Str,
+  edit found: Leftovers,
+) -> Node {
+  match node {
+    :object(_) => @record(readings, fields, node, name, edit found)
+    :list(items) => {
+      var fitted = List<Item>()
+      for position, item in items {
+        inner = readings.flat_map(reading => reading.of_row(@layout, position))
+        row = @value(inner, fields, item.node, names.of_row(name, item.label else ""), edit found)
+        fitted.push(Item { node: row, label: item.label })
+      }
+
+      :list(fitted)
+    }
+    :null | :bool(_) | :number(_) | :string(_) | :unparsed(_) => node
+  }
+}
+
+// What a form without a saved record would have given. A shown box is never lacking.
+fn blank(kind: Kind) -> Node {
+  match kind {
+    :control(control) => if control.input is :multiple(_) { :list([]) } else { :null }
+    :group(_) => :object(Map())
+    :rows(_, _) => :list([])
+  }
+}
+
+// Only what was sent counts, and there are no texts for a control that wasn't shown.
+fn Fitting.is_filled(self, kind: Kind, node: Node, name: Str) -> Bool {
+  match kind {
+    :control(control) => {
+      value = control.input.read(@raw.texts(name)) catch _ { panic("the form has no problem") }
+      not controls.is_empty(value) and control.is_touched(@raw.texts(name))
+    }
+    :rows(_, _) => node.items().any(item => item.label is not none)
+    :group(_) => false  // What's inside it is judged in its turn.
+  }
+}
