@@ -1,8 +1,11 @@
 // Finds where a caller's type would give a default to a box that wasn't shown. The JSON leaves such
 // a box out, so a field such as `Bool = false` would untick it without a word.
 
-import format { Layout }
+import format { Layout, Written }
 import ./layouts { Slot, slots_of }
+import ./names
+import ./nodes { Node }
+import ./notes { Note }
 import ./records { Member, Record }
 import ./schemas { Field, Kind }
 
@@ -38,6 +41,67 @@ fn find_in_member(layout: Layout, slot: Slot, kind: Kind, member: Member) -> Tex
     }
     :blank | :bool(_) | :single(_) | :multiple(_) => none
   }
+}
+
+// The same search in an updated record, where only what's missing takes a default. That may be in a
+// row that wasn't sent.
+internal data Lacking { layout: read Layout, note: read Note }
+
+internal fn Lacking.find_unticked(
+  self,
+  written: Written,
+  fields: [Field],
+  record: Node,
+  parent: Str,
+) -> Text? {
+  slots = slots_of(@layout, written)
+  for field in fields {
+    for slot in slots {
+      if not slot.reads(field.name) { continue }
+      name = names.of_field(parent, field.name)
+      if @find_in_member(slot, field.kind, record.member(field.name), name) is some(found) {
+        return found
+      }
+    }
+  }
+
+  none
+}
+
+fn Lacking.find_in_member(self, slot: Slot, kind: Kind, member: read Node?, name: Str) -> Text? {
+  node = member else {
+    if slot.may_untick and @has_unshown_box(kind, name) { return name }
+    is_blank_group = kind is :group(_) and @note.shows_part_of(name)
+    return if is_blank_group {
+      @find_unticked(slot.value, kind.fields(), :null, name)
+    } else {
+      none
+    }
+  }
+
+  match kind {
+    :control(_) => none
+    :group(fields) => if node is :null {
+      none
+    } else {
+      @find_unticked(slot.value, fields, node, name)
+    }
+    :rows(fields, rules) => {
+      // A removal box is always missing, and no default for it is ever acted on.
+      stored = fields.filter(field => rules.removal_box != field.name)
+      for row in node.items() {
+        row_name = names.of_row(name, row.label else "")
+        if @find_unticked(slot.value, stored, row.node, row_name) is some(found) { return found }
+      }
+
+      none
+    }
+  }
+}
+
+fn Lacking.has_unshown_box(self, kind: Kind, name: Str) -> Bool {
+  :group(fields) = kind else return has_box(kind) and not @note.shows_part_of(name)
+  fields.any(field => @has_unshown_box(field.kind, names.of_field(name, field.name)))
 }
 
 // A page may draw any multiple control as boxes. A list that wasn't shown has no rows to have any.

@@ -7,6 +7,7 @@ import url
 import ./as_json { Document }
 import ./assembly { Assembly }
 import ./cases { Reading }
+import ./defaults { Lacking }
 import ./fitting { Fitting }
 import ./forms { Form }
 import ./leftovers { Leftovers }
@@ -113,6 +114,10 @@ pub fn Edit.to<T: Json + Owned>(edit self) -> T? fails json.Error {
 
   if @problems.size > 0 { return none }
   layout = format.layout<T, json.Format>
+  lacking = Lacking { layout, note: @note }
+  if lacking.find_unticked(layout.root, @fields, @draft, "") is some(name) {
+    fail typed.could_untick(name)
+  }
 
   var leftovers = Leftovers {}
   fitting = Fitting { layout, note: @note, raw: @raw }
