@@ -7,8 +7,13 @@ import ./names
 import ./nodes { Node }
 import ./records { Record, Value }
 
-// `names` has what the form called the value that starts at each offset of `text`.
-internal type Document { internal readonly text: Text = "", names: List<(Int, Text)> = [] }
+// `names` has what the form called the value that starts at each offset of `text`. `versions` has
+// those of a saved record's objects, by name, if they aren't the first.
+internal type Document {
+  internal readonly text: Text = "",
+  names: List<(Int, Text)> = [],
+  internal readonly versions: Map<Text, Int> = Map(),
+}
 
 // What wasn't shown is left out, as are the names in `skipped`. What was left blank is null.
 internal fn Document.of(record: Record, skipped: Set<Text> = Set()) -> Document {
@@ -79,6 +84,7 @@ fn Document.add_node(edit self, node: Node, name: Str) {
       @text.add("]")
     }
     :object(members) => {
+      if node.version() != 1 { @versions[name] = node.version() }
       @text.add("\{")
       for field, inner in members {
         if not @text.ends_with("\{") { @text.add(",") }

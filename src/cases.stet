@@ -4,7 +4,7 @@
 import format { Layout, Variant, Written }
 import json
 import ./as_json { scalar_json }
-import ./layouts { laid_at }
+import ./layouts { laid_at, older_type }
 import ./nodes { Node }
 import ./records { Record }
 
@@ -29,6 +29,10 @@ fn Object.tag(self, field: Str) -> Text? {
       none
     }
   }
+}
+
+fn Object.version(self) -> Int {
+  if self is :node(node) { node.version() } else { 1 }
 }
 
 // Whether a field could pick a case anywhere in the type.
@@ -100,7 +104,8 @@ fn Lookup.in_type(self, written: Written, is_picked: Bool) -> Found {
   if reads_anything(@layout, written) { return Found.one(written, is_picked, is_declared: false) }
   if written is :named(at) {
     match laid_at(@layout, at) {
-      :record(record) if record.before is none => return @in_members(record.members, is_picked)
+      :record(record) if older_type(record, @object.version()) is none =>
+        return @in_members(record.members, is_picked)
       :variant(variant) if not variant.is_untagged => return @in_variant(variant, is_picked)
       else => {}
     }
@@ -179,7 +184,6 @@ fn wrapped(layout: Layout, written: Written) -> List<Written> {
     :optional(inner) | :boxed(inner) | :frozen(inner) | :flat(inner) => [inner]
     :named(at) => match laid_at(layout, at) {
       :wrapper(inner, _, _) | :stand_in(inner, _) => [inner]
-      // A form has no version, so a saved type is read as its first one and then upgraded.
       :record(format.Record { before: some(before), .. }) => [before]
       :variant(variant) if variant.is_untagged => variant.cases.flat_map(case => case.values)
       else => []

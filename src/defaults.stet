@@ -54,7 +54,7 @@ internal fn Lacking.find_unticked(
   record: Node,
   parent: Str,
 ) -> Text? {
-  slots = slots_of(@layout, written)
+  slots = slots_of(@layout, written, record.version())
   for field in fields {
     for slot in slots {
       if not slot.reads(field.name) { continue }

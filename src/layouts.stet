@@ -7,16 +7,28 @@ internal data Slot { name: Text?, value: Written, may_untick: Bool = false }
 
 internal fn Slot.reads(self, field: Str) -> Bool { @name is none or @name == field }
 
-internal fn slots_of(layout: Layout, written: Written) -> List<Slot> {
+// A form has no version, so a saved type is read as its first one and then upgraded. An object in a
+// saved record may say that it's of a later one.
+internal fn older_type(record: format.Record, version: Int) -> Written? {
+  if record.version > version { record.before } else { none }
+}
+
+internal fn slots_of(layout: Layout, written: Written, version: Int = 1) -> List<Slot> {
   var slots = List<Slot>(), seen = Set<Int>()
-  add_slots(layout, written, edit seen, edit slots)
+  add_slots(layout, written, version, edit seen, edit slots)
   slots
 }
 
 // Looks through optionals, lists, wrappers and a variant's cases, for the members of an object.
 // `seen` has the declared types that were opened, since one may contain itself.
 // allow(may-not-terminate): each declared type is opened once, and any other has smaller parts.
-fn add_slots(layout: Layout, written: Written, edit seen: Set<Int>, edit slots: List<Slot>) {
+fn add_slots(
+  layout: Layout,
+  written: Written,
+  version: Int,
+  edit seen: Set<Int>,
+  edit slots: List<Slot>,
+) {
   match written {
     :map(_, value, _, _) => slots.push(Slot { name: none, value })
     :named(at) if seen.has(at) => {}
@@ -24,14 +36,13 @@ fn add_slots(layout: Layout, written: Written, edit seen: Set<Int>, edit slots: 
       seen.add(at)
       match laid_at(layout, at) {
         :record(record) => {
-          // A form has no version, so a saved type is read as its first one and then upgraded.
-          if record.before is some(before) {
-            return add_slots(layout, before, edit seen, edit slots)
+          if older_type(record, version) is some(before) {
+            return add_slots(layout, before, version, edit seen, edit slots)
           }
 
           for member in record.members {
             if member.role is :flat {
-              add_slots(layout, member.value, edit seen, edit slots)
+              add_slots(layout, member.value, version, edit seen, edit slots)
             } else {
               slots.push(slot_of(member))
             }
@@ -42,10 +53,14 @@ fn add_slots(layout: Layout, written: Written, edit seen: Set<Int>, edit slots: 
             value = if case.values is [only] { only } else { Written.tuple(case.values) }
             slots.push(Slot { name: case.name, value })
           }
-        other => for inner in other.parts() { add_slots(layout, inner, edit seen, edit slots) }
+        other => for inner in other.parts() {
+          add_slots(layout, inner, version, edit seen, edit slots)
+        }
       }
     }
-    else => for inner in written.parts() { add_slots(layout, inner, edit seen, edit slots) }
+    else => for inner in written.parts() {
+      add_slots(layout, inner, version, edit seen, edit slots)
+    }
   }
 }
 

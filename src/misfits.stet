@@ -9,14 +9,21 @@ import ./schemas { Field, Kind, kind_of }
 
 // Whether the type would refuse every answer to what has this name in the form. Returns none for a
 // saved member that's outside the schema.
-internal fn refuses_all(layout: Layout, fields: [Field], name: Str) -> Bool? {
+internal fn refuses_all(
+  layout: Layout,
+  fields: [Field],
+  name: Str,
+  versions: Map<Text, Int>,
+) -> Bool? {
   path: List<Step> = if name.is_empty() { [] } else { try names.parse(name) }
 
-  var kind = Kind.group(fields), types: List<Written> = [layout.root]
+  var kind = Kind.group(fields), types: List<Written> = [layout.root], reached = ""
   for step in path {
+    version = versions.get(reached) else 1
+    reached = names.of_step(reached, step)
     :field(word) = step else continue
     kind = try kind_of(kind.fields(), word)
-    slots = types.flat_map(written => slots_of(layout, written))
+    slots = types.flat_map(written => slots_of(layout, written, version))
     types = slots.filter(slot => slot.reads(word)).map(slot => slot.value)
   }
 

@@ -69,6 +69,15 @@ internal fn Node.member(self, field: Str) -> read Node? {
   if self is :object(members) { members.get(field) } else { none }
 }
 
+// The version of the type that wrote this object. A type's first version writes none.
+internal fn Node.version(self) -> Int {
+  if @member("stet_version") is some(:number(written)) and written.to_int() is some(version) {
+    version
+  } else {
+    1
+  }
+}
+
 internal fn Node.has_parts(self) -> Bool { self is :list(_) | :object(_) }
 
 internal fn Node.items(self) -> [Item] {
