@@ -9,8 +9,14 @@ import ./nodes { Node }
 import ./records { Record }
 
 // A type that a part of the record is read as, or would be if the form had picked other cases.
-// `is_needed` says that it's a member which the JSON has to have.
-internal data Reading { type: Written, is_picked: Bool = true, is_needed: Bool = false }
+// `is_needed` says that it's a member which the JSON has to have, and `omitted` is the default that
+// a member has if the type's writer left it out.
+internal data Reading {
+  type: Written,
+  is_picked: Bool = true,
+  is_needed: Bool = false,
+  omitted: Node? = none,
+}
 
 // What has the members, and the tags that pick their cases.
 internal type Object = record(read Record) | node(read Node)
@@ -81,13 +87,12 @@ data Lookup { layout: read Layout, object: Object, field: Str, has_parts: Bool }
 // `is_declared` says that a type has the field by name, where a Map or an Unknown takes any.
 data Found { readings: List<Reading> = [], is_declared: Bool = false }
 
-fn Found.one(
-  take type: Written,
-  is_picked: Bool,
-  is_declared: Bool,
-  is_needed: Bool = false,
-) -> Found {
-  Found { readings: [Reading { type, is_picked, is_needed }], is_declared }
+fn Found.one(take type: Written, is_picked: Bool, is_declared: Bool) -> Found {
+  Found { readings: [Reading { type, is_picked }], is_declared }
+}
+
+fn Found.declared(take reading: Reading) -> Found {
+  Found { readings: [reading], is_declared: true }
 }
 
 fn Found.include(edit self, take other: Found) {
@@ -125,16 +130,29 @@ fn Lookup.in_members(self, members: [format.Member], is_picked: Bool) -> Found {
       if found.is_declared { return found }
       rest.include(found)
     } else if slot.role is :value and slot.name == @field {
-      return Found.one(
-        slot.value,
+      is_needed = slot.presence is :required
+      return Found.declared(Reading {
+        type: slot.value,
         is_picked,
-        is_declared: true,
-        is_needed: slot.presence is :required,
-      )
+        is_needed,
+        omitted: omitted_value(slot),
+      })
     }
   }
 
   rest
+}
+
+// A writer only leaves out a default that's a single value or empty.
+fn omitted_value(slot: format.Member) -> Node? {
+  if not slot.omits_default { return none }
+  match slot.default {
+    none => if slot.value is :list(_, _) | :set(_) { Node.list([]) } else { none }
+    some(:bool(is_true)) => Node.bool(is_true)
+    some(:text(text)) => Node.string(json.quote(text))
+    some(:duration(_) | :moment(_)) => none  // No control gives one.
+    some(number) => Node.number((try json.Number.of(number.printed())).source)
+  }
 }
 
 fn Lookup.in_variant(self, variant: Variant, is_picked: Bool) -> Found {
@@ -146,7 +164,7 @@ fn Lookup.in_variant(self, variant: Variant, is_picked: Bool) -> Found {
   }
 
   if tag == @field {
-    return Found.one(:text, is_picked, is_declared: true, is_needed: true)
+    return Found.declared(Reading { type: :text, is_picked, is_needed: true })
   }
 
   picked = picked_case(variant, tag, @object)

@@ -1,11 +1,13 @@
 // A saved record that has been checked against a schema, and what a page first shows of it.
 
+import format
 import json { Json }
 import ./controls { Input }
 import ./formats { Format, Scalar }
 import ./keys { KeyField }
 import ./names
 import ./nodes { Item, Node }
+import ./omissions
 import ./raw { Raw }
 import ./schemas { Field, Kind, RowRules, Schema }
 
@@ -30,19 +32,28 @@ pub BadSaved is Shown {
 //
 // It fails if a value is the wrong kind of JSON for its field, or a key is missing or repeated.
 pub fn Saved.from_json(schema: Schema, text: Str) -> Saved fails BadSaved {
+  Saved.checked(schema, parse(text, schema))
+}
+
+// The same, for a value of your own type.
+pub fn Saved.of<T: Json>(schema: Schema, value: T) -> Saved fails BadSaved | TooDeep {
+  var record = parse(json.encode_deep(value), schema)
+  omissions.restore(format.layout<T, json.Format>, schema.fields, edit record)
+  Saved.checked(schema, record)
+}
+
+fn Saved.checked(schema: Schema, take record: Node) -> Saved fails BadSaved {
+  check_record(schema.fields, edit record, "")
+  Saved { schema, record }
+}
+
+fn parse(text: Str, schema: Schema) -> Node fails BadSaved {
   max_depth = json.Options {}.max_depth + depth_of(schema.fields)
   document = json.parse_with(text, json.Options { max_depth, keep_deeper_raw: true }) catch error {
     fail BadSaved.not_json(error)
   }
 
-  var record = Node.parsed(document.root())
-  check_record(schema.fields, edit record, "")
-  Saved { schema, record }
-}
-
-// The same, for a value of your own type.
-pub fn Saved.of<T: Json>(schema: Schema, value: T) -> Saved fails BadSaved | TooDeep {
-  Saved.from_json(schema, json.encode_deep(value))
+  Node.parsed(document.root())
 }
 
 // A list of rows is two levels of JSON.
