@@ -16,9 +16,11 @@ table name_of(sort: Sort) -> Str {
   :choices => "boxes"
 }
 
-fn pick<T: Copy>(edit rng: Rng, items: [T]) -> T { rng.choice(items) else panic("there are some") }
+pub fn pick<T: Copy>(edit rng: Rng, items: [T]) -> T {
+  rng.choice(items) else panic("there are some")
+}
 
-fn draw_fields(edit rng: Rng, levels: Int) -> List<Spec> {
+pub fn draw_fields(edit rng: Rng, levels: Int) -> List<Spec> {
   var fields = List<Spec>()
   for sort in Sort.all {
     if rng.chance(0.5) { continue }
@@ -41,7 +43,7 @@ fn draw_fields(edit rng: Rng, levels: Int) -> List<Spec> {
 }
 
 // A valid answer.
-fn draw_texts(edit rng: Rng, sort: Sort) -> List<Text> {
+pub fn draw_texts(edit rng: Rng, sort: Sort) -> List<Text> {
   count = if sort is :numbers | :choices { rng.below(4) } else { rng.below(2) }
   var texts = List<Text>()
   for _ in 0..count {

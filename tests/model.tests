@@ -28,7 +28,7 @@ fn fields_of(specs: [Spec]) -> List<Field> {
   })
 }
 
-fn Control.field(self, name: Str) -> Field {
+pub fn Control.field(self, name: Str) -> Field {
   match @sort {
     :box => Field.checkbox(name, @is_required, starts_ticked: @start.has("1"))
     :number => Field.single(name, :integer, @is_required, @start.first() else "")
@@ -39,7 +39,7 @@ fn Control.field(self, name: Str) -> Field {
 }
 
 // What the texts say, each as JSON. A box that isn't ticked says nothing.
-fn Control.answers(self, texts: [Text]) -> List<Text> {
+pub fn Control.answers(self, texts: [Text]) -> List<Text> {
   typed = texts.filter(text => not text.is_blank())
   match @sort {
     :box => if typed.has("1") { ["true"] } else { [] }
@@ -63,7 +63,7 @@ fn Control.mistake(self, texts: [Text]) -> Text? {
   }
 }
 
-fn Control.expected(self, name: Str, texts: [Text]) -> Expected {
+pub fn Control.expected(self, name: Str, texts: [Text]) -> Expected {
   if @mistake(texts) is some(message) {
     return Expected { json: "", problems: [(name, message)], is_touched: true }
   }
@@ -82,7 +82,7 @@ fn Control.expected(self, name: Str, texts: [Text]) -> Expected {
 }
 
 // Neither the order of answers nor the spelling of a line break is a change. Only words have those.
-fn compared(answers: [Text]) -> List<Text> {
+pub fn compared(answers: [Text]) -> List<Text> {
   answers.map(answer => answer.replace(`\r\n`, "¶").replace(`\r`, "¶").replace(`\n`, "¶")).sorted()
 }
 
@@ -92,7 +92,7 @@ fn quoted(text: Str) -> Text {
 }
 
 // Whether a name in the note is this name or that of something around it. [] matches any label.
-fn covers(listed: [u8], name: [u8]) -> Bool {
+pub fn covers(listed: [u8], name: [u8]) -> Bool {
   if listed.is_empty() { return name.is_empty() or name[0] is '.' | '[' }
   if listed.starts_with("[]") and name.starts_with("[") {
     return covers(listed[2..], name[name.find_or_end(']') + 1..])
