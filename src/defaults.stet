@@ -47,15 +47,17 @@ fn find_in_member(layout: Layout, slot: Slot, kind: Kind, member: Member) -> Tex
 // row that wasn't sent.
 internal data Lacking { layout: read Layout, note: read Note }
 
+// `kind` is that of the form or the group, or of the list that this is a row of.
 internal fn Lacking.find_unticked(
   self,
   written: Written,
-  fields: [Field],
+  kind: Kind,
   record: Node,
   parent: Str,
 ) -> Text? {
   slots = slots_of(@layout, written, record.version())
-  for field in fields {
+  for field in kind.fields() {
+    if kind.is_removed_by(field) { continue }
     for slot in slots {
       if not slot.reads(field.name) { continue }
       name = names.of_field(parent, field.name)
@@ -72,26 +74,16 @@ fn Lacking.find_in_member(self, slot: Slot, kind: Kind, member: read Node?, name
   node = member else {
     if slot.may_untick and @has_unshown_box(kind, name) { return name }
     is_blank_group = kind is :group(_) and @note.shows_part_of(name)
-    return if is_blank_group {
-      @find_unticked(slot.value, kind.fields(), :null, name)
-    } else {
-      none
-    }
+    return if is_blank_group { @find_unticked(slot.value, kind, :null, name) } else { none }
   }
 
   match kind {
     :control(_) => none
-    :group(fields) => if node is :null {
-      none
-    } else {
-      @find_unticked(slot.value, fields, node, name)
-    }
-    :rows(fields, rules) => {
-      // A removal box is always missing, and no default for it is ever acted on.
-      stored = fields.filter(field => rules.removal_box != field.name)
+    :group(_) => if node is :null { none } else { @find_unticked(slot.value, kind, node, name) }
+    :rows(_, _) => {
       for row in node.items() {
         row_name = names.of_row(name, row.label else "")
-        if @find_unticked(slot.value, stored, row.node, row_name) is some(found) { return found }
+        if @find_unticked(slot.value, kind, row.node, row_name) is some(found) { return found }
       }
 
       none

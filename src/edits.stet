@@ -114,14 +114,15 @@ pub fn Edit.to<T: Json + Owned>(edit self) -> T? fails json.Error {
 
   if @problems.size > 0 { return none }
   layout = format.layout<T, json.Format>
+  form = Kind.group(@fields)
   lacking = Lacking { layout, note: @note }
-  if lacking.find_unticked(layout.root, @fields, @draft, "") is some(name) {
+  if lacking.find_unticked(layout.root, form, @draft, "") is some(name) {
     fail typed.could_untick(name)
   }
 
   var leftovers = Leftovers {}
   fitting = Fitting { layout, note: @note, raw: @raw }
-  fitted = fitting.record([Reading { type: layout.root }], @fields, @draft, "", edit leftovers)
+  fitted = fitting.record([Reading { type: layout.root }], form, @draft, "", edit leftovers)
   match take typed.read<T>(Document.of_node(fitted), leftovers, @fields) {
     :accepted(value) => value
     :refused(problem) => {

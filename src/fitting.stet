@@ -11,13 +11,17 @@ import ./notes { Note }
 import ./raw { Raw }
 import ./schemas { Field, Kind, kind_of }
 
+// What's outside the schema has no fields in it.
+const outside = Kind.group([])
+
 internal data Fitting { layout: read Layout, note: read Note, raw: read Raw }
 
-// The schema's fields come last and in its order, which is how their problems are looked for.
+// `kind` is that of the form or the group, or of the list that this is a row of. The schema's
+// fields come last and in its order, which is how their problems are looked for.
 internal fn Fitting.record(
   self,
   readings: [Reading],
-  fields: [Field],
+  kind: Kind,
   record: Node,
   parent: Str,
   edit found: Leftovers,
@@ -25,15 +29,16 @@ internal fn Fitting.record(
   var fitted = Members()
   if record is :object(members) {
     for field, node in members {
-      if kind_of(fields, field) is not none { continue }
+      if kind_of(kind.fields(), field) is not none { continue }
       inner = cases.of_member(@layout, readings, :node(record), field, node.has_parts())
       if not is_left_over(inner) {
-        fitted[field] = @value(inner, [], node, names.of_field(parent, field), edit found)
+        fitted[field] = @value(inner, outside, node, names.of_field(parent, field), edit found)
       }
     }
   }
 
-  for field in fields {
+  for field in kind.fields() {
+    if kind.is_removed_by(field) { continue }
     if @field(readings, field, record, parent, edit found) is some(node) {
       fitted[field.name] = node
     }
@@ -71,25 +76,25 @@ fn Fitting.field(
     found.first_filled = name
   }
 
-  fitted = @value(readings, field.kind.fields(), node, name, edit found)
+  fitted = @value(readings, field.kind, node, name, edit found)
   if is_left_over(readings) { none } else { fitted }
 }
 
 fn Fitting.value(
   self,
   readings: [Reading],
-  fields: [Field],
+  kind: Kind,
   node: Node,
   name: Str,
   edit found: Leftovers,
 ) -> Node {
   match node {
-    :object(_) => @record(readings, fields, node, name, edit found)
+    :object(_) => @record(readings, kind, node, name, edit found)
     :list(items) => {
       var fitted = List<Item>()
       for position, item in items {
         inner = readings.flat_map(reading => reading.of_row(@layout, position))
-        row = @value(inner, fields, item.node, names.of_row(name, item.label else ""), edit found)
+        row = @value(inner, kind, item.node, names.of_row(name, item.label else ""), edit found)
         fitted.push(Item { node: row, label: item.label })
       }
 

@@ -22,6 +22,11 @@ internal fn Kind.fields(self) -> [Field] {
   }
 }
 
+// Whether this is a list, and that's the field that removes its rows. A saved record never has it.
+internal fn Kind.is_removed_by(self, field: Field) -> Bool {
+  self is :rows(_, rules) and rules.removal_box == field.name
+}
+
 // An input, a text area, a select or a set of radio buttons.
 //
 // If the page fills it in for each new row, as a select with no blank option does, give that text

@@ -1,6 +1,6 @@
 // Edits generated records, with generated schemas, notes and forms.
 import formpairs { Controls, Pair, Raw }
-import json { Tree }
+import json { Json, Tree }
 import random { Rng }
 import ./edit_model { EditModel, Outcome, first_texts, items, labels, member, row_fields }
 import ./generated { draw_fields, draw_texts, pick }
@@ -132,6 +132,21 @@ fn edits(seed: u64) -> List<EditModel> {
   drawn
 }
 
+// This can hold any updated record, and is written back as the JSON that it was read from.
+data Level {
+  outside: Int?,
+  id: Int??,
+  box: Bool??,
+  qty: Int??,
+  words: Text??,
+  qtys: List<Int>??,
+  boxes: List<Text>??,
+  row: Box<Level>??,
+  rows: List<Level>??,
+}
+
+Level is Json { words as `é "\{` }
+
 fn compare(model: EditModel) {
   expected = model.expected() catch edit_model.KeyNotShown(_) {
     expect model.decoded() fails :key_not_shown(_)
@@ -148,6 +163,7 @@ fn compare(model: EditModel) {
   result = (expected.value else Tree.null).json()
   expect json.equals(form.json() else "", result)
   expect form.to<Tree>() is some(typed) and json.equals(typed.json(), result)
+  expect form.to<Level>() is some(level) and json.equals(json.encode_deep(level), result)
   for (path, name) in expected.places {
     form.reject(path.trim_prefix("."), "is wrong")
     expect form.problems.last()?.name == name

@@ -30,6 +30,12 @@ test "the type gets what was saved and not shown" {
   expect order.items[2] == Item { id: 30, sku: "figs", qty: 6, gift: true, price: 1.10 }
 }
 
+test "the type needs no removal box" {
+  var form = busy_edit()
+  expect form.to<Order<Int, Usd>>() is some(order)
+    and order.items.map(item => item.id) == [17, 30, none]
+}
+
 fn refusals<T: Json + Owned>(take form: Edit) -> List<Text> {
   typed = form.to<T>()
   expect (typed is none) == (form.problems.size > 0)
