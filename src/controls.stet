@@ -55,12 +55,30 @@ internal fn Input.is_same_answer(self, a: Value, b: Value) -> Bool {
   }
 }
 
-// A page may list its options in another order than the schema's `starts_as` does.
+// A page may list its options in another order than `starts_as` or the saved record does. A saved
+// record may have very many values, so each list is only counted once.
 fn have_same_values(left: [Scalar], right: [Scalar]) -> Bool {
   claim result == is_permutation(left, right)
 
   proof same_counts_suffice(left, right)
-  left.size == right.size and left.all(x => left.count(y => y == x) == right.count(y => y == x))
+  if left.size != right.size { return false }
+  if left == right { return true }
+
+  (in_left, in_right) = (tally(left), tally(right))
+  left.all(x => (in_left.get(x) else 0) == (in_right.get(x) else 0))
+}
+
+fn tally(scalars: [Scalar]) -> Map<Scalar, Int> {
+  claim every x: Scalar { (result.get(x) else 0) == scalars.count_of(x) }
+
+  var counts = Map<Scalar, Int>()
+  for at, scalar in scalars {
+    invariant every x: Scalar { (counts.get(x) else 0) == scalars[..at].count_of(x) }
+
+    counts.increment(scalar)
+  }
+
+  counts
 }
 
 internal fn Input.read(self, texts: [Text]) -> Value fails Reason {

@@ -1,6 +1,6 @@
 // Decodes large and hostile forms. Any step whose cost grew with the square of a form's size, or
 // with the value of a label, would take minutes, where each takes under a second.
-import formpairs { Field, Pair, Schema }
+import formpairs { Field, Pair, Saved, Schema }
 import json { Json }
 
 const count = 100_000
@@ -89,6 +89,53 @@ fn skips_fields_in_every_row() -> Bool {
   form.to<Entries>() is some(entries) and entries.items == List.filled(count, Entry.gap)
 }
 
+data Part { id: Int?, qty: Int, price: Int? }
+data Stock is Json { tags: List<Text>, parts: List<Part> }
+
+fn stock() -> Stock {
+  parts = List.filled_by(count, id => Part { id, qty: 1, price: 5 })
+  Stock { tags: List.filled_by(count, number => "{number}"), parts }
+}
+
+fn saved_stock() -> Saved {
+  part = [Field.single("id", :integer), Field.single("qty", :integer), Field.checkbox("remove")]
+  parts = Field.rows("parts", part, key: "id", removal_box: "remove")
+  Saved.of(Schema.new([Field.multiple("tags", :text), parts]), stock())
+}
+
+fn shows_every_row() -> Bool {
+  raw = saved_stock().first_showing()
+  raw.labels("parts").size == count
+    and raw.labels("parts").all(label => raw.text("parts[{label}].id") == label)
+}
+
+// It removes every other row, changes the rest, and adds as many as it removed.
+fn edits_every_row(shown: formpairs.Controls) -> Bool {
+  var pairs = List<Pair>()
+  for id in reverse 0..count {
+    pairs.push(Pair { name: "parts[{id}].id", value: "{id}" })
+    pairs.push(Pair { name: "parts[{id}].qty", value: "2" })
+    if id % 2 == 0 {
+      pairs.push(Pair { name: "parts[{id}].remove", value: "on" })
+      pairs.push(Pair { name: "parts[{count + id}].qty", value: "3" })
+    }
+  }
+
+  var form = formpairs.decode_edit(saved_stock(), shown, pairs)
+  updated = form.to<Stock>() else return false
+  for position in 0..count { form.reject("parts[{position}].qty", "is too many") }
+  form.messages("parts[1].qty").size == 1
+    and updated.parts
+      == List.filled_by(count / 2, half => Part { id: 2 * half + 1, qty: 2, price: 5 })
+        + List.filled(count / 2, Part { id: none, qty: 3, price: none })
+}
+
+fn keeps_reordered_values() -> Bool {
+  pairs = stock().tags.reversed().map(value => Pair { name: "tags", value })
+  var form = formpairs.decode_edit(saved_stock(), :all, pairs)
+  form.to<Stock>() == stock()
+}
+
 fn check<E>(what: Str, holds: fn() -> Bool fails E) fails E {
   start = Clock.monotonic()
   if not holds() { panic("wrong answer for {what}") }
@@ -107,4 +154,10 @@ fn main() {
   check("a problem in each row", reports_every_row)
   check("one name many times", gathers_one_name)
   check("long names", survives_long_names)
+  check("the first showing of many rows", shows_every_row)
+  check("an edit of each row", () => edits_every_row(:only(["parts"])))
+
+  each_part = List.filled_by(2 * count, number => "parts[{number}]")
+  check("an edit whose note lists each row", () => edits_every_row(:only(each_part)))
+  check("many saved values, sent in another order", keeps_reordered_values)
 }
