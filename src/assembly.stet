@@ -166,7 +166,7 @@ internal spec fn Assembly.is_at(self, place: Place, kind: Kind) -> Bool {
     and @form.leads_to(place.path, kind)
 }
 
-proof fn finds_what_was_sent(assembly: Assembly, place: Place, kind: Kind) {
+internal proof fn finds_what_was_sent(assembly: Assembly, place: Place, kind: Kind) {
   spec form = assembly.form
 
   require assembly.is_at(place, kind), place.path.size > 0

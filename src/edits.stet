@@ -16,9 +16,10 @@ import ./names { Step }
 import ./nodes { Node }
 import ./notes { Controls, Note, UnknownName }
 import ./problems { Problem }
+import ./promises { points_to_my_form }
 import ./raw { Raw, gather }
 import ./saved_records { Saved }
-import ./schemas { Field, kind_of, Kind }
+import ./schemas { Field, Kind, RowRules, kind_of }
 import ./submissions { messages_in }
 import ./typed
 
@@ -44,6 +45,10 @@ pub type Edit {
 pub fn decode(saved: Saved, shown: Controls, pairs: [url.Param]) -> Edit
     fails UnknownName | BadEdit {
   spec form = Form { schema: saved.schema, shown, pairs }
+  claim if succeeds { shown.fits(saved.schema) and result.raw.is_of(form) }
+  claim if succeeds {
+    every problem in result.problems { points_to_my_form(form, problem.name) }
+  }
 
   fields = saved.schema.fields
   note = Note.new(saved.schema, shown)
@@ -54,7 +59,7 @@ pub fn decode(saved: Saved, shown: Controls, pairs: [url.Param]) -> Edit
   var problems = List<Problem>()
   assembly = Assembly { note, raw, form: proof_only(form) }
   merge = Merge { assembly, labeled_lists: note.labeled_lists() }
-  draft = merge.record(fields, assembly.top(), saved.record, is_new: false, edit problems)
+  draft = merge.record(fields, RowRules {}, assembly.top(), saved.record, :saved, edit problems)
 
   var edited = Edit { raw, draft, fields, note }
   for problem in take problems { edited.add_problem(problem) }
@@ -157,6 +162,7 @@ fn Edit.submitted_name(self, path: Str) -> Text? {
 }
 
 // What the form called the value at a path, where a row that it didn't send has an empty label.
+// allow(may-not-terminate): each call takes a step of the path, into the record or the schema.
 fn name_at(fields: [Field], node: Node, parent: Str, path: [Step]) -> Text? {
   first = path.first() else return parent
   :field(field) = first else return none

@@ -18,6 +18,7 @@ internal data Fitting { layout: read Layout, note: read Note, raw: read Raw }
 
 // `kind` is that of the form or the group, or of the list that this is a row of. The schema's
 // fields come last and in its order, which is how their problems are looked for.
+// allow(may-not-terminate): each call has a smaller part of the record, or of the schema.
 internal fn Fitting.record(
   self,
   readings: [Reading],

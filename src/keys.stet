@@ -41,6 +41,8 @@ internal type Matcher {
 }
 
 internal fn Matcher.new(take field: KeyField, saved: [Item], is_labeled: Bool) -> Matcher {
+  claim result.is_for(saved)
+
   var positions = Map<Scalar, Size>()
   for position, row in saved {
     key = field.read_saved(row.node) catch _ { none }
@@ -51,6 +53,11 @@ internal fn Matcher.new(take field: KeyField, saved: [Item], is_labeled: Bool) -
 }
 
 internal fn Matcher.find(edit self, label: Str, texts: [Text]) -> Match {
+  claim identical(@positions, old @positions)
+  claim if result is :saved(position) {
+    any _, found in @positions { found == position }
+  }
+
   found = @field.read(texts) catch reason { return :unreadable(reason) }
   key = found else return :new
   if @seen.has(key) { return :misplaced }
@@ -58,4 +65,8 @@ internal fn Matcher.find(edit self, label: Str, texts: [Text]) -> Match {
 
   position = @positions.get(key) else return :unknown
   if @is_labeled and label != "{position}" { :misplaced } else { :saved(position) }
+}
+
+internal spec fn Matcher.is_for(self, saved: [Item]) -> Bool {
+  every _, position in @positions { position < saved.size }
 }

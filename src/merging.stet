@@ -3,10 +3,12 @@
 
 import ./assembly { Assembly, Place }
 import ./controls { Control, Input }
-import ./keys { KeyField, Match, Matcher }
-import ./names
+import ./forms
+import ./keys { KeyField, Matcher }
+import ./names { is_path, spelled }
 import ./nodes { Item, Node }
 import ./problems { Problem, Reason }
+import ./promises { points_to_my_form }
 import ./schemas { Field, Kind, RowRules }
 
 // Each case holds a full name.
@@ -23,34 +25,37 @@ pub BadEdit is Shown {
 
 const no_match = Reason.refused("doesn't match a saved row")
 
-// In these methods, `saved` is null for a value that's missing. `is_new` says that it's inside a
-// new row, which has every control that was shown. The result is only right if no problem was
-// added.
+// Whether something is in a saved row or a new one, which gets every control that was shown. A row
+// whose key doesn't match is checked as a new one, so that its other problems are reported too.
+internal type Origin = saved | new | unmatched
+
+// In these methods, `saved` is null for a value that's missing. A result is only right if no
+// problem was added.
 internal data Merge { assembly: Assembly, labeled_lists: Set<Text> }
 
-// Updates the form's own record, a group or a row.
+// Updates a row by its list's rules, or else the form's own record or a group, which have none.
 internal fn Merge.record(
   self,
   fields: List<Field>,
+  rules: RowRules,
   place: Place,
   saved: Node,
-  is_new: Bool,
+  origin: Origin,
   edit problems: List<Problem>,
-  unmatched_key: Str? = none,
 ) -> Node fails BadEdit {
-  var record = if is_new { Node.object(Map()) } else { copy saved }
+  proved require @is_at(place, :group(fields))
+  claim if @are_on_form(old problems) { @are_on_form(problems) }
+
+  var record = if origin is :saved { copy saved } else { Node.object(Map()) }
   for field in fields {
+    proof forms.leads_to_field(@assembly.form, place.path, fields, field)
     inner = @assembly.enter(place, :field(field.name))
     if inner.cover is :nothing { continue }
 
-    before = saved.member(field.name) else Node.null
-    if @change(field.kind, inner, before, is_new, edit problems) is some(node) {
-      record.put(field.name, node)
-    }
-
-    if unmatched_key == field.name {
-      problems.push(Problem { name: inner.name, reason: no_match })
-    }
+    changed =
+      @change(field.kind, inner, saved.member(field.name) else Node.null, origin, edit problems)
+    if changed is some(node) and rules.removal_box != field.name { record.put(field.name, node) }
+    if origin is :unmatched and rules.key == field.name { @report(inner, no_match, edit problems) }
   }
 
   record
@@ -62,39 +67,37 @@ fn Merge.change(
   kind: Kind,
   place: Place,
   saved: Node,
-  is_new: Bool,
+  origin: Origin,
   edit problems: List<Problem>,
 ) -> Node? fails BadEdit {
+  proved require @is_at(place, kind) and @is_on_form(place)
+  claim if @are_on_form(old problems) { @are_on_form(problems) }
+
   match kind {
-    :control(control) => answer(
-      control,
-      @assembly.raw.texts(place.name),
-      saved,
-      is_new,
-    ) catch reason {
-      problems.push(Problem { name: place.name, reason })
-      none
+    :control(control) => {
+      texts = @assembly.raw.texts(place.name)
+      answer(control, texts, saved, origin) catch reason {
+        @report(place, reason, edit problems)
+        none
+      }
     }
     :group(fields) => {
-      record = @record(fields, place, saved, is_new, edit problems)
+      record = @record(fields, RowRules {}, place, saved, origin, edit problems)
       if record is :null { none } else { record }
     }
     :rows(fields, rules) => {
       rows = @rows(fields, rules, place, saved.items(), edit problems)
-      if rules.is_required and rows.is_empty() {
-        problems.push(Problem { name: place.name, reason: :required })
-      }
-
-      if rows.is_empty() and saved is :null and not is_new { none } else { Node.list(rows) }
+      if rules.is_required and rows.is_empty() { @report(place, :required, edit problems) }
+      if rows.is_empty() and saved is :null and origin is :saved { none } else { Node.list(rows) }
     }
   }
 }
 
 // Returns none if the control still has the answer that it was first shown with. A box always has
 // an answer of its own, since it may have been shown for a value that's missing.
-fn answer(control: Control, texts: [Text], saved: Node, is_new: Bool) -> Node? fails Reason {
+fn answer(control: Control, texts: [Text], saved: Node, origin: Origin) -> Node? fails Reason {
   value = control.read(texts)
-  if is_new or value is :bool(_) { return Node.of(value) }
+  if origin is not :saved or value is :bool(_) { return Node.of(value) }
 
   first = control.input.read(saved.texts()) catch _ { return Node.of(value) }
   if control.input.is_same_answer(value, first) { none } else { Node.of(value) }
@@ -109,16 +112,22 @@ fn Merge.rows(
   saved: [Item],
   edit problems: List<Problem>,
 ) -> List<Item> fails BadEdit {
-  key = rules.key else panic("each list that was shown has a key")
-  var matcher = Matcher.new(KeyField.of(fields, key), saved, @is_labeled(list))
+  proved require @is_at(list, :rows(fields, rules)) and @is_on_form(list)
+  claim if @are_on_form(old problems) { @are_on_form(problems) }
+
+  key = KeyField.of(fields, rules.key else panic("each list that was shown has a key"))
+  var matcher = Matcher.new(key, saved, @is_labeled(list))
 
   // A row that's removed leaves a gap until the end, so that the others keep their positions.
   var rows: List<Item?> = saved.map(item => some(item))
   for label in @assembly.raw.labels(list.name) {
+    invariant rows.size >= saved.size and matcher.is_for(saved)
+
+    proof leads_to_row(self, fields, rules, list, label)
     row = @assembly.enter(list, :row(label))
     if not @assembly.is_touched(fields, row) { continue }
 
-    key_place = @assembly.enter(row, :field(key))
+    key_place = @assembly.enter(row, :field(key.name))
     if key_place.cover is :nothing { fail :key_not_shown(key_place.name) }
 
     found = matcher.find(label, @assembly.raw.texts(key_place.name))
@@ -126,16 +135,22 @@ fn Merge.rows(
       match found {
         :saved(position) => rows[position] = none
         :new | :unknown => {}  // It was never saved, or it has already gone.
-        :misplaced => problems.push(Problem { name: key_place.name, reason: no_match })
-        :unreadable(reason) => problems.push(Problem { name: key_place.name, reason })
+        :misplaced => @report(key_place, no_match, edit problems)
+        :unreadable(reason) => @report(key_place, reason, edit problems)
       }
     } else if found is :saved(position) {
-      rows[position] = @row(fields, rules, row, saved[position].node, found, label, edit problems)
+      node = @record(fields, rules, row, saved[position].node, :saved, edit problems)
+      rows[position] = Item { node, label }
     } else {
-      rows.push(@row(fields, rules, row, :null, found, label, edit problems))
+      origin: Origin = if found is :unknown | :misplaced { :unmatched } else { :new }
+      rows.push(Item { node: @record(fields, rules, row, :null, origin, edit problems), label })
     }
   }
 
+  without_gaps(rows)
+}
+
+fn without_gaps(take rows: List<Item?>) -> List<Item> {
   var kept = List<Item>()
   for row in take rows {
     if take row is some(item) { kept.push(item) }
@@ -157,19 +172,59 @@ fn Merge.is_removed(self, rules: RowRules, row: Place) -> Bool {
   (Input.checkbox.read(texts) is :bool(true)) catch _ { false }
 }
 
-// A row whose key has a problem is checked as a new one, so that its other problems are reported.
-fn Merge.row(
-  self,
+fn Merge.report(self, place: Place, take reason: Reason, edit problems: List<Problem>) {
+  proved require @is_on_form(place)
+  claim if @are_on_form(old problems) { @are_on_form(problems) }
+
+  proof names.parses_back(place.name, place.path)
+  problems.push(Problem { name: place.name, reason })
+}
+
+spec fn Merge.is_at(self, place: Place, kind: Kind) -> Bool {
+  @assembly.is_at(place, kind) and @assembly.form.has_rows(place.path)
+}
+
+// Whether a place is one that was shown, in rows that were sent or named.
+spec fn Merge.is_on_form(self, place: Place) -> Bool {
+  form = @assembly.form
+  place.name == spelled(place.path)
+    and is_path(place.path)
+    and place.path.size > 0
+    and form.schema.kind_at(place.path) is not none
+    and form.shown.shows_part_of(place.path)
+    and form.has_rows(place.path)
+}
+
+spec fn Merge.are_on_form(self, problems: [Problem]) -> Bool {
+  every problem in problems { points_to_my_form(@assembly.form, problem.name) }
+}
+
+proof fn leads_to_row(
+  merge: Merge,
   fields: List<Field>,
   rules: RowRules,
-  place: Place,
-  saved: Node,
-  found: Match,
-  label: Str,
-  edit problems: List<Problem>,
-) -> Item fails BadEdit {
-  unmatched_key = if found is :unknown | :misplaced { rules.key } else { none }
-  var node = @record(fields, place, saved, found is not :saved(_), edit problems, unmatched_key)
-  if rules.removal_box is some(box) { node.remove(box) }
-  Item { node, label }
+  list: Place,
+  label: Text,
+) {
+  spec form = merge.assembly.form
+  spec row = list.path + [:row(label)]
+
+  require merge.is_at(list, :rows(fields, rules)), list.path.size > 0
+  require merge.assembly.raw.labels(list.name).has(label)
+
+  claim form.labels(list.path).has(label) and names.is_step(:row(label))
+  claim form.leads_to(row, :group(fields)) and form.has_rows(row)
+  claim if rules.key is some(key) {
+    names.is_word(key)
+      and is_path(row + [:field(key)])
+      and form.has_rows(row + [:field(key)])
+      and form.schema.kind_at(row + [:field(key)]) is some(:control(_))
+  }
+
+  assembly.finds_what_was_sent(merge.assembly, list, :rows(fields, rules))
+  forms.has_its_labels(form, list.path)
+  forms.leads_to_row(form, list.path, fields, rules, label)
+  if rules.key is some(key) and fields.first_where(field => field.name == key) is some(field) {
+    forms.leads_to_field(form, row, fields, field)
+  }
 }

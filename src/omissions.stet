@@ -17,6 +17,7 @@ internal fn restore(layout: Layout, fields: [Field], edit record: Node) {
   }
 }
 
+// allow(may-not-terminate): each call of `in_record` has the fields of a smaller part of the schema.
 fn in_value(layout: Layout, readings: [Reading], fields: [Field], edit node: Node) {
   if edit node is :list(rows) {
     for position, edit row in rows {

@@ -48,7 +48,7 @@ fn Saved.checked(schema: Schema, take record: Node) -> Saved fails BadSaved {
 }
 
 fn parse(text: Str, schema: Schema) -> Node fails BadSaved {
-  max_depth = json.Options {}.max_depth + depth_of(schema.fields)
+  max_depth = json.Options {}.max_depth + depth_of(:group(schema.fields))
   document = json.parse_with(text, json.Options { max_depth, keep_deeper_raw: true }) catch error {
     fail BadSaved.not_json(error)
   }
@@ -56,9 +56,22 @@ fn parse(text: Str, schema: Schema) -> Node fails BadSaved {
   Node.parsed(document.root())
 }
 
+// The parser reads no deeper than this, whatever it's asked for.
+const deepest = 10_000
+
 // A list of rows is two levels of JSON.
-fn depth_of(fields: [Field]) -> Int {
-  fields.map(field => 2 + depth_of(field.kind.fields())).max() else 0
+fn depth_of(kind: Kind) -> Int {
+  claim 0 <= result <= deepest
+
+  var depth = 0
+  match kind {
+    :control(_) => {}
+    :group(fields) | :rows(fields, _) => for field in fields {
+      depth = max(depth, depth_of(field.kind))
+    }
+  }
+
+  min(depth + 2, deepest)
 }
 
 fn check_record(fields: [Field], edit record: Node, parent: Str) fails BadSaved {
