@@ -200,9 +200,20 @@ spec fn gathered(format: Format, texts: [Text]) -> [Scalar] {
 
 // Whether the texts have a mistake, or give another answer than a new row starts with.
 internal spec fn Control.is_changed(self, texts: [Text]) -> Bool {
-  not @input.can_read(texts) or match @input {
+  not @input.can_read(texts) or @input.has_new_answer(texts, @start)
+}
+
+// Whether the texts have the answer that a control was first shown with. Clearing it is a change.
+internal spec fn Input.gives_same_answer(self, texts: [Text], first: [Text]) -> Bool {
+  @can_read(first)
+    and @is_answered(texts) == @is_answered(first)
+    and not @has_new_answer(texts, first)
+}
+
+spec fn Input.has_new_answer(self, texts: [Text], starts: [Text]) -> Bool {
+  match self {
     :single(format) => any text in texts {
-      is_filled(text) and not any start in @start {
+      is_filled(text) and not any start in starts {
         is_filled(start)
           and scalar_of(format, start) is some(before)
           and scalar_of(format, text) is some(after)
@@ -211,9 +222,9 @@ internal spec fn Control.is_changed(self, texts: [Text]) -> Bool {
     }
     :multiple(format) => not is_permutation(
       compared(format, gathered(format, texts)),
-      compared(format, gathered(format, @start)),
+      compared(format, gathered(format, starts)),
     )
-    :checkbox => @input.is_answered(texts) != @input.is_answered(@start)
+    :checkbox => @is_answered(texts) != @is_answered(starts)
   }
 }
 
@@ -222,9 +233,9 @@ spec fn compared(format: Format, scalars: [Scalar]) -> [Scalar] {
 }
 
 // These read one text as the code does. A proof's text may be larger than any that code can hold.
-spec fn is_filled(text: Str) -> Bool { text.size > Size.max_items() or not is_blank(text) }
+internal spec fn is_filled(text: Str) -> Bool { text.size > Size.max_items() or not is_blank(text) }
 
-spec fn scalar_of(format: Format, text: Str) -> Scalar? {
+internal spec fn scalar_of(format: Format, text: Str) -> Scalar? {
   if text.size <= Size.max_items() { format.read(text) } else { none }
 }
 

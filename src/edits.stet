@@ -8,6 +8,7 @@ import ./as_json { Document }
 import ./assembly { Assembly }
 import ./cases { Reading }
 import ./defaults { Lacking }
+import ./edit_promises { keeps_record }
 import ./fitting { Fitting }
 import ./forms { Form }
 import ./leftovers { Leftovers }
@@ -46,6 +47,10 @@ pub fn decode(saved: Saved, shown: Controls, pairs: [url.Param]) -> Edit
     fails UnknownName | BadEdit {
   spec form = Form { schema: saved.schema, shown, pairs }
   claim if succeeds { shown.fits(saved.schema) and result.raw.is_of(form) }
+  claim if succeeds {
+    keeps_record(form, saved.schema.fields, [], saved.record, result.draft)
+  }
+
   claim if succeeds {
     every problem in result.problems { points_to_my_form(form, problem.name) }
   }

@@ -1,8 +1,8 @@
 // The keys that tell a list's rows apart.
 
-import ./controls { Input }
+import ./controls { Input, is_filled, scalar_of }
 import ./formats { Scalar }
-import ./nodes { Item, Node }
+import ./nodes { Item, Node, texts_of }
 import ./problems { Reason }
 import ./schemas { Field, kind_of }
 
@@ -16,14 +16,21 @@ internal fn KeyField.of(fields: [Field], name: Str) -> KeyField {
 
 // Returns none if the key is blank. A browser respells the line breaks even in a hidden input.
 internal fn KeyField.read(self, texts: [Text]) -> Scalar? fails Reason {
+  claim if succeeds and result is some(key) { has_key(@input, texts, key) }
+
   :single(format) = @input else panic("a schema's key is a single control")
   if @input.read(texts) is :single(scalar) { format.comparable(scalar) } else { none }
 }
 
 // The key that a saved row would come back with.
 internal fn KeyField.read_saved(self, row: Node) -> Scalar? fails Reason {
+  claim if succeeds and result is some(key) { @is_saved_in(row, key) }
+
   @read((try row.member(@name)).texts())
 }
+
+// The label that a saved row is first shown with.
+internal fn label_of(position: Size) -> Text { "{position}" }
 
 // What a row's key says about it. It's `misplaced` if the row can't have that key.
 internal type Match = new | saved(position: Size) | unknown | misplaced | unreadable(Reason)
@@ -34,17 +41,21 @@ internal type Match = new | saved(position: Size) | unknown | misplaced | unread
 // come back under the label that it was shown with, or swapping two keys would change a row whose
 // controls weren't shown.
 internal type Matcher {
-  field: KeyField,
-  is_labeled: Bool,
-  positions: Map<Scalar, Size>,
+  internal readonly field: KeyField,
+  internal readonly is_labeled: Bool,
+  internal readonly positions: Map<Scalar, Size>,
   seen: Set<Scalar> = Set(),
 }
 
 internal fn Matcher.new(take field: KeyField, saved: [Item], is_labeled: Bool) -> Matcher {
-  claim result.is_for(saved)
+  claim result.is_for(saved) and result.field == old field and result.is_labeled == is_labeled
 
   var positions = Map<Scalar, Size>()
   for position, row in saved {
+    invariant every key, at in positions {
+      at < saved.size and field.is_saved_in(saved[at].node, key)
+    }
+
     key = field.read_saved(row.node) catch _ { none }
     positions[key else panic("each saved row has a key")] = position
   }
@@ -53,10 +64,13 @@ internal fn Matcher.new(take field: KeyField, saved: [Item], is_labeled: Bool) -
 }
 
 internal fn Matcher.find(edit self, label: Str, texts: [Text]) -> Match {
-  claim identical(@positions, old @positions)
+  claim identical(@positions, old @positions) and @field == old @field
+  claim @is_labeled == old @is_labeled
   claim if result is :saved(position) {
-    any _, found in @positions { found == position }
+    any key, found in @positions { found == position and has_key(@field.input, texts, key) }
   }
+
+  claim if result is :saved(position) and @is_labeled { is_label_of(label, position) }
 
   found = @field.read(texts) catch reason { return :unreadable(reason) }
   key = found else return :new
@@ -64,9 +78,26 @@ internal fn Matcher.find(edit self, label: Str, texts: [Text]) -> Match {
   @seen.add(key)
 
   position = @positions.get(key) else return :unknown
-  if @is_labeled and label != "{position}" { :misplaced } else { :saved(position) }
+  if @is_labeled and label != label_of(position) { :misplaced } else { :saved(position) }
 }
 
 internal spec fn Matcher.is_for(self, saved: [Item]) -> Bool {
-  every _, position in @positions { position < saved.size }
+  every key, position in @positions {
+    position < saved.size and @field.is_saved_in(saved[position].node, key)
+  }
+}
+
+spec fn KeyField.is_saved_in(self, row: Node, key: Scalar) -> Bool {
+  has_key(@input, texts_of(row.member(@name) else Node.null), key)
+}
+
+internal spec fn has_key(input: Input, texts: [Text], key: Scalar) -> Bool {
+  :single(format) = input else return false
+  any text in texts {
+    is_filled(text) and scalar_of(format, text) is some(scalar) and format.comparable(scalar) == key
+  }
+}
+
+internal spec fn is_label_of(label: Str, position: Int) -> Bool {
+  Size.of(position) is some(size) and label == label_of(size)
 }

@@ -1,12 +1,18 @@
 // Applies a submitted form to a saved record, by walking the schema and changing only what was
 // shown.
 
+part lemmas/merging
+
 import ./assembly { Assembly, Place }
 import ./controls { Control, Input }
-import ./forms
+import ./edit_promises {
+  is_accounted_for, is_kept, is_removed, is_ticked_to_remove, keeps_field, keeps_record, keeps_rows,
+  may_become, stands_for,
+}
+import ./forms { Form }
 import ./keys { KeyField, Matcher }
-import ./names { is_path, spelled }
-import ./nodes { Item, Node }
+import ./names { Step, is_path, spelled }
+import ./nodes { Item, Node, texts_of }
 import ./problems { Problem, Reason }
 import ./promises { points_to_my_form }
 import ./schemas { Field, Kind, RowRules }
@@ -45,9 +51,16 @@ internal fn Merge.record(
 ) -> Node fails BadEdit {
   proved require @is_at(place, :group(fields))
   claim if @are_on_form(old problems) { @are_on_form(problems) }
+  claim if succeeds and origin is :saved {
+    keeps_record(@assembly.form, fields, place.path, saved, result)
+  }
 
   var record = if origin is :saved { copy saved } else { Node.object(Map()) }
-  for field in fields {
+  for at, field in fields {
+    invariant if origin is :saved {
+      keeps_record(@assembly.form, fields[..at], place.path, saved, record)
+    }
+
     proof forms.leads_to_field(@assembly.form, place.path, fields, field)
     inner = @assembly.enter(place, :field(field.name))
     if inner.cover is :nothing { continue }
@@ -72,7 +85,11 @@ fn Merge.change(
 ) -> Node? fails BadEdit {
   proved require @is_at(place, kind) and @is_on_form(place)
   claim if @are_on_form(old problems) { @are_on_form(problems) }
+  claim if succeeds and origin is :saved and result is some(node) {
+    may_become(@assembly.form, kind, place.path, saved, node)
+  }
 
+  proof assembly.finds_what_was_sent(@assembly, place, kind)
   match kind {
     :control(control) => {
       texts = @assembly.raw.texts(place.name)
@@ -96,6 +113,14 @@ fn Merge.change(
 // Returns none if the control still has the answer that it was first shown with. A box always has
 // an answer of its own, since it may have been shown for a value that's missing.
 fn answer(control: Control, texts: [Text], saved: Node, origin: Origin) -> Node? fails Reason {
+  claim if succeeds and origin is :saved and result is some(node) {
+    if control.input is :checkbox {
+      node is :bool(is_ticked) and is_ticked == control.input.is_answered(texts)
+    } else {
+      not control.input.gives_same_answer(texts, texts_of(saved))
+    }
+  }
+
   value = control.read(texts)
   if origin is not :saved or value is :bool(_) { return Node.of(value) }
 
@@ -114,6 +139,9 @@ fn Merge.rows(
 ) -> List<Item> fails BadEdit {
   proved require @is_at(list, :rows(fields, rules)) and @is_on_form(list)
   claim if @are_on_form(old problems) { @are_on_form(problems) }
+  claim if succeeds {
+    keeps_rows(@assembly.form, fields, rules, list.path, saved, result)
+  }
 
   key = KeyField.of(fields, rules.key else panic("each list that was shown has a key"))
   var matcher = Matcher.new(key, saved, @is_labeled(list))
@@ -121,7 +149,8 @@ fn Merge.rows(
   // A row that's removed leaves a gap until the end, so that the others keep their positions.
   var rows: List<Item?> = saved.map(item => some(item))
   for label in @assembly.raw.labels(list.name) {
-    invariant rows.size >= saved.size and matcher.is_for(saved)
+    invariant @has_matcher(fields, rules, list.path, saved, matcher)
+    invariant @keeps_in_place(fields, rules, list.path, saved, rows)
 
     proof leads_to_row(self, fields, rules, list, label)
     row = @assembly.enter(list, :row(label))
@@ -130,27 +159,59 @@ fn Merge.rows(
     key_place = @assembly.enter(row, :field(key.name))
     if key_place.cover is :nothing { fail :key_not_shown(key_place.name) }
 
+    proof leads_to_control(self, fields, row, key.name)
+    proof if fields.first_where(field => field.name == key.name) is some(field) {
+      assembly.finds_what_was_sent(@assembly, key_place, field.kind)
+    }
+
     found = matcher.find(label, @assembly.raw.texts(key_place.name))
-    if @is_removed(rules, row) {
+    prove if found is :saved(position) {
+      position < saved.size
+        and stands_for(@assembly.form, fields, rules, list.path, label, position, saved[position])
+    }
+
+    spec before = rows
+    if @is_removed(fields, rules, row) {
       match found {
-        :saved(position) => rows[position] = none
+        :saved(position) => {
+          rows[position] = none
+          proof replaces_one_row(self, fields, rules, list.path, saved, before, rows, position)
+        }
         :new | :unknown => {}  // It was never saved, or it has already gone.
         :misplaced => @report(key_place, no_match, edit problems)
         :unreadable(reason) => @report(key_place, reason, edit problems)
       }
     } else if found is :saved(position) {
       node = @record(fields, rules, row, saved[position].node, :saved, edit problems)
-      rows[position] = Item { node, label }
+      item = Item { node, label }
+      proof keeps_a_sent_row(
+        @assembly.form,
+        fields,
+        rules,
+        list.path,
+        row.path,
+        position,
+        saved[position],
+        item,
+        label,
+      )
+      rows[position] = item
+      proof replaces_one_row(self, fields, rules, list.path, saved, before, rows, position)
     } else {
       origin: Origin = if found is :unknown | :misplaced { :unmatched } else { :new }
       rows.push(Item { node: @record(fields, rules, row, :null, origin, edit problems), label })
     }
   }
 
-  without_gaps(rows)
+  spec with_gaps = rows
+  kept = without_gaps(rows)
+  proof closes_the_gaps(self, fields, rules, list.path, saved, with_gaps, kept)
+  kept
 }
 
 fn without_gaps(take rows: List<Item?>) -> List<Item> {
+  claim has_each_row(result, old rows)
+
   var kept = List<Item>()
   for row in take rows {
     if take row is some(item) { kept.push(item) }
@@ -161,14 +222,29 @@ fn without_gaps(take rows: List<Item?>) -> List<Item> {
 
 // Whether the note names any row of a list by its label.
 fn Merge.is_labeled(self, list: Place) -> Bool {
+  proved require @is_on_form(list) and @assembly.note.shown.are_labeled_lists(@labeled_lists)
+  claim if @assembly.note.shown.names_a_row_of(list.path) { result }
+
+  proof names.parses_back(list.name, list.path)
   steps = names.parse(list.name) else panic("a place has a name")
-  @assembly.note.spellings(steps).any(name => @labeled_lists.has(name))
+  @assembly.note.names_a_row_of(steps, @labeled_lists)
 }
 
 // A box that was also sent a mistake removes nothing, and is reported with the rest of its row.
-fn Merge.is_removed(self, rules: RowRules, row: Place) -> Bool {
+fn Merge.is_removed(self, fields: List<Field>, rules: RowRules, row: Place) -> Bool {
+  proved require @is_at(row, :group(fields)) and rules.suit(fields)
+  claim if result { is_ticked_to_remove(@assembly.form, rules, row.path) }
+
   box = rules.removal_box else return false
-  texts = @assembly.raw.texts(names.of_field(row.name, box))
+  proof leads_to_control(self, fields, row, box)
+  place = @assembly.enter(row, :field(box))
+  if place.cover is :nothing { return false }
+
+  proof if fields.first_where(field => field.name == box) is some(field) {
+    assembly.finds_what_was_sent(@assembly, place, field.kind)
+  }
+
+  texts = @assembly.raw.texts(place.name)
   (Input.checkbox.read(texts) is :bool(true)) catch _ { false }
 }
 
@@ -178,53 +254,4 @@ fn Merge.report(self, place: Place, take reason: Reason, edit problems: List<Pro
 
   proof names.parses_back(place.name, place.path)
   problems.push(Problem { name: place.name, reason })
-}
-
-spec fn Merge.is_at(self, place: Place, kind: Kind) -> Bool {
-  @assembly.is_at(place, kind) and @assembly.form.has_rows(place.path)
-}
-
-// Whether a place is one that was shown, in rows that were sent or named.
-spec fn Merge.is_on_form(self, place: Place) -> Bool {
-  form = @assembly.form
-  place.name == spelled(place.path)
-    and is_path(place.path)
-    and place.path.size > 0
-    and form.schema.kind_at(place.path) is not none
-    and form.shown.shows_part_of(place.path)
-    and form.has_rows(place.path)
-}
-
-spec fn Merge.are_on_form(self, problems: [Problem]) -> Bool {
-  every problem in problems { points_to_my_form(@assembly.form, problem.name) }
-}
-
-proof fn leads_to_row(
-  merge: Merge,
-  fields: List<Field>,
-  rules: RowRules,
-  list: Place,
-  label: Text,
-) {
-  spec form = merge.assembly.form
-  spec row = list.path + [:row(label)]
-
-  require merge.is_at(list, :rows(fields, rules)), list.path.size > 0
-  require merge.assembly.raw.labels(list.name).has(label)
-
-  claim form.labels(list.path).has(label) and names.is_step(:row(label))
-  claim form.leads_to(row, :group(fields)) and form.has_rows(row)
-  claim if rules.key is some(key) {
-    names.is_word(key)
-      and is_path(row + [:field(key)])
-      and form.has_rows(row + [:field(key)])
-      and form.schema.kind_at(row + [:field(key)]) is some(:control(_))
-  }
-
-  assembly.finds_what_was_sent(merge.assembly, list, :rows(fields, rules))
-  forms.has_its_labels(form, list.path)
-  forms.leads_to_row(form, list.path, fields, rules, label)
-  if rules.key is some(key) and fields.first_where(field => field.name == key) is some(field) {
-    forms.leads_to_field(form, row, fields, field)
-  }
 }

@@ -56,13 +56,24 @@ fn Node.of_scalar(scalar: Scalar) -> Node {
 
 // What a control has in it when it's first shown with this value.
 internal fn Node.texts(self) -> List<Text> {
+  claim result == texts_of(self)
+
+  if self is :list(items) { return items.filter_map(item => item.node.text()) }
+  if @text() is some(text) { [text] } else { [] }
+}
+
+fn Node.text(self) -> Text? {
   match self {
-    :bool(true) => ["on"]
-    :number(written) => [written]
-    :string(quoted) => [json.unquote(quoted) else panic("it was read or written as a string")]
-    :list(items) => items.flat_map(item => item.node.texts())
-    :null | :bool(false) | :object(_) | :unparsed(_) => []
+    :bool(true) => "on"
+    :number(written) => written
+    :string(quoted) => json.unquote(quoted)
+    :null | :bool(false) | :list(_) | :object(_) | :unparsed(_) => none
   }
+}
+
+internal spec fn texts_of(node: Node) -> [Text] {
+  if node is :list(items) { return items.filter_map(item => item.node.text()) }
+  if node.text() is some(text) { [text] } else { [] }
 }
 
 internal fn Node.member(self, field: Str) -> read Node? {
@@ -86,6 +97,11 @@ internal fn Node.items(self) -> [Item] {
 
 // Sets a member, and makes this an object if it was null.
 internal fn Node.put(edit self, field: Str, take node: Node) {
+  claim identical(@member(field), some(old node))
+  claim every other: Text {
+    other == field or identical(@member(other), (old self).member(other))
+  }
+
   if self is not :object(_) { self = :object(Map()) }
   if edit self is :object(members) { members[field] = node }
 }

@@ -32,6 +32,11 @@ internal spec fn Controls.names_row(self, list: [Step], label: [u8]) -> Bool {
   any name in listed { gives_label(path_of(name), list, label) }
 }
 
+// Whether that holds of any label.
+internal spec fn Controls.names_a_row_of(self, list: [Step]) -> Bool {
+  any label: Text { @names_row(list, label) }
+}
+
 internal spec fn gives_label(listed: [Step], list: [Step], label: [u8]) -> Bool {
   list.size < listed.size
     and listed[list.size] is :row(found)
@@ -175,33 +180,61 @@ fn Note.cover_at(self, steps: [Step]) -> Cover {
 
 // What the note calls each list in which it names a row by its label, such as `teams[].users`.
 internal fn Note.labeled_lists(self) -> Set<Text> {
+  claim @shown.are_labeled_lists(result)
+
   var lists = Set<Text>()
-  for steps in @paths() { add_labeled_lists(edit lists, steps) }
+  paths = @paths()
+  for at, steps in paths {
+    invariant every done in paths[..at] { has_labeled_lists(lists, done) }
+
+    add_labeled_lists(edit lists, steps)
+  }
+
   lists
 }
 
 fn add_labeled_lists(edit lists: Set<Text>, steps: [Step]) {
+  claim every name in old lists { lists.has(name) }
+  claim has_labeled_lists(lists, steps)
+
   var name = ""
-  for step in steps {
+  for at, step in steps {
+    invariant name == spelled(steps[..at])
+    invariant every size in 0..at {
+      not is_label(steps[size]) or is_in(lists, spelled(steps[..size]))
+    }
+
     if step is :row(label) and not label.is_empty() { lists.add(name) }
     name = names.of_step(name, step)
   }
 }
 
-// The names by which the note knows what's at a path, if it names anything inside it. Unlike a
-// Cover, this has them even where another name shows the whole.
-internal fn Note.spellings(self, steps: [Step]) -> List<Text> {
-  var found: List<Text> = [""]
-  for step in steps {
-    found = one_step_in(found, step)
-    found.retain(name => @ancestors.has(name))
+// Whether the note names any row of the list at a path by its label. A Cover can't say, since it
+// ends where another name shows the whole.
+internal fn Note.names_a_row_of(self, list: [Step], labeled_lists: Set<Text>) -> Bool {
+  proved require is_path(list) and @shown.are_labeled_lists(labeled_lists)
+  claim if @shown.names_a_row_of(list) { result }
+
+  var spellings: List<Text> = [""]
+  for at, step in list {
+    invariant if @shown is :only(given) { has_spellings(spellings, given, list[..at]) }
+
+    spec parents = spellings
+    spellings = one_step_in(spellings, step)
+    spec all = spellings
+    spellings.retain(name => @ancestors.has(name))
+    proof if @shown is :only(given) {
+      has_next_spellings(given, @listed, @ancestors, parents, all, spellings, list[..at], step)
+    }
   }
 
-  found
+  spellings.any(name => labeled_lists.has(name))
 }
 
 // A note may spell any row as `[]`.
 fn one_step_in(parents: [Text], step: Step) -> List<Text> {
+  claim are_extended(result, parents, step)
+
   var spellings = parents.map(parent => names.of_step(parent, step))
   if step is :row(_) { spellings += parents.map(parent => names.of_row(parent, "")) }
   spellings
@@ -227,4 +260,10 @@ internal spec fn Controls.is_cover(self, cover: Cover, path: [Step]) -> Bool {
       and (path.size == 0 or @shows_part_of(path))
       and are_spellings(spellings, given, path)
   }
+}
+
+// Whether the set has what the note calls each list in which it gives a label.
+internal spec fn Controls.are_labeled_lists(self, lists: Set<Text>) -> Bool {
+  :only(listed) = self else return true
+  every name in listed { has_labeled_lists(lists, path_of(name)) }
 }

@@ -144,8 +144,9 @@ fn show_record(fields: [Field], record: Node, parent: Str, edit raw: Raw) {
       :control(_) => raw.set_texts(name, node.texts())
       :group(inner) => show_record(inner, node, name, edit raw)
       :rows(inner, _) => for position, row in node.items() {
-        raw.add_label(name, "{position}")
-        show_record(inner, row.node, names.of_row(name, "{position}"), edit raw)
+        label = keys.label_of(position)
+        raw.add_label(name, label)
+        show_record(inner, row.node, names.of_row(name, label), edit raw)
       }
     }
   }

@@ -215,7 +215,7 @@ internal spec fn is_valid(kind: Kind) -> Bool {
 }
 
 // A key is a single text or integer, and a removal box is a checkbox in a list that has a key.
-spec fn RowRules.suit(self, fields: [Field]) -> Bool {
+internal spec fn RowRules.suit(self, fields: [Field]) -> Bool {
   (@key is not some(key) or unfilled_input(fields, key) is some(:single(:text | :integer)))
     and (@removal_box is not some(box)
       or (@key is not none and unfilled_input(fields, box) is some(:checkbox)))

@@ -140,3 +140,49 @@ proof fn keeps_spellings(
     }
   }
 }
+
+spec fn is_label(step: Step) -> Bool { step is :row(label) and label.size > 0 }
+
+spec fn has_labeled_lists(lists: Set<Text>, listed: [Step]) -> Bool {
+  every size, step in listed { not is_label(step) or is_in(lists, spelled(listed[..size])) }
+}
+
+// `spellings` has the start of each given name that goes on past the path.
+spec fn has_spellings(spellings: [Text], given: [Text], path: [Step]) -> Bool {
+  every name in given {
+    listed = path_of(name)
+    listed.size <= path.size
+      or not agree(listed, path)
+      or has_name(spellings, spelled(listed[..path.size]))
+  }
+}
+
+proof fn has_next_spellings(
+  given: [Text],
+  listed: Set<Text>,
+  ancestors: Set<Text>,
+  parents: [Text],
+  all: [Text],
+  kept: [Text],
+  path: [Step],
+  step: Step,
+) {
+  require is_index_of(given, listed, ancestors), has_spellings(parents, given, path)
+  require are_extended(all, parents, step), kept == all.filter(spelling => ancestors.has(spelling))
+  claim has_spellings(kept, given, path + [step])
+
+  prove every name in given {
+    if path_of(name).size > path.size + 1 and agree(path_of(name), path + [step]) {
+      has_name(kept, spelled(path_of(name)[..path.size + 1]))
+    }
+  } by {
+    steps = path_of(name)
+    if steps.size > path.size + 1 and agree(steps, path + [step]) {
+      prove agree(steps, path) and matches(steps[path.size], step)
+      prove spelled(steps[..path.size + 1])
+        == extended(spelled(steps[..path.size]), steps[path.size])
+      prove has_name(all, spelled(steps[..path.size + 1]))
+      prove is_in(ancestors, spelled(steps[..path.size + 1]))
+    }
+  }
+}
