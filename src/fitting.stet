@@ -32,7 +32,9 @@ internal fn Fitting.record(
     for field, node in members {
       if kind_of(kind.fields(), field) is not none { continue }
       inner = cases.of_member(@layout, readings, :node(record), field, node.has_parts())
-      if not is_left_over(inner) {
+
+      // A case that keeps unknown names has every field, but the version isn't a field.
+      if field == nodes.version_member or not is_left_over(inner) {
         fitted[field] = @value(inner, outside, node, names.of_field(parent, field), edit found)
       }
     }

@@ -18,6 +18,8 @@ internal type Node =
 
 internal type Members = Map<Text, Node>
 
+internal const version_member = "stet_version"
+
 // Only a row that the form sent has a label.
 internal data Item { node: Node, label: Text? = none }
 
@@ -82,7 +84,7 @@ internal fn Node.member(self, field: Str) -> read Node? {
 
 // The version of the type that wrote this object. A type's first version writes none.
 internal fn Node.version(self) -> Int {
-  if @member("stet_version") is some(:number(written)) and written.to_int() is some(version) {
+  if @member(version_member) is some(:number(written)) and written.to_int() is some(version) {
     version
   } else {
     1

@@ -1,4 +1,5 @@
 // Editing a saved record whose type has its own way of writing JSON.
+import format { Flat }
 import formpairs { Edit, Field, Saved, Schema }
 import json { Json }
 import ./orders { edited, problems_of }
@@ -30,6 +31,24 @@ test "a record is read as the version that it was saved in, and not as the first
   var valid = edit_second("qty=3&pay.kind=cash"), invalid = edit_second("qty=100&pay.kind=cash")
   expect valid.to<Second>() == Second { qty: 3, news: none, pay: :cash }
   expect invalid.to<Second>() is none and problems_of(invalid) == ["qty must be 1 to 99"]
+}
+
+type Open = cash | other(json.Unknown)
+data Tip { qty: Int, how: Flat<Open> }
+
+Open is Json { tag = :member("kind") }
+
+Tip is Json {
+  is_saved = true
+  version = 2
+
+  fn upgrade(take _old: First) -> Tip { Tip { qty: 0, how: Flat(Open.cash) } }
+}
+
+test "its version isn't taken for a field of a case that wasn't picked" {
+  own = Tip { qty: 2, how: Flat(Open.cash) }
+  var form = edited(Saved.of(Schema.new([]), own), :all, "")
+  expect form.to<Tip>() is some(tip) and tip.qty == 2
 }
 
 type Usd = Decimal(2)
