@@ -6,6 +6,9 @@
 - **Can a page be saved if it shows a value that its control would reject,** such as a choice that's
   no longer offered, or 2.5 for an integer? A shown control is "checked as today", so we give its
   problem even if nobody touched it.
+- **Is it a change to reorder a multiple control whose format isn't a choice?** Only "the order of
+  choices" is set aside, but a page may draw any multiple control as boxes, in an order of its own.
+  We say that it's no change, as it is for `starts_as`, so the saved order stays.
 - **May the caller's type lack a saved member?** We say that `to` fails, since storing its answer
   would wipe that member. Only one that another case has is skipped.
 
@@ -91,5 +94,7 @@
   there is on the outermost list whose row wasn't sent.
 - In an edit, a list that only an unpicked case has must be left blank only if it keeps a row that
   was sent.
-- A saved member outside the schema can have a problem from `reject` or from the caller's type, under
-  its own name. If it's the wrong kind of JSON for that type, `to` fails.
+- A saved member outside the schema can have a problem from `reject` or from the caller's type,
+  under its own name. If it's the wrong kind of JSON for that type, `to` fails.
+- A default that the caller's type leaves out of its JSON, by `omits_defaults`, counts as saved. A
+  saved object is read as the version of its type that it says it is, and a new row as the first.

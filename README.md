@@ -1,7 +1,8 @@
 # formpairs
 A Stet package that decodes a submitted form's name and value pairs against a schema. It builds
 nested records, gathers multiple choices, orders repeated rows and drops untouched ones. You get
-typed data, or else the problems and the raw text to show the form again.
+typed data, or else the problems and the raw text to show the form again. A form can also edit a
+saved record.
 
 Add it with `stet add DIR forms/formpairs`, where DIR is this folder.
 
@@ -58,6 +59,9 @@ fields but a group take `required: true`. If a new row comes with something fill
 that's already saved a hidden id, so that it's never taken for an untouched one. When free text is
 compared with its `starts_as`, CR LF, LF and CR are the same line break.
 
+`Field.rows` may name that id as its `key`, a single text or integer, and with it a checkbox as its
+`removal_box`. Neither may be required or start filled. To `decode`, both are ordinary controls.
+
 ## The note of what was shown
 Pass `:all`, or `:only(names)`. A name covers all that's inside it: `home`, `items`, `items[7]`,
 `items[7].gift`, or `items[].gift` for every row. List hidden inputs, and leave out disabled ones.
@@ -88,7 +92,7 @@ In your type, use `T?` for what may be blank or not be shown, or `T??` to tell t
 that wasn't shown takes its default. But `to` fails if that could untick a box, so write `Bool?` and
 not `Bool = false`, and likewise for a multiple control, or a group that has one or a box.
 **Any default overwrites what's saved if you store the result over it,** including `Bool = true` and
-a default for a list of rows, which `to` accepts. For a form that edits a record, use optionals.
+a default for a list of rows, which `to` accepts. To edit a record, use `decode_edit`, below.
 
 A field can pick a variant's case, as `kind` does for `card(Card) | cash` with
 `tag = :member("kind")`. `to` then looks at each shown field that the picked case lacks and another
@@ -103,6 +107,108 @@ with a label's value. 100,000 rows take about 0.15 s. Each choice that's sent al
 its options, and each name such as `teams[].users[9]` costs a visit to every team. In `to`, a field
 that the picked case lacks costs a search of the other cases. The package sets no limits, so limit
 the body's size.
+
+## Editing a saved record
+```stet
+import json { Json }
+import markup
+import url
+import forms/formpairs { Field, Problem, Raw, Saved, Schema }
+
+data Item { id: Int?, qty: Int, price: Int? }
+data Order is Json { paid: Int, items: List<Item> }
+
+// One template draws both the first showing and a form that was rejected.
+fn page(raw: Raw, problems: [Problem]) -> Html {
+  rows: List<Html> = raw.labels("items").map(label => {
+    (id, qty, remove) = ("items[{label}].id", "items[{label}].qty", "items[{label}].remove")
+    """
+      <input type='hidden' name='{id}' value='{raw.text(id)}'>
+      <input name='{qty}' value='{raw.text(qty)}'>
+      <input type='checkbox' name='{remove}' checked={raw.is_ticked(remove)}>
+
+      """
+  })
+
+  messages: List<Html> = problems.map(problem => "<p>{problem.text()}</p>")
+  "<form method='post'>{messages}\n{rows}</form>"
+}
+
+fn main() {
+  item = [
+    Field.single("id", :integer),
+    Field.single("qty", :integer, required: true),
+    Field.checkbox("remove"),
+  ]
+
+  schema = Schema.new([Field.rows("items", item, key: "id", removal_box: "remove")])
+  stored = `{"paid":20,"items":[{"id":41,"qty":2,"price":3},{"id":17,"qty":1,"price":4}]}`
+
+  // Load the record, and draw its page. For a value of your own type, use `Saved.of`.
+  saved = Saved.from_json(schema, stored)
+  Console.print(page(saved.first_showing(), []).text())
+
+  // When the form comes back, load the record again and decode with it.
+  body = "items[0].id=41&items[0].remove=on&items[1].id=17&items[1].qty=5&items[2].qty=1"
+  var form = formpairs.decode_edit(saved, :only(["items"]), url.parse_query(body))
+  var order = form.to<Order>() else return Console.print(page(form.raw, form.problems).text())
+
+  // Give each new row a key, and store the whole order.
+  var next_id = 42
+  for edit row in order.items {
+    if row.id is none {
+      row.id = next_id
+      next_id += 1
+    }
+  }
+
+  Console.print(json.encode(order))
+}
+```
+```text
+<form method='post'>
+<input type='hidden' name='items[0].id' value='41'>
+…
+</form>
+{"paid":20,"items":[{"id":17,"qty":5,"price":4},{"id":42,"qty":1}]}
+```
+**The last save wins.** Nothing detects that the record changed after the page was drawn, so a page
+that was open meanwhile writes back its old values for all that it shows. If that matters, keep a
+version number and check it when you save.
+
+A saved record is shaped as `json()` writes it, and may have members outside the schema. In its
+first showing, texts and numbers are as written, true is `on`, and false, null or missing gives
+nothing. Rows are labeled 0, 1, 2 in their saved order. Draw whatever `raw` has: a select that lacks
+the saved choice sends another, and that's a change.
+
+`decode_edit` gives an `Edit`. It has a submission's `raw`, `problems`, `messages` and `reject`, and
+its `json()` and `to` give the whole updated record. It has no `record()`. At every depth:
+
+- What wasn't shown, or is outside the schema, stays as saved.
+- A shown control is checked as usual, and replaces its saved value, with null or an empty list if
+  it's cleared. If it has the first showing's answer, line breaks and the order of its values aside,
+  the saved value stays exactly. But a shown box is always true or false.
+- A row with a key updates the row with that key in that saved list. Saved rows keep their order,
+  and those that weren't sent stay.
+- A touched row with a blank key is new. New rows come last, in the order of their labels, with null
+  keys. So make the key optional in your type, and fill it in before you save.
+- A key "doesn't match a saved row" if that saved list lacks it, or an earlier label has it. In a
+  list where the note names any row by label, so does one that's not under its first label.
+- A ticked removal box removes its row, with all that's inside it. Only its key can then have a
+  problem, and not for being unknown. The box is never in the result.
+- A shown, required list needs a row in the result, sent or not.
+- `reject` takes a position in the result. Its problem, or your type's refusal, has the labels that
+  were submitted, or is on the list if the row wasn't sent.
+- The rules on your type's defaults apply only to what the result lacks. Your type has to have every
+  saved member, but skips one that wasn't shown if only an unpicked case has it.
+
+These are your mistakes, and fail. `Saved` refuses a value that's the wrong kind of JSON for its
+field, and a key that's missing or repeated. `decode_edit` fails if a shown list has no key, or if a
+row was touched whose key wasn't shown. Anyone can send a row that `items[].qty` covers, so put
+`items[].id` beside such a name in the note.
+
+An edit also takes time and memory for the size of the saved record. Loading 100,000 rows, changing
+each and reading the result as your type takes about a second.
 
 ## What's proved
 These hold of the submission that `decode` returns, for every schema, note and list of pairs.
@@ -129,7 +235,22 @@ src/forms.stet says what a form means, and src/promises.stet what must never hap
   was sent. `raw.text` is one of those texts if there are any, and is blank only if all are.
   `raw.is_ticked` agrees with the box's value.
 
-These hold afterward too.
+These hold of the edit that `decode_edit` returns, for every saved record, note and list of pairs.
+src/edit_promises.stet has the first four. They're about the record in memory, between reading its
+JSON and writing it, and they only say what stays. That your changes are made is only tested.
+
+- Nothing changes that's outside the schema or wasn't shown, unless a row around it is removed.
+- A shown control other than a box keeps its saved value if it has the first showing's answer. A box
+  only changes to what it was left as.
+- A saved row goes only if it, or a row around it, was sent with its key, and with its removal box
+  shown and ticked.
+- A saved row is only changed or removed by a row that has its key. In a list where the note names a
+  row by label, that has to have its first label too. A changed row keeps the label that changed it,
+  for `reject` and `to`.
+- Each problem is under the name of something that was shown, in rows that were sent or named.
+- The raw text is just as it is for `decode`.
+
+These hold afterward too, of a submission and of an edit.
 
 - `record()`, `json()` and `to` give nothing while there's a problem, and give data otherwise,
   unless `to` fails or finds a problem. For `to`, that's proved for sample types, and not for yours.
@@ -149,10 +270,17 @@ These hold afterward too.
   type's declared fields and cases, so it can't see what your own reader or `upgrade` does.
 - Which label `reject` finds for a position, which reason a problem has, and that `Field`'s
   functions make the field that you asked for.
+- **The rest of an edit:** reading the saved record and refusing a bad one, the first showing, that
+  each change, removal and new row is made, the order of the rows, which problems there are, and
+  when it fails. So it's tested, and not proved, that a whole page that's left alone changes
+  nothing.
 
-The tests compare these with a slow model, on generated schemas, notes and forms, and have examples
-for decimals, dates and times. Cases are tested on generated picks and answers, for one variant in
-many containers. A script runs large and hostile forms.
+The tests compare these with slow models, on generated schemas, notes, forms and saved records, and
+have examples for decimals, dates and times, and for an edit's cases, defaults and failures. Cases
+are tested on generated picks and answers, for one variant in many containers. A script runs large
+and hostile forms.
 
 The stack's depth, and a few assumptions about the record, its JSON and your type's layout, are
 checked at run time. Recursion goes only as deep as the schema, or as your type's declaration.
+What's outside the schema in a saved record is followed for 100 levels more, and kept as text below
+that.
