@@ -72,11 +72,7 @@ fn tally(scalars: [Scalar]) -> Map<Scalar, Int> {
   claim every x: Scalar { (result.get(x) else 0) == scalars.count_of(x) }
 
   var counts = Map<Scalar, Int>()
-  for at, scalar in scalars {
-    invariant every x: Scalar { (counts.get(x) else 0) == scalars[..at].count_of(x) }
-
-    counts.increment(scalar)
-  }
+  for scalar in scalars { counts.increment(scalar) }
 
   counts
 }

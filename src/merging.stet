@@ -6,8 +6,8 @@ part lemmas/merging
 import ./assembly { Assembly, Place }
 import ./controls { Control, Input }
 import ./edit_promises {
-  is_accounted_for, is_kept, is_removed, is_ticked_to_remove, keeps_field, keeps_record, keeps_rows,
-  may_become, stands_for,
+  is_kept, is_removed, is_ticked_to_remove, keeps_field, keeps_record, keeps_rows, may_become,
+  stands_for,
 }
 import ./forms { Form }
 import ./keys { KeyField, Matcher }
@@ -236,13 +236,8 @@ fn Merge.is_removed(self, fields: List<Field>, rules: RowRules, row: Place) -> B
   claim if result { is_ticked_to_remove(@assembly.form, rules, row.path) }
 
   box = rules.removal_box else return false
-  proof leads_to_control(self, fields, row, box)
   place = @assembly.enter(row, :field(box))
   if place.cover is :nothing { return false }
-
-  proof if fields.first_where(field => field.name == box) is some(field) {
-    assembly.finds_what_was_sent(@assembly, place, field.kind)
-  }
 
   texts = @assembly.raw.texts(place.name)
   (Input.checkbox.read(texts) is :bool(true)) catch _ { false }

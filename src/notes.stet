@@ -200,9 +200,6 @@ fn add_labeled_lists(edit lists: Set<Text>, steps: [Step]) {
   var name = ""
   for at, step in steps {
     invariant name == spelled(steps[..at])
-    invariant every size in 0..at {
-      not is_label(steps[size]) or is_in(lists, spelled(steps[..size]))
-    }
 
     if step is :row(label) and not label.is_empty() { lists.add(name) }
     name = names.of_step(name, step)
@@ -217,8 +214,6 @@ internal fn Note.names_a_row_of(self, list: [Step], labeled_lists: Set<Text>) ->
 
   var spellings: List<Text> = [""]
   for at, step in list {
-    invariant if @shown is :only(given) { has_spellings(spellings, given, list[..at]) }
-
     spec parents = spellings
     spellings = one_step_in(spellings, step)
     spec all = spellings

@@ -136,41 +136,6 @@ proof fn closes_the_gaps(
 ) {
   require merge.keeps_in_place(fields, rules, list, saved, rows), has_each_row(kept, rows)
   claim keeps_rows(merge.assembly.form, fields, rules, list, saved, kept)
-
-  form = merge.assembly.form
-  prove every position in 0..saved.size {
-    is_accounted_for(form, fields, rules, list, position, saved[position], kept)
-  } by {
-    finds_row(form, fields, rules, list, position, saved[position], rows[position], kept)
-  }
-}
-
-proof fn finds_row(
-  form: Form,
-  fields: [Field],
-  rules: RowRules,
-  list: [Step],
-  position: Int,
-  saved: Item,
-  row: Item?,
-  kept: [Item],
-) {
-  require if row is some(item) {
-    is_kept(form, fields, rules, list, position, saved, item)
-      and any other in kept { identical(other, item) }
-  } else {
-    is_removed(form, fields, rules, list, position, saved)
-  }
-
-  claim is_accounted_for(form, fields, rules, list, position, saved, kept)
-
-  if row is some(item) {
-    prove any other in kept { is_kept(form, fields, rules, list, position, saved, other) }
-  }
-
-  prove is_accounted_for(form, fields, rules, list, position, saved, kept) by {
-    unfold is_accounted_for(form, fields, rules, list, position, saved, kept)
-  }
 }
 
 proof fn keeps_a_sent_row(

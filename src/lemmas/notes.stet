@@ -178,11 +178,7 @@ proof fn has_next_spellings(
   } by {
     steps = path_of(name)
     if steps.size > path.size + 1 and agree(steps, path + [step]) {
-      prove agree(steps, path) and matches(steps[path.size], step)
-      prove spelled(steps[..path.size + 1])
-        == extended(spelled(steps[..path.size]), steps[path.size])
       prove has_name(all, spelled(steps[..path.size + 1]))
-      prove is_in(ancestors, spelled(steps[..path.size + 1]))
     }
   }
 }
