@@ -1,16 +1,12 @@
 # Notes
 ## Open questions about the spec
-- **What if a saved row has a member with its removal box's name?** Decoding without a saved record
-  writes one. The box "is never in the result", but no saved value may change. We say that it's no
-  saved value: it's never shown as ticked, and it's left out of every row of the result.
-- **Can a page be saved if it shows a value that its control would reject,** such as a choice that's
-  no longer offered, or 2.5 for an integer? A shown control is "checked as today", so we give its
-  problem even if nobody touched it.
-- **Is it a change to reorder a multiple control whose format isn't a choice?** Only "the order of
-  choices" is set aside, but a page may draw any multiple control as boxes, in an order of its own.
-  We say that it's no change, as it is for `starts_as`, so the saved order stays.
-- **May the caller's type lack a saved member?** We say that `to` fails, since storing its answer
-  would wipe that member. Only one that another case has is skipped.
+- **What does a blank secret mean in an edit?** Clearing a text wipes its saved value, but a secret
+  is first shown blank, so that would break rule 9. We say that a blank keeps the saved secret. So
+  no form can clear one, short of removing its row, and a page that needs to has a box of its own.
+- **Does a required secret have to be typed again in each edit?** We say no: a saved one that isn't
+  blank is enough. It's required where there's none, as in a new row.
+- **May a list's key be a secret?** The page couldn't send it back, so each saved row would come
+  back as a new one, which breaks rule 9. We say that it's a bad schema.
 
 ## Settled by the owner
 - A pair for a control that wasn't shown is ignored. So a hidden input has to be in the note too.
@@ -24,6 +20,12 @@
   variant. An Unknown or a Map beside a flattened variant doesn't get the fields that another case
   declares.
 - A default that could untick a box makes `to` fail even in a case that wasn't picked.
+- A saved row's member with its removal box's name is no saved value. It's never shown as ticked,
+  and it's left out of every row of the result.
+- A shown value that its control rejects, such as a choice that's no longer offered, is a problem
+  even if nobody touched it.
+- Reordering a multiple control is no change, whatever its format, so the saved order stays.
+- `to` fails if the caller's type lacks a saved member, unless another case has it.
 
 ## Rules that always hold
 1. A box that I wasn't shown never turns false, and one that I was shown and left unticked does. One
@@ -43,6 +45,7 @@
    false.
 10. A saved row goes only if I tick its removal box or one around it, and nothing else that I wasn't
     shown changes, whatever I submit. Picking another case is the one exception.
+11. A saved secret is never in the raw text, unless it was typed into that form.
 
 ## Other rules that a user would notice
 - A text of nothing but white space is blank. Other free text is kept exactly, with its spaces and
@@ -98,3 +101,7 @@
   under its own name. If it's the wrong kind of JSON for that type, `to` fails.
 - A default that the caller's type leaves out of its JSON, by `omits_defaults`, counts as saved. A
   saved object is read as the version of its type that it says it is, and a new row as the first.
+- A secret of nothing but white space is blank, whether it's typed or saved. Any other that's typed
+  replaces the saved one, even if only their line breaks differ.
+- A saved secret that only an unpicked case has is skipped by `to` if it's left blank, and stays in
+  `json()`.
