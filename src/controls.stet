@@ -7,7 +7,13 @@ import ./records { Value }
 internal type Input = single(Format) | multiple(Format) | checkbox
 
 // `start` is what the control sends in a new row that nobody has touched.
-internal data Control { input: Input, is_required: Bool = false, start: List<Text> = [] }
+// `is_secret` only matters with a saved record.
+internal data Control {
+  input: Input,
+  is_required: Bool = false,
+  start: List<Text> = [],
+  is_secret: Bool = false,
+}
 
 // This is only for a control that was shown, since it gives a meaning to having no texts.
 internal fn Control.read(self, texts: [Text]) -> Value fails Reason {

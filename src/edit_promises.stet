@@ -1,7 +1,7 @@
 // The harm that an edit must never do to a saved record, whatever is submitted. These only say what
 // has to stay, and not what the changes are.
 
-import ./controls { Input }
+import ./controls { Input, is_filled }
 import ./formats { Scalar }
 import ./forms { Form }
 import ./keys { has_key, is_label_of }
@@ -42,7 +42,8 @@ internal spec fn keeps_field(
       and may_become(form, field.kind, inner, before.member(field.name) else Node.null, node))
 }
 
-// A box only becomes what I left it as, and any other control only changes if its answer did.
+// A box only becomes what I left it as, a secret only changes if I typed one, and any other control
+// only changes if its answer did.
 internal spec fn may_become(
   form: Form,
   kind: Kind,
@@ -55,6 +56,8 @@ internal spec fn may_become(
   match kind {
     :control(control) => if control.input is :checkbox {
       after is :bool(is_ticked) and is_ticked == control.input.is_answered(form.texts(path))
+    } else if control.is_secret {
+      any text in form.texts(path) { is_filled(text) }
     } else {
       not control.input.gives_same_answer(form.texts(path), texts_of(before))
     }

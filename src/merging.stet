@@ -9,6 +9,7 @@ import ./edit_promises {
   is_kept, is_removed, is_ticked_to_remove, keeps_field, keeps_record, keeps_rows, may_become,
   stands_for,
 }
+import ./formats { is_blank }
 import ./forms { Form }
 import ./keys { KeyField, Matcher }
 import ./names { Step, is_path, spelled }
@@ -116,13 +117,21 @@ fn answer(control: Control, texts: [Text], saved: Node, origin: Origin) -> Node?
   claim if succeeds and origin is :saved and result is some(node) {
     if control.input is :checkbox {
       node is :bool(is_ticked) and is_ticked == control.input.is_answered(texts)
+    } else if control.is_secret {
+      control.input.is_answered(texts)
     } else {
       not control.input.gives_same_answer(texts, texts_of(saved))
     }
   }
 
+  // A secret is first shown blank. If it's left so, the saved one is the answer that's required.
+  if control.is_secret and origin is :saved and texts.all(is_blank) {
+    _ = control.read(saved.texts())
+    return none
+  }
+
   value = control.read(texts)
-  if origin is not :saved or value is :bool(_) { return Node.of(value) }
+  if origin is not :saved or value is :bool(_) or control.is_secret { return Node.of(value) }
 
   first = control.input.read(saved.texts()) catch _ { return Node.of(value) }
   if control.input.is_same_answer(value, first) { none } else { Node.of(value) }

@@ -42,6 +42,20 @@ pub fn Field.single(
   Field { name, kind: :control(control) }
 }
 
+// A single free text, such as a password, whose saved value is never shown. In an edit, what's
+// typed replaces that value and a blank keeps it, so one that's required needn't be typed again.
+// Without a saved record, it's an ordinary text.
+pub fn Field.secret(name: Str, required: Bool = false, starts_as: Str = "") -> Field {
+  control = Control {
+    input: :single(:text),
+    is_required: required,
+    start: [starts_as],
+    is_secret: true,
+  }
+
+  Field { name, kind: :control(control) }
+}
+
 // A select with `multiple`, or several boxes or inputs that share a name. If it's required, it
 // needs at least one value.
 pub fn Field.multiple(
@@ -69,8 +83,9 @@ pub fn Field.group(name: Str, take fields: List<Field>) -> Field {
 // one row has to be filled in.
 //
 // To edit a saved list, name the field that tells its rows apart as `key`. That's a single text or
-// integer. With it you may name a checkbox as `removal_box`, which removes the row that it's ticked
-// in. Neither may be required or start filled. Without a saved record, both are ordinary controls.
+// integer, and not a secret. With it you may name a checkbox as `removal_box`, which removes the
+// row that it's ticked in. Neither may be required or start filled. Without a saved record, both
+// are ordinary controls.
 pub fn Field.rows(
   name: Str,
   take fields: List<Field>,
@@ -90,6 +105,7 @@ pub type BadSchema =
   | duplicate_name(Text)
   | invalid_start(Text)
   | invalid_key(Text)
+  | secret_key(Text)
   | invalid_removal_box(Text)
 
 pub BadSchema is Shown {
@@ -100,6 +116,7 @@ pub BadSchema is Shown {
       :invalid_start(name) => "the field '{name}' starts as a value that it would reject"
       :invalid_key(name) =>
         "the key '{name}' has to be a single text or integer that's optional and starts blank"
+      :secret_key(name) => "the key '{name}' can't be a secret, since its page has to send it back"
       :invalid_removal_box(name) =>
         "the removal box '{name}' needs a key, and has to be a box that's optional and unticked"
     }
@@ -147,6 +164,13 @@ fn check_fields(fields: [Field], parent: Str) fails BadSchema {
 // A new row has a blank key and an unticked box, so neither can need an answer or start with one.
 fn check_rules(fields: [Field], rules: RowRules, row: Str) fails BadSchema {
   claim succeeds == rules.suit(fields)
+
+  // With no key on its page, each saved row would come back as a new one.
+  if rules.key is some(key)
+      and kind_of(fields, key) is some(:control(control))
+      and control.is_secret {
+    fail :secret_key(names.of_field(row, key))
+  }
 
   if rules.key is some(key) and optional_input(fields, key) is not some(:single(:text | :integer)) {
     fail :invalid_key(names.of_field(row, key))
@@ -214,11 +238,18 @@ internal spec fn is_valid(kind: Kind) -> Bool {
   }
 }
 
-// A key is a single text or integer, and a removal box is a checkbox in a list that has a key.
+// A key is a single text or integer that isn't secret, and a removal box is a checkbox in a list
+// that has a key.
 internal spec fn RowRules.suit(self, fields: [Field]) -> Bool {
   (@key is not some(key) or unfilled_input(fields, key) is some(:single(:text | :integer)))
+    and (@key is not some(key) or not has_secret(fields, key))
     and (@removal_box is not some(box)
       or (@key is not none and unfilled_input(fields, box) is some(:checkbox)))
+}
+
+spec fn has_secret(fields: [Field], name: Str) -> Bool {
+  fields.first_where(field => field.name == name)?.kind is some(:control(control))
+    and control.is_secret
 }
 
 spec fn unfilled_input(fields: [Field], name: Str) -> Input? {

@@ -47,6 +47,10 @@ test "a key is a single text or integer that's optional and starts blank" {
   expect keyed([wrong], "id") fails :invalid_key("cart.items[].id")
 }
 
+test "a key can't be a secret" {
+  expect keyed([Field.secret("id")], "id") fails :secret_key("cart.items[].id")
+}
+
 test "a removal box is an optional box that starts unticked, beside a key" {
   id = Field.single("id", :text)
   _ = keyed([id, Field.checkbox("drop")], "id", "drop")
