@@ -128,8 +128,8 @@ fn is_one_of(format: Format, node: Node) -> Bool {
 }
 
 // The raw text to draw the page with, before anything is submitted. Texts and numbers are as
-// they're written, true is `on`, and false, null or a missing value gives nothing. Each list's rows
-// are labeled 0, 1, 2 in their saved order.
+// they're written, true is `on`, and false, null, a missing value or a secret gives nothing. Each
+// list's rows are labeled 0, 1, 2 in their saved order.
 pub fn Saved.first_showing(self) -> Raw {
   var raw = Raw.empty()
   show_record(@schema.fields, @record, "", edit raw)
@@ -141,7 +141,7 @@ fn show_record(fields: [Field], record: Node, parent: Str, edit raw: Raw) {
     node = record.member(field.name) else continue
     name = names.of_field(parent, field.name)
     match field.kind {
-      :control(_) => raw.set_texts(name, node.texts())
+      :control(control) => if not control.is_secret { raw.set_texts(name, node.texts()) }
       :group(inner) => show_record(inner, node, name, edit raw)
       :rows(inner, _) => for position, row in node.items() {
         label = keys.label_of(position)

@@ -36,6 +36,29 @@ data Mail { user: Text?, password: Text? }
 data Hook { id: Int?, url: Text, token: Text? }
 data Settings is Json { host: Text, mail: Mail, hooks: List<Hook> }
 
+test "the first showing has everything but the secrets" {
+  saved = each(
+    Saved.from_json(schema(), settings()),
+    Saved.of(schema(), json.decode<Settings>(settings())),
+  )
+
+  raw = saved.first_showing()
+  expect raw.text("host") == "mx1" and raw.text("mail.user") == "ann"
+  expect raw.labels("hooks") == ["0", "1"] and raw.text("hooks[1].url") == "/sent"
+  expect raw.texts(each("mail.password", "hooks[0].token", "hooks[1].token")) == []
+}
+
+test "it has the label of a row that has only a secret, and doesn't show what a secret starts as" {
+  pins = Field.rows("pins", [Field.secret("pin", starts_as: "0000")])
+  raw = Saved.from_json(Schema.new([pins]), `{"pins":[{"pin":"0000"},{}]}`).first_showing()
+  expect raw.labels("pins") == ["0", "1"] and raw.texts(each("pins[0].pin", "pins[1].pin")) == []
+}
+
+test "a saved secret has to be a text" {
+  text = settings().replace(`"plum-7"`, "7")
+  expect Saved.from_json(schema(), text) fails :wrong_kind("mail.password")
+}
+
 test "a secret that's typed replaces the saved one, with its spaces" {
   form = edit_settings(["mail"], "mail.user=ann&mail.password=+pear+8")
   expect form.json() == settings().replace("plum-7", " pear 8")
