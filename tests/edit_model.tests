@@ -105,13 +105,19 @@ fn EditModel.value(self, name: Str, kind: Kind, saved: Tree?, is_new: Bool) -> O
   if not @is_partly_shown(name) { return Outcome { value: saved } }
   match kind {
     :control(control) => {
+      saved_answers = control.answers(first_texts(saved else Tree.null))
+      is_blank = control.answers(@sent_for(name)).is_empty()
+      if control.is_secret and is_blank and saved_answers.size > 0 {
+        return Outcome { value: saved }
+      }
+
       read = control.expected(name, @sent_for(name))
       if read.problems is [(_, message)] {
         return Outcome { value: none, problems: ["{name} {message}"] }
       }
 
-      is_as_shown = compared(control.answers(@sent_for(name)))
-        == compared(control.answers(first_texts(saved else Tree.null)))
+      first_shown: List<Text> = if control.is_secret { [] } else { saved_answers }
+      is_as_shown = compared(control.answers(@sent_for(name))) == compared(first_shown)
       stays = is_as_shown and not is_new and control.sort is not :box
       Outcome { value: if stays { saved } else { json.parse(read.json).tree() } }
     }

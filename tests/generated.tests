@@ -25,7 +25,8 @@ pub fn draw_fields(edit rng: Rng, levels: Int) -> List<Spec> {
   for sort in Sort.all {
     if rng.chance(0.5) { continue }
     start = if rng.chance(0.5) { draw_texts(edit rng, sort) } else { [] }
-    control = Control { sort, is_required: rng.chance(0.1), start }
+    is_secret = sort is :words and rng.chance(0.5)
+    control = Control { sort, is_required: rng.chance(0.1), start, is_secret }
     fields.push(Spec { name: name_of(sort), kind: :control(control) })
   }
 

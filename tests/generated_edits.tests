@@ -72,6 +72,8 @@ fn add_pairs(edit rng: Rng, name: Str, kind: Kind, saved: Tree, edit pairs: List
     :control(control) => {
       var texts = if rng.chance(0.2) {
         draw_texts(edit rng, control.sort)
+      } else if control.is_secret and rng.chance(0.6) {
+        List.filled_by(rng.below(3), spaces => " ".repeat(spaces))
       } else {
         first_texts(saved)
       }
@@ -189,6 +191,34 @@ test "the generated edits are a mix of valid and rejected ones, with new rows an
       problem => problem.count("].") > 1 and problem.ends_with("saved row")
     )
   )
+}
+
+fn check_first_showing(raw: Raw, name: Str, kind: Kind, saved: Tree) {
+  match kind {
+    :control(control) => {
+      texts: List<Text> = if saved is :bool(true) { ["on"] } else { first_texts(saved) }
+      expect raw.texts(name) == if control.is_secret { [] } else { texts }
+    }
+    :group(inner) => for field in inner {
+      check_first_showing(raw, "{name}.{field.name}", field.kind, member(saved, field.name))
+    }
+    :rows(inner, _) => {
+      expect raw.labels(name) == List.filled_by(items(saved).size, position => "{position}")
+      for position, row in items(saved) {
+        check_first_showing(raw, "{name}[{position}]", :group(row_fields(inner)), row)
+      }
+    }
+  }
+}
+
+test "the first showing has each saved value and row, at any depth, but no secret" (seed: u64) {
+  set_time_limit(120s)
+  for model in edits(seed) {
+    raw = model.saved_record().first_showing()
+    for field in model.fields {
+      check_first_showing(raw, field.name, field.kind, member(model.saved, field.name))
+    }
+  }
 }
 
 // Adds what a browser sends for a page that's drawn from this raw text and left alone. Returns the

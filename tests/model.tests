@@ -12,7 +12,13 @@ pub table Label | text: Str {
 
 pub type Sort = box | number | words | numbers | choices
 
-pub data Control { sort: Sort, is_required: Bool = false, start: List<Text> = [] }
+// Only words can be secret, and that makes no difference without a saved record.
+pub data Control {
+  sort: Sort,
+  is_required: Bool = false,
+  start: List<Text> = [],
+  is_secret: Bool = false,
+}
 
 pub type Kind = control(Control) | group(List<Spec>) | rows(List<Spec>, is_required: Bool)
 
@@ -32,6 +38,7 @@ pub fn Control.field(self, name: Str) -> Field {
   match @sort {
     :box => Field.checkbox(name, @is_required, starts_ticked: @start.has("1"))
     :number => Field.single(name, :integer, @is_required, @start.first() else "")
+    :words if @is_secret => Field.secret(name, @is_required, @start.first() else "")
     :words => Field.single(name, :text, @is_required, @start.first() else "")
     :numbers => Field.multiple(name, :integer, @is_required, @start)
     :choices => Field.multiple(name, :choice(["0", "1"]), @is_required, @start)
