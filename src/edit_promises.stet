@@ -1,13 +1,36 @@
 // The harm that an edit must never do to a saved record, whatever is submitted. These only say what
-// has to stay, and not what the changes are.
+// has to stay as it is or off the page, and not what the changes are.
 
 import ./controls { Input, is_filled }
 import ./formats { Scalar }
 import ./forms { Form }
 import ./keys { has_key, is_label_of }
-import ./names { Step }
+import ./names { Step, path_of }
 import ./nodes { Item, Node, texts_of }
-import ./schemas { Field, Kind, RowRules }
+import ./raw { Raw }
+import ./schemas { Field, Kind, RowRules, Schema }
+
+// Nobody at my screen can read a saved secret, under its own name or any other. Whatever text a
+// name has is what's saved for a control of that name, which isn't a secret.
+internal spec fn hides_secrets(schema: Schema, record: Node, raw: Raw) -> Bool {
+  every name: Text {
+    raw.texts(name).size == 0
+      or (schema.kind_at(path_of(name)) is some(:control(control))
+        and not control.is_secret
+        and saved_at(record, path_of(name)) is some(node)
+        and raw.texts(name) == texts_of(node))
+  }
+}
+
+// What's saved at a path, whose rows are given by their positions.
+internal spec fn saved_at(record: Node, path: [Step]) -> Node? {
+  last = path.last() else return record
+  outer = try saved_at(record, path[..path.size - 1])
+  match last {
+    :field(name) => outer.member(name)
+    :row(label) => (try outer.items().get(try parsed_int(label))).node
+  }
+}
 
 // What's outside the schema stays as it was saved, and so does each field, unless I changed it.
 internal spec fn keeps_record(

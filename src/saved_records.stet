@@ -3,9 +3,11 @@
 import format
 import json { Json }
 import ./controls { Input }
+import ./edit_promises { hides_secrets, saved_at }
 import ./formats { Format, Scalar }
+import ./forms { Form }
 import ./keys { KeyField }
-import ./names
+import ./names { Step, spelled }
 import ./nodes { Item, Node }
 import ./omissions
 import ./raw { Raw }
@@ -131,23 +133,63 @@ fn is_one_of(format: Format, node: Node) -> Bool {
 // they're written, true is `on`, and false, null, a missing value or a secret gives nothing. Each
 // list's rows are labeled 0, 1, 2 in their saved order.
 pub fn Saved.first_showing(self) -> Raw {
+  claim hides_secrets(@schema, @record, result)
+
   var raw = Raw.empty()
-  show_record(@schema.fields, @record, "", edit raw)
+  @show_record(@schema.fields, @record, "", proof_only([]), edit raw)
   raw
 }
 
-fn show_record(fields: [Field], record: Node, parent: Str, edit raw: Raw) {
+fn Saved.show_record(
+  self,
+  fields: List<Field>,
+  record: Node,
+  parent: Str,
+  path: ProofOnly<List<Step>>,
+  edit raw: Raw,
+) {
+  proved require @has_at(path, parent, :group(fields), record)
+  claim if hides_secrets(@schema, @record, old raw) { hides_secrets(@schema, @record, raw) }
+
   for field in fields {
+    invariant if hides_secrets(@schema, @record, old raw) { hides_secrets(@schema, @record, raw) }
+
     node = record.member(field.name) else continue
     name = names.of_field(parent, field.name)
+    spec at = path + [:field(field.name)]
+    proof forms.leads_to_field(@empty_form(), path, fields, field)
+    proof names.parses_back(name, at)
     match field.kind {
       :control(control) => if not control.is_secret { raw.set_texts(name, node.texts()) }
-      :group(inner) => show_record(inner, node, name, edit raw)
-      :rows(inner, _) => for position, row in node.items() {
+      :group(inner) => @show_record(inner, node, name, proof_only(at), edit raw)
+      :rows(inner, rules) => for position, row in node.items() {
+        invariant if hides_secrets(@schema, @record, old raw) {
+          hides_secrets(@schema, @record, raw)
+        }
+
         label = keys.label_of(position)
+        proof int_reads_back(position, 0)
+        proof number_reads_back(position, 0)
+        proof forms.leads_to_row(@empty_form(), at, inner, rules, label)
         raw.add_label(name, label)
-        show_record(inner, row.node, names.of_row(name, label), edit raw)
+        @show_record(
+          inner,
+          row.node,
+          names.of_row(name, label),
+          proof_only(at + [:row(label)]),
+          edit raw,
+        )
       }
     }
   }
 }
+
+// Whether a path has this name, and leads to this kind in the schema and this node in the record.
+spec fn Saved.has_at(self, path: [Step], name: Str, kind: Kind, node: Node) -> Bool {
+  name == spelled(path)
+    and @empty_form().leads_to(path, kind)
+    and identical(saved_at(@record, path), some(node))
+}
+
+// The facts about a schema's paths are stated of a form.
+spec fn Saved.empty_form(self) -> Form { Form { schema: @schema, shown: :all, pairs: [] } }
