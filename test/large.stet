@@ -136,6 +136,29 @@ fn keeps_reordered_values() -> Bool {
   form.to<Stock>() == stock()
 }
 
+data Hook { id: Int, token: Text }
+data Hooks is Json { hooks: List<Hook> }
+
+// The page is drawn from the first showing, and every other token is typed anew.
+fn keeps_blank_secrets() -> Bool {
+  hook = [Field.single("id", :integer), Field.secret("token", required: true)]
+  stored = Hooks { hooks: List.filled_by(count, id => Hook { id, token: "old-{id}" }) }
+  saved = Saved.of(Schema.new([Field.rows("hooks", hook, key: "id")]), stored)
+  raw = saved.first_showing()
+
+  var pairs = List<Pair>(), expected = copy stored
+  for id in 0..count {
+    (key, token) = ("hooks[{id}].id", "hooks[{id}].token")
+    if raw.texts(token).size > 0 { return false }
+    pairs.push(Pair { name: key, value: raw.text(key) })
+    pairs.push(Pair { name: token, value: if id % 2 == 0 { "new" } else { "" } })
+    if id % 2 == 0 { expected.hooks[id].token = "new" }
+  }
+
+  var form = formpairs.decode_edit(saved, :all, pairs)
+  form.to<Hooks>() == expected
+}
+
 fn check<E>(what: Str, holds: fn() -> Bool fails E) fails E {
   start = Clock.monotonic()
   if not holds() { panic("wrong answer for {what}") }
@@ -160,4 +183,5 @@ fn main() {
   each_part = List.filled_by(2 * count, number => "parts[{number}]")
   check("an edit whose note lists each row", () => edits_every_row(:only(each_part)))
   check("many saved values, sent in another order", keeps_reordered_values)
+  check("a secret in each row", keeps_blank_secrets)
 }
