@@ -48,6 +48,7 @@ demo/main.stet also shows a rejected form again as HTML. Build it with
 | Field | Its names in the form | If it was shown and nothing was sent |
 |-|-|-|
 | `Field.single(name, format)` | `qty` | blank |
+| `Field.secret(name)` | `password`, a text whose saved value is [never shown](#secrets) | blank |
 | `Field.multiple(name, format)` | `tags`, any number of times | an empty list |
 | `Field.checkbox(name)` | `gift` | false |
 | `Field.group(name, fields)` | `home.city` | a record |
@@ -60,7 +61,8 @@ that's already saved a hidden id, so that it's never taken for an untouched one.
 compared with its `starts_as`, CR LF, LF and CR are the same line break.
 
 `Field.rows` may name that id as its `key`, a single text or integer, and with it a checkbox as its
-`removal_box`. Neither may be required or start filled. To `decode`, both are ordinary controls.
+`removal_box`. Neither may be required, be secret or start filled. To `decode`, both are ordinary
+controls.
 
 ## The note of what was shown
 Pass `:all`, or `:only(names)`. A name covers all that's inside it: `home`, `items`, `items[7]`,
@@ -177,9 +179,9 @@ that was open meanwhile writes back its old values for all that it shows. If tha
 version number and check it when you save.
 
 A saved record is shaped as `json()` writes it, and may have members outside the schema. In its
-first showing, texts and numbers are as written, true is `on`, and false, null or missing gives
-nothing. Rows are labeled 0, 1, 2 in their saved order. Draw whatever `raw` has: a select that lacks
-the saved choice sends another, and that's a change.
+first showing, texts and numbers are as written, true is `on`, and false, null, missing or a secret
+gives nothing. Rows are labeled 0, 1, 2 in their saved order. Draw whatever `raw` has: a select that
+lacks the saved choice sends another, and that's a change.
 
 `decode_edit` gives an `Edit`. It has a submission's `raw`, `problems`, `messages` and `reject`, and
 its `json()` and `to` give the whole updated record. It has no `record()`. At every depth:
@@ -187,7 +189,8 @@ its `json()` and `to` give the whole updated record. It has no `record()`. At ev
 - What wasn't shown, or is outside the schema, stays as saved.
 - A shown control is checked as usual, and replaces its saved value, with null or an empty list if
   it's cleared. If it has the first showing's answer, line breaks and the order of its values aside,
-  the saved value stays exactly. But a shown box is always true or false.
+  the saved value stays exactly. But a shown box is always true or false, and a secret has the rules
+  below.
 - A row with a key updates the row with that key in that saved list. Saved rows keep their order,
   and those that weren't sent stay.
 - A touched row with a blank key is new. New rows come last, in the order of their labels, with null
@@ -209,6 +212,22 @@ row was touched whose key wasn't shown. Anyone can send a row that `items[].qty`
 
 An edit also takes time and memory for the size of the saved record. Loading 100,000 rows, changing
 each and reading the result as your type takes about a second.
+
+## Secrets
+To keep a saved password or token off the page, write `Field.secret("password")` in place of
+`Field.single("password", :text)`, at any depth. It takes `required` and `starts_as` too. No other
+kind of control can be secret, and `Schema.new` refuses a secret key. Draw it from `raw`, and put it
+in the note, as you do any text.
+
+- The first showing has no text for it, whatever is saved.
+- What's typed is checked as any text is, and replaces the saved value exactly, with its spaces. A
+  rejected form's `raw` has what was typed, and never what's saved.
+- **A blank keeps the saved value,** so a form can't clear a secret. To offer that, add a box of your
+  own, and clear the secret before you save.
+- If it's required, a saved one is enough. It has to be typed only where the saved one is missing,
+  null or blank, as in a new row.
+- An edit's `json()` and `to` give the whole record, **secrets included,** so keep those off the page.
+- To `decode`, it's an ordinary text.
 
 ## What's proved
 These hold of the submission that `decode` returns, for every schema, note and list of pairs.
@@ -240,15 +259,20 @@ src/edit_promises.stet has the first four. They're about the record in memory, b
 JSON and writing it, and they only say what stays. That your changes are made is only tested.
 
 - Nothing changes that's outside the schema or wasn't shown, unless a row around it is removed.
-- A shown control other than a box keeps its saved value if it has the first showing's answer. A box
-  only changes to what it was left as.
+- A shown control other than a box keeps its saved value if it has the first showing's answer, which
+  for a secret is a blank. A box only changes to what it was left as.
 - A saved row goes only if it, or a row around it, was sent with its key, and with its removal box
   shown and ticked.
 - A saved row is only changed or removed by a row that has its key. In a list where the note names a
   row by label, that has to have its first label too. A changed row keeps the label that changed it,
   for `reject` and `to`.
 - Each problem is under the name of something that was shown, in rows that were sent or named.
-- The raw text is just as it is for `decode`.
+- The raw text is just as it is for `decode`, so it has a secret only if that was sent.
+
+This holds of the first showing, for every schema and saved record, once its JSON has been read.
+
+- A secret has no text. Any text that a name has is what's saved for the control of that name, so no
+  secret turns up as another control's text.
 
 These hold afterward too, of a submission and of an edit.
 
@@ -270,10 +294,12 @@ These hold afterward too, of a submission and of an edit.
   type's declared fields and cases, so it can't see what your own reader or `upgrade` does.
 - Which label `reject` finds for a position, which reason a problem has, and that `Field`'s
   functions make the field that you asked for.
-- **The rest of an edit:** reading the saved record and refusing a bad one, the first showing, that
-  each change, removal and new row is made, the order of the rows, which problems there are, and
-  when it fails. So it's tested, and not proved, that a whole page that's left alone changes
-  nothing.
+- **The rest of an edit:** reading the saved record and refusing a bad one, the first showing's
+  labels and that it has every other value, that each change, removal and new row is made, the order
+  of the rows, which problems there are, and when it fails. So it's tested, and not proved, that a
+  whole page that's left alone changes nothing, and that a saved secret is enough for `required`.
+- That a problem's message doesn't quote a saved secret. That's tested for sample types, and a
+  message that you write is up to you.
 
 The tests compare these with slow models, on generated schemas, notes, forms and saved records, and
 have examples for decimals, dates and times, and for an edit's cases, defaults and failures. Cases
