@@ -222,11 +222,12 @@ in the note, as you do any text.
 - The first showing has no text for it, whatever is saved.
 - What's typed is checked as any text is, and replaces the saved value exactly, with its spaces. A
   rejected form's `raw` has what was typed, and never what's saved.
-- **A blank keeps the saved value,** so a form can't clear a secret. To offer that, add a box of your
-  own, and clear the secret before you save.
+- **A blank keeps the saved value,** so a form can't clear a secret. To offer that, add a box of
+  your own, and clear the secret before you save.
 - If it's required, a saved one is enough. It has to be typed only where the saved one is missing,
   null or blank, as in a new row.
-- An edit's `json()` and `to` give the whole record, **secrets included,** so keep those off the page.
+- An edit's `json()` and `to` give the whole record, **secrets included,** so keep those off the
+  page.
 - To `decode`, it's an ordinary text.
 
 ## What's proved
