@@ -231,6 +231,9 @@ in the note, as you do any text.
 - To `decode`, it's an ordinary text.
 
 ## What's proved
+The proofs stop at the record in memory. **What `json()` and `to` make of it is only tested,** and
+so is how `Saved` reads your JSON or your type.
+
 These hold of the submission that `decode` returns, for every schema, note and list of pairs.
 src/forms.stet says what a form means, and src/promises.stet what must never happen.
 
@@ -256,26 +259,27 @@ src/forms.stet says what a form means, and src/promises.stet what must never hap
   `raw.is_ticked` agrees with the box's value.
 
 These hold of the edit that `decode_edit` returns, for every saved record, note and list of pairs.
-src/edit_promises.stet has the first four. They're about the record in memory, between reading its
-JSON and writing it, and they only say what stays. That your changes are made is only tested.
+src/edit_promises.stet has the first four, which only say what stays as it was saved. That your
+changes are made is only tested, and so is all that's in a new row.
 
-- Nothing changes that's outside the schema or wasn't shown, unless a row around it is removed.
+- No saved value changes that's outside the schema or wasn't shown, unless a row around it is
+  removed.
 - A shown control other than a box keeps its saved value if it has the first showing's answer, which
   for a secret is a blank. A box only changes to what it was left as.
 - A saved row goes only if it, or a row around it, was sent with its key, and with its removal box
   shown and ticked.
-- A saved row is only changed or removed by a row that has its key. In a list where the note names a
-  row by label, that has to have its first label too. A changed row keeps the label that changed it,
-  for `reject` and `to`.
+- A saved row is only changed or removed by a submitted row that has its key. In a list where the
+  note names any row by label, the submitted row also needs the label from the first showing. A
+  changed row remembers the label that it was sent under.
 - Each problem is under the name of something that was shown, in rows that were sent or named.
 - The raw text is just as it is for `decode`, so it has a secret only if that was sent.
 
-This holds of the first showing, for every schema and saved record, once its JSON has been read.
+This holds of the first showing, for every schema and saved record.
 
 - A secret has no text. Any text that a name has is what's saved for the control of that name, so no
   secret turns up as another control's text.
 
-These hold afterward too, of a submission and of an edit.
+These hold of both a submission and an edit.
 
 - `record()`, `json()` and `to` give nothing while there's a problem, and give data otherwise,
   unless `to` fails or finds a problem. For `to`, that's proved for sample types, and not for yours.
@@ -298,7 +302,8 @@ These hold afterward too, of a submission and of an edit.
 - **The rest of an edit:** reading the saved record and refusing a bad one, the first showing's
   labels and that it has every other value, that each change, removal and new row is made, the order
   of the rows, which problems there are, and when it fails. So it's tested, and not proved, that a
-  whole page that's left alone changes nothing, and that a saved secret is enough for `required`.
+  whole page that's left alone changes nothing, that a new row gets only what was shown, and that a
+  saved secret is enough for `required`.
 - That a problem's message doesn't quote a saved secret. That's tested for sample types, and a
   message that you write is up to you.
 
