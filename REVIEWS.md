@@ -78,3 +78,105 @@ README.md or NOTES.md allows each of these. I tried them, and each could hurt a 
    `topics: List<Text> = ["news"]` is missing, it's shown unticked, and `to` still gives "news".
 7. **Ticking a removal box can add a row.** In a blank new team, ticking the box of a blank new user
    adds `{"id":null,"name":null,"users":[]}`.
+
+## 2027-01-07, at 82b1fea
+I looked where the first review didn't, from callers that aren't committed: edits that change the
+case or fill in a missing group, small forms that cost a lot, where a type's refusal lands in rows,
+numbers at their limits, odd Map keys, repeated and stale forms, the demo, and README.md's examples
+in a project of their own. Each refusal in a row had the right label. The first review's bugs are
+still open. Its second also happens for a saved `3.0` in an Int, and for half a surrogate pair.
+
+### Bugs
+All is shown unless a note is given, and a saved value is given by `Saved.of`.
+
+**1. A typed 250 becomes 25000, with no warning, outside new rows too.** `pay` is a group with
+`kind` (a text) and `amount` (an integer).
+```stet
+data CardV1 is Json { amount: u32 }  // Dollars.
+data Card { amount: Int }            // Cents.
+Card is Json {
+  version = 2
+  fn upgrade(take old: CardV1) -> Card { Card { amount: Int(old.amount) * 100 } }
+}
+
+type Pay = card(Card) | cash
+Pay is Json { tag = :member("kind") }
+data Order { pay: Pay }
+Order is Json { is_saved = true }
+```
+Send `pay.kind=card&pay.amount=250`, and call `to<Order>`.
+- The amount should be 250, as it is in an edit of an order that's already paid by card. It's the
+  same page, and nothing may be guessed (rule 6).
+- It was 25000 in an edit of a cash order, and from plain `decode`. So was a `fee: Card?` that was
+  saved as none and sent `fee.amount=250`. NOTES.md allows this for a new row (the first review's
+  first question), and a test expects `decode` to read the first version, but neither README.md nor
+  NOTES.md warns of it for `decode`, a new case or a new group.
+
+**2. One pair with a long label takes gigabytes in an edit.** `teams` has `id` (the key) and the
+list `users`, which has `id` (the key) and `name`. One team is saved, with the id 1 and 2,000 users.
+Send only `teams[99…9].id=1`, where the label is a million nines.
+- It should take a few MB. With the label `9` it takes 13 MB in all, and README.md says that
+  memory doesn't grow with a label's value.
+- `to` gave the right record, after taking 5.7 GB. With 1,000 users, `json()` took 290 MB for a body
+  of 100 KB, and 2.9 GB for one of 1 MB. So a usual limit on the body doesn't stop anyone who may
+  edit from using up a server's memory (rule 7). I stopped short of a crash.
+
+**3. Nobody can leave a case that has a version.** With the types of bug 1, edit an order that's
+paid by card, and send `pay.kind=cash&pay.amount=`.
+- It should give cash (rule 8).
+- `to` gave the problem "pay.stet_version isn't a version that can be read here", which names no
+  control, so no form can mend it. It does the same for another case that holds a record with no
+  version. Unlike in the first review's bug 1, this is the type that has `is_saved`.
+
+**4. Boxes that were shown and left unticked come back ticked.** `how` is a group with `kind`, `to`
+and `topics`, a multiple choice of "news" and "ads". Its type is `mail(Mail) | off`, tagged by
+`kind`, with `data Mail { to: Text, topics: List<Text> = ["news"] }`. Edit a record that has `off`,
+and send `how.kind=mail&how.to=a`.
+- It should give no topics (rule 1), as `decode` does for the same form.
+- `to` gave `["news"]`, with no problem. So it did for a `Mail?` that was saved as none, and a blank
+  `Int? = 5` became 5. NOTES.md lets a missing value stay missing, but here the type wrote the
+  record, so it isn't the first review's sixth question.
+
+**5. `to` takes minutes on nested rules.** The type is
+`Rule = all_of(AllOf) | any_of(AnyOf) | none_of(NoneOf) | word(Word)`, tagged by `op`. Each of the
+first three is a record of its own, with `id: Int?` and `rules: List<Rule>`. The schema nests the
+list `rules` to some depth, with `id` (the key), `op` and `text` in each row. Send one `all_of` at
+each level, and words in the last.
+- It should take milliseconds. `decode` does, and so does `to` for 1,000 words at 10 levels if the
+  three cases share one record type. README.md says that time grows with the pairs and rows.
+- The time about triples with each level. At 10 levels, `to` took 16 s for 1,000 words in an edit of
+  `{}`, and 175 s for 10,000. After `decode` of just one word, a form of 1.5 KB, it took 13 s at 16
+  levels, and I stopped it after 100 s at 18.
+
+**6. Choices that start ticked make each row slow, though none is sent.** The list `z` has a text
+`n`, and a multiple choice of 1,000 options that are all in its `starts_as`. Decode `z[0].n=a`,
+`z[1].n=a` and so on for 20,000 rows, which is 250 KB.
+- It should take about as long as without `starts_as`, which is 17 ms. README.md only counts a
+  search for a choice that's sent.
+- It took 49 s, and 3.5 s with 250 options, as for a list of countries.
+
+**7. A shown field that the type has retired is thrown away.** The type has only `name`, and
+`removed = ["fax"]`. The schema still has both. Send `name=a&fax=1`, to `decode` or in an edit.
+- `to` should fail, since the type lacks a field that was shown (NOTES.md). It does for `skip`.
+- It gave the name alone, with no problem.
+
+### For the owner to decide
+README.md or NOTES.md allows each of these, or leaves it open. I tried them all.
+
+1. **Sending an edit twice adds its new rows twice,** as a double click does. README.md only says
+   that the last save wins. That can hurt too: a stale page that was left alone put a quantity of 9
+   back to 2.
+2. **If the note lacks a row's key, an untick is lost with no warning.** With the note
+   `users[0].mail` and a saved true, unticking leaves it true, and clearing a text is lost likewise.
+   `decode_edit` only fails once the box is ticked or something is typed.
+3. **A row that goes silent can be lost or made up.** Under `:all`, unticking a row's only box,
+   which starts ticked, drops the row. In an edit with the note `users[0]`, a script that removes
+   such a row leaves it saved, and adds `{"id":null,"mail":false}` as well.
+4. **A visitor can make `to` fail by picking a case.** If two cases each have a list `to`, of
+   different rows, picking the other and sending no rows fails, since a saved row lacks a field.
+   So does picking a case that has an unshown member of the same name and another type.
+5. **A variant with no `tag` can't be picked or changed.** With `card(Card) | bank(Bank)` and a
+   group for each, `decode` of a card says "pay.card isn't valid". In an edit, clearing the card and
+   filling in the bank says "pay.card.number is required".
+6. **With `null_is_none = false`, a `Text?` can't be left blank or cleared.** It "is required",
+   though README.md says to use `T?` for what may be blank.
