@@ -1,12 +1,6 @@
 # Notes
 ## Open questions about the spec
-- **What does a blank secret mean in an edit?** Clearing a text wipes its saved value, but a secret
-  is first shown blank, so that would break rule 9. We say that a blank keeps the saved secret. So
-  no form can clear one, short of removing its row, and a page that needs to has a box of its own.
-- **Does a required secret have to be typed again in each edit?** We say no: a saved one that isn't
-  blank is enough. It's required where there's none, as in a new row.
-- **May a list's key be a secret?** The page couldn't send it back, so each saved row would come
-  back as a new one, which breaks rule 9. We say that it's a bad schema.
+None.
 
 ## Settled by the owner
 - A pair for a control that wasn't shown is ignored. So a hidden input has to be in the note too.
@@ -26,6 +20,11 @@
   even if nobody touched it.
 - Reordering a multiple control is no change, whatever its format, so the saved order stays.
 - `to` fails if the caller's type lacks a saved member, unless another case has it.
+- A blank secret keeps the saved one, even if its row's other values change or another case is
+  picked. So no form can clear one, short of removing its row.
+- A required secret needn't be typed again if a saved one isn't blank.
+- A list's key can't be a secret.
+- What REVIEWS.md left for the owner to decide stays as it is, unless a rule here says otherwise.
 
 ## Rules that always hold
 1. A box that I wasn't shown never turns false, and one that I was shown and left unticked does. One
