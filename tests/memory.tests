@@ -1,4 +1,5 @@
-import formpairs { Field, Format, Pair, Schema }
+import formpairs { Field, Format, Pair, Saved, Schema }
+import json { Json }
 import tasks
 
 const row_count = 500
@@ -37,4 +38,24 @@ test "nothing that's kept for a row grows with a field's options, whatever is se
   group = Field.group("home", [field, Field.checkbox("kept")])
   pairs = in_each_row("home.zone", value) + in_each_row("home.kept", "on")
   expect count_problems(group, pairs) == if is_wrong { row_count } else { 0 }
+}
+
+data User { id: Int?, name: Text }
+data Team { id: Int?, users: List<User> }
+data League is Json { teams: List<Team> }
+
+test "one pair with a long label doesn't fill the memory in an edit" {
+  users =
+    Field.rows("users", [Field.single("id", :integer), Field.single("name", :text)], key: "id")
+  schema = Schema.new([Field.rows("teams", [Field.single("id", :integer), users], key: "id")])
+  league = League {
+    teams: [Team { id: 1, users: List.filled_by(2000, id => User { id, name: "a" }) }],
+  }
+
+  pair = Pair { name: "teams[{"9".repeat(1_000_000)}].id", value: "1" }
+
+  expect tasks.isolated(limits: tasks.Limits { memory: 50_000_000 }, () => {
+    var form = formpairs.decode_edit(Saved.of(schema, league), :all, [pair])
+    form.json() == json.encode(league) and form.to<League>() == league
+  })
 }
