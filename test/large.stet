@@ -2,6 +2,7 @@
 // with the value of a label, would take minutes, where each takes under a second.
 import formpairs { Field, Pair, Saved, Schema }
 import json { Json }
+import tasks
 
 const count = 100_000
 
@@ -159,6 +160,24 @@ fn keeps_blank_secrets() -> Bool {
   form.to<Hooks>() == expected
 }
 
+data Depot { id: Int, tags: List<Text>, parts: List<Part>, log: List<Part> }
+data Depots is Json { depots: List<Depot> }
+
+// Under the one row that's sent are many rows, many values, and much that's outside the schema.
+fn edits_under_a_long_label() -> Bool {
+  id = Field.single("id", :integer)
+  depot = [id, Field.multiple("tags", :text), Field.rows("parts", [id], key: "id")]
+  Stock { tags, parts } = stock()
+  stored = Depots { depots: [Depot { id: 1, tags, parts, log: parts }] }
+  saved = Saved.of(Schema.new([Field.rows("depots", depot, key: "id")]), stored)
+  pair = Pair { name: "depots[{"9".repeat(100 * count)}].id", value: "1" }
+
+  tasks.isolated(limits: tasks.Limits { cpu: :total(20s), memory: 1 << 30 }, () => {
+    var form = formpairs.decode_edit(saved, :only(["depots[].id", "depots[].parts"]), [pair])
+    form.json() == json.encode(stored) and form.to<Depots>() == stored
+  })
+}
+
 fn check<E>(what: Str, holds: fn() -> Bool fails E) fails E {
   start = Clock.monotonic()
   if not holds() { panic("wrong answer for {what}") }
@@ -184,4 +203,5 @@ fn main() {
   check("an edit whose note lists each row", () => edits_every_row(:only(each_part)))
   check("many saved values, sent in another order", keeps_reordered_values)
   check("a secret in each row", keeps_blank_secrets)
+  check("much that's saved under a long label", edits_under_a_long_label)
 }
