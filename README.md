@@ -210,8 +210,8 @@ field, and a key that's missing or repeated. `decode_edit` fails if a shown list
 row was touched whose key wasn't shown. Anyone can send a row that `items[].qty` covers, so put
 `items[].id` beside such a name in the note.
 
-An edit also takes time and memory for the size of the saved record. Loading 100,000 rows, changing
-each and reading the result as your type takes about a second.
+An edit's time and memory grow with the body's size plus the saved record's, however long a label
+is. Loading 100,000 rows, changing each and reading the result as your type takes about a second.
 
 ## Secrets
 To keep a saved password or token off the page, write `Field.secret("password")` in place of

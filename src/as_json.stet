@@ -3,17 +3,21 @@
 import decimal
 import json
 import ./formats { Scalar }
-import ./names
+import ./names { Step }
 import ./nodes { Node }
 import ./records { Record, Value }
 
-// `names` has what the form called the value that starts at each offset of `text`. `versions` has
-// those of a saved record's objects, by name, if they aren't the first.
-internal type Document {
-  internal readonly text: Text = "",
-  names: List<(Int, Text)> = [],
-  internal readonly versions: Map<Text, Int> = Map(),
-}
+// `marks` has one for each value, in the order of `text`.
+internal type Document { internal readonly text: Text = "", marks: List<Mark> = [] }
+
+// `node` is null unless the document is of an updated record.
+data Mark { start: Size, name: Name, node: read Node }
+
+// A name in an updated record is one step from that of an earlier mark. It's only spelled out when
+// it's asked for, or a row's long label would be copied for each value that's saved in the row.
+type Name = whole(Str) | inside(outer: Size, step: Step)
+
+const no_node = Node.null
 
 // What wasn't shown is left out, as are the names in `skipped`. What was left blank is null.
 internal fn Document.of(record: Record, skipped: Set<Text> = Set()) -> Document {
@@ -25,23 +29,56 @@ internal fn Document.of(record: Record, skipped: Set<Text> = Set()) -> Document 
 // A row that the form didn't send has no label, so what's in it has names such as `items[].qty`.
 internal fn Document.of_node(record: Node) -> Document {
   var document = Document {}
-  document.add_node(record, "")
+  document.add_node(record, :whole(""))
   document
 }
 
 // What the form called the value at an offset. One of several choices has its control's name.
-internal fn Document.name_at(self, offset: Int) -> Str {
-  (@names.last_where(((start, _)) => start <= offset) else panic("the form starts at 0")).1
+internal fn Document.name_at(self, offset: Int) -> Text {
+  var name = ""
+  for mark in @marks_to(offset) {
+    name = match mark.name {
+      :whole(whole) => whole
+      :inside(_, step) => names.of_step(name, step)
+    }
+  }
+
+  name
+}
+
+// What an updated record has after each step of that name, starting with the whole of it.
+internal fn Document.nodes_to(self, offset: Int) -> List<read Node> {
+  @marks_to(offset).map(mark => mark.node)
+}
+
+// allow(may-not-terminate): a mark is only inside an earlier one.
+fn Document.marks_to(self, offset: Int) -> List<Mark> {
+  var found: List<Mark> = [
+    @marks.last_where(mark => mark.start <= offset) else panic("the form starts at 0"),
+  ]
+  while found.last()?.name is some(:inside(outer, _)) {
+    found.push(@marks.get(outer) else panic("a mark is inside an earlier one"))
+  }
+
+  found.reversed()
+}
+
+fn Document.mark(edit self, name: Name, node: read Node = no_node) {
+  from name, node
+
+  @marks.push(Mark { start: @text.size, name, node })
 }
 
 fn Document.add_record(edit self, record: Record, skipped: Set<Text>) {
-  @names.push((@text.size, record.name))
+  from record
+
+  @mark(:whole(record.name))
   @text.add("\{")
   for member in record.members {
     if member.value is :not_shown or skipped.has(member.name) { continue }
     if not @text.ends_with("\{") { @text.add(",") }
     @text.add("{json.quote(member.field)}:")
-    @names.push((@text.size, member.name))
+    @mark(:whole(member.name))
     @add_value(member.value, skipped)
   }
 
@@ -49,6 +86,8 @@ fn Document.add_record(edit self, record: Record, skipped: Set<Text>) {
 }
 
 fn Document.add_value(edit self, value: Value, skipped: Set<Text>) {
+  from value
+
   match value {
     :not_shown => panic("a member that wasn't shown is skipped")
     :blank => @text.add("null")
@@ -68,8 +107,11 @@ fn Document.add_value(edit self, value: Value, skipped: Set<Text>) {
   }
 }
 
-fn Document.add_node(edit self, node: Node, name: Str) {
-  @names.push((@text.size, name))
+fn Document.add_node(edit self, node: Node, name: Name) {
+  from node, name
+
+  outer = @marks.size
+  @mark(name, node)
   match node {
     :null => @text.add("null")
     :bool(is_true) => @text.add("{is_true}")
@@ -78,18 +120,17 @@ fn Document.add_node(edit self, node: Node, name: Str) {
       @text.add("[")
       for position, item in items {
         if position > 0 { @text.add(",") }
-        @add_node(item.node, names.of_row(name, item.label else ""))
+        @add_node(item.node, :inside(outer, :row(item.label else "")))
       }
 
       @text.add("]")
     }
     :object(members) => {
-      if node.version() != 1 { @versions[name] = node.version() }
       @text.add("\{")
       for field, inner in members {
         if not @text.ends_with("\{") { @text.add(",") }
         @text.add("{json.quote(field)}:")
-        @add_node(inner, names.of_field(name, field))
+        @add_node(inner, :inside(outer, :field(field)))
       }
 
       @text.add("}")

@@ -47,21 +47,22 @@ fn find_in_member(layout: Layout, slot: Slot, kind: Kind, member: Member) -> Tex
 // row that wasn't sent.
 internal data Lacking { layout: read Layout, note: read Note }
 
-// `kind` is that of the form or the group, or of the list that this is a row of.
+// `kind` is that of the form or the group, or of the list that this is a row of, and `parent` is
+// what the form called it, if it was sent. The name that's returned starts from this record.
 internal fn Lacking.find_unticked(
   self,
   written: Written,
   kind: Kind,
   record: Node,
-  parent: Str,
+  parent: Str?,
 ) -> Text? {
   slots = slots_of(@layout, written, record.version())
   for field in kind.fields() {
     if kind.is_removed_by(field) { continue }
     for slot in slots {
       if not slot.reads(field.name) { continue }
-      name = names.of_field(parent, field.name)
-      if @find_in_member(slot, field.kind, record.member(field.name), name) is some(found) {
+      name = names.of_field_in(parent, field.name)
+      if @find_in_member(slot, field, record.member(field.name), name) is some(found) {
         return found
       }
     }
@@ -70,20 +71,22 @@ internal fn Lacking.find_unticked(
   none
 }
 
-fn Lacking.find_in_member(self, slot: Slot, kind: Kind, member: read Node?, name: Str) -> Text? {
+fn Lacking.find_in_member(self, slot: Slot, field: Field, member: read Node?, name: Str?) -> Text? {
+  kind = field.kind
   node = member else {
-    if slot.may_untick and @has_unshown_box(kind, name) { return name }
-    is_blank_group = kind is :group(_) and @note.shows_part_of(name)
-    return if is_blank_group { @find_unticked(slot.value, kind, :null, name) } else { none }
+    if slot.may_untick and @has_unshown_box(kind, name) { return field.name }
+    if kind is not :group(_) or not @note.shows_part_of(name) { return none }
+    return names.of_field(field.name, try @find_unticked(slot.value, kind, :null, name))
   }
 
   match kind {
     :control(_) => none
-    :group(_) => if node is :null { none } else { @find_unticked(slot.value, kind, node, name) }
+    :group(_) if node is :null => none
+    :group(_) => names.of_field(field.name, try @find_unticked(slot.value, kind, node, name))
     :rows(_, _) => {
       for row in node.items() {
-        row_name = names.of_row(name, row.label else "")
-        if @find_unticked(slot.value, kind, row.node, row_name) is some(found) { return found }
+        found = @find_unticked(slot.value, kind, row.node, row.name_in(name)) else continue
+        return names.of_field(names.of_row(field.name, row.label else ""), found)
       }
 
       none
@@ -91,9 +94,9 @@ fn Lacking.find_in_member(self, slot: Slot, kind: Kind, member: read Node?, name
   }
 }
 
-fn Lacking.has_unshown_box(self, kind: Kind, name: Str) -> Bool {
+fn Lacking.has_unshown_box(self, kind: Kind, name: Str?) -> Bool {
   :group(fields) = kind else return has_box(kind) and not @note.shows_part_of(name)
-  fields.any(field => @has_unshown_box(field.kind, names.of_field(name, field.name)))
+  fields.any(field => @has_unshown_box(field.kind, names.of_field_in(name, field.name)))
 }
 
 // A page may draw any multiple control as boxes. A list that wasn't shown has no rows to have any.

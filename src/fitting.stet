@@ -14,6 +14,7 @@ import ./schemas { Field, Kind, kind_of }
 // What's outside the schema has no fields in it.
 const outside = Kind.group([])
 
+// In these methods, only what's in the schema and in rows that were sent has a name.
 internal data Fitting { layout: read Layout, note: read Note, raw: read Raw }
 
 // `kind` is that of the form or the group, or of the list that this is a row of. The schema's
@@ -24,7 +25,7 @@ internal fn Fitting.record(
   readings: [Reading],
   kind: Kind,
   record: Node,
-  parent: Str,
+  parent: Str?,
   edit found: Leftovers,
 ) -> Node {
   var fitted = Members()
@@ -35,7 +36,7 @@ internal fn Fitting.record(
 
       // A case that keeps unknown names has every field, but the version isn't a field.
       if field == nodes.version_member or not is_left_over(inner) {
-        fitted[field] = @value(inner, outside, node, names.of_field(parent, field), edit found)
+        fitted[field] = @value(inner, outside, node, none, edit found)
       }
     }
   }
@@ -56,10 +57,10 @@ fn Fitting.field(
   outer: [Reading],
   field: Field,
   record: Node,
-  parent: Str,
+  parent: Str?,
   edit found: Leftovers,
 ) -> Node? {
-  name = names.of_field(parent, field.name)
+  name = names.of_field_in(parent, field.name)
   readings =
     cases.of_member(@layout, outer, :node(record), field.name, field.kind is not :control(_))
   node = record.member(field.name) else {
@@ -75,7 +76,10 @@ fn Fitting.field(
     found.unknown = name
   }
 
-  if is_left_over(readings) and found.first_filled is none and @is_filled(field.kind, node, name) {
+  if is_left_over(readings)
+      and found.first_filled is none
+      and name is some(sent)
+      and @is_filled(field.kind, node, sent) {
     found.first_filled = name
   }
 
@@ -88,7 +92,7 @@ fn Fitting.value(
   readings: [Reading],
   kind: Kind,
   node: Node,
-  name: Str,
+  name: Str?,
   edit found: Leftovers,
 ) -> Node {
   match node {
@@ -97,7 +101,7 @@ fn Fitting.value(
       var fitted = List<Item>()
       for position, item in items {
         inner = readings.flat_map(reading => reading.of_row(@layout, position))
-        row = @value(inner, kind, item.node, names.of_row(name, item.label else ""), edit found)
+        row = @value(inner, kind, item.node, item.name_in(name), edit found)
         fitted.push(Item { node: row, label: item.label })
       }
 

@@ -5,22 +5,17 @@ import format { Layout, Written }
 import ./controls { Control }
 import ./layouts { laid_at, slots_of }
 import ./names { Step }
+import ./nodes { Node }
 import ./schemas { Field, Kind, kind_of }
 
 // Whether the type would refuse every answer to what has this name in the form. Returns none for a
-// saved member that's outside the schema.
-internal fn refuses_all(
-  layout: Layout,
-  fields: [Field],
-  name: Str,
-  versions: Map<Text, Int>,
-) -> Bool? {
+// saved member that's outside the schema. In an edit, `nodes` has what each step is taken from.
+internal fn refuses_all(layout: Layout, fields: [Field], name: Str, nodes: [read Node]) -> Bool? {
   path: List<Step> = if name.is_empty() { [] } else { try names.parse(name) }
 
-  var kind = Kind.group(fields), types: List<Written> = [layout.root], reached = ""
-  for step in path {
-    version = versions.get(reached) else 1
-    reached = names.of_step(reached, step)
+  var kind = Kind.group(fields), types: List<Written> = [layout.root]
+  for depth, step in path {
+    version = nodes.get(depth)?.version() else 1
     :field(word) = step else continue
     kind = try kind_of(kind.fields(), word)
     slots = types.flat_map(written => slots_of(layout, written, version))

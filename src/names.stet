@@ -19,6 +19,9 @@ internal fn of_field(parent: Str, field: Str) -> Text {
   if parent.is_empty() { field } else { "{parent}.{field}" }
 }
 
+// The same, where what's around it may have no name.
+internal fn of_field_in(parent: Str?, field: Str) -> Text? { of_field(try parent, field) }
+
 internal fn of_row(list: Str, label: Str) -> Text { "{list}[{label}]" }
 
 internal fn of_step(parent: Str, step: Step) -> Text {

@@ -5,6 +5,7 @@
 import json
 import ./as_json { scalar_json }
 import ./formats { Scalar }
+import ./names
 import ./records { Value }
 
 internal type Node =
@@ -22,6 +23,10 @@ internal const version_member = "stet_version"
 
 // Only a row that the form sent has a label.
 internal data Item { node: Node, label: Text? = none }
+
+// What the form called this row, given what it called the list. What it didn't send has no name, so
+// a walk through a saved record never pays for a long label once for each saved value.
+internal fn Item.name_in(self, list: Str?) -> Text? { names.of_row(try list, try @label) }
 
 // allow(may-not-terminate): the parser limits the depth, and leaves what's deeper as raw text.
 internal fn Node.parsed(source: json.Node) -> Node {

@@ -162,10 +162,11 @@ internal fn Note.shows(self, steps: [Step]) -> Bool {
   @cover_at(steps) is :whole
 }
 
-// Whether any of what has this name was shown. Nothing was in a row with no label, as in `items[]`.
-internal fn Note.shows_part_of(self, name: Str) -> Bool {
-  steps = names.parse(name) else return false
-  not steps.any(step => step is :row("")) and @cover_at(steps) is not :nothing
+// Whether any of what has this name was shown. Nothing was in a row that wasn't sent, which has
+// none.
+internal fn Note.shows_part_of(self, name: Str?) -> Bool {
+  steps = names.parse(name else return false) else return false
+  @cover_at(steps) is not :nothing
 }
 
 fn Note.cover_at(self, steps: [Step]) -> Cover {

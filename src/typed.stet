@@ -24,8 +24,8 @@ internal fn read<T: Json + Owned>(
     // A lenient reading skips the names that T lacks, so whatever it refuses is a value.
     _ = json.decode<T>(document.text, accepts_non_finite: false) catch refusal {
       problem = problem_of(refusal, document) else fail refusal
-      is_misfit =
-        misfits.refuses_all(format.layout<T, json.Format>, fields, problem.name, document.versions)
+      nodes = document.nodes_to(refusal.offset else panic("a problem has an offset"))
+      is_misfit = misfits.refuses_all(format.layout<T, json.Format>, fields, problem.name, nodes)
       if is_misfit is none and refusal.has_wrong_form() { fail refusal }
       if is_misfit == true {
         fail type_error(problem.name, :invalid, "has a type that can't hold what its field gives")
