@@ -100,6 +100,8 @@ None.
   under its own name. If it's the wrong kind of JSON for that type, `to` fails.
 - A default that the caller's type leaves out of its JSON, by `omits_defaults`, counts as saved. A
   saved object is read as the version of its type that it says it is, and a new row as the first.
+- A type whose own JSON has no versions, since it lacks `is_saved`, gives the same answers as it
+  would with no version.
 - A secret of nothing but white space is blank, whether it's typed or saved. Any other that's typed
   replaces the saved one, even if only their line breaks differ.
 - A saved secret that only an unpicked case has is skipped by `to` if it's left blank, and stays in

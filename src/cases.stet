@@ -109,7 +109,7 @@ fn Lookup.in_type(self, written: Written, is_picked: Bool) -> Found {
   if reads_anything(@layout, written) { return Found.one(written, is_picked, is_declared: false) }
   if written is :named(at) {
     match laid_at(@layout, at) {
-      :record(record) if older_type(record, @object.version()) is none =>
+      :record(record) if older_type(@layout, record, @object.version()) is none =>
         return @in_members(record.members, is_picked)
       :variant(variant) if not variant.is_untagged => return @in_variant(variant, is_picked)
       else => {}

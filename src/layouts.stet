@@ -8,9 +8,10 @@ internal data Slot { name: Text?, value: Written, may_untick: Bool = false }
 internal fn Slot.reads(self, field: Str) -> Bool { @name is none or @name == field }
 
 // A form has no version, so a saved type is read as its first one and then upgraded. An object in a
-// saved record may say that it's of a later one.
-internal fn older_type(record: format.Record, version: Int) -> Written? {
-  if record.version > version { record.before } else { none }
+// saved record may say that it's of a later one. A type whose JSON has no versions is always read
+// as today's.
+internal fn older_type(layout: Layout, record: format.Record, version: Int) -> Written? {
+  if layout.has_versions and record.version > version { record.before } else { none }
 }
 
 internal fn slots_of(layout: Layout, written: Written, version: Int = 1) -> List<Slot> {
@@ -36,7 +37,7 @@ fn add_slots(
       seen.add(at)
       match laid_at(layout, at) {
         :record(record) => {
-          if older_type(record, version) is some(before) {
+          if older_type(layout, record, version) is some(before) {
             return add_slots(layout, before, version, edit seen, edit slots)
           }
 
