@@ -2,7 +2,7 @@
 import formpairs { Controls, Edit, Field, Saved, Schema }
 import json { Json }
 import url
-import ./orders { edited, problems_of }
+import ./orders { edited }
 
 data Named is Json { name: Text }
 data Counted is Json { qty: Text }

@@ -1,0 +1,92 @@
+// What's upgraded, and what isn't, in a type that records versions.
+import formpairs { Controls, Field, Saved, Schema }
+import json { Json }
+import url
+import ./orders { edited }
+
+// These were in dollars, and are now in cents.
+data OldCard is Json { amount: u32 }
+data Card { amount: Int }
+data OldItem is Json { id: Int?, price: u32 }
+data Item { id: Int?, price: Int }
+
+Card is Json {
+  version = 2
+
+  fn upgrade(take old: OldCard) -> Card { Card { amount: Int(old.amount) * 100 } }
+}
+
+Item is Json {
+  version = 2
+
+  fn upgrade(take old: OldItem) -> Item { Item { id: old.id, price: Int(old.price) * 100 } }
+}
+
+type Pay = card(Card) | cash
+data Order { pay: Pay }
+data Bill { fee: Card? }
+data Basket { items: List<Item> }
+
+Pay is Json { tag = :member("kind") }
+Order is Json { is_saved = true }
+Bill is Json { is_saved = true }
+Basket is Json { is_saved = true }
+
+const amount = Field.single("amount", :integer)
+const kind = Field.single("kind", :text)
+const pay = Field.group("pay", [kind, amount])
+const fee = Field.group("fee", [amount])
+
+const items =
+  Field.rows("items", [Field.single("id", :integer), Field.single("price", :integer)], key: "id")
+
+fn edit_of<T: Json + Owned>(field: Field, own: T, body: Str) -> T? {
+  var form = edited(Saved.of(Schema.new([field]), own), :all, body)
+  form.to<T>()
+}
+
+fn edit_json<T: Json + Owned>(field: Field, text: Str, body: Str, shown: Controls = :all) -> T? {
+  var form = edited(Saved.from_json(Schema.new([field]), text), shown, body)
+  form.to<T>()
+}
+
+fn by_card(cents: Int) -> Order { Order { pay: :card(Card { amount: cents }) } }
+
+test "a whole new record isn't upgraded" {
+  body = url.parse_query("pay.kind=card&pay.amount=250")
+  var form = formpairs.decode(Schema.new([pay]), :all, body)
+  expect form.to<Order>() == by_card(250)
+}
+
+test "nor is a newly picked case" {
+  saved = each(Order { pay: :cash }, by_card(7))
+  expect edit_of(pay, saved, "pay.kind=card&pay.amount=250") == by_card(250)
+}
+
+test "a case that has a version can be left for one that has none" {
+  expect edit_of(pay, by_card(7), "pay.kind=cash&pay.amount=") == Order { pay: :cash }
+}
+
+test "a group that wasn't saved isn't upgraded" {
+  expected = Bill { fee: Card { amount: 250 } }
+  expect edit_of(fee, Bill { fee: none }, "fee.amount=250") == expected
+  expect edit_json<Bill>(fee, `{"fee":null}`, "fee.amount=250") == expected
+}
+
+fn prices(basket: Basket?) -> List<Int> { (basket else return []).items.map(item => item.price) }
+
+test "nor is a new row" {
+  basket = Basket { items: [Item { id: 1, price: 7 }] }
+  body = "items[0].id=1&items[0].price=250&items[1].price=250"
+  expect prices(edit_of(items, basket, body)) == [250, 250]
+}
+
+const old_items = `{"items":[{"id":1,"price":7}]}`
+
+test "any other object is read as the version that it states" {
+  body = each("items[0].id=1&items[0].price=7&", "") + "items[1].price=250"
+  expect prices(edit_json<Basket>(items, old_items, body)) == [700, 250]
+
+  old_card = `{"pay":{"kind":"card","amount":7}}`
+  expect edit_json<Order>(pay, old_card, "pay.kind=card&pay.amount=7") == by_card(700)
+}
