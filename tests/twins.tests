@@ -187,6 +187,13 @@ test "a type whose JSON has no versions gives the same answers as one that has n
   for pair in trial.pairs { expect own.texts(pair.name) == twin.texts(pair.name) }
 }
 
+test "so does one that records versions, whatever a form creates in it" (seed: u64) {
+  set_time_limit(120s)
+  trial = draw_trial(seed)
+  expect trial.decoded_as<Store>() == trial.decoded_as<Holder<Plain>>()
+  expect trial.edited_as<Store>() == trial.edited_as<Holder<Plain>>()
+}
+
 test "the trials are a mix of values, refusals and failures" {
   trials = List.filled_by(100, seed => draw_trial(u64(seed)))
   for answers in [
