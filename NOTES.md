@@ -45,6 +45,7 @@ None.
 10. A saved row goes only if I tick its removal box or one around it, and nothing else that I wasn't
     shown changes, whatever I submit. Picking another case is the one exception.
 11. A saved secret is never in the raw text, unless it was typed into that form.
+12. What I type into something new is never upgraded.
 
 ## Other rules that a user would notice
 - A text of nothing but white space is blank. Other free text is kept exactly, with its spaces and
@@ -98,8 +99,11 @@ None.
   was sent.
 - A saved member outside the schema can have a problem from `reject` or from the caller's type,
   under its own name. If it's the wrong kind of JSON for that type, `to` fails.
-- A default that the caller's type leaves out of its JSON, by `omits_defaults`, counts as saved. A
-  saved object is read as the version of its type that it says it is, and a new row as the first.
+- A default that the caller's type leaves out of its JSON, by `omits_defaults`, counts as saved.
+- A saved group or row that a newly picked case shares with the old one is still read as the version
+  that it states, unless the two cases give it different types. Then it's read as today's.
+- A case that wasn't picked is judged by today's version. In an edit, its older versions' fields are
+  skipped too.
 - A type whose own JSON has no versions, since it lacks `is_saved`, gives the same answers as it
   would with no version.
 - A secret of nothing but white space is blank, whether it's typed or saved. Any other that's typed

@@ -213,6 +213,16 @@ row was touched whose key wasn't shown. Anyone can send a row that `items[].qty`
 An edit's time and memory grow with the body's size plus the saved record's, however long a label
 is. Loading 100,000 rows, changing each and reading the result as your type takes about a second.
 
+## Versions
+If your type records versions, by `is_saved`, **whatever a form creates is read as today's version
+of its type, and never upgraded.** That's a whole new record, a new row, a newly picked case, and a
+group that wasn't saved. Any other saved object is read as the version that it states, which is the
+first if it states none, along with what's typed into it. `Saved.of` makes them all today's. A type
+that doesn't record versions gives the same answers as it would with no version.
+
+**`json()` knows nothing of your type's versions and defaults.** It gives what's new no version, and
+leaves the old one on a newly picked case. So if your type has either, store what `to` gives.
+
 ## Secrets
 To keep a saved password or token off the page, write `Field.secret("password")` in place of
 `Field.single("password", :text)`, at any depth. It takes `required` and `starts_as` too. No other

@@ -4,7 +4,7 @@ import decimal
 import json
 import ./formats { Scalar }
 import ./names { Step }
-import ./nodes { Node }
+import ./nodes { Node, no_node }
 import ./records { Record, Value }
 
 // `marks` has one for each value, in the order of `text`.
@@ -16,8 +16,6 @@ data Mark { start: Size, name: Name, node: read Node }
 // A name in an updated record is one step from that of an earlier mark. It's only spelled out when
 // it's asked for, or a row's long label would be copied for each value that's saved in the row.
 type Name = whole(Str) | inside(outer: Size, step: Step)
-
-const no_node = Node.null
 
 // What wasn't shown is left out, as are the names in `skipped`. What was left blank is null.
 internal fn Document.of(record: Record, skipped: Set<Text> = Set()) -> Document {

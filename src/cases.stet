@@ -4,7 +4,7 @@
 import format { Layout, Variant, Written }
 import json
 import ./as_json { scalar_json }
-import ./layouts { laid_at, older_type }
+import ./layouts { laid_at, older_type, picked_case, picked_values }
 import ./nodes { Node }
 import ./records { Record }
 
@@ -29,11 +29,7 @@ fn Object.tag(self, field: Str) -> Text? {
     } else {
       none
     }
-    :node(node) => if node.member(field) is some(:string(quoted)) {
-      json.unquote(quoted)
-    } else {
-      none
-    }
+    :node(node) => node.tag(field)
   }
 }
 
@@ -62,6 +58,46 @@ internal fn of_member(
   }
 
   readings
+}
+
+// The same, without the cases that weren't picked.
+internal fn of_picked_member(
+  layout: Layout,
+  outer: [Reading],
+  object: Object,
+  field: Str,
+) -> List<Reading> {
+  of_member(layout, outer, object, field, has_parts: false).filter(reading => reading.is_picked)
+}
+
+// What an object as a whole is read as: the cases that it picks, and the record that's in the last
+// of those, if there is one. `version` is today's for that record.
+internal data Holder { cases: List<Int> = [], record: Int? = none, version: Int = 1 }
+
+internal fn holder(layout: Layout, readings: [Reading], object: Node) -> Holder? {
+  holder_among(layout, readings.map(reading => reading.type), object)
+}
+
+// allow(may-not-terminate): a type only contains itself in a member or a row, and this enters none.
+fn holder_among(layout: Layout, types: [Written], object: Node) -> Holder? {
+  for written in types {
+    if written is :named(at) {
+      match laid_at(layout, at) {
+        :record(record) => return Holder { record: at, version: record.version }
+        :variant(variant) if variant.tag is some(tag) => {
+          picked = try picked_case(variant, object.tag(tag))
+          var found = holder_among(layout, picked_values(variant, picked), object) else Holder {}
+          found.cases.push(picked)
+          return found
+        }
+        else => {}
+      }
+    }
+
+    if holder_among(layout, wrapped(layout, written), object) is some(found) { return found }
+  }
+
+  none
 }
 
 // The readings of one row, where this is a reading of its list.
@@ -109,8 +145,7 @@ fn Lookup.in_type(self, written: Written, is_picked: Bool) -> Found {
   if reads_anything(@layout, written) { return Found.one(written, is_picked, is_declared: false) }
   if written is :named(at) {
     match laid_at(@layout, at) {
-      :record(record) if older_type(@layout, record, @object.version()) is none =>
-        return @in_members(record.members, is_picked)
+      :record(record) => return @in_record(record, is_picked)
       :variant(variant) if not variant.is_untagged => return @in_variant(variant, is_picked)
       else => {}
     }
@@ -118,6 +153,17 @@ fn Lookup.in_type(self, written: Written, is_picked: Bool) -> Found {
 
   var found = Found {}
   for inner in wrapped(@layout, written) { found.include(@in_type(inner, is_picked)) }
+  found
+}
+
+// The version that an object states says nothing of a case that wasn't picked. The page goes by
+// today's version of that, and what's left of it in the saved record may be of any.
+fn Lookup.in_record(self, record: format.Record, is_picked: Bool) -> Found {
+  older = older_type(@layout, record, if is_picked { @object.version() } else { 1 })
+    else return @in_members(record.members, is_picked)
+
+  var found = @in_type(older, is_picked)
+  if not is_picked { found.include(@in_members(record.members, is_picked)) }
   found
 }
 
@@ -167,7 +213,7 @@ fn Lookup.in_variant(self, variant: Variant, is_picked: Bool) -> Found {
     return Found.declared(Reading { type: :text, is_picked, is_needed: true })
   }
 
-  picked = picked_case(variant, tag, @object)
+  picked = picked_case(variant, @object.tag(tag))
 
   // Most members are controls that the picked case has, and then the other cases don't matter.
   if picked is some(at) and not @has_parts and variant.cases[at].values is [only] {
@@ -183,13 +229,6 @@ fn Lookup.in_variant(self, variant: Variant, is_picked: Bool) -> Found {
   found
 }
 
-// A name that no case has picks the one that holds an Unknown, if there is one.
-fn picked_case(variant: Variant, tag: Str, object: Object) -> Int? {
-  name = try object.tag(tag)
-  variant.cases.find_where(case => case.name == name)
-    else variant.cases.find_where(case => case.role is :keeps)
-}
-
 // A layout doesn't say what such a type has, so it's taken to lack nothing.
 fn reads_anything(layout: Layout, written: Written) -> Bool {
   written is :anything | :unknown | :by_hand(_)
@@ -202,7 +241,6 @@ fn wrapped(layout: Layout, written: Written) -> List<Written> {
     :optional(inner) | :boxed(inner) | :frozen(inner) | :flat(inner) => [inner]
     :named(at) => match laid_at(layout, at) {
       :wrapper(inner, _, _) | :stand_in(inner, _) => [inner]
-      :record(format.Record { before: some(before), .. }) => [before]
       :variant(variant) if variant.is_untagged => variant.cases.flat_map(case => case.values)
       else => []
     }

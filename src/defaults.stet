@@ -1,10 +1,10 @@
 // Finds where a caller's type would give a default to a box that wasn't shown. The JSON leaves such
 // a box out, so a field such as `Bool = false` would untick it without a word.
 
-import format { Layout, Written }
+import format { Layout }
 import ./layouts { Slot, slots_of }
 import ./names
-import ./nodes { Node }
+import ./nodes { Node, no_node }
 import ./notes { Note }
 import ./records { Member, Record }
 import ./schemas { Field, Kind }
@@ -47,16 +47,14 @@ fn find_in_member(layout: Layout, slot: Slot, kind: Kind, member: Member) -> Tex
 // row that wasn't sent.
 internal data Lacking { layout: read Layout, note: read Note }
 
+internal fn Lacking.find_unticked(self, form: Kind, record: Node) -> Text? {
+  @find_in_record(Slot { name: none, value: @layout.root, is_stated: true }, form, record, "")
+}
+
 // `kind` is that of the form or the group, or of the list that this is a row of, and `parent` is
 // what the form called it, if it was sent. The name that's returned starts from this record.
-internal fn Lacking.find_unticked(
-  self,
-  written: Written,
-  kind: Kind,
-  record: Node,
-  parent: Str?,
-) -> Text? {
-  slots = slots_of(@layout, written, record.version())
+fn Lacking.find_in_record(self, outer: Slot, kind: Kind, record: Node, parent: Str?) -> Text? {
+  slots = slots_of(@layout, outer.value, if outer.is_stated { record } else { no_node })
   for field in kind.fields() {
     if kind.is_removed_by(field) { continue }
     for slot in slots {
@@ -76,16 +74,16 @@ fn Lacking.find_in_member(self, slot: Slot, field: Field, member: read Node?, na
   node = member else {
     if slot.may_untick and @has_unshown_box(kind, name) { return field.name }
     if kind is not :group(_) or not @note.shows_part_of(name) { return none }
-    return names.of_field(field.name, try @find_unticked(slot.value, kind, :null, name))
+    return names.of_field(field.name, try @find_in_record(slot, kind, :null, name))
   }
 
   match kind {
     :control(_) => none
     :group(_) if node is :null => none
-    :group(_) => names.of_field(field.name, try @find_unticked(slot.value, kind, node, name))
+    :group(_) => names.of_field(field.name, try @find_in_record(slot, kind, node, name))
     :rows(_, _) => {
       for row in node.items() {
-        found = @find_unticked(slot.value, kind, row.node, row.name_in(name)) else continue
+        found = @find_in_record(slot, kind, row.node, row.name_in(name)) else continue
         return names.of_field(names.of_row(field.name, row.label else ""), found)
       }
 

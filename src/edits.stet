@@ -7,6 +7,7 @@ import url
 import ./as_json { Document }
 import ./assembly { Assembly }
 import ./cases { Reading }
+import ./creations { Creations }
 import ./defaults { Lacking }
 import ./edit_promises { keeps_record }
 import ./fitting { Fitting }
@@ -35,6 +36,7 @@ pub type Edit {
 
   // This is never given out while there's a problem.
   draft: Node,
+  saved: Node,
   fields: List<Field>,
   note: Note,
 }
@@ -66,7 +68,7 @@ pub fn decode(saved: Saved, shown: Controls, pairs: [url.Param]) -> Edit
   merge = Merge { assembly, labeled_lists: note.labeled_lists() }
   draft = merge.record(fields, RowRules {}, assembly.top(), saved.record, :saved, edit problems)
 
-  var edited = Edit { raw, draft, fields, note }
+  var edited = Edit { raw, draft, saved: saved.record, fields, note }
   for problem in take problems { edited.add_problem(problem) }
   edited
 }
@@ -113,7 +115,8 @@ pub fn Edit.json(self) -> Text? {
 }
 
 // Reads the whole updated record as a type of your own, by the rules of `Submission.to`. A refusal
-// in a row that wasn't sent goes on its list.
+// in a row that wasn't sent goes on its list. What the form created is read as today's version of
+// its type, and any other object as the version that it states.
 //
 // It also fails if your type lacks a saved member, since storing the result would wipe that. But
 // one that wasn't shown is skipped if only a case that wasn't picked has it.
@@ -125,14 +128,15 @@ pub fn Edit.to<T: Json + Owned>(edit self) -> T? fails json.Error {
   if @problems.size > 0 { return none }
   layout = format.layout<T, json.Format>
   form = Kind.group(@fields)
-  lacking = Lacking { layout, note: @note }
-  if lacking.find_unticked(layout.root, form, @draft, "") is some(name) {
+  var record = copy @draft
+  Creations { layout, note: @note }.prepare(@fields, edit record, @saved)
+  if Lacking { layout, note: @note }.find_unticked(form, record) is some(name) {
     fail typed.could_untick(name)
   }
 
   var leftovers = Leftovers {}
   fitting = Fitting { layout, note: @note, raw: @raw }
-  fitted = fitting.record([Reading { type: layout.root }], form, @draft, "", edit leftovers)
+  fitted = fitting.record([Reading { type: layout.root }], form, record, "", edit leftovers)
   match take typed.read<T>(Document.of_node(fitted), leftovers, @fields) {
     :accepted(value) => value
     :refused(problem) => {

@@ -192,7 +192,7 @@ fn Merge.rows(
       }
     } else if found is :saved(position) {
       node = @record(fields, rules, row, saved[position].node, :saved, edit problems)
-      item = Item { node, label }
+      item = Item { node, label, saved_at: position }
       proof keeps_a_sent_row(
         @assembly.form,
         fields,

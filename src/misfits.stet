@@ -5,7 +5,7 @@ import format { Layout, Written }
 import ./controls { Control }
 import ./layouts { laid_at, slots_of }
 import ./names { Step }
-import ./nodes { Node }
+import ./nodes { Node, no_node }
 import ./schemas { Field, Kind, kind_of }
 
 // Whether the type would refuse every answer to what has this name in the form. Returns none for a
@@ -15,10 +15,9 @@ internal fn refuses_all(layout: Layout, fields: [Field], name: Str, nodes: [read
 
   var kind = Kind.group(fields), types: List<Written> = [layout.root]
   for depth, step in path {
-    version = nodes.get(depth)?.version() else 1
     :field(word) = step else continue
     kind = try kind_of(kind.fields(), word)
-    slots = types.flat_map(written => slots_of(layout, written, version))
+    slots = types.flat_map(written => slots_of(layout, written, nodes.get(depth) else no_node))
     types = slots.filter(slot => slot.reads(word)).map(slot => slot.value)
   }
 

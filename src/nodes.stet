@@ -21,8 +21,12 @@ internal type Members = Map<Text, Node>
 
 internal const version_member = "stet_version"
 
-// Only a row that the form sent has a label.
-internal data Item { node: Node, label: Text? = none }
+// A null to borrow in place of what's missing.
+internal const no_node = Node.null
+
+// Only a row that the form sent has a label. `saved_at` is its position in the saved list, unless
+// it's new.
+internal data Item { node: Node, label: Text? = none, saved_at: Size? = none }
 
 // What the form called this row, given what it called the list. What it didn't send has no name, so
 // a walk through a saved record never pays for a long label once for each saved value.
@@ -36,7 +40,14 @@ internal fn Node.parsed(source: json.Node) -> Node {
     :number(written) => :number(written)
     :text(_) => :string(source.json())
     :raw => :unparsed(source.json())
-    :list(items) => :list(items.map(item => Item { node: Node.parsed(item) }))
+    :list(items) => {
+      var parsed = List<Item>()
+      for item in items {
+        parsed.push(Item { node: Node.parsed(item), saved_at: parsed.size })
+      }
+
+      :list(parsed)
+    }
     :object(entries) => {
       var members = Members()
       for entry in entries { members[entry.name] = Node.parsed(entry.value) }
@@ -87,6 +98,11 @@ internal fn Node.member(self, field: Str) -> read Node? {
   if self is :object(members) { members.get(field) } else { none }
 }
 
+// The text of a member that may be a tag.
+internal fn Node.tag(self, field: Str) -> Text? {
+  if @member(field) is some(:string(quoted)) { json.unquote(quoted) } else { none }
+}
+
 // The version of the type that wrote this object. A type's first version writes none.
 internal fn Node.version(self) -> Int {
   if @member(version_member) is some(:number(written)) and written.to_int() is some(version) {
@@ -97,6 +113,12 @@ internal fn Node.version(self) -> Int {
 }
 
 internal fn Node.has_parts(self) -> Bool { self is :list(_) | :object(_) }
+
+// The names of the members that have parts.
+internal fn Node.containers(self) -> List<Text> {
+  :object(members) = self else return []
+  members.filter_map((field, node) => if node.has_parts() { some(copy field) } else { none })
+}
 
 internal fn Node.items(self) -> [Item] {
   if self is :list(items) { items } else { [] }

@@ -31,8 +31,7 @@ fn in_value(layout: Layout, readings: [Reading], fields: [Field], edit node: Nod
 
 fn in_record(layout: Layout, readings: [Reading], fields: [Field], edit record: Node) {
   for field in fields {
-    inner = cases.of_member(layout, readings, :node(record), field.name, has_parts: false)
-      .filter(reading => reading.is_picked)
+    inner = cases.of_picked_member(layout, readings, :node(record), field.name)
     :object(members) = edit record else return
     if edit members.get(field.name) is some(node) {
       in_value(layout, inner, field.kind.fields(), edit node)

@@ -15,7 +15,7 @@ import ./promises { hides_no_mistake, invents_nothing, loses_nothing, points_to_
 import ./raw { Raw, gather }
 import ./records { Record }
 import ./schemas { Field, Schema }
-import ./typed
+import ./typed { Today }
 
 pub type Submission {
   pub readonly raw: Raw,
@@ -121,7 +121,8 @@ pub fn Submission.json(self) -> Text? {
 }
 
 // Reads the record as a type of your own, or returns none if the form has any problem. If your type
-// refuses a value, as a `where` may, the first such refusal is added to `problems`.
+// refuses a value, as a `where` may, the first such refusal is added to `problems`. It's read
+// as today's version of your type, and never upgraded.
 //
 // Make a field a `T?` if it may be blank or not be shown, or a `T??` to tell those apart. A field
 // that wasn't shown takes its default, unless that could untick a box, as `Bool = false` would, or
@@ -138,12 +139,16 @@ pub fn Submission.to<T: Json + Owned>(edit self) -> T? fails json.Error {
   claim identical(@raw, old @raw)
 
   record = try @record()
-  layout = format.layout<T, json.Format>
+  layout = format.layout<Today<T>, json.Format>
   if defaults.find_unticked(layout, @fields, record) is some(name) { fail typed.could_untick(name) }
 
   leftovers = Leftovers.find(layout, @fields, record, @raw)
-  match take typed.read<T>(Document.of(record, skipped: leftovers.names), leftovers, @fields) {
-    :accepted(value) => value
+  match take typed.read<Today<T>>(
+    Document.of(record, skipped: leftovers.names),
+    leftovers,
+    @fields,
+  ) {
+    :accepted(today) => today.value
     :refused(problem) => {
       @add_problem(problem)
       none

@@ -10,6 +10,12 @@ import ./schemas { Field }
 
 internal type Outcome<T> = accepted(T) | refused(Problem)
 
+// Only the outermost type says whether its JSON has versions, and this one doesn't. So all that's
+// in it is read as today's version, and nothing is upgraded.
+internal type Today<T> = distinct T
+
+pub Today<T: Json + Owned> is Json
+
 // The document leaves the leftovers out.
 internal fn read<T: Json + Owned>(
   document: Document,

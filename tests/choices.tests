@@ -148,9 +148,10 @@ Saved is Json {
   fn upgrade(take old: Checkout) -> Saved { Saved { is_cash: old.pay is :cash } }
 }
 
-test "a case is picked in the older version of itself that a saved type is read as" {
-  var submission = decoded(pay, "pay.kind=cash")
-  expect submission.to<Saved>() == Saved { is_cash: true }
+test "a case is picked in the older version of itself that a saved record is read as" {
+  saved = formpairs.Saved.from_json(Schema.new([pay]), `{"pay":{"kind":"card","number":"4242"}}`)
+  var form = formpairs.decode_edit(saved, :all, url.parse_query("pay.kind=cash"))
+  expect form.to<Saved>() == Saved { is_cash: true }
 }
 
 type Day = gala(Card) | closed

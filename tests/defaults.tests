@@ -104,8 +104,13 @@ Saved is Json {
   fn upgrade(take old: Unticked) -> Saved { Saved { wants_news: old.news } }
 }
 
-test "nor in the older version of itself that a saved type is read as" {
-  expect unticked<Saved>([]) == "news"
+test "nor in the older version of itself that a saved record is read as" {
+  saved = formpairs.Saved.from_json(Schema.new([Field.checkbox("news")]), "\{}")
+  var form = formpairs.decode_edit(saved, :only([]), [])
+  expect form.to<Saved>() fails error
+    and error.path == "news"
+    and error.cause is :missing
+    and "{error}".contains("could untick a box")
 }
 
 data Others is Json { kind: Text = "guest", news: Bool = true, items: List<Unticked> = [] }

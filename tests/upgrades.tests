@@ -90,3 +90,74 @@ test "any other object is read as the version that it states" {
   old_card = `{"pay":{"kind":"card","amount":7}}`
   expect edit_json<Order>(pay, old_card, "pay.kind=card&pay.amount=7") == by_card(700)
 }
+
+data Tip { amount: Int }
+data Holding<Fee> { amount: Int?, fee: Fee }
+
+type Deal =
+  | debit(Card)
+  | credit(Card)
+  | loan(Holding<Card>)
+  | lease(Holding<Card>)
+  | gift(Holding<Tip>)
+  | waived
+
+data Deals { deal: Deal }
+
+Deal is Json { tag = :member("kind") }
+Deals is Json { is_saved = true }
+
+fn edit_deal(saved: Str, body: Str) -> Deal? {
+  deal = Field.group("deal", [kind, amount, fee])
+  edit_json<Deals>(deal, "\{\"deal\":{saved}}", body)?.deal
+}
+
+fn holding(cents: Int) -> Holding<Card> { Holding { amount: none, fee: Card { amount: cents } } }
+
+test "a case is newly picked even if the saved one holds the same type" {
+  expect edit_deal(`{"kind":"debit","amount":7}`, "deal.kind=credit&deal.amount=250")
+    == :credit(Card { amount: 250 })
+}
+
+test "a saved group in a newly picked case keeps its version, unless its type is another" {
+  (to_lease, old_fee) = ("deal.kind=lease&deal.fee.amount=7", `","fee":{"amount":7}}`)
+  expect edit_deal(`{"kind":"` + each("loan", "waived") + old_fee, to_lease) == :lease(holding(700))
+  expect edit_deal(`{"kind":"gift` + old_fee, to_lease) == :lease(holding(7))
+
+  todays = `{"kind":"loan","fee":{"stet_version":2,"amount":7}}`
+  expect edit_deal(todays, "deal.kind=gift&deal.fee.amount=7")
+    == :gift(Holding { amount: none, fee: Tip { amount: 7 } })
+}
+
+data OldMemo is Json { text: Text }
+data Memo { words: Text? }
+type Remark = memo(Memo) | silent
+data Letter { remark: Remark, footer: Memo }
+
+Remark is Json { tag = :member("kind") }
+Letter is Json { is_saved = true }
+
+Memo is Json {
+  version = 2
+
+  fn upgrade(take old: OldMemo) -> Memo { Memo { words: old.text } }
+}
+
+test "a case that wasn't picked has today's fields, and those that it was saved with" {
+  remark = Field.group("remark", [kind, Field.single("words", :text)])
+  saved = each(`{"kind":"memo","text":"a"}`, `{"kind":"silent"}`)
+  text = `{"footer":{"text":"b"},"remark":` + saved + "}"
+  expect edit_json<Letter>(remark, text, "remark.kind=silent&remark.words=")
+    == Letter { remark: :silent, footer: Memo { words: "b" } }
+}
+
+test "a group that the type needs, and that's neither saved nor filled in, is today's" {
+  footer = Field.group("footer", [Field.single("words", :text)])
+  expect edit_json<Letter>(footer, `{"remark":{"kind":"silent"}}`, "footer.words=")?.footer
+    == Memo { words: none }
+}
+
+test "a group that a newly picked case gives another type isn't upgraded even if it wasn't shown" {
+  gift = Deals { deal: :gift(Holding { amount: none, fee: Tip { amount: 7 } }) }
+  expect edit_of(Field.group("deal", [kind]), gift, "deal.kind=loan")?.deal == :loan(holding(7))
+}
