@@ -1,4 +1,5 @@
 // What's upgraded, and what isn't, in a type that records versions.
+import format { Flat }
 import formpairs { Controls, Field, Saved, Schema }
 import json { Json }
 import url
@@ -160,4 +161,66 @@ test "a group that the type needs, and that's neither saved nor filled in, is to
 test "a group that a newly picked case gives another type isn't upgraded even if it wasn't shown" {
   gift = Deals { deal: :gift(Holding { amount: none, fee: Tip { amount: 7 } }) }
   expect edit_of(Field.group("deal", [kind]), gift, "deal.kind=loan")?.deal == :loan(holding(7))
+}
+
+// Each of these is itself at version 2. The first always had today's items and cases.
+data OldCart is Json { items: List<Item>, pay: Pay? }
+data Cart { items: List<Item>, pay: Pay?, is_open: Bool }
+
+Cart is Json {
+  is_saved = true
+  version = 2
+
+  fn upgrade(take old: OldCart) -> Cart { Cart { items: old.items, pay: old.pay, is_open: true } }
+}
+
+type OldPay = card(OldCard) | cash
+data OldTab is Json { items: List<OldItem>, fee: OldCard?, pay: OldPay?, how: Flat<OldPay> }
+data Tab { items: List<Item>, fee: Card?, pay: Pay?, amount: Int }
+
+OldPay is Json { tag = :member("kind") }
+
+Tab is Json {
+  is_saved = true
+  version = 2
+
+  fn upgrade(take old: OldTab) -> Tab {
+    Tab {
+      items: old.items.map(item => Item { id: item.id, price: Int(item.price) * 100 }),
+      fee: old.fee.map(in_cents),
+      pay: if old.pay is some(:card(card)) { Pay.card(in_cents(card)) } else { Pay.cash },
+      amount: if old.how.value is :card(card) { in_cents(card).amount } else { 0 },
+    }
+  }
+}
+
+fn in_cents(card: OldCard) -> Card { Card { amount: Int(card.amount) * 100 } }
+
+test "something new of today's type isn't upgraded in a record of an older version" {
+  cart = edit_json<Cart>(items, old_items, "items[1].price=250")
+  expect cart is some(read) and read.items.map(item => item.price) == [700, 250]
+  expect edit_json<Cart>(pay, old_items, "pay.kind=card&pay.amount=250")?.pay == by_card(250).pay
+}
+
+fn edit_old_tab(body: Str) -> formpairs.Edit {
+  text = `{"items":[{"id":1,"price":7}],"pay":{"kind":"cash"},"kind":"cash"}`
+  edited(Saved.from_json(Schema.new([items, fee, pay, kind, amount]), text), :all, body)
+}
+
+test "it's a problem if the older version could only read it as a type that gets upgraded" {
+  (body, name) = each(
+    ("kind=cash&pay.kind=cash&items[4].price=250", "items[4]"),
+    ("kind=cash&pay.kind=cash&fee.amount=250", "fee"),
+    ("kind=cash&pay.kind=card&pay.amount=250", "pay"),
+    ("kind=card&pay.kind=cash&amount=250", ""),
+  )
+
+  var form = edit_old_tab(body)
+  expect form.to<Tab>() is none and form.problems.size == 1
+  expect form.messages(name) == ["can't have anything new until the rest has been saved"]
+}
+
+test "the rest of such a record can still be edited" {
+  var form = edit_old_tab("kind=cash&pay.kind=cash&items[0].id=1&items[0].price=8")
+  expect form.to<Tab>()?.items == [Item { id: 1, price: 800 }]
 }
