@@ -1,6 +1,10 @@
 # Notes
 ## Open questions about the spec
-None.
+- **What if something new is inside a saved object of an older version?** That object is read as
+  the version that it states, so its `upgrade` is handed the new thing too, which rule 12 forbids.
+  We say that it's a problem on the new thing if that version reads it as a record type that today's
+  no longer uses. Saving without it, or `Saved.of`, brings the record up to date. If today's does
+  use the type, we accept it, and trust that `upgrade` to pass it on unchanged.
 
 ## Settled by the owner
 - A pair for a control that wasn't shown is ignored. So a hidden input has to be in the note too.

@@ -220,6 +220,11 @@ group that wasn't saved. Any other saved object is read as the version that it s
 first if it states none, along with what's typed into it. `Saved.of` makes them all today's. A type
 that doesn't record versions gives the same answers as it would with no version.
 
+If a saved object of an older version has something new inside it, its own `upgrade` is handed that
+too, and has to pass it on unchanged. Where that version would read it as a record type that today's
+no longer uses, `to` gives the problem "can't have anything new until the rest has been saved". To
+avoid both, read old JSON as your type first, and use `Saved.of`.
+
 **`json()` knows nothing of your type's versions and defaults.** It gives what's new no version, and
 leaves the old one on a newly picked case. So if your type has either, store what `to` gives.
 

@@ -10,16 +10,19 @@ import ./records { Record }
 
 // A type that a part of the record is read as, or would be if the form had picked other cases.
 // `is_needed` says that it's a member which the JSON has to have, and `omitted` is the default that
-// a member has if the type's writer left it out.
+// a member has if the type's writer left it out. `owner` is the record type that declares it, and
+// `is_new` says that it's there by a tag that picks another case than it did when it was saved.
 internal data Reading {
   type: Written,
   is_picked: Bool = true,
   is_needed: Bool = false,
   omitted: Node? = none,
+  owner: Int? = none,
+  is_new: Bool = false,
 }
 
 // What has the members, and the tags that pick their cases.
-internal type Object = record(read Record) | node(read Node)
+internal type Object = record(read Record) | node(read Node) | updated(read Node, saved: read Node)
 
 // The text of a member that may be a tag.
 fn Object.tag(self, field: Str) -> Text? {
@@ -29,12 +32,18 @@ fn Object.tag(self, field: Str) -> Text? {
     } else {
       none
     }
-    :node(node) => node.tag(field)
+    :node(node) | :updated(node, _) => node.tag(field)
   }
 }
 
 fn Object.version(self) -> Int {
-  if self is :node(node) { node.version() } else { 1 }
+  if self is :node(node) | :updated(node, _) { node.version() } else { 1 }
+}
+
+fn Object.has_new_case(self, variant: Variant) -> Bool {
+  self is :updated(node, saved)
+    and variant.tag is some(tag)
+    and picked_case(variant, node.tag(tag)) != picked_case(variant, saved.tag(tag))
 }
 
 // Whether a field could pick a case anywhere in the type.
@@ -145,8 +154,15 @@ fn Lookup.in_type(self, written: Written, is_picked: Bool) -> Found {
   if reads_anything(@layout, written) { return Found.one(written, is_picked, is_declared: false) }
   if written is :named(at) {
     match laid_at(@layout, at) {
-      :record(record) => return @in_record(record, is_picked)
-      :variant(variant) if not variant.is_untagged => return @in_variant(variant, is_picked)
+      :record(record) => return @in_record(at, record, is_picked)
+      :variant(variant) if not variant.is_untagged => {
+        var found = @in_variant(variant, is_picked)
+        if @object.has_new_case(variant) {
+          for edit reading in found.readings { reading.is_new = true }
+        }
+
+        return found
+      }
       else => {}
     }
   }
@@ -158,17 +174,17 @@ fn Lookup.in_type(self, written: Written, is_picked: Bool) -> Found {
 
 // The version that an object states says nothing of a case that wasn't picked. The page goes by
 // today's version of that, and what's left of it in the saved record may be of any.
-fn Lookup.in_record(self, record: format.Record, is_picked: Bool) -> Found {
+fn Lookup.in_record(self, at: Int, record: format.Record, is_picked: Bool) -> Found {
   older = older_type(@layout, record, if is_picked { @object.version() } else { 1 })
-    else return @in_members(record.members, is_picked)
+    else return @in_members(at, record.members, is_picked)
 
   var found = @in_type(older, is_picked)
-  if not is_picked { found.include(@in_members(record.members, is_picked)) }
+  if not is_picked { found.include(@in_members(at, record.members, is_picked)) }
   found
 }
 
 // A Map or an Unknown only gets a field that none of the members beside it declares.
-fn Lookup.in_members(self, members: [format.Member], is_picked: Bool) -> Found {
+fn Lookup.in_members(self, owner: Int, members: [format.Member], is_picked: Bool) -> Found {
   var rest = Found {}
   for slot in members {
     if slot.role is :flat | :keeps {
@@ -182,6 +198,7 @@ fn Lookup.in_members(self, members: [format.Member], is_picked: Bool) -> Found {
         is_picked,
         is_needed,
         omitted: omitted_value(slot),
+        owner,
       })
     }
   }

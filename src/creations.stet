@@ -3,20 +3,28 @@
 
 import format { Layout }
 import ./cases { Reading }
+import ./formats { is_blank }
+import ./layouts
 import ./names
-import ./nodes { Node, no_node, version_member }
+import ./nodes { Node, no_node }
 import ./notes { Note }
 import ./schemas { Field, kind_of }
 
 // This only follows the cases that were picked. In its methods, only what was sent has a name.
-internal data Creations { layout: read Layout, note: read Note }
+data Creations { layout: read Layout, note: read Note, todays_types: Set<Int> }
+
+// Something new was filled in where a saved object of an older version has a type that today's no
+// longer uses. That object's `upgrade` would convert it along with the rest.
+internal data WouldUpgrade { name: Text }
 
 // What was saved where a part of the updated record is, and what would have read that.
 data Before { node: read Node, readings: List<Reading> }
 
-internal fn Creations.prepare(self, fields: [Field], edit record: Node, saved: Node) {
-  readings: List<Reading> = [Reading { type: @layout.root }]
-  @record(readings, fields, edit record, Before { node: saved, readings }, "")
+internal fn prepare(layout: Layout, note: Note, fields: [Field], edit record: Node, saved: Node)
+    fails WouldUpgrade {
+  readings: List<Reading> = [Reading { type: layout.root }]
+  creations = Creations { layout, note, todays_types: layouts.todays_types(layout) }
+  creations.record(readings, fields, edit record, Before { node: saved, readings }, "")
 }
 
 // `fields` are those of the form or the group, or of the list that this is a row of.
@@ -28,8 +36,19 @@ fn Creations.record(
   edit record: Node,
   before: Before,
   parent: Str?,
-) {
-  if @layout.has_versions { @set_version(readings, edit record, before) }
+) fails WouldUpgrade {
+  // A newly picked case may give another type to a group or a row that it shares with the old one.
+  holder = cases.holder(@layout, readings, record)
+  is_created =
+    before.node is not :object(_) or holder != cases.holder(@layout, before.readings, before.node)
+  if @layout.has_versions {
+    if is_created { record.set_version(holder?.version else 1) }
+    if parent is some(name)
+        and fields.any(field => @would_upgrade(readings, field, record, before, name, is_created)) {
+      fail WouldUpgrade { name }
+    }
+  }
+
   for field in fields {
     if field.kind is :group(_) and record.member(field.name) is none {
       @add_group(readings, field, edit record, parent)
@@ -53,7 +72,7 @@ fn Creations.value(
   edit node: Node,
   before: Before,
   name: Str?,
-) {
+) fails WouldUpgrade {
   // Nothing is new in what the form didn't reach, unless a newly picked case gives it another type.
   if not @note.shows_part_of(name) and readings == before.readings { return }
 
@@ -64,6 +83,24 @@ fn Creations.value(
     inner = readings.flat_map(reading => reading.of_row(@layout, position))
     @value(inner, fields, edit row.node, @before_row(before, row.saved_at), row.name_in(name))
   }
+}
+
+fn Creations.would_upgrade(
+  self,
+  outer: [Reading],
+  field: Field,
+  record: Node,
+  before: Before,
+  parent: Str,
+  is_created: Bool,
+) -> Bool {
+  readings = cases.of_picked_member(@layout, outer, :updated(record, before.node), field.name)
+  readings.any(reading => {
+    (is_created or reading.is_new) and reading.owner is some(at) and not @todays_types.has(at)
+  })
+    and record.member(field.name) is some(node)
+    and not node.texts().all(is_blank)
+    and @note.shows_part_of(names.of_field(parent, field.name))
 }
 
 // A shown group that got no member stays out, unless the type needs it.
@@ -89,19 +126,5 @@ fn Creations.before_row(self, list: Before, saved_at: Size?) -> Before {
   Before {
     node: (list.node.items().get(position) else panic("the row was saved there")).node,
     readings: list.readings.flat_map(reading => reading.of_row(@layout, position)),
-  }
-}
-
-// An object keeps the version that it states only while it's the case and the type that was saved.
-// A newly picked case may give another type to a group or a row that it shares with the old one.
-fn Creations.set_version(self, readings: [Reading], edit record: Node, before: Before) {
-  holder = cases.holder(@layout, readings, record)
-  if before.node is :object(_) {
-    if holder == cases.holder(@layout, before.readings, before.node) { return }
-    record.remove(version_member)
-  }
-
-  if holder is some(found) and found.version > 1 {
-    record.put(version_member, :number("{found.version}"))
   }
 }

@@ -7,7 +7,7 @@ import url
 import ./as_json { Document }
 import ./assembly { Assembly }
 import ./cases { Reading }
-import ./creations { Creations }
+import ./creations
 import ./defaults { Lacking }
 import ./edit_promises { keeps_record }
 import ./fitting { Fitting }
@@ -17,7 +17,7 @@ import ./merging { BadEdit, Merge }
 import ./names { Step }
 import ./nodes { Node }
 import ./notes { Controls, Note, UnknownName }
-import ./problems { Problem }
+import ./problems { Problem, Reason }
 import ./promises { points_to_my_form }
 import ./raw { Raw, gather }
 import ./saved_records { Saved }
@@ -129,7 +129,12 @@ pub fn Edit.to<T: Json + Owned>(edit self) -> T? fails json.Error {
   layout = format.layout<T, json.Format>
   form = Kind.group(@fields)
   var record = copy @draft
-  Creations { layout, note: @note }.prepare(@fields, edit record, @saved)
+  creations.prepare(layout, @note, @fields, edit record, @saved) catch outdated {
+    reason = Reason.refused("can't have anything new until the rest has been saved")
+    @add_problem(Problem { name: outdated.name, reason })
+    return none
+  }
+
   if Lacking { layout, note: @note }.find_unticked(form, record) is some(name) {
     fail typed.could_untick(name)
   }

@@ -16,6 +16,24 @@ internal fn older_type(layout: Layout, record: format.Record, version: Int) -> W
   if layout.has_versions and record.version > version { record.before } else { none }
 }
 
+// The declared types that today's version uses, at any depth. The rest are only upgraded from.
+internal fn todays_types(layout: Layout) -> Set<Int> {
+  var found = Set<Int>()
+  add_types(layout, layout.root, edit found)
+  found
+}
+
+// allow(may-not-terminate): each declared type is opened once, and any other has smaller parts.
+fn add_types(layout: Layout, written: Written, edit found: Set<Int>) {
+  if written is :named(at) {
+    if found.has(at) { return }
+    found.add(at)
+    for inner in laid_at(layout, at).parts() { add_types(layout, inner, edit found) }
+  } else {
+    for inner in written.parts() { add_types(layout, inner, edit found) }
+  }
+}
+
 // The case that a tag names. A name that no case has picks the one that holds an Unknown, if any.
 internal fn picked_case(variant: Variant, tag: Str?) -> Int? {
   name = try tag

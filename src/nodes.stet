@@ -112,6 +112,14 @@ internal fn Node.version(self) -> Int {
   }
 }
 
+internal fn Node.set_version(edit self, version: Int) {
+  if version > 1 {
+    @put(version_member, :number("{version}"))
+  } else if @version() > 1 {
+    @remove(version_member)
+  }
+}
+
 internal fn Node.has_parts(self) -> Bool { self is :list(_) | :object(_) }
 
 // The names of the members that have parts.
