@@ -21,7 +21,8 @@ fn fields_of(specs: [Spec]) -> List<Field> {
   })
 }
 
-pub data EditModel { fields: List<Spec>, saved: Tree, shown: Controls, pairs: List<Pair> }
+// `is_typed` asks for the record as the caller's type gets it, and not as JSON.
+pub data EditModel { fields: List<Spec>, saved: Tree, shown: Controls, pairs: List<Pair>, is_typed: Bool = false }
 
 pub fn EditModel.saved_record(self) -> Saved {
   Saved.from_json(Schema.new(fields_of(@fields)), @saved.json())
@@ -143,8 +144,22 @@ fn EditModel.record(self, prefix: Str, fields: [Spec], saved: Tree?, is_new: Boo
     outcome.places += inner.places.map(((path, to)) => (".{field.name}{path}", to))
   }
 
+  is_created = saved is not some(:object(_)) and not is_new and object.json() != "\{}"
+  if @is_typed and is_created { @add_blanks(prefix, fields, edit object) }
   if is_new or object.json() != "\{}" { outcome.value = object }
   outcome
+}
+
+// What's shown and left blank in a group that the edit creates is as it is without a saved record.
+fn EditModel.add_blanks(self, prefix: Str, fields: [Spec], edit group: Tree) {
+  for field in fields {
+    if group.get(field.name) is not none or not @is_partly_shown(prefix + field.name) { continue }
+    match field.kind {
+      :control(control) => _ = group.put(field.name, json.parse(control.expected("", []).json).tree())
+      :rows(_, _) => _ = group.put(field.name, :list([]))
+      :group(_) => {}
+    }
+  }
 }
 
 fn EditModel.key(self, list: Str, label: Str) -> Text? {

@@ -164,8 +164,10 @@ fn compare(model: EditModel) {
 
   result = (expected.value else Tree.null).json()
   expect json.equals(form.json() else "", result)
-  expect form.to<Tree>() is some(typed) and json.equals(typed.json(), result)
-  expect form.to<Level>() is some(level) and json.equals(json.encode_deep(level), result)
+
+  read = (EditModel { ..model, is_typed: true }.expected().value else Tree.null).json()
+  expect form.to<Tree>() is some(typed) and json.equals(typed.json(), read)
+  expect form.to<Level>() is some(level) and json.equals(json.encode_deep(level), read)
   for (path, name) in expected.places {
     form.reject(path.trim_prefix("."), "is wrong")
     expect form.problems.last()?.name == name

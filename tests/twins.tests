@@ -194,6 +194,27 @@ test "so does one that records versions, whatever a form creates in it" (seed: u
   expect trial.edited_as<Store>() == trial.edited_as<Holder<Plain>>()
 }
 
+// No saved record has the topic "news", and no form sends it, but it's each type's default.
+test "a box that was left unticked never comes back ticked" (seed: u64) {
+  set_time_limit(120s)
+  trial = draw_trial(seed)
+  expect not (trial.edited_as<Holder<Plain>>() + trial.edited_as<Store>()).contains(`["news"]`)
+}
+
+test "a new case, group or row is just what the form gives without a saved record" (seed: u64) {
+  set_time_limit(120s)
+  trial = draw_trial(seed)
+  pairs = trial.pairs.filter(pair => not pair.name.ends_with(".id"))
+  var form = formpairs.decode(schema(), trial.shown, pairs)
+  expected = (form.to<Holder<Plain>>() catch _ { return } else return).top
+
+  pay = if expected.pay is none { "" } else { `"pay":{"kind":"cash"}` }
+  var edit_form =
+    formpairs.decode_edit(Saved.from_json(schema(), `{"top":{` + pay + "}}"), trial.shown, pairs)
+  top = (edit_form.to<Holder<Plain>>() else panic("it's the same form")).top
+  expect top.pay == expected.pay and top.fee == expected.fee and top.items == expected.items
+}
+
 test "the trials are a mix of values, refusals and failures" {
   trials = List.filled_by(100, seed => draw_trial(u64(seed)))
   for answers in [
