@@ -50,6 +50,8 @@
     shown changes, whatever I submit. Picking another case is the one exception.
 11. A saved secret is never in the raw text, unless it was typed into that form.
 12. What I type into something new is never upgraded.
+13. Whatever my type's version, a box that I wasn't shown never turns false, and one that I left
+    unticked never comes back ticked in something new.
 
 ## Other rules that a user would notice
 - A text of nothing but white space is blank. Other free text is kept exactly, with its spaces and
@@ -92,6 +94,9 @@
 - A saved value that's missing or null stays so while its control is blank, and so does a list that
   gets no row, or a group that gets no member. If it's missing and the caller's type needs it, `to`
   reads it as a blank, as it would without a saved record.
+- In a newly picked case, or a group that the edit creates, `to` reads each shown list that gets no
+  row as empty, at any depth. A group there that gets no member stays out, unless the type needs it,
+  or has a default for it and it has a shown multiple control (rule 13).
 - A row whose key has a problem is checked as a new one, unless its removal box is ticked. So it
   counts for a required list, and no key inside it matches a saved row.
 - A removed row's key is a problem if an earlier label has it, even if the saved list doesn't.

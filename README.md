@@ -202,6 +202,9 @@ its `json()` and `to` give the whole updated record. It has no `record()`. At ev
 - A shown, required list needs a row in the result, sent or not.
 - `reject` takes a position in the result. Its problem, or your type's refusal, has the labels that
   were submitted, or is on the list if the row wasn't sent.
+- In a newly picked case, or a group that the edit creates, `to` reads a shown control that's left
+  blank as it does without a saved record, and never gives it your type's default. But a blank
+  secret keeps a saved one, and a group that gets no member stays out.
 - The rules on your type's defaults apply only to what the result lacks. Your type has to have every
   saved member, but skips one that wasn't shown if only an unpicked case has it.
 

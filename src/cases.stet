@@ -16,6 +16,7 @@ internal data Reading {
   type: Written,
   is_picked: Bool = true,
   is_needed: Bool = false,
+  has_default: Bool = false,
   omitted: Node? = none,
   owner: Int? = none,
   is_new: Bool = false,
@@ -197,6 +198,7 @@ fn Lookup.in_members(self, owner: Int, members: [format.Member], is_picked: Bool
         type: slot.value,
         is_picked,
         is_needed,
+        has_default: slot.has_default,
         omitted: omitted_value(slot),
         owner,
       })

@@ -3,6 +3,8 @@
 
 import format { Layout }
 import ./cases { Reading }
+import ./defaults { has_box }
+import ./fitting { blank }
 import ./formats { is_blank }
 import ./layouts
 import ./names
@@ -17,8 +19,9 @@ data Creations { layout: read Layout, note: read Note, todays_types: Set<Int> }
 // longer uses. That object's `upgrade` would convert it along with the rest.
 internal data WouldUpgrade { name: Text }
 
-// What was saved where a part of the updated record is, and what would have read that.
-data Before { node: read Node, readings: List<Reading> }
+// What was saved where a part of the updated record is, and what would have read that. `is_in_new`
+// says that the part is inside something new, as even a saved one may be in a newly picked case.
+data Before { node: read Node, readings: List<Reading>, is_in_new: Bool = false }
 
 internal fn prepare(layout: Layout, note: Note, fields: [Field], edit record: Node, saved: Node)
     fails WouldUpgrade {
@@ -41,26 +44,30 @@ fn Creations.record(
   holder = cases.holder(@layout, readings, record)
   is_created =
     before.node is not :object(_) or holder != cases.holder(@layout, before.readings, before.node)
-  if @layout.has_versions {
-    if is_created { record.set_version(holder?.version else 1) }
-    if parent is some(name)
-        and fields.any(field => @would_upgrade(readings, field, record, before, name, is_created)) {
-      fail WouldUpgrade { name }
-    }
-  }
+  if @layout.has_versions and is_created { record.set_version(holder?.version else 1) }
 
   for field in fields {
-    if field.kind is :group(_) and record.member(field.name) is none {
-      @add_group(readings, field, edit record, parent)
+    inner = cases.of_picked_member(@layout, readings, :updated(record, before.node), field.name)
+    is_new = is_created or inner.any(reading => reading.is_new)
+    node = record.member(field.name)
+    if is_new
+        and parent is some(name)
+        and @would_upgrade(inner, node, names.of_field(name, field.name)) {
+      fail WouldUpgrade { name }
+    }
+
+    if @blank_for(inner, field, node, parent, is_new or before.is_in_new) is some(left) {
+      record.put(field.name, left)
     }
   }
 
   for field in record.containers() {
-    inner = cases.of_picked_member(@layout, readings, :node(record), field)
+    inner = cases.of_picked_member(@layout, readings, :updated(record, before.node), field)
     kind = kind_of(fields, field)
     name = if kind is none { none } else { names.of_field_in(parent, field) }
+    saved = @before_member(before, field, inner, is_created)
     if edit record is :object(members) and edit members.get(field) is some(node) {
-      @value(inner, kind?.fields() else [], edit node, @before_member(before, field, inner), name)
+      @value(inner, kind?.fields() else [], edit node, saved, name)
     }
   }
 }
@@ -85,39 +92,75 @@ fn Creations.value(
   }
 }
 
-fn Creations.would_upgrade(
-  self,
-  outer: [Reading],
-  field: Field,
-  record: Node,
-  before: Before,
-  parent: Str,
-  is_created: Bool,
-) -> Bool {
-  readings = cases.of_picked_member(@layout, outer, :updated(record, before.node), field.name)
-  readings.any(reading => {
-    (is_created or reading.is_new) and reading.owner is some(at) and not @todays_types.has(at)
-  })
-    and record.member(field.name) is some(node)
+fn Creations.would_upgrade(self, readings: [Reading], member: read Node?, name: Str) -> Bool {
+  readings.any(reading => reading.owner is some(at) and not @todays_types.has(at))
+    and member is some(node)
     and not node.texts().all(is_blank)
-    and @note.shows_part_of(names.of_field(parent, field.name))
+    and @note.shows_part_of(name)
 }
 
-// A shown group that got no member stays out, unless the type needs it.
-fn Creations.add_group(self, outer: [Reading], group: Field, edit record: Node, parent: Str?) {
-  readings = cases.of_picked_member(@layout, outer, :node(record), group.name)
-  is_needed = readings.size > 0 and readings.all(reading => reading.is_needed)
-  if is_needed and @note.shows_part_of(names.of_field_in(parent, group.name)) {
-    record.put(group.name, :object(Map()))
+// What the type gets for a shown field that was left blank, if that isn't what the record has.
+fn Creations.blank_for(
+  self,
+  readings: [Reading],
+  field: Field,
+  member: read Node?,
+  parent: Str?,
+  is_new: Bool,
+) -> Node? {
+  is_replaced = match field.kind {
+    :control(control) if control.is_secret or control.input is :checkbox =>
+      is_new and member is none
+    :control(_) => is_new and (member else no_node).texts().all(is_blank)
+    :rows(_, _) => is_new and (member else no_node) is :null
+    :group(_) => readings.size > 0
+      and readings.all(reading => @needs_group(reading, field, member, parent, is_new))
+  }
+
+  if is_replaced and @note.shows_part_of(names.of_field_in(parent, field.name)) {
+    blank(field.kind)
+  } else {
+    none
   }
 }
 
+// A group that got no member stays out, unless the type can't do without it, or it's in something
+// new and its default could tick a box that was left unticked.
+fn Creations.needs_group(
+  self,
+  reading: Reading,
+  group: Field,
+  member: read Node?,
+  parent: Str?,
+  is_new: Bool,
+) -> Bool {
+  match member {
+    none => reading.is_needed or (is_new and reading.has_default and @has_shown_box(group, parent))
+    some(:null) =>
+      is_new and (reading.is_needed or reading.has_default) and reading.type is not :optional(_)
+    some(_) => false
+  }
+}
+
+fn Creations.has_shown_box(self, field: Field, parent: Str?) -> Bool {
+  name = names.of_field_in(parent, field.name)
+  :group(fields) = field.kind else return has_box(field.kind) and @note.shows_part_of(name)
+  fields.any(inner => @has_shown_box(inner, name))
+}
+
 // A saved member that the saved case lacks is taken to be of the type that reads it now.
-fn Creations.before_member(self, outer: Before, field: Str, now: [Reading]) -> Before {
+fn Creations.before_member(
+  self,
+  outer: Before,
+  field: Str,
+  now: [Reading],
+  is_created: Bool,
+) -> Before {
   readings = cases.of_picked_member(@layout, outer.readings, :node(outer.node), field)
   Before {
     node: outer.node.member(field) else no_node,
     readings: if readings.is_empty() { copy now } else { readings },
+    is_in_new: outer.is_in_new or is_created or now.any(reading => reading.is_new),
   }
 }
 
@@ -126,5 +169,6 @@ fn Creations.before_row(self, list: Before, saved_at: Size?) -> Before {
   Before {
     node: (list.node.items().get(position) else panic("the row was saved there")).node,
     readings: list.readings.flat_map(reading => reading.of_row(@layout, position)),
+    is_in_new: list.is_in_new,
   }
 }

@@ -98,7 +98,7 @@ fn Lacking.has_unshown_box(self, kind: Kind, name: Str?) -> Bool {
 }
 
 // A page may draw any multiple control as boxes. A list that wasn't shown has no rows to have any.
-fn has_box(kind: Kind) -> Bool {
+internal fn has_box(kind: Kind) -> Bool {
   match kind {
     :control(control) => control.input is :checkbox | :multiple(_)
     :group(fields) => fields.any(field => has_box(field.kind))

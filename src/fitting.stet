@@ -112,7 +112,7 @@ fn Fitting.value(
 }
 
 // What a form without a saved record would have given. A shown box is never lacking.
-fn blank(kind: Kind) -> Node {
+internal fn blank(kind: Kind) -> Node {
   match kind {
     :control(control) => if control.input is :multiple(_) { :list([]) } else { :null }
     :group(_) => :object(Map())

@@ -22,7 +22,13 @@ fn fields_of(specs: [Spec]) -> List<Field> {
 }
 
 // `is_typed` asks for the record as the caller's type gets it, and not as JSON.
-pub data EditModel { fields: List<Spec>, saved: Tree, shown: Controls, pairs: List<Pair>, is_typed: Bool = false }
+pub data EditModel {
+  fields: List<Spec>,
+  saved: Tree,
+  shown: Controls,
+  pairs: List<Pair>,
+  is_typed: Bool = false,
+}
 
 pub fn EditModel.saved_record(self) -> Saved {
   Saved.from_json(Schema.new(fields_of(@fields)), @saved.json())
@@ -155,7 +161,8 @@ fn EditModel.add_blanks(self, prefix: Str, fields: [Spec], edit group: Tree) {
   for field in fields {
     if group.get(field.name) is not none or not @is_partly_shown(prefix + field.name) { continue }
     match field.kind {
-      :control(control) => _ = group.put(field.name, json.parse(control.expected("", []).json).tree())
+      :control(control) =>
+        _ = group.put(field.name, json.parse(control.expected("", []).json).tree())
       :rows(_, _) => _ = group.put(field.name, :list([]))
       :group(_) => {}
     }
