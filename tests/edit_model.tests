@@ -175,6 +175,15 @@ fn EditModel.key(self, list: Str, label: Str) -> Text? {
   if read.problems.is_empty() and read.json != "null" { read.json } else { none }
 }
 
+// Whether the page showed every required control and list of a row, and of the row's groups.
+fn EditModel.can_add(self, row: Str, fields: [Spec]) -> Bool {
+  fields.all(field => match field.kind {
+    :control(control) => not control.is_required or @is_shown("{row}.{field.name}")
+    :group(inner) => @can_add("{row}.{field.name}", inner)
+    :rows(_, is_required) => not is_required or @is_partly_shown("{row}.{field.name}")
+  })
+}
+
 fn EditModel.list(
   self,
   name: Str,
@@ -210,6 +219,8 @@ fn EditModel.list(
       var outcome = @record("{row}.", row_fields(fields), before, matched is none)
       outcome.places.push(("", row))
       problems += outcome.problems
+      is_blank = @sent_for("{row}.id").all(text => text.is_blank())
+      if is_blank and not @can_add(row, fields) { problems.push("{row}.id is required") }
       if matched is some(found) { sent[found] = outcome } else { added.push(outcome) }
     }
 

@@ -195,6 +195,56 @@ test "the generated edits are a mix of valid and rejected ones, with new rows an
   )
 }
 
+// Whether a new row in this value lacks a required one. Each saved row has a key.
+fn has_half_a_row(kind: Kind, value: Tree, is_in_new_row: Bool) -> Bool {
+  match kind {
+    :control(control) =>
+      is_in_new_row and control.is_required and control.answers(first_texts(value)).is_empty()
+    :group(inner) =>
+      inner.any(field => has_half_a_row(field.kind, member(value, field.name), is_in_new_row))
+    :rows(inner, is_required) => (is_in_new_row and is_required and items(value).is_empty())
+      or items(value).any(row => has_half_a_row(:group(inner), row, member(row, "id") is :null))
+  }
+}
+
+// Shows most controls, and fills in all of them, with one new row in each list.
+fn fill_in(
+  edit rng: Rng,
+  prefix: Str,
+  fields: [Spec],
+  edit note: List<Text>,
+  edit pairs: List<Pair>,
+) {
+  for field in fields {
+    if rng.chance(0.3) { continue }
+    name = prefix + field.name
+    match field.kind {
+      :control(_) => {
+        note.push(name)
+        pairs.push(Pair { name, value: "1" })
+      }
+      :group(inner) => fill_in(edit rng, "{name}.", inner, edit note, edit pairs)
+      :rows(inner, _) => {
+        note.push("{name}[{pick(edit rng, ["", "2"])}].id")
+        fill_in(edit rng, "{name}[2].", inner, edit note, edit pairs)
+      }
+    }
+  }
+}
+
+test "an edit never adds a row that lacks a required value" (seed: u64) {
+  set_time_limit(120s)
+  var rng = random.new(seed)
+  for drawn in edits(seed) {
+    var note = List<Text>(), pairs = List<Pair>()
+    fill_in(edit rng, "", drawn.fields, edit note, edit pairs)
+    for model in [drawn, EditModel { ..drawn, shown: :only(note), pairs }] {
+      text = (model.decoded() catch :key_not_shown(_) { continue }).json() else continue
+      expect not has_half_a_row(:group(model.fields), json.parse(text).tree(), is_in_new_row: false)
+    }
+  }
+}
+
 fn check_first_showing(raw: Raw, name: Str, kind: Kind, saved: Tree) {
   match kind {
     :control(control) => {
