@@ -52,6 +52,7 @@
 12. What I type into something new is never upgraded.
 13. Whatever my type's version, a box that I wasn't shown never turns false, and one that I left
     unticked never comes back ticked in something new.
+14. An edit never adds a row that lacks a required value.
 
 ## Other rules that a user would notice
 - A text of nothing but white space is blank. Other free text is kept exactly, with its spaces and

@@ -195,6 +195,9 @@ its `json()` and `to` give the whole updated record. It has no `record()`. At ev
   and those that weren't sent stay.
 - A touched row with a blank key is new. New rows come last, in the order of their labels, with null
   keys. So make the key optional in your type, and fill it in before you save.
+- **A page can add a row only if it showed each required control and list of that row,** including
+  those in the row's groups. Otherwise a touched row with a blank key has the problem "is required"
+  on its key, beside any others, unless its removal box is ticked.
 - A key "doesn't match a saved row" if that saved list lacks it, or an earlier label has it. In a
   list where the note names any row by label, so does one that's not under its first label.
 - A ticked removal box removes its row, with all that's inside it. Only its key can then have a

@@ -33,8 +33,9 @@ pub BadEdit is Shown {
 const no_match = Reason.refused("doesn't match a saved row")
 
 // Whether something is in a saved row or a new one, which gets every control that was shown. A row
-// whose key doesn't match is checked as a new one, so that its other problems are reported too.
-internal type Origin = saved | new | unmatched
+// whose key doesn't match is checked as a new one, so that its other problems are reported too. So
+// is an `unkeyed` one, whose key is blank on a page that can't add a row.
+internal type Origin = saved | new | unmatched | unkeyed
 
 // In these methods, `saved` is null for a value that's missing. A result is only right if no
 // problem was added.
@@ -70,6 +71,7 @@ internal fn Merge.record(
       @change(field.kind, inner, saved.member(field.name) else Node.null, origin, edit problems)
     if changed is some(node) and rules.removal_box != field.name { record.put(field.name, node) }
     if origin is :unmatched and rules.key == field.name { @report(inner, no_match, edit problems) }
+    if origin is :unkeyed and rules.key == field.name { @report(inner, :required, edit problems) }
   }
 
   record
@@ -207,7 +209,12 @@ fn Merge.rows(
       rows[position] = item
       proof replaces_one_row(self, fields, rules, list.path, saved, before, rows, position)
     } else {
-      origin: Origin = if found is :unknown | :misplaced { :unmatched } else { :new }
+      origin: Origin = match found {
+        :unknown | :misplaced => :unmatched
+        :new if not @shows_all_required(fields, row) => :unkeyed
+        else => :new
+      }
+
       rows.push(Item { node: @record(fields, rules, row, :null, origin, edit problems), label })
     }
   }
@@ -216,6 +223,25 @@ fn Merge.rows(
   kept = without_gaps(rows)
   proof closes_the_gaps(self, fields, rules, list.path, saved, with_gaps, kept)
   kept
+}
+
+// Whether the page showed each required control and list of a row or a group, and of its groups.
+fn Merge.shows_all_required(self, fields: List<Field>, outer: Place) -> Bool {
+  proved require @assembly.is_at(outer, :group(fields))
+
+  for field in fields {
+    proof forms.leads_to_field(@assembly.form, outer.path, fields, field)
+    place = @assembly.enter(outer, :field(field.name))
+    is_lacking = match field.kind {
+      :control(control) => control.is_required and place.cover is :nothing
+      :rows(_, rules) => rules.is_required and place.cover is :nothing
+      :group(inner) => not @shows_all_required(inner, place)
+    }
+
+    if is_lacking { return false }
+  }
+
+  true
 }
 
 fn without_gaps(take rows: List<Item?>) -> List<Item> {

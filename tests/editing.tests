@@ -26,12 +26,18 @@ test "only what was shown changes, and rows keep their saved order" {
 
 test "new rows come last, in the order of their labels, with null keys" {
   form = edit_order(
-    ["items[].id", "items[].sku"],
-    "items[10].sku=oil&items[1].sku=rye&items[2].id=&items[2].sku=&items[3].id=041&items[3].sku=tea",
+    ["items[].id", "items[].sku", "items[].qty"],
+    "items[10].sku=oil&items[10].qty=1&items[1].sku=rye&items[1].qty=3&items[2].id=&items[2].sku="
+      + "&items[3].id=041&items[3].sku=tea&items[3].qty=2",
   )
 
-  expect form.json()
-    == order_with([tea, jam, figs, `{"id":null,"sku":"rye"}`, `{"id":null,"sku":"oil"}`])
+  expect form.json() == order_with([
+    tea,
+    jam,
+    figs,
+    `{"id":null,"sku":"rye","qty":3}`,
+    `{"id":null,"sku":"oil","qty":1}`,
+  ])
 }
 
 test "a key doesn't match if the saved list lacks it, or an earlier label has it" {
