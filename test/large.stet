@@ -178,6 +178,47 @@ fn edits_under_a_long_label() -> Bool {
   })
 }
 
+data OldFee is Json { cents: u32 }
+data Fee { cents: Int, tags: List<Text> = ["due"] }
+type Charge = fee(Fee) | free
+data Account { id: Int?, charge: Charge }
+data Ledger { accounts: List<Account> }
+
+Charge is Json { tag = :member("kind") }
+Ledger is Json { is_saved = true }
+
+Fee is Json {
+  version = 2
+
+  fn upgrade(take old: OldFee) -> Fee { Fee { cents: Int(old.cents) * 100 } }
+}
+
+// Each saved row picks a case that has a version and a default, and as many such rows are added.
+fn creates_in_every_row() -> Bool {
+  charge = [
+    Field.single("kind", :text),
+    Field.single("cents", :integer),
+    Field.multiple("tags", :text),
+  ]
+  account = [Field.single("id", :integer), Field.group("charge", charge)]
+  stored = Ledger { accounts: List.filled_by(count / 2, id => Account { id, charge: :free }) }
+  saved = Saved.of(Schema.new([Field.rows("accounts", account, key: "id")]), stored)
+
+  var pairs = List<Pair>()
+  for id in 0..count {
+    if id < count / 2 {
+      pairs.push(Pair { name: "accounts[{id}].id", value: "{id}" })
+    }
+
+    pairs.push(Pair { name: "accounts[{id}].charge.kind", value: "fee" })
+    pairs.push(Pair { name: "accounts[{id}].charge.cents", value: "250" })
+  }
+
+  var form = formpairs.decode_edit(saved, :all, pairs)
+  ledger = form.to<Ledger>() else return false
+  ledger.accounts.count(row => row.charge == :fee(Fee { cents: 250, tags: [] })) == count
+}
+
 fn check<E>(what: Str, holds: fn() -> Bool fails E) fails E {
   start = Clock.monotonic()
   if not holds() { panic("wrong answer for {what}") }
@@ -204,4 +245,5 @@ fn main() {
   check("many saved values, sent in another order", keeps_reordered_values)
   check("a secret in each row", keeps_blank_secrets)
   check("much that's saved under a long label", edits_under_a_long_label)
+  check("something new in each row", creates_in_every_row)
 }
