@@ -49,13 +49,13 @@ internal fn Document.nodes_to(self, offset: Int) -> List<read Node> {
   @marks_to(offset).map(mark => mark.node)
 }
 
-// allow(may-not-terminate): a mark is only inside an earlier one.
+// The mark of the value at an offset, after those that it's inside.
 fn Document.marks_to(self, offset: Int) -> List<Mark> {
-  var found: List<Mark> = [
-    @marks.last_where(mark => mark.start <= offset) else panic("the form starts at 0"),
-  ]
-  while found.last()?.name is some(:inside(outer, _)) {
-    found.push(@marks.get(outer) else panic("a mark is inside an earlier one"))
+  var found = List<Mark>(), wanted = @marks.find_last_where(mark => mark.start <= offset)
+  for at, mark in reverse @marks {
+    if at != wanted { continue }
+    found.push(mark)
+    wanted = if mark.name is :inside(outer, _) { outer } else { none }
   }
 
   found.reversed()
