@@ -95,9 +95,10 @@
 - A saved value that's missing or null stays so while its control is blank, and so does a list that
   gets no row, or a group that gets no member. If it's missing and the caller's type needs it, `to`
   reads it as a blank, as it would without a saved record.
-- In a newly picked case, or a group that the edit creates, `to` reads each shown list that gets no
-  row as empty, at any depth. A group there that gets no member stays out, unless the type needs it,
-  or has a default for it and it has a shown multiple control (rule 13).
+- But in a newly picked case, or a group that the edit creates, `to` reads each shown blank so, and
+  each shown list that gets no row as empty, at any depth. A group there that gets no member stays
+  out, unless the type needs it, or has a default for it and it has a shown multiple control, which
+  that default could tick (rule 13).
 - A row whose key has a problem is checked as a new one, unless its removal box is ticked. So it
   counts for a required list, and no key inside it matches a saved row.
 - A removed row's key is a problem if an earlier label has it, even if the saved list doesn't.
@@ -114,8 +115,6 @@
   that it states, unless the two cases give it different types. Then it's read as today's.
 - A case that wasn't picked is judged by today's version. In an edit, its older versions' fields are
   skipped too.
-- A type whose own JSON has no versions, since it lacks `is_saved`, gives the same answers as it
-  would with no version.
 - A secret of nothing but white space is blank, whether it's typed or saved. Any other that's typed
   replaces the saved one, even if only their line breaks differ.
 - A saved secret that only an unpicked case has is skipped by `to` if it's left blank, and stays in

@@ -106,9 +106,9 @@ a card needs its number. `record()` and `json()` have every shown field.
 
 Time and memory grow with the number of pairs and named rows, times the fields in a row, and not
 with a label's value. 100,000 rows take about 0.15 s. Each choice that's sent also costs a search of
-its options, and each name such as `teams[].users[9]` costs a visit to every team. In `to`, a field
-that the picked case lacks costs a search of the other cases. The package sets no limits, so limit
-the body's size.
+its options, and each name such as `teams[].users[9]` costs a visit to every team, with a copy of
+its label. In `to`, a field that the picked case lacks costs a search of the other cases. The
+package sets no limits, so limit the body's size.
 
 ## Editing a saved record
 ```stet
@@ -316,22 +316,24 @@ These hold of both a submission and an edit.
   Free text and choices are proved to be kept exactly.
 - **The way from the record to your data:** the text of `json()`, the value that `to` gives, its
   refusal of a default that could untick a box, what it does with the fields of a case that wasn't
-  picked, where it puts a problem, and whether it blames the form or your type. It goes by your
-  type's declared fields and cases, so it can't see what your own reader or `upgrade` does.
+  picked, which version it reads, what a blank is in something new, where it puts a problem, and
+  whether it blames the form or your type. It goes by your type's declared fields and cases, so it
+  can't see what your own reader or `upgrade` does.
 - Which label `reject` finds for a position, which reason a problem has, and that `Field`'s
   functions make the field that you asked for.
 - **The rest of an edit:** reading the saved record and refusing a bad one, the first showing's
   labels and that it has every other value, that each change, removal and new row is made, the order
   of the rows, which problems there are, and when it fails. So it's tested, and not proved, that a
-  whole page that's left alone changes nothing, that a new row gets only what was shown, and that a
-  saved secret is enough for `required`.
+  whole page that's left alone changes nothing, that a new row gets only what was shown and has
+  each required value, and that a saved secret is enough for `required`.
 - That a problem's message doesn't quote a saved secret. That's tested for sample types, and a
   message that you write is up to you.
 
 The tests compare these with slow models, on generated schemas, notes, forms and saved records, and
 have examples for decimals, dates and times, and for an edit's cases, defaults and failures. Cases
-are tested on generated picks and answers, for one variant in many containers. A script runs large
-and hostile forms.
+are tested on generated picks and answers, for one variant in many containers. A type that has
+versions is compared with a twin that has none, on generated forms and edits, and there are examples
+for saved records of an older version. A script runs large and hostile forms.
 
 The stack's depth, and a few assumptions about the record, its JSON and your type's layout, are
 checked at run time. Recursion goes only as deep as the schema, or as your type's declaration.

@@ -55,7 +55,8 @@ pub fn decode(schema: Schema, shown: Controls, pairs: [Pair]) -> Submission fail
 }
 
 // Decodes a form that edits a saved record, and gives the whole updated record. What wasn't shown,
-// or is outside the schema, stays as it was saved.
+// or is outside the schema, stays as it was saved. A page can add a row only if it showed all that
+// the row requires.
 //
 // It also fails if a list that was shown has no key, or if a row was touched whose key wasn't
 // shown.
