@@ -1,11 +1,4 @@
 # Notes
-## Open questions about the spec
-- **What if something new is inside a saved object of an older version?** That object is read as
-  the version that it states, so its `upgrade` is handed the new thing too, which rule 12 forbids.
-  We say that it's a problem on the new thing if that version reads it as a record type that today's
-  no longer uses. Saving without it, or `Saved.of`, brings the record up to date. If today's does
-  use the type, we accept it, and trust that `upgrade` to pass it on unchanged.
-
 ## Settled by the owner
 - A pair for a control that wasn't shown is ignored. So a hidden input has to be in the note too.
 - Names have one spelling, `address.city` and `items[7].qty`, and a row's label is a run of digits.
@@ -31,8 +24,9 @@
 - What REVIEWS.md left for the owner to decide stays as it is, unless a rule here says otherwise.
 
 ## Rules that always hold
-1. A box that I wasn't shown never turns false, and one that I was shown and left unticked does. One
-   that starts ticked and that I untick comes back false, in every row that the note names by label.
+1. A box that I wasn't shown never turns false, and one that I was shown and left unticked does,
+   whatever my type's version, and in something new too. One that starts ticked and that I untick
+   comes back false, in every row that the note names by label.
 2. Nobody gets a name into the record that the schema doesn't have, or that their page didn't show.
 3. An error points to the row that I submitted, whatever gaps were closed, and whatever was removed
    or added.
@@ -49,10 +43,9 @@
 10. A saved row goes only if I tick its removal box or one around it, and nothing else that I wasn't
     shown changes, whatever I submit. Picking another case is the one exception.
 11. A saved secret is never in the raw text, unless it was typed into that form.
-12. What I type into something new is never upgraded.
-13. Whatever my type's version, a box that I wasn't shown never turns false, and one that I left
-    unticked never comes back ticked in something new.
-14. An edit never adds a row that lacks a required value.
+12. What I type into something new is never upgraded. The one exception is that an older saved
+    object's own `upgrade` may change what's new inside it.
+13. An edit never adds a row that lacks a required value.
 
 ## Other rules that a user would notice
 - A text of nothing but white space is blank. Other free text is kept exactly, with its spaces and
@@ -98,7 +91,7 @@
 - But in a newly picked case, or a group that the edit creates, `to` reads each shown blank so, and
   each shown list that gets no row as empty, at any depth. A group there that gets no member stays
   out, unless the type needs it, or has a default for it and it has a shown multiple control, which
-  that default could tick (rule 13).
+  that default could tick (rule 1).
 - A row whose key has a problem is checked as a new one, unless its removal box is ticked. So it
   counts for a required list, and no key inside it matches a saved row.
 - A removed row's key is a problem if an earlier label has it, even if the saved list doesn't.
