@@ -180,3 +180,26 @@ test "cases that contain their own variant don't double the work at each depth" 
   expect problems<Turn>(next, body) == []
   expect problems<Turn>(next, "{body}&next.next.next.way=left") == unwanted("next.next.next.way")
 }
+
+data Parcel { id: Int?, kg: Int? }
+data Parcels { boxes: List<Parcel> }
+type Delivery = post(Parcels) | collect
+
+Delivery is Json { tag = :member("by") }
+
+test "another case's list is one problem, and none if its rows are blank, with or without an edit" {
+  parcel = [Field.single("id", :integer), Field.single("kg", :integer)]
+  schema = Schema.new([Field.single("by", :text), Field.rows("boxes", parcel, key: "id")])
+  saved = formpairs.Saved.from_json(schema, `{"by":"post","boxes":[{"id":1,"kg":5}]}`)
+  (body, delivery, expected) = each<(Str, Delivery?, List<Text>)>(
+    ("by=collect&boxes[2].kg=1&boxes[7].kg=3", none, unwanted("boxes")),
+    ("by=collect&boxes[2].kg=&boxes[7].kg=", some(:collect), []),
+  )
+
+  var submission = formpairs.decode(schema, :all, url.parse_query(body))
+  expect submission.to<Delivery>() == delivery
+  expect submission.problems.map(problem => "{problem}") == expected
+
+  var form = formpairs.decode_edit(saved, :all, url.parse_query(body))
+  expect form.to<Delivery>() == delivery and form.problems == submission.problems
+}

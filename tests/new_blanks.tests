@@ -112,3 +112,23 @@ test "inside something new, a group stays out unless it's needed or its default 
   expect edit_how<Plans>(fields, saved, "how.kind=digest")?.how
     == :digest(Digest { needed: unticked, optional: none, ticked: unticked, rows: [] })
 }
+
+data Rule { id: Int?, every: Int? = 5 }
+data Rules { rules: List<Rule> }
+type Cadence = daily(Rules) | weekly(Rules)
+data Schedule is Json { plan: Cadence }
+
+Cadence is Json { tag = :member("kind") }
+
+fn edit_cadence(picked: Str) -> Cadence? {
+  rule = [Field.single("id", :integer), Field.single("every", :integer)]
+  schema = Schema.new([Field.group("plan", [kind, Field.rows("rules", rule, key: "id")])])
+  saved = Saved.from_json(schema, `{"plan":{"kind":"daily","rules":[{"id":1}]}}`)
+  var form = edited(saved, :all, "plan.kind={picked}&plan.rules[0].id=1&plan.rules[0].every=")
+  form.to<Schedule>()?.plan
+}
+
+test "a saved row gets no default for a blank if it's carried into a newly picked case" {
+  expect edit_cadence("weekly") == :weekly(Rules { rules: [Rule { id: 1, every: none }] })
+  expect edit_cadence("daily") == :daily(Rules { rules: [Rule { id: 1, every: 5 }] })
+}

@@ -179,3 +179,17 @@ test "a shown field that no case has is the caller's mistake, even if it's missi
     ..,
   } and path.ends_with("].memo")
 }
+
+data Address { street: Text, business: Bool }
+data Customer is Json { name: Text, billing: Address? }
+
+test "an optional group that was saved as none is created by a shown box, and not by a blank text" {
+  billing = Field.group("billing", [Field.single("street", :text), Field.checkbox("business")])
+  customer = Customer { name: "a", billing: none }
+  saved = Saved.of(Schema.new([Field.single("name", :text), billing]), customer)
+  body = "name=a&billing.street="
+  expect refusals<Customer>(edited(saved, :all, body)) == ["billing.street is required"]
+
+  var without_box = edited(saved, :only(["name", "billing.street"]), body)
+  expect without_box.to<Customer>() == customer
+}

@@ -224,3 +224,68 @@ test "the rest of such a record can still be edited" {
   var form = edit_old_tab("kind=cash&pay.kind=cash&items[0].id=1&items[0].price=8")
   expect form.to<Tab>()?.items == [Item { id: 1, price: 800 }]
 }
+
+data OldPass { days: Int?, renew: Bool }
+data Pass { days: Int?, renew: Bool }
+type OldEntry = pass(OldPass) | ticket
+type Entry = pass(Pass) | ticket
+data OldVisit is Json { entry: OldEntry }
+data Visit { entry: Entry }
+
+OldEntry is Json { tag = :member("kind") }
+Entry is Json { tag = :member("kind") }
+
+Visit is Json {
+  is_saved = true
+  version = 2
+
+  fn upgrade(take old: OldVisit) -> Visit {
+    :pass(pass) = old.entry else return Visit { entry: :ticket }
+    Visit { entry: :pass(Pass { days: pass.days, renew: pass.renew }) }
+  }
+}
+
+fn pick_a_pass(body: Str) -> formpairs.Edit {
+  entry = Field.group("entry", [kind, Field.single("days", :integer), Field.checkbox("renew")])
+  saved = Saved.from_json(Schema.new([entry]), `{"entry":{"kind":"ticket"}}`)
+  edited(saved, :all, "entry.kind=pass&{body}")
+}
+
+test "a new case that only an older version could read is accepted just if it's left blank" {
+  var blank = pick_a_pass("entry.days=")
+  expect blank.to<Visit>() == Visit { entry: :pass(Pass { days: none, renew: false }) }
+
+  var filled = pick_a_pass(each("entry.days=3", "entry.renew=on"))
+  expect filled.to<Visit>() is none and filled.problems.size == 1
+  expect filled.messages("entry") == ["can't have anything new until the rest has been saved"]
+}
+
+data OldDoubled is Json { items: List<Item> }
+data Doubled { items: List<Item> }
+
+Doubled is Json {
+  is_saved = true
+  version = 2
+
+  fn upgrade(take old: OldDoubled) -> Doubled {
+    Doubled { items: old.items.map(item => Item { id: item.id, price: 2 * item.price }) }
+  }
+}
+
+test "an older object's own upgrade may change what's new in it, unless it's read as today's first" {
+  (text, body) = (`{"items":[{"stet_version":2,"id":1,"price":7}]}`, "items[1].price=250")
+  expect edit_json<Doubled>(items, text, body) is some(cart)
+    and cart.items.map(item => item.price) == [14, 500]
+  expect edit_of(items, json.decode<Doubled>(text), body) is some(cart)
+    and cart.items.map(item => item.price) == [14, 250]
+}
+
+test "`json` gives a newly picked case no version, and leaves the old one's on it" {
+  schema = Schema.new([pay])
+  to_card = edited(Saved.of(schema, Order { pay: :cash }), :all, "pay.kind=card&pay.amount=250")
+  expect to_card.json() == `{"pay":{"kind":"card","amount":250}}`
+
+  var to_cash = edited(Saved.of(schema, by_card(7)), :all, "pay.kind=cash&pay.amount=")
+  expect to_cash.to<Order>() == Order { pay: :cash }
+  expect to_cash.json() == `{"pay":{"kind":"cash","stet_version":2,"amount":null}}`
+}
