@@ -17,12 +17,11 @@ import ./merging { BadEdit, Merge }
 import ./names { Step }
 import ./nodes { Node }
 import ./notes { Controls, Note, UnknownName }
-import ./problems { Problem, Reason }
+import ./problems { MessageIndex, Problem, Reason, messages_in }
 import ./promises { points_to_my_form }
 import ./raw { Raw, gather }
 import ./saved_records { Saved }
 import ./schemas { Field, Kind, RowRules, kind_of }
-import ./submissions { messages_in }
 import ./typed
 
 pub type Edit {
@@ -30,9 +29,7 @@ pub type Edit {
 
   // These are in the schema's order, followed by any that `to` or `reject` added.
   pub readonly problems: List<Problem> = [],
-
-  // As in a Submission, this saves a search of `problems` for each control.
-  messages_by_name: Map<Text, List<Text>> = Map(),
+  index: MessageIndex = MessageIndex.new(),
 
   // This is never given out while there's a problem.
   draft: Node,
@@ -40,10 +37,7 @@ pub type Edit {
   fields: List<Field>,
   note: Note,
 }
-  // Each problem's message is under its name, in order.
-  claim every name: Text {
-    (@messages_by_name.get(name) else []) == messages_in(@problems, name)
-  }
+  claim @index.is_of(@problems)
 
 pub fn decode(saved: Saved, shown: Controls, pairs: [url.Param]) -> Edit
     fails UnknownName | BadEdit {
@@ -69,7 +63,7 @@ pub fn decode(saved: Saved, shown: Controls, pairs: [url.Param]) -> Edit
   draft = merge.record(fields, RowRules {}, assembly.top(), saved.record, :saved, edit problems)
 
   var edited = Edit { raw, draft, saved: saved.record, fields, note }
-  for problem in take problems { edited.add_problem(problem) }
+  for problem in take problems { edited.index.add(edit edited.problems, problem) }
   edited
 }
 
@@ -92,19 +86,11 @@ fn check_keys(fields: [Field], parent: Str, steps: [Step]) fails BadEdit {
   }
 }
 
-fn Edit.add_problem(edit self, take problem: Problem) {
-  claim @problems == old @problems + [old problem]
-  claim identical(@raw, old @raw) and identical(@draft, old @draft)
-
-  @messages_by_name.get_or_insert(problem.name, []).push(problem.reason.message())
-  @problems.push(problem)
-}
-
 // What to say beside a control, a row or a list, by the name that the form gave it.
 pub fn Edit.messages(self, name: Str) -> [Text] {
   claim result == messages_in(@problems, name)
 
-  @messages_by_name.get(name) else []
+  @index.get(name)
 }
 
 // The whole updated record as JSON, or none if the form has any problem.
@@ -131,7 +117,7 @@ pub fn Edit.to<T: Json + Owned>(edit self) -> T? fails json.Error {
   var record = copy @draft
   creations.prepare(layout, @note, @fields, edit record, @saved) catch outdated {
     reason = Reason.refused("can't have anything new until the rest has been saved")
-    @add_problem(Problem { name: outdated.name, reason })
+    @index.add(edit @problems, Problem { name: outdated.name, reason })
     return none
   }
 
@@ -145,7 +131,11 @@ pub fn Edit.to<T: Json + Owned>(edit self) -> T? fails json.Error {
   match take typed.read<T>(Document.of_node(fitted), leftovers, @fields) {
     :accepted(value) => value
     :refused(problem) => {
-      @add_problem(Problem { name: on_the_page(problem.name), reason: problem.reason })
+      @index.add(edit @problems, Problem {
+        name: on_the_page(problem.name),
+        reason: problem.reason,
+      })
+
       none
     }
   }
@@ -168,7 +158,7 @@ pub fn Edit.reject(edit self, path: Str, message: Str) fails UnknownName {
   claim identical(@raw, old @raw)
 
   name = @submitted_name(path) else fail UnknownName { name: path }
-  @add_problem(Problem { name: on_the_page(name), reason: :refused(message) })
+  @index.add(edit @problems, Problem { name: on_the_page(name), reason: :refused(message) })
 }
 
 fn Edit.submitted_name(self, path: Str) -> Text? {

@@ -37,3 +37,34 @@ pub Problem is Shown {
     "{if @name.is_empty() { "the form" } else { @name }} {@reason.message()}"
   }
 }
+
+// The messages of a form's problems, by name. A page asks for each control's, so a search of the
+// problems would take quadratic time. The form holds their list itself, as a field that callers
+// read.
+internal type MessageIndex { by_name: Map<Text, List<Text>> }
+
+internal fn MessageIndex.new() -> MessageIndex {
+  claim result.is_of([])
+
+  MessageIndex { by_name: Map() }
+}
+
+// Adds a problem to the list that this is the index of.
+internal fn MessageIndex.add(edit self, edit problems: List<Problem>, take problem: Problem) {
+  claim problems == old problems + [old problem]
+  claim if (old self).is_of(old problems) { @is_of(problems) }
+
+  @by_name.get_or_insert(problem.name, []).push(problem.reason.message())
+  problems.push(problem)
+}
+
+internal fn MessageIndex.get(self, name: Str) -> [Text] { @by_name.get(name) else [] }
+
+// Each problem's message is under its name, in order.
+internal spec fn MessageIndex.is_of(self, problems: [Problem]) -> Bool {
+  every name: Text { (@by_name.get(name) else []) == messages_in(problems, name) }
+}
+
+internal spec fn messages_in(problems: [Problem], name: Str) -> [Text] {
+  problems.filter(problem => problem.name == name).map(problem => problem.reason.message())
+}

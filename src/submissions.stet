@@ -10,7 +10,7 @@ import ./forms { Form, names_of }
 import ./leftovers { Leftovers }
 import ./names
 import ./notes { Controls, Note, UnknownName }
-import ./problems { Problem, Reason }
+import ./problems { MessageIndex, Problem, Reason, messages_in }
 import ./promises { hides_no_mistake, invents_nothing, loses_nothing, points_to_my_form }
 import ./raw { Raw, gather }
 import ./records { Record }
@@ -22,9 +22,7 @@ pub type Submission {
 
   // These are in the schema's order, followed by any that `to` or `reject` added.
   pub readonly problems: List<Problem> = [],
-
-  // A page asks for each control's messages, so a search of `problems` would take quadratic time.
-  messages_by_name: Map<Text, List<Text>> = Map(),
+  index: MessageIndex = MessageIndex.new(),
 
   // This has a blank wherever there's a problem, so it's never given out while there is one.
   draft: Record,
@@ -32,14 +30,7 @@ pub type Submission {
   // The record doesn't say what kind of field is behind a value that wasn't shown.
   fields: List<Field>,
 }
-  // Each problem's message is under its name, in order.
-  claim every name: Text {
-    (@messages_by_name.get(name) else []) == messages_in(@problems, name)
-  }
-
-internal spec fn messages_in(problems: [Problem], name: Str) -> [Text] {
-  problems.filter(problem => problem.name == name).map(problem => problem.reason.message())
-}
+  claim @index.is_of(@problems)
 
 pub fn decode(schema: Schema, shown: Controls, pairs: [url.Param]) -> Submission fails UnknownName {
   spec form = Form { schema, shown, pairs }
@@ -86,23 +77,15 @@ pub fn decode(schema: Schema, shown: Controls, pairs: [url.Param]) -> Submission
   proof if problems.is_empty() { promises.record_keeps_them(form, draft) }
 
   var submission = Submission { raw, draft, fields: schema.fields }
-  for problem in take problems { submission.add_problem(problem) }
+  for problem in take problems { submission.index.add(edit submission.problems, problem) }
   submission
-}
-
-fn Submission.add_problem(edit self, take problem: Problem) {
-  claim @problems == old @problems + [old problem]
-  claim identical(@raw, old @raw) and identical(@draft, old @draft)
-
-  @messages_by_name.get_or_insert(problem.name, []).push(problem.reason.message())
-  @problems.push(problem)
 }
 
 // What to say beside a control, a row or a list, by the name that the form gave it.
 pub fn Submission.messages(self, name: Str) -> [Text] {
   claim result == messages_in(@problems, name)
 
-  @messages_by_name.get(name) else []
+  @index.get(name)
 }
 
 // Returns none if the form has any problem.
@@ -150,7 +133,7 @@ pub fn Submission.to<T: Json + Owned>(edit self) -> T? fails json.Error {
   ) {
     :accepted(today) => today.value
     :refused(problem) => {
-      @add_problem(problem)
+      @index.add(edit @problems, problem)
       none
     }
   }
@@ -172,7 +155,7 @@ pub fn Submission.reject(edit self, path: Str, message: Str) fails UnknownName {
   claim identical(@raw, old @raw)
 
   name = @submitted_name(path) else fail UnknownName { name: path }
-  @add_problem(Problem { name, reason: :refused(message) })
+  @index.add(edit @problems, Problem { name, reason: :refused(message) })
 }
 
 fn Submission.submitted_name(self, path: Str) -> Text? {
