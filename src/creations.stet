@@ -2,7 +2,7 @@
 // newly picked case, and each group that wasn't saved.
 
 import format { Layout }
-import ./cases { Reading }
+import ./readers { Reading }
 import ./defaults { has_box }
 import ./fitting { blank }
 import ./formats { is_blank }
@@ -25,7 +25,7 @@ data Before { node: read Node, readings: List<Reading>, is_in_new: Bool = false 
 
 internal fn prepare(layout: Layout, note: Note, fields: [Field], edit record: Node, saved: Node)
     fails WouldUpgrade {
-  readings: List<Reading> = [Reading { type: layout.root }]
+  readings: List<Reading> = readers.of_root(layout)
   creations = Creations { layout, note, todays_types: layouts.todays_types(layout) }
   creations.record(readings, fields, edit record, Before { node: saved, readings }, "")
 }
@@ -41,14 +41,14 @@ fn Creations.record(
   parent: Str?,
 ) fails WouldUpgrade {
   // A newly picked case may give another type to a group or a row that it shares with the old one.
-  holder = cases.holder(@layout, readings, record)
-  is_created =
-    before.node is not :object(_) or holder != cases.holder(@layout, before.readings, before.node)
+  holder = readers.holder(@layout, readings, :node(record))
+  is_created = before.node is not :object(_)
+    or holder != readers.holder(@layout, before.readings, :node(before.node))
   if @layout.has_versions and is_created { record.set_version(holder?.version else 1) }
 
   for field in fields {
-    inner = cases.of_picked_member(@layout, readings, :updated(record, before.node), field.name)
-    is_new = is_created or inner.any(reading => reading.is_new)
+    inner = readers.of_picked_member(@layout, readings, :node(record), field.name)
+    is_new = is_created or @is_repicked(inner, record, before.node)
     node = record.member(field.name)
     if is_new
         and parent is some(name)
@@ -62,10 +62,11 @@ fn Creations.record(
   }
 
   for field in record.containers() {
-    inner = cases.of_picked_member(@layout, readings, :updated(record, before.node), field)
+    inner = readers.of_picked_member(@layout, readings, :node(record), field)
     kind = kind_of(fields, field)
     name = if kind is none { none } else { names.of_field_in(parent, field) }
-    saved = @before_member(before, field, inner, is_created)
+    saved =
+      @before_member(before, field, inner, is_created or @is_repicked(inner, record, before.node))
     if edit record is :object(members) and edit members.get(field) is some(node) {
       @value(inner, kind?.fields() else [], edit node, saved, name)
     }
@@ -87,13 +88,22 @@ fn Creations.value(
   :list(rows) = edit node else return
   for position, edit row in rows {
     if not row.node.has_parts() { continue }
-    inner = readings.flat_map(reading => reading.of_row(@layout, position))
+    inner = readers.of_row(@layout, readings, position)
     @value(inner, fields, edit row.node, @before_row(before, row.saved_at), row.name_in(name))
   }
 }
 
+// Whether a member is there by a tag that picks another case than it did when it was saved.
+fn Creations.is_repicked(self, member: [Reading], record: Node, saved: Node) -> Bool {
+  member.any(
+    reading => reading.variants.any(
+      at => layouts.pick_differently(@layout, at, :node(record), :node(saved))
+    )
+  )
+}
+
 fn Creations.would_upgrade(self, readings: [Reading], member: read Node?, name: Str) -> Bool {
-  readings.any(reading => reading.owner is some(at) and not @todays_types.has(at))
+  readings.any(reading => reading.source is :field(at, _) and not @todays_types.has(at))
     and member is some(node)
     and not node.texts().all(is_blank)
     and @note.shows_part_of(name)
@@ -135,9 +145,11 @@ fn Creations.needs_group(
   is_new: Bool,
 ) -> Bool {
   match member {
-    none => reading.is_needed or (is_new and reading.has_default and @has_shown_box(group, parent))
-    some(:null) =>
-      is_new and (reading.is_needed or reading.has_default) and reading.type is not :optional(_)
+    none => reading.is_needed(@layout)
+      or (is_new and reading.field(@layout)?.has_default == true and @has_shown_box(group, parent))
+    some(:null) => is_new
+      and (reading.is_needed(@layout) or reading.field(@layout)?.has_default == true)
+      and reading.type is not :optional(_)
     some(_) => false
   }
 }
@@ -156,11 +168,11 @@ fn Creations.before_member(
   now: [Reading],
   is_created: Bool,
 ) -> Before {
-  readings = cases.of_picked_member(@layout, outer.readings, :node(outer.node), field)
+  readings = readers.of_picked_member(@layout, outer.readings, :node(outer.node), field)
   Before {
     node: outer.node.member(field) else no_node,
     readings: if readings.is_empty() { copy now } else { readings },
-    is_in_new: outer.is_in_new or is_created or now.any(reading => reading.is_new),
+    is_in_new: outer.is_in_new or is_created,
   }
 }
 
@@ -168,7 +180,7 @@ fn Creations.before_row(self, list: Before, saved_at: Size?) -> Before {
   position = saved_at else return Before { node: no_node, readings: [] }
   Before {
     node: (list.node.items().get(position) else panic("the row was saved there")).node,
-    readings: list.readings.flat_map(reading => reading.of_row(@layout, position)),
+    readings: readers.of_row(@layout, list.readings, position),
     is_in_new: list.is_in_new,
   }
 }

@@ -6,7 +6,7 @@ import json { Json }
 import url
 import ./as_json { Document }
 import ./assembly { Assembly }
-import ./cases { Reading }
+import ./readers
 import ./creations
 import ./defaults { Lacking }
 import ./edit_promises { keeps_record }
@@ -127,7 +127,7 @@ pub fn Edit.to<T: Json + Owned>(edit self) -> T? fails json.Error {
 
   var leftovers = Leftovers {}
   fitting = Fitting { layout, note: @note, raw: @raw }
-  fitted = fitting.record([Reading { type: layout.root }], form, record, "", edit leftovers)
+  fitted = fitting.record(readers.of_root(layout), form, record, "", edit leftovers)
   match take typed.read<T>(Document.of_node(fitted), leftovers, @fields) {
     :accepted(value) => value
     :refused(problem) => {

@@ -2,7 +2,7 @@
 // gives a blank for what the type needs and the record lacks because it was left blank.
 
 import format { Layout }
-import ./cases { Reading }
+import ./readers { Reading }
 import ./controls
 import ./leftovers { Leftovers, is_left_over }
 import ./names
@@ -32,7 +32,7 @@ internal fn Fitting.record(
   if record is :object(members) {
     for field, node in members {
       if kind_of(kind.fields(), field) is not none { continue }
-      inner = cases.of_member(@layout, readings, :node(record), field, node.has_parts())
+      inner = readers.of_member(@layout, readings, :node(record), field, node.has_parts())
 
       // A case that keeps unknown names has every field, but the version isn't a field.
       if field == nodes.version_member or not is_left_over(inner) {
@@ -62,9 +62,9 @@ fn Fitting.field(
 ) -> Node? {
   name = names.of_field_in(parent, field.name)
   readings =
-    cases.of_member(@layout, outer, :node(record), field.name, field.kind is not :control(_))
+    readers.of_member(@layout, outer, :node(record), field.name, field.kind is not :control(_))
   node = record.member(field.name) else {
-    is_optional = readings.any(reading => reading.is_picked and not reading.is_needed)
+    is_optional = readings.any(reading => reading.is_picked and not reading.is_needed(@layout))
     if is_optional or not @note.shows_part_of(name) { return none }
     blank(field.kind)
   }
@@ -100,7 +100,7 @@ fn Fitting.value(
     :list(items) => {
       var fitted = List<Item>()
       for position, item in items {
-        inner = readings.flat_map(reading => reading.of_row(@layout, position))
+        inner = readers.of_row(@layout, readings, position)
         row = @value(inner, kind, item.node, item.name_in(name), edit found)
         fitted.push(Item { node: row, label: item.label })
       }

@@ -1,19 +1,106 @@
-// Finds the members of a caller's type, as the JSON reader sees them.
+// Opens a caller's type one layer at a time, as the JSON reader does. This is the one place that
+// says what a wrapper hands its JSON to, which case a tag picks, and which version reads an object.
 
 import format { Layout, Variant, Written }
-import ./nodes { Node, no_node }
+import json
+import ./as_json { scalar_json }
+import ./nodes { Node }
+import ./records { Record }
 
-// A member that the type may read from an object. A Map's has no name, since it takes any.
-// `is_stated` says that it's read from a saved or updated record, whose objects state their
-// versions, and isn't in a case that wasn't picked.
-internal data Slot { name: Text?, value: Written, is_stated: Bool, may_untick: Bool = false }
+// The outermost part of a type. `at` is a position among the layout's declared types.
+internal type Layer =
+  | record(at: Int, today: read format.Record, version: Version)
+  | tagged(at: Int, tag: Str, cases: [format.LaidCase], picked: Int?)
+  | named_cases([format.LaidCase])  // A case is written as a member that has its name.
+  | wrapper(List<Written>)          // It hands the whole of its JSON to these.
+  | map(value: read Written, is_object: Bool)
+  | list(row: read Written)
+  | tuple(rows: [Written])
+  | anything  // A layout doesn't say what it has, so it's taken to lack nothing.
+  | single
 
-internal fn Slot.reads(self, field: Str) -> Bool { @name is none or @name == field }
+// Which version of a record type reads an object. The last two hold the type that `upgrade` takes.
+// An object's version says nothing of a case that it didn't pick, so what's left of such a case in
+// a saved record may be of `any`.
+internal type Version = today | older(read Written) | any(older: read Written)
 
-// The type that an object of an earlier version is read as, and then upgraded from. A type whose
-// JSON has no versions is always read as today's.
-internal fn older_type(layout: Layout, record: format.Record, version: Int) -> Written? {
-  if layout.has_versions and record.version > version { record.before } else { none }
+// `is_picked` is false inside a case that the object didn't pick.
+internal fn layer_of(layout: Layout, written: Written, object: Object, is_picked: Bool) -> Layer {
+  from layout, written
+
+  match written {
+    :named(at) => declared_layer(layout, at, object, is_picked)
+    :optional(inner) | :boxed(inner) | :frozen(inner) | :flat(inner) => :wrapper([inner])
+    :map(_, value, _, entries) => :map(value, entries is :object)
+    :list(row, _) | :array(row, _, _) | :set(row) => :list(row)
+    :tuple(rows) => :tuple(rows)
+    :anything | :unknown | :by_hand(_) => :anything
+    else => :single
+  }
+}
+
+fn declared_layer(layout: Layout, at: Int, object: Object, is_picked: Bool) -> Layer {
+  from layout
+
+  match laid_at(layout, at) {
+    :record(record) => :record(at, record, version_for(layout, record, object, is_picked))
+    :variant(variant) if variant.is_untagged =>
+      :wrapper(variant.cases.flat_map(case => case.values))
+    :variant(variant) => {
+      tag = variant.tag else return :named_cases(variant.cases)
+      :tagged(at, tag, variant.cases, if is_picked { picked_case(variant, object) } else { none })
+    }
+    :wrapper(inner, _, _) | :stand_in(inner, _) => :wrapper([inner])
+    :by_hand => :anything
+    else => :single
+  }
+}
+
+// A type whose JSON has no versions is always read as today's, and so is a missing object.
+fn version_for(layout: Layout, record: format.Record, object: Object, is_picked: Bool) -> Version {
+  from record
+
+  if not layout.has_versions { return :today }
+  older = record.before else return :today
+  if not is_picked { return :any(older) }
+  if object.version() is some(stated) and stated < record.version { :older(older) } else { :today }
+}
+
+// The case that an object's tag names. A name that no case has picks the one that holds an Unknown.
+fn picked_case(variant: Variant, object: Object) -> Int? {
+  name = try object.tag(try variant.tag)
+  variant.cases.find_where(case => case.name == name)
+    else variant.cases.find_where(case => case.role is :keeps)
+}
+
+// Whether two objects pick different cases of a declared variant.
+internal fn pick_differently(layout: Layout, at: Int, first: Object, second: Object) -> Bool {
+  laid_at(layout, at) is :variant(variant)
+    and picked_case(variant, first) != picked_case(variant, second)
+}
+
+// What has the members, and the tags that pick their cases.
+internal type Object = record(read Record) | node(read Node)
+
+// The text of a member that may be a tag.
+fn Object.tag(self, field: Str) -> Text? {
+  match self {
+    :record(record) => if record.get(field) is some(:single(scalar)) {
+      json.unquote(scalar_json(scalar))
+    } else {
+      none
+    }
+    :node(node) => node.tag(field)
+  }
+}
+
+fn Object.version(self) -> Int? {
+  if self is :node(node) and node is :object(_) { node.version() } else { none }
+}
+
+// Whether a field could pick a case anywhere in the type.
+internal fn has_tag(layout: Layout) -> Bool {
+  layout.types.any(declared => declared.laid is :variant(variant) and variant.tag is not none)
 }
 
 // The declared types that today's version uses, at any depth. The rest are only upgraded from.
@@ -32,86 +119,6 @@ fn add_types(layout: Layout, written: Written, edit found: Set<Int>) {
   } else {
     for inner in written.parts() { add_types(layout, inner, edit found) }
   }
-}
-
-// The case that a tag names. A name that no case has picks the one that holds an Unknown, if any.
-internal fn picked_case(variant: Variant, tag: Str?) -> Int? {
-  name = try tag
-  variant.cases.find_where(case => case.name == name)
-    else variant.cases.find_where(case => case.role is :keeps)
-}
-
-// The version that an object states is that of the case that it picks. For any other case, and
-// where there's no object, these are the members of today's type.
-internal fn slots_of(layout: Layout, written: Written, object: Node = no_node) -> List<Slot> {
-  var slots = List<Slot>(), seen = Set<Int>()
-  add_slots(layout, written, object, edit seen, edit slots)
-  slots
-}
-
-// Looks through optionals, lists, wrappers and a variant's cases, for the members of an object.
-// `seen` has the declared types that were opened, since one may contain itself.
-// allow(may-not-terminate): each declared type is opened once, and any other has smaller parts.
-fn add_slots(
-  layout: Layout,
-  written: Written,
-  object: Node,
-  edit seen: Set<Int>,
-  edit slots: List<Slot>,
-) {
-  is_stated = object is :object(_)
-  match written {
-    :map(_, value, _, _) => slots.push(Slot { name: none, value, is_stated })
-    :named(at) if seen.has(at) => {}
-    :named(at) => {
-      seen.add(at)
-      match laid_at(layout, at) {
-        :record(record) => {
-          if is_stated and older_type(layout, record, object.version()) is some(before) {
-            return add_slots(layout, before, object, edit seen, edit slots)
-          }
-
-          for member in record.members {
-            if member.role is :flat {
-              add_slots(layout, member.value, object, edit seen, edit slots)
-            } else {
-              slots.push(slot_of(member, is_stated))
-            }
-          }
-        }
-        :variant(variant) if variant.tag is some(tag) => {
-          // The picked case comes first, since another may hold the same type.
-          picked = picked_case(variant, object.tag(tag))
-          for inner in picked_values(variant, picked) {
-            add_slots(layout, inner, object, edit seen, edit slots)
-          }
-
-          for position, case in variant.cases {
-            if position == picked { continue }
-            for inner in case.values { add_slots(layout, inner, no_node, edit seen, edit slots) }
-          }
-        }
-        :variant(variant) if not variant.is_untagged => for case in variant.cases {
-          value = if case.values is [only] { only } else { Written.tuple(case.values) }
-          slots.push(Slot { name: case.name, value, is_stated })
-        }
-        other => for inner in other.parts() {
-          add_slots(layout, inner, object, edit seen, edit slots)
-        }
-      }
-    }
-    else => for inner in written.parts() { add_slots(layout, inner, object, edit seen, edit slots) }
-  }
-}
-
-internal fn picked_values(variant: Variant, picked: Int?) -> [Written] {
-  (variant.cases.get(picked else return []) else panic("a picked case is the variant's")).values
-}
-
-// A layout only tells a default that's a single value, so any but true is taken to untick.
-fn slot_of(member: format.Member, is_stated: Bool) -> Slot {
-  may_untick = member.has_default and member.default is not some(:bool(true))
-  Slot { name: member.name, value: member.value, is_stated, may_untick }
 }
 
 internal fn laid_at(layout: Layout, at: Int) -> read format.Laid {

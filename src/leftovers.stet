@@ -2,8 +2,9 @@
 // and another case has, such as a card's number when cash was picked.
 
 import format { Layout }
-import ./cases { Reading }
+import ./readers { Reading }
 import ./controls
+import ./layouts
 import ./raw { Raw }
 import ./records { Member, Record }
 import ./schemas { Field, Kind }
@@ -21,8 +22,8 @@ internal data Leftovers {
 
 internal fn Leftovers.find(layout: Layout, fields: [Field], record: Record, raw: Raw) -> Leftovers {
   var found = Leftovers {}
-  if cases.has_tag(layout) {
-    Search { layout, raw }.in_record([Reading { type: layout.root }], fields, record, edit found)
+  if layouts.has_tag(layout) {
+    Search { layout, raw }.in_record(readers.of_root(layout), fields, record, edit found)
   }
 
   found
@@ -41,7 +42,7 @@ fn Search.in_record(
     if member.value is :not_shown { continue }
     field = fields.get(at) else panic("a record has a member for each field")
     has_parts = field.kind is not :control(_)
-    inner = cases.of_member(@layout, readings, :record(record), member.field, has_parts)
+    inner = readers.of_member(@layout, readings, :record(record), member.field, has_parts)
     if inner.size > 0 {
       @in_member(inner, field.kind, member, edit found)
     } else if is_left_over(readings) and found.unknown is none {
@@ -59,7 +60,7 @@ fn Search.in_member(self, readings: [Reading], kind: Kind, member: Member, edit 
   match member.value {
     :group(record) => @in_record(readings, kind.fields(), record, edit found)
     :rows(rows) => for position, row in rows {
-      inner = readings.flat_map(reading => reading.of_row(@layout, position))
+      inner = readers.of_row(@layout, readings, position)
       @in_record(inner, kind.fields(), row, edit found)
     }
     :not_shown | :blank | :bool(_) | :single(_) | :multiple(_) => {}

@@ -3,9 +3,10 @@
 
 import format { Layout, Written }
 import ./controls { Control }
-import ./layouts { laid_at, slots_of }
+import ./layouts { laid_at }
 import ./names { Step }
 import ./nodes { Node, no_node }
+import ./readers { Reading }
 import ./schemas { Field, Kind, kind_of }
 
 // Whether the type would refuse every answer to what has this name in the form. Returns none for a
@@ -17,8 +18,10 @@ internal fn refuses_all(layout: Layout, fields: [Field], name: Str, nodes: [read
   for depth, step in path {
     :field(word) = step else continue
     kind = try kind_of(kind.fields(), word)
-    slots = types.flat_map(written => slots_of(layout, written, nodes.get(depth) else no_node))
-    types = slots.filter(slot => slot.reads(word)).map(slot => slot.value)
+    object = nodes.get(depth) else no_node
+    members =
+      types.flat_map(type => readers.of_all_members(layout, Reading { type }, :node(object)))
+    types = members.filter(member => member.reads(layout, word)).map(member => member.type)
   }
 
   // A variant's tag has no type, and its cases may each have one.

@@ -2,7 +2,8 @@
 // such as `Bool = true` would be shown unticked, and be saved as false though nobody touched it.
 
 import format { Layout }
-import ./cases { Reading }
+import json
+import ./readers { Reading }
 import ./nodes { Node }
 import ./schemas { Field }
 
@@ -13,7 +14,7 @@ internal fn restore(layout: Layout, fields: [Field], edit record: Node) {
   })
 
   if omits_any {
-    in_value(layout, [Reading { type: layout.root }], fields, edit record)
+    in_value(layout, readers.of_root(layout), fields, edit record)
   }
 }
 
@@ -21,7 +22,7 @@ internal fn restore(layout: Layout, fields: [Field], edit record: Node) {
 fn in_value(layout: Layout, readings: [Reading], fields: [Field], edit node: Node) {
   if edit node is :list(rows) {
     for position, edit row in rows {
-      inner = readings.flat_map(reading => reading.of_row(layout, position))
+      inner = readers.of_row(layout, readings, position)
       in_record(layout, inner, fields, edit row.node)
     }
   } else {
@@ -31,12 +32,26 @@ fn in_value(layout: Layout, readings: [Reading], fields: [Field], edit node: Nod
 
 fn in_record(layout: Layout, readings: [Reading], fields: [Field], edit record: Node) {
   for field in fields {
-    inner = cases.of_picked_member(layout, readings, :node(record), field.name)
+    inner = readers.of_picked_member(layout, readings, :node(record), field.name)
     :object(members) = edit record else return
     if edit members.get(field.name) is some(node) {
       in_value(layout, inner, field.kind.fields(), edit node)
-    } else if inner is [Reading { omitted: some(default), .. }] {
+    } else if inner is [reading]
+        and reading.field(layout) is some(member)
+        and omitted_value(member) is some(default) {
       members[field.name] = default
     }
+  }
+}
+
+// A writer only leaves out a default that's a single value or empty.
+fn omitted_value(member: format.Member) -> Node? {
+  if not member.omits_default { return none }
+  match member.default {
+    none => if member.value is :list(_, _) | :set(_) { Node.list([]) } else { none }
+    some(:bool(is_true)) => Node.bool(is_true)
+    some(:text(text)) => Node.string(json.quote(text))
+    some(:duration(_) | :moment(_)) => none  // No control gives one.
+    some(number) => Node.number((try json.Number.of(number.printed())).source)
   }
 }
