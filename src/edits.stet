@@ -7,7 +7,6 @@ import url
 import ./as_json { Document }
 import ./assembly { Assembly }
 import ./readers
-import ./creations
 import ./defaults { Lacking }
 import ./edit_promises { keeps_record }
 import ./fitting { Fitting }
@@ -17,6 +16,7 @@ import ./merging { BadEdit, Merge }
 import ./names { Step }
 import ./nodes { Node }
 import ./notes { Controls, Note, UnknownName }
+import ./preparation
 import ./problems { MessageIndex, Problem, Reason, messages_in }
 import ./promises { points_to_my_form }
 import ./raw { Raw, gather }
@@ -114,8 +114,11 @@ pub fn Edit.to<T: Json + Owned>(edit self) -> T? fails json.Error {
   if @problems.size > 0 { return none }
   layout = format.layout<T, json.Format>
   form = Kind.group(@fields)
+
+  // This comes first, since the other steps go by each object's version, and a group that's put in
+  // as a blank doesn't take its default. It works on a copy, since `json` knows nothing of T.
   var record = copy @draft
-  creations.prepare(layout, @note, @fields, edit record, @saved) catch outdated {
+  preparation.prepare(layout, @note, @fields, edit record, @saved) catch outdated {
     reason = Reason.refused("can't have anything new until the rest has been saved")
     @index.add(edit @problems, Problem { name: outdated.name, reason })
     return none

@@ -1,8 +1,8 @@
-// Fits an updated record to a caller's type. It leaves out what only an unpicked case has, and
-// gives a blank for what the type needs and the record lacks because it was left blank.
+// Fits an updated record to a caller's type, by leaving out what only an unpicked case has.
 
 import format { Layout }
 import ./readers { Reading }
+import ./blanks { blank }
 import ./controls
 import ./leftovers { Leftovers, is_left_over }
 import ./names
@@ -63,9 +63,10 @@ fn Fitting.field(
   name = names.of_field_in(parent, field.name)
   readings =
     readers.of_member(@layout, outer, :node(record), field.name, field.kind is not :control(_))
+
+  // A shown field that the picked cases lack is judged whether or not the record has it.
   node = record.member(field.name) else {
-    is_optional = readings.any(reading => reading.is_picked and not reading.is_needed(@layout))
-    if is_optional or not @note.shows_part_of(name) { return none }
+    if readings.any(reading => reading.is_picked) or not @note.shows_part_of(name) { return none }
     blank(field.kind)
   }
 
@@ -108,15 +109,6 @@ fn Fitting.value(
       :list(fitted)
     }
     :null | :bool(_) | :number(_) | :string(_) | :unparsed(_) => node
-  }
-}
-
-// What a form without a saved record would have given. A shown box is never lacking.
-internal fn blank(kind: Kind) -> Node {
-  match kind {
-    :control(control) => if control.input is :multiple(_) { :list([]) } else { :null }
-    :group(_) => :object(Map())
-    :rows(_, _) => :list([])
   }
 }
 

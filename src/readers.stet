@@ -40,6 +40,10 @@ internal fn Reading.is_needed(self, layout: Layout) -> Bool {
   @source is :tag(_) or (@field(layout) is some(field) and field.presence is :required)
 }
 
+internal fn Reading.has_default(self, layout: Layout) -> Bool {
+  @field(layout) is some(field) and field.has_default
+}
+
 internal fn of_root(layout: Layout) -> List<Reading> { [Reading { type: layout.root }] }
 
 // The readings of one member, given those of its object. Each is kept once, or cases that contain
