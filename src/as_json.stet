@@ -1,8 +1,7 @@
 // Writes a record as JSON, which is also how it's read into a type of the caller's.
 
-import decimal
 import json
-import ./formats { Scalar }
+import ./formats { scalar_json }
 import ./names { Step }
 import ./nodes { Node, no_node }
 import ./records { Record, Value }
@@ -133,15 +132,5 @@ fn Document.add_node(edit self, node: Node, name: Name) {
 
       @text.add("}")
     }
-  }
-}
-
-internal fn scalar_json(scalar: Scalar) -> Text {
-  match scalar {
-    :text(text) => json.quote(text)
-    :integer(number) => "{number}"
-    :decimal(units, places) => decimal.text(units, places)
-    :date(date) => json.quote("{date}")
-    :time(time) => json.quote("{time}")
   }
 }

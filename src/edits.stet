@@ -7,7 +7,7 @@ import url
 import ./as_json { Document }
 import ./assembly { Assembly }
 import ./readers
-import ./defaults { Lacking }
+import ./defaults
 import ./edit_promises { keeps_record }
 import ./fitting { Fitting }
 import ./forms { Form }
@@ -16,6 +16,7 @@ import ./merging { BadEdit, Merge }
 import ./names { Step }
 import ./nodes { Node }
 import ./notes { Controls, Note, UnknownName }
+import ./parts { Draft }
 import ./preparation
 import ./problems { MessageIndex, Problem, Reason, messages_in }
 import ./promises { points_to_my_form }
@@ -124,9 +125,8 @@ pub fn Edit.to<T: Json + Owned>(edit self) -> T? fails json.Error {
     return none
   }
 
-  if Lacking { layout, note: @note }.find_unticked(form, record) is some(name) {
-    fail typed.could_untick(name)
-  }
+  draft = Draft { form, top: :node(record, ""), raw: @raw, note: @note }
+  if defaults.find_unticked(layout, draft) is some(name) { fail typed.could_untick(name) }
 
   var leftovers = Leftovers {}
   fitting = Fitting { layout, note: @note, raw: @raw }

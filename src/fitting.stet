@@ -1,6 +1,7 @@
 // Fits an updated record to a caller's type, by leaving out what only an unpicked case has.
 
 import format { Layout }
+import ./parts { Part }
 import ./readers { Reading }
 import ./blanks { blank }
 import ./controls
@@ -32,7 +33,7 @@ internal fn Fitting.record(
   if record is :object(members) {
     for field, node in members {
       if kind_of(kind.fields(), field) is not none { continue }
-      inner = readers.of_member(@layout, readings, :node(record), field, node.has_parts())
+      inner = readers.of_member(@layout, readings, Part.of(record), field, node.has_parts())
 
       // A case that keeps unknown names has every field, but the version isn't a field.
       if field == nodes.version_member or not is_left_over(inner) {
@@ -62,7 +63,7 @@ fn Fitting.field(
 ) -> Node? {
   name = names.of_field_in(parent, field.name)
   readings =
-    readers.of_member(@layout, outer, :node(record), field.name, field.kind is not :control(_))
+    readers.of_member(@layout, outer, Part.of(record), field.name, field.kind is not :control(_))
 
   // A shown field that the picked cases lack is judged whether or not the record has it.
   node = record.member(field.name) else {

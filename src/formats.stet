@@ -1,6 +1,7 @@
 // Reads one submitted text as a typed value.
 
 import decimal
+import json
 import time
 import unicode
 
@@ -51,6 +52,16 @@ internal fn Format.comparable(self, scalar: Scalar) -> Scalar {
     :text(text.replace("\r\n", "\n").replace("\r", "\n"))
   } else {
     scalar
+  }
+}
+
+internal fn scalar_json(scalar: Scalar) -> Text {
+  match scalar {
+    :text(text) => json.quote(text)
+    :integer(number) => "{number}"
+    :decimal(units, places) => decimal.text(units, places)
+    :date(date) => json.quote("{date}")
+    :time(time) => json.quote("{time}")
   }
 }
 

@@ -2,10 +2,7 @@
 // says what a wrapper hands its JSON to, which case a tag picks, and which version reads an object.
 
 import format { Layout, Variant, Written }
-import json
-import ./as_json { scalar_json }
-import ./nodes { Node }
-import ./records { Record }
+import ./parts { Part }
 
 // The outermost part of a type. `at` is a position among the layout's declared types.
 internal type Layer =
@@ -25,7 +22,7 @@ internal type Layer =
 internal type Version = today | older(read Written) | any(older: read Written)
 
 // `is_picked` is false inside a case that the object didn't pick.
-internal fn layer_of(layout: Layout, written: Written, object: Object, is_picked: Bool) -> Layer {
+internal fn layer_of(layout: Layout, written: Written, object: Part, is_picked: Bool) -> Layer {
   from layout, written
 
   match written {
@@ -39,7 +36,7 @@ internal fn layer_of(layout: Layout, written: Written, object: Object, is_picked
   }
 }
 
-fn declared_layer(layout: Layout, at: Int, object: Object, is_picked: Bool) -> Layer {
+fn declared_layer(layout: Layout, at: Int, object: Part, is_picked: Bool) -> Layer {
   from layout
 
   match laid_at(layout, at) {
@@ -57,45 +54,27 @@ fn declared_layer(layout: Layout, at: Int, object: Object, is_picked: Bool) -> L
 }
 
 // A type whose JSON has no versions is always read as today's, and so is a missing object.
-fn version_for(layout: Layout, record: format.Record, object: Object, is_picked: Bool) -> Version {
+fn version_for(layout: Layout, record: format.Record, object: Part, is_picked: Bool) -> Version {
   from record
 
   if not layout.has_versions { return :today }
   older = record.before else return :today
   if not is_picked { return :any(older) }
-  if object.version() is some(stated) and stated < record.version { :older(older) } else { :today }
+  stated = object.as_node()
+  if stated is :object(_) and stated.version() < record.version { :older(older) } else { :today }
 }
 
 // The case that an object's tag names. A name that no case has picks the one that holds an Unknown.
-fn picked_case(variant: Variant, object: Object) -> Int? {
+fn picked_case(variant: Variant, object: Part) -> Int? {
   name = try object.tag(try variant.tag)
   variant.cases.find_where(case => case.name == name)
     else variant.cases.find_where(case => case.role is :keeps)
 }
 
 // Whether two objects pick different cases of a declared variant.
-internal fn pick_differently(layout: Layout, at: Int, first: Object, second: Object) -> Bool {
+internal fn pick_differently(layout: Layout, at: Int, first: Part, second: Part) -> Bool {
   laid_at(layout, at) is :variant(variant)
     and picked_case(variant, first) != picked_case(variant, second)
-}
-
-// What has the members, and the tags that pick their cases.
-internal type Object = record(read Record) | node(read Node)
-
-// The text of a member that may be a tag.
-fn Object.tag(self, field: Str) -> Text? {
-  match self {
-    :record(record) => if record.get(field) is some(:single(scalar)) {
-      json.unquote(scalar_json(scalar))
-    } else {
-      none
-    }
-    :node(node) => node.tag(field)
-  }
-}
-
-fn Object.version(self) -> Int? {
-  if self is :node(node) and node is :object(_) { node.version() } else { none }
 }
 
 // Whether a field could pick a case anywhere in the type.

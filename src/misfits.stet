@@ -19,8 +19,7 @@ internal fn refuses_all(layout: Layout, fields: [Field], name: Str, nodes: [read
     :field(word) = step else continue
     kind = try kind_of(kind.fields(), word)
     object = nodes.get(depth) else no_node
-    members =
-      types.flat_map(type => readers.of_all_members(layout, Reading { type }, :node(object)))
+    members = types.flat_map(type => readers.of_all_members(layout, Reading { type }, object))
     types = members.filter(member => member.reads(layout, word)).map(member => member.type)
   }
 

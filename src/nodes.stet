@@ -3,8 +3,7 @@
 // under.
 
 import json
-import ./as_json { scalar_json }
-import ./formats { Scalar }
+import ./formats { Scalar, scalar_json }
 import ./names
 import ./records { Value }
 

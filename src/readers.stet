@@ -2,8 +2,9 @@
 // Every question here is answered from `layouts.layer_of`.
 
 import format { LaidCase, Layout, Written }
-import ./layouts { Object, laid_at, layer_of }
-import ./nodes { no_node }
+import ./layouts { laid_at, layer_of }
+import ./nodes { Node }
+import ./parts { Part }
 
 // A type that a part of the record is read as. If it isn't `is_picked`, it only would be had the
 // form picked other cases. `variants` has the tagged ones whose picks lead to it from its object.
@@ -51,7 +52,7 @@ internal fn of_root(layout: Layout) -> List<Reading> { [Reading { type: layout.r
 internal fn of_member(
   layout: Layout,
   outer: [Reading],
-  object: Object,
+  object: Part,
   field: Str,
   has_parts: Bool,
 ) -> List<Reading> {
@@ -70,7 +71,7 @@ internal fn of_member(
 internal fn of_picked_member(
   layout: Layout,
   outer: [Reading],
-  object: Object,
+  object: Part,
   field: Str,
 ) -> List<Reading> {
   var readings = of_member(layout, outer, object, field, has_parts: false)
@@ -80,7 +81,7 @@ internal fn of_picked_member(
 
 // A search for what reads one member of an object. A control has no parts, and a group or a list
 // has.
-data Lookup { layout: read Layout, object: Object, field: Str, has_parts: Bool }
+data Lookup { layout: read Layout, object: read Part, field: Str, has_parts: Bool }
 
 // allow(may-not-terminate): a type only contains itself in a member or a row, and this enters none.
 fn Lookup.in_type(self, written: Written, is_picked: Bool) -> List<Reading> {
@@ -169,7 +170,7 @@ internal fn of_row(layout: Layout, list: [Reading], position: Int) -> List<Readi
 
 // allow(may-not-terminate): a type can't contain itself through wrappers alone.
 fn in_list(layout: Layout, written: Written, is_picked: Bool, position: Int) -> List<Reading> {
-  match layer_of(layout, written, :node(no_node), is_picked) {
+  match layer_of(layout, written, :missing(none), is_picked) {
     :list(row) => [Reading { type: row, is_picked }]
     :tuple(rows) => [Reading { type: rows.get(position) else return [], is_picked }]
     :anything => [Reading { type: written, is_picked }]
@@ -181,8 +182,8 @@ fn in_list(layout: Layout, written: Written, is_picked: Bool, position: Int) -> 
 // Every member that a type declares for an object, or for the rows of a list, in any of its cases.
 // This is for judging the type itself, whatever a form picks. So unlike `of_member`, it takes a
 // case that wasn't picked as today's, and leaves out a tag and a type that can read anything.
-internal fn of_all_members(layout: Layout, outer: Reading, object: Object) -> List<Reading> {
-  var listing = Listing { layout, object }
+internal fn of_all_members(layout: Layout, outer: Reading, object: Node) -> List<Reading> {
+  var listing = Listing { layout, object: Part.of(object) }
   listing.add(outer.type, outer.is_picked)
   take listing.members
 }
@@ -190,7 +191,7 @@ internal fn of_all_members(layout: Layout, outer: Reading, object: Object) -> Li
 // `seen` has the declared types that were opened, since one may contain itself.
 data Listing {
   layout: read Layout,
-  object: Object,
+  object: Part,
   seen: Set<Int> = Set(),
   members: List<Reading> = [],
 }
@@ -232,12 +233,12 @@ fn Listing.add(edit self, written: Written, is_picked: Bool) {
 // of those, if there is one. `version` is today's for that record.
 internal data Holder { cases: List<Int> = [], record: Int? = none, version: Int = 1 }
 
-internal fn holder(layout: Layout, readings: [Reading], object: Object) -> Holder? {
+internal fn holder(layout: Layout, readings: [Reading], object: Part) -> Holder? {
   holder_among(layout, readings.map(reading => reading.type), object)
 }
 
 // allow(may-not-terminate): a type only contains itself in a member or a row, and this enters none.
-fn holder_among(layout: Layout, types: [Written], object: Object) -> Holder? {
+fn holder_among(layout: Layout, types: [Written], object: Part) -> Holder? {
   for written in types {
     match layer_of(layout, written, object, is_picked: true) {
       :record(at, today, _) => return Holder { record: at, version: today.version }

@@ -10,6 +10,7 @@ import ./forms { Form, names_of }
 import ./leftovers { Leftovers }
 import ./names
 import ./notes { Controls, Note, UnknownName }
+import ./parts { Draft }
 import ./problems { MessageIndex, Problem, Reason, messages_in }
 import ./promises { hides_no_mistake, invents_nothing, loses_nothing, points_to_my_form }
 import ./raw { Raw, gather }
@@ -123,7 +124,8 @@ pub fn Submission.to<T: Json + Owned>(edit self) -> T? fails json.Error {
 
   record = try @record()
   layout = format.layout<Today<T>, json.Format>
-  if defaults.find_unticked(layout, @fields, record) is some(name) { fail typed.could_untick(name) }
+  draft = Draft { form: :group(@fields), top: :record(record), raw: @raw }
+  if defaults.find_unticked(layout, draft) is some(name) { fail typed.could_untick(name) }
 
   leftovers = Leftovers.find(layout, @fields, record, @raw)
   match take typed.read<Today<T>>(
