@@ -3,7 +3,6 @@
 import format { Layout }
 import ./layouts
 import ./nodes { Node, no_node }
-import ./parts { Part }
 import ./readers { Reading }
 
 // A new row, a group that wasn't saved and a newly picked case are `new`, and so are their members.
@@ -23,8 +22,8 @@ internal fn of_object(
   outer: Age,
 ) -> Age {
   is_as_saved = before.node is :object(_)
-    and readers.holder(layout, readings, Part.of(object))
-      == readers.holder(layout, before.readings, Part.of(before.node))
+    and readers.holder(layout, readings, :node(object))
+      == readers.holder(layout, before.readings, :node(before.node))
 
   if not is_as_saved { :new } else if outer is :saved { :saved } else { :carried }
 }
@@ -41,7 +40,7 @@ internal fn of_member(
   if outer is :new { return :new }
   for reading in readings {
     for at in reading.variants {
-      if layouts.pick_differently(layout, at, Part.of(object), Part.of(before.node)) { return :new }
+      if layouts.pick_differently(layout, at, :node(object), :node(before.node)) { return :new }
     }
   }
 
@@ -52,7 +51,7 @@ internal fn of_member(
 internal fn Before.member(self, layout: Layout, field: Str, now: [Reading]) -> Before {
   from self
 
-  readings = readers.of_picked_member(layout, @readings, Part.of(@node), field)
+  readings = readers.of_picked_member(layout, @readings, :node(@node), field)
   Before {
     node: @node.member(field) else no_node,
     readings: if readings.is_empty() { copy now } else { readings },

@@ -2,42 +2,96 @@
 
 import json
 import ./formats { scalar_json }
-import ./names { Step }
-import ./nodes { Node, no_node }
-import ./records { Record, Value }
+import ./nodes { Node }
+import ./parts { Link, Part }
+import ./records { Value }
 
-// `marks` has one for each value, in the order of `text`.
-internal type Document { internal readonly text: Text = "", marks: List<Mark> = [] }
-
-// `node` is null unless the document is of an updated record.
-data Mark { start: Size, name: Name, node: read Node }
-
-// A name in an updated record is one step from that of an earlier mark. It's only spelled out when
-// it's asked for, or a row's long label would be copied for each value that's saved in the row.
-type Name = whole(Str) | inside(outer: Size, step: Step)
-
-// What wasn't shown is left out, as are the names in `skipped`. What was left blank is null.
-internal fn Document.of(record: Record, skipped: Set<Text> = Set()) -> Document {
-  var document = Document {}
-  document.add_record(record, skipped)
-  document
+// `marks` has one for each value, in the order of `text`, so that an error can be traced to its
+// name. `current` is that of the innermost value that's open.
+internal type Document {
+  internal readonly text: Text = "",
+  keeps_marks: Bool = true,
+  marks: List<Mark> = [],
+  current: Size? = none,
 }
 
-// A row that the form didn't send has no label, so what's in it has names such as `items[].qty`.
-internal fn Document.of_node(record: Node) -> Document {
-  var document = Document {}
-  document.add_node(record, :whole(""))
-  document
+// Each value but the whole record is linked to that of an earlier mark.
+data Mark { start: Size, outer: Size?, link: Link?, node: read Node }
+
+// What wasn't shown is left out of a submission, and what was left blank is null.
+internal fn text_of(record: Part) -> Text {
+  var document = Document { keeps_marks: false }
+  document.add(record, none)
+  take document.text
 }
 
-// What the form called the value at an offset. One of several choices has its control's name.
+internal fn Document.new() -> Document { Document {} }
+
+// Writes the whole of a value.
+// allow(may-not-terminate): each call has a smaller part of the record.
+internal fn Document.add(edit self, part: Part, link: Link?) {
+  from part, link
+
+  @open(part, link)
+  for position in 0..part.size() {
+    (inward, inner) = part.child(position)
+    if not inner.is_absent() { @add(inner, inward) }
+  }
+
+  @close(part)
+}
+
+// Writes a value inside the one that's open, as far as its own members or rows.
+internal fn Document.open(edit self, part: Part, link: Link?) {
+  from part, link
+
+  if link is not none and not @text.ends_with("\{") and not @text.ends_with("[") { @text.add(",") }
+  if link is some(:field(field)) {
+    json.quote_into(edit @text, field)
+    @text.add(":")
+  }
+
+  if @keeps_marks {
+    outer = replace(edit @current, @marks.size)
+    @marks.push(Mark { start: @text.size, outer, link, node: part.as_node() })
+  }
+
+  match part {
+    :record(_) | :node(:object(_)) => @text.add("\{")
+    :rows(_) | :node(:list(_)) => @text.add("[")
+    :answer(value) => add_answer(edit @text, value)
+    :node(:null) => @text.add("null")
+    :node(:bool(is_true)) => @text.add("{is_true}")
+    :node(:number(written) | :string(written) | :unparsed(written)) => @text.add(written)
+    :not_shown | :missing => panic("what's absent isn't written")
+  }
+}
+
+internal fn Document.close(edit self, part: Part) {
+  if part.is_object() { @text.add("}") }
+  if part.is_list() { @text.add("]") }
+  if @current is some(at) {
+    @current = (@marks.get(at) else panic("an open value has a mark")).outer
+  }
+}
+
+fn add_answer(edit text: Text, value: Value) {
+  match value {
+    :blank => text.add("null")
+    :bool(is_ticked) => text.add("{is_ticked}")
+    :single(:text(written)) => json.quote_into(edit text, written)
+    :single(scalar) => text.add(scalar_json(scalar))
+    :multiple(scalars) => text.add("[{scalars.map(scalar_json).join(",")}]")
+    :not_shown | :group(_) | :rows(_) => panic("it's the value of a control that was shown")
+  }
+}
+
+// What the form called the value at an offset. A row that it didn't send has no label, so what's in
+// it has names such as `items[].qty`.
 internal fn Document.name_at(self, offset: Int) -> Text {
   var name = ""
   for mark in @marks_to(offset) {
-    name = match mark.name {
-      :whole(whole) => whole
-      :inside(_, step) => names.of_step(name, step)
-    }
+    if mark.link is some(link) { name = link.name_in(name) }
   }
 
   name
@@ -54,83 +108,8 @@ fn Document.marks_to(self, offset: Int) -> List<Mark> {
   for at, mark in reverse @marks {
     if at != wanted { continue }
     found.push(mark)
-    wanted = if mark.name is :inside(outer, _) { outer } else { none }
+    wanted = mark.outer
   }
 
   found.reversed()
-}
-
-fn Document.mark(edit self, name: Name, node: read Node = no_node) {
-  from name, node
-
-  @marks.push(Mark { start: @text.size, name, node })
-}
-
-fn Document.add_record(edit self, record: Record, skipped: Set<Text>) {
-  from record
-
-  @mark(:whole(record.name))
-  @text.add("\{")
-  for member in record.members {
-    if member.value is :not_shown or skipped.has(member.name) { continue }
-    if not @text.ends_with("\{") { @text.add(",") }
-    @text.add("{json.quote(member.field)}:")
-    @mark(:whole(member.name))
-    @add_value(member.value, skipped)
-  }
-
-  @text.add("}")
-}
-
-fn Document.add_value(edit self, value: Value, skipped: Set<Text>) {
-  from value
-
-  match value {
-    :not_shown => panic("a member that wasn't shown is skipped")
-    :blank => @text.add("null")
-    :bool(is_ticked) => @text.add("{is_ticked}")
-    :single(scalar) => @text.add(scalar_json(scalar))
-    :multiple(scalars) => @text.add("[{scalars.map(scalar_json).join(",")}]")
-    :group(record) => @add_record(record, skipped)
-    :rows(rows) => {
-      @text.add("[")
-      for position, row in rows {
-        if position > 0 { @text.add(",") }
-        @add_record(row, skipped)
-      }
-
-      @text.add("]")
-    }
-  }
-}
-
-fn Document.add_node(edit self, node: Node, name: Name) {
-  from node, name
-
-  outer = @marks.size
-  @mark(name, node)
-  match node {
-    :null => @text.add("null")
-    :bool(is_true) => @text.add("{is_true}")
-    :number(written) | :string(written) | :unparsed(written) => @text.add(written)
-    :list(items) => {
-      @text.add("[")
-      for position, item in items {
-        if position > 0 { @text.add(",") }
-        @add_node(item.node, :inside(outer, :row(item.label else "")))
-      }
-
-      @text.add("]")
-    }
-    :object(members) => {
-      @text.add("\{")
-      for field, inner in members {
-        if not @text.ends_with("\{") { @text.add(",") }
-        @text.add("{json.quote(field)}:")
-        @add_node(inner, :inside(outer, :field(field)))
-      }
-
-      @text.add("}")
-    }
-  }
 }

@@ -4,14 +4,10 @@
 import format
 import json { Json }
 import url
-import ./as_json { Document }
+import ./as_json
 import ./assembly { Assembly }
-import ./readers
-import ./defaults
 import ./edit_promises { keeps_record }
-import ./fitting { Fitting }
 import ./forms { Form }
-import ./leftovers { Leftovers }
 import ./merging { BadEdit, Merge }
 import ./names { Step }
 import ./nodes { Node }
@@ -98,7 +94,7 @@ pub fn Edit.messages(self, name: Str) -> [Text] {
 pub fn Edit.json(self) -> Text? {
   claim (result is none) == (@problems.size > 0)
 
-  if @problems.is_empty() { Document.of_node(@draft).text } else { none }
+  if @problems.is_empty() { as_json.text_of(:node(@draft)) } else { none }
 }
 
 // Reads the whole updated record as a type of your own, by the rules of `Submission.to`. A refusal
@@ -113,25 +109,25 @@ pub fn Edit.to<T: Json + Owned>(edit self) -> T? fails json.Error {
   claim identical(@raw, old @raw)
 
   if @problems.size > 0 { return none }
-  layout = format.layout<T, json.Format>
-  form = Kind.group(@fields)
 
   // This comes first, since the other steps go by each object's version, and a group that's put in
   // as a blank doesn't take its default. It works on a copy, since `json` knows nothing of T.
   var record = copy @draft
-  preparation.prepare(layout, @note, @fields, edit record, @saved) catch outdated {
+  preparation.prepare(
+    format.layout<T, json.Format>,
+    @note,
+    @fields,
+    edit record,
+    @saved,
+  ) catch outdated {
     reason = Reason.refused("can't have anything new until the rest has been saved")
     @index.add(edit @problems, Problem { name: outdated.name, reason })
     return none
   }
 
-  draft = Draft { form, top: :node(record, ""), raw: @raw, note: @note }
-  if defaults.find_unticked(layout, draft) is some(name) { fail typed.could_untick(name) }
-
-  var leftovers = Leftovers {}
-  fitting = Fitting { layout, note: @note, raw: @raw }
-  fitted = fitting.record(readers.of_root(layout), form, record, "", edit leftovers)
-  match take typed.read<T>(Document.of_node(fitted), leftovers, @fields) {
+  form = Kind.group(@fields)
+  draft = Draft { form, top: :node(record), raw: @raw, note: @note }
+  match take typed.read<T>(draft) {
     :accepted(value) => value
     :refused(problem) => {
       @index.add(edit @problems, Problem {

@@ -1,126 +1,119 @@
-// Fits an updated record to a caller's type, by leaving out what only an unpicked case has.
+// Writes the JSON that a caller's type reads, which leaves out what only an unpicked case has.
 
 import format { Layout }
-import ./parts { Part }
-import ./readers { Reading }
+import ./as_json { Document }
 import ./blanks { blank }
-import ./controls
+import ./layouts
 import ./leftovers { Leftovers, is_left_over }
-import ./names
-import ./nodes { Item, Members, Node }
-import ./notes { Note }
-import ./raw { Raw }
+import ./nodes
+import ./parts { Draft, Link, Part, Trail }
+import ./readers { Reading }
 import ./schemas { Field, Kind, kind_of }
+
+internal fn fit(layout: Layout, draft: Draft) -> (Document, Leftovers) {
+  var fitting = Fitting { layout, draft, document: Document.new() }
+  if draft.is_edit() or layouts.has_tag(layout) {
+    fitting.document.open(draft.top, none)
+    fitting.add_contents(readers.of_root(layout), draft.form, draft.top, :top)
+    fitting.document.close(draft.top)
+  } else {
+    // Nothing can be left over, missing or out of order, so it's faster not to follow the type.
+    fitting.document.add(draft.top, none)
+  }
+
+  (take fitting.document, take fitting.leftovers)
+}
 
 // What's outside the schema has no fields in it.
 const outside = Kind.group([])
 
-// In these methods, only what's in the schema and in rows that were sent has a name.
-internal data Fitting { layout: read Layout, note: read Note, raw: read Raw }
+data Fitting {
+  layout: read Layout,
+  draft: Draft,
+  document: Document,
+  leftovers: Leftovers = Leftovers {},
+}
 
-// `kind` is that of the form or the group, or of the list that this is a row of. The schema's
-// fields come last and in its order, which is how their problems are looked for.
+// Writes a member or a row. `kind` is its own, or that of the list that it's a row of.
 // allow(may-not-terminate): each call has a smaller part of the record, or of the schema.
-internal fn Fitting.record(
-  self,
-  readings: [Reading],
-  kind: Kind,
-  record: Node,
-  parent: Str?,
-  edit found: Leftovers,
-) -> Node {
-  var fitted = Members()
-  if record is :object(members) {
-    for field, node in members {
-      if kind_of(kind.fields(), field) is not none { continue }
-      inner = readers.of_member(@layout, readings, Part.of(record), field, node.has_parts())
+fn Fitting.add(edit self, readings: [Reading], kind: Kind, part: Part, outer: Trail, link: Link) {
+  from kind, part, link
 
-      // A case that keeps unknown names has every field, but the version isn't a field.
-      if field == nodes.version_member or not is_left_over(inner) {
-        fitted[field] = @value(inner, outside, node, none, edit found)
-      }
-    }
-  }
-
-  for field in kind.fields() {
-    if kind.is_removed_by(field) { continue }
-    if @field(readings, field, record, parent, edit found) is some(node) {
-      fitted[field.name] = node
-    }
-  }
-
-  :object(fitted)
+  @document.open(part, link)
+  @add_contents(readings, kind, part, :inside(outer, link))
+  @document.close(part)
 }
 
-// What the type gets for one of the schema's fields, if it gets anything.
-fn Fitting.field(
-  self,
+fn Fitting.add_contents(edit self, readings: [Reading], kind: Kind, part: Part, trail: Trail) {
+  from kind, part
+
+  if part.is_object() {
+    // The schema's fields come last and in its order, which is how their problems are looked for.
+    @add_outside_members(readings, kind, part, trail)
+    for position, field in kind.fields() {
+      member = part.field(kind, position, field) else continue
+      if member is not :not_shown { @add_field(readings, part, field, member, trail) }
+    }
+  } else {
+    for position in 0..part.size() {
+      (link, row) = part.child(position)
+      @add(readers.of_row(@layout, readings, position), kind, row, trail, link)
+    }
+  }
+}
+
+// Writes the saved members that the schema lacks.
+fn Fitting.add_outside_members(
+  edit self,
   outer: [Reading],
-  field: Field,
-  record: Node,
-  parent: Str?,
-  edit found: Leftovers,
-) -> Node? {
-  name = names.of_field_in(parent, field.name)
-  readings =
-    readers.of_member(@layout, outer, Part.of(record), field.name, field.kind is not :control(_))
-
-  // A shown field that the picked cases lack is judged whether or not the record has it.
-  node = record.member(field.name) else {
-    if readings.any(reading => reading.is_picked) or not @note.shows_part_of(name) { return none }
-    blank(field.kind)
-  }
-
-  if readings.is_empty()
-      and is_left_over(outer)
-      and found.unknown is none
-      and @note.shows_part_of(name) {
-    found.unknown = name
-  }
-
-  if is_left_over(readings)
-      and found.first_filled is none
-      and name is some(sent)
-      and @is_filled(field.kind, node, sent) {
-    found.first_filled = name
-  }
-
-  fitted = @value(readings, field.kind, node, name, edit found)
-  if is_left_over(readings) { none } else { fitted }
-}
-
-fn Fitting.value(
-  self,
-  readings: [Reading],
   kind: Kind,
-  node: Node,
-  name: Str?,
-  edit found: Leftovers,
-) -> Node {
-  match node {
-    :object(_) => @record(readings, kind, node, name, edit found)
-    :list(items) => {
-      var fitted = List<Item>()
-      for position, item in items {
-        inner = readers.of_row(@layout, readings, position)
-        row = @value(inner, kind, item.node, item.name_in(name), edit found)
-        fitted.push(Item { node: row, label: item.label })
-      }
+  object: Part,
+  trail: Trail,
+) {
+  from object
 
-      :list(fitted)
+  :object(members) = object.as_node() else return
+  for name, node in members {
+    if kind_of(kind.fields(), name) is not none { continue }
+    readings = readers.of_member(@layout, outer, object, name, node.has_parts())
+
+    // A case that keeps unknown names has every field, but the version isn't a field.
+    if name == nodes.version_member or not is_left_over(readings) {
+      @add(readings, outside, :node(node), trail, :field(name))
     }
-    :null | :bool(_) | :number(_) | :string(_) | :unparsed(_) => node
   }
 }
 
-// Only what was sent counts, and there are no texts for a control that wasn't shown.
-fn Fitting.is_filled(self, kind: Kind, node: Node, name: Str) -> Bool {
-  match kind {
-    :control(control) => {
-      value = control.input.read(@raw.texts(name)) catch _ { panic("the form has no problem") }
-      not controls.is_empty(value) and control.is_touched(@raw.texts(name))
-    }
-    :rows(_, _) => node.items().any(item => item.label is not none)
-    :group(_) => false  // What's inside it is judged in its turn.
+// `outer` and `trail` are the object's.
+fn Fitting.add_field(
+  edit self,
+  outer: [Reading],
+  object: Part,
+  field: Field,
+  member: Part,
+  trail: Trail,
+) {
+  from field, member
+
+  has_parts = field.kind is not :control(_)
+  readings = readers.of_member(@layout, outer, object, field.name, has_parts)
+  inner = Trail.inside(trail, :field(field.name))
+
+  // A shown field that the picked cases lack is judged even if an edit's record lacks it too.
+  part: Part = if member is :missing {
+    if readings.any(reading => reading.is_picked) or not @draft.shows(member, inner) { return }
+    :node(blank(field.kind))
+  } else {
+    member
+  }
+
+  @leftovers.judge(@draft, outer, readings, field.kind, part, inner)
+  if not is_left_over(readings) {
+    @add(readings, field.kind, part, trail, :field(field.name))
+  } else if has_parts {
+    // What's inside it is judged too, and its JSON is thrown away.
+    kept = replace(edit @document, Document.new())
+    @add(readings, field.kind, part, trail, :field(field.name))
+    @document = kept
   }
 }

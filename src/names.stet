@@ -24,11 +24,6 @@ internal fn of_field_in(parent: Str?, field: Str) -> Text? { of_field(try parent
 
 internal fn of_row(list: Str, label: Str) -> Text { "{list}[{label}]" }
 
-// The label in a row's name.
-internal fn last_label(row: Str) -> Str {
-  (row.cut_last('[').1 else panic("a row's name has a label")).trim_suffix("]")
-}
-
 internal fn of_step(parent: Str, step: Step) -> Text {
   match step {
     :field(field) => of_field(parent, field)

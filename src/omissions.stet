@@ -3,7 +3,6 @@
 
 import format { Layout }
 import json
-import ./parts { Part }
 import ./readers { Reading }
 import ./nodes { Node }
 import ./schemas { Field }
@@ -33,7 +32,7 @@ fn in_value(layout: Layout, readings: [Reading], fields: [Field], edit node: Nod
 
 fn in_record(layout: Layout, readings: [Reading], fields: [Field], edit record: Node) {
   for field in fields {
-    inner = readers.of_picked_member(layout, readings, Part.of(record), field.name)
+    inner = readers.of_picked_member(layout, readings, :node(record), field.name)
     :object(members) = edit record else return
     if edit members.get(field.name) is some(node) {
       in_value(layout, inner, field.kind.fields(), edit node)

@@ -9,7 +9,6 @@ import ./blanks { Blanks }
 import ./names
 import ./nodes { Node }
 import ./notes { Note }
-import ./parts { Part }
 import ./readers { Reading }
 import ./schemas { Field, kind_of }
 import ./versions { Versions }
@@ -43,7 +42,7 @@ fn Walk.object(
   for field in fields { @field(readings, field, edit object, before, age, name) }
 
   for field in object.containers() {
-    inner = readers.of_picked_member(@layout, readings, Part.of(object), field)
+    inner = readers.of_picked_member(@layout, readings, :node(object), field)
     inner_age = ages.of_member(@layout, inner, object, before, age)
     kind = kind_of(fields, field)
     inner_name = if kind is none { none } else { names.of_field_in(name, field) }
@@ -65,7 +64,7 @@ fn Walk.field(
   outer: Age,
   parent: Str?,
 ) fails WouldUpgrade {
-  readings = readers.of_picked_member(@layout, outer_readings, Part.of(object), field.name)
+  readings = readers.of_picked_member(@layout, outer_readings, :node(object), field.name)
   age = ages.of_member(@layout, readings, object, before, outer)
   member = object.member(field.name)
   if age is :new

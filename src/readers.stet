@@ -81,7 +81,7 @@ internal fn of_picked_member(
 
 // A search for what reads one member of an object. A control has no parts, and a group or a list
 // has.
-data Lookup { layout: read Layout, object: read Part, field: Str, has_parts: Bool }
+data Lookup { layout: read Layout, object: Part, field: Str, has_parts: Bool }
 
 // allow(may-not-terminate): a type only contains itself in a member or a row, and this enters none.
 fn Lookup.in_type(self, written: Written, is_picked: Bool) -> List<Reading> {
@@ -170,7 +170,7 @@ internal fn of_row(layout: Layout, list: [Reading], position: Int) -> List<Readi
 
 // allow(may-not-terminate): a type can't contain itself through wrappers alone.
 fn in_list(layout: Layout, written: Written, is_picked: Bool, position: Int) -> List<Reading> {
-  match layer_of(layout, written, :missing(none), is_picked) {
+  match layer_of(layout, written, :missing, is_picked) {
     :list(row) => [Reading { type: row, is_picked }]
     :tuple(rows) => [Reading { type: rows.get(position) else return [], is_picked }]
     :anything => [Reading { type: written, is_picked }]
@@ -183,7 +183,7 @@ fn in_list(layout: Layout, written: Written, is_picked: Bool, position: Int) -> 
 // This is for judging the type itself, whatever a form picks. So unlike `of_member`, it takes a
 // case that wasn't picked as today's, and leaves out a tag and a type that can read anything.
 internal fn of_all_members(layout: Layout, outer: Reading, object: Node) -> List<Reading> {
-  var listing = Listing { layout, object: Part.of(object) }
+  var listing = Listing { layout, object: :node(object) }
   listing.add(outer.type, outer.is_picked)
   take listing.members
 }

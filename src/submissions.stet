@@ -1,13 +1,10 @@
 // A decoded form: its record or its problems, and its raw text.
 
-import format
 import json { Json }
 import url
-import ./as_json { Document }
+import ./as_json
 import ./assembly { Assembly, has_fields }
-import ./defaults
 import ./forms { Form, names_of }
-import ./leftovers { Leftovers }
 import ./names
 import ./notes { Controls, Note, UnknownName }
 import ./parts { Draft }
@@ -15,7 +12,7 @@ import ./problems { MessageIndex, Problem, Reason, messages_in }
 import ./promises { hides_no_mistake, invents_nothing, loses_nothing, points_to_my_form }
 import ./raw { Raw, gather }
 import ./records { Record }
-import ./schemas { Field, Schema }
+import ./schemas { Field, Kind, Schema }
 import ./typed { Today }
 
 pub type Submission {
@@ -101,7 +98,7 @@ pub fn Submission.record(self) -> read Record? {
 pub fn Submission.json(self) -> Text? {
   claim (result is none) == (@problems.size > 0)
 
-  Document.of(try @record()).text
+  as_json.text_of(:record(try @record()))
 }
 
 // Reads the record as a type of your own, or returns none if the form has any problem. If your type
@@ -123,16 +120,9 @@ pub fn Submission.to<T: Json + Owned>(edit self) -> T? fails json.Error {
   claim identical(@raw, old @raw)
 
   record = try @record()
-  layout = format.layout<Today<T>, json.Format>
-  draft = Draft { form: :group(@fields), top: :record(record), raw: @raw }
-  if defaults.find_unticked(layout, draft) is some(name) { fail typed.could_untick(name) }
-
-  leftovers = Leftovers.find(layout, @fields, record, @raw)
-  match take typed.read<Today<T>>(
-    Document.of(record, skipped: leftovers.names),
-    leftovers,
-    @fields,
-  ) {
+  form = Kind.group(@fields)
+  draft = Draft { form, top: :record(record), raw: @raw }
+  match take typed.read<Today<T>>(draft) {
     :accepted(today) => today.value
     :refused(problem) => {
       @index.add(edit @problems, problem)

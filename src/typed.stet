@@ -3,10 +3,11 @@
 import format
 import json { Json }
 import ./as_json { Document }
-import ./leftovers { Leftovers }
+import ./defaults
+import ./fitting
 import ./misfits
+import ./parts { Draft }
 import ./problems { Problem, Reason }
-import ./schemas { Field }
 
 internal type Outcome<T> = accepted(T) | refused(Problem)
 
@@ -16,12 +17,14 @@ internal type Today<T> = distinct T
 
 pub Today<T: Json + Owned> is Json
 
-// The document leaves the leftovers out.
-internal fn read<T: Json + Owned>(
-  document: Document,
-  leftovers: Leftovers,
-  fields: [Field],
-) -> Outcome<T> fails json.Error {
+// The steps of `to` that a submission and an edit share. A mistake in the type comes first, since
+// no form could mend it. Then comes a value that the type refuses, and last one that must be left
+// blank.
+internal fn read<T: Json + Owned>(draft: Draft) -> Outcome<T> fails json.Error {
+  layout = format.layout<T, json.Format>
+  if defaults.find_unticked(layout, draft) is some(name) { fail could_untick(name) }
+
+  (document, leftovers) = fitting.fit(layout, draft)
   if leftovers.unknown is some(name) {
     fail type_error(name, :invalid, "was shown, and no case of the type has it")
   }
@@ -31,7 +34,7 @@ internal fn read<T: Json + Owned>(
     _ = json.decode<T>(document.text, accepts_non_finite: false) catch refusal {
       problem = problem_of(refusal, document) else fail refusal
       nodes = document.nodes_to(refusal.offset else panic("a problem has an offset"))
-      is_misfit = misfits.refuses_all(format.layout<T, json.Format>, fields, problem.name, nodes)
+      is_misfit = misfits.refuses_all(layout, draft.form.fields(), problem.name, nodes)
       if is_misfit is none and refusal.has_wrong_form() { fail refusal }
       if is_misfit == true {
         fail type_error(problem.name, :invalid, "has a type that can't hold what its field gives")
@@ -47,7 +50,7 @@ internal fn read<T: Json + Owned>(
   :refused(Problem { name, reason: :refused("must be left blank for this choice") })
 }
 
-internal fn could_untick(name: Str) -> json.Error {
+fn could_untick(name: Str) -> json.Error {
   type_error(
     name,
     :missing,

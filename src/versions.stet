@@ -4,7 +4,6 @@ import format { Layout }
 import ./formats { is_blank }
 import ./layouts
 import ./nodes { Node }
-import ./parts { Part }
 import ./readers { Reading }
 
 internal type Versions { layout: read Layout, todays_types: Set<Int> }
@@ -16,7 +15,7 @@ internal fn Versions.new(layout: Layout) -> Versions {
 // Has a new object state today's version of its type, in place of any that it was saved with.
 internal fn Versions.make_todays(self, readings: [Reading], edit object: Node) {
   if not @layout.has_versions { return }
-  version = readers.holder(@layout, readings, Part.of(object))?.version else 1
+  version = readers.holder(@layout, readings, :node(object))?.version else 1
   object.set_version(version)
 }
 
