@@ -50,14 +50,14 @@ pub fn decode(saved: Saved, shown: Controls, pairs: [url.Param]) -> Edit
 
   fields = saved.schema.fields
   note = Note.new(saved.schema, shown)
-  if shown is :all { check_keys(fields, "", []) }
-  for steps in note.paths() { check_keys(fields, "", steps) }
+  if shown is :all { check_lists_have_keys(fields, "", []) }
+  for steps in note.paths() { check_lists_have_keys(fields, "", steps) }
 
   raw = gather(saved.schema, note, pairs)
   var problems = List<Problem>()
   assembly = Assembly { note, raw, form: proof_only(form) }
   merge = Merge { assembly, labeled_lists: note.labeled_lists() }
-  draft = merge.record(fields, RowRules {}, assembly.top(), saved.record, :saved, edit problems)
+  draft = merge.record(fields, RowRules {}, assembly.top(), saved.record, edit problems)
 
   var edited = Edit { raw, draft, saved: saved.record, fields, note }
   for problem in take problems { edited.index.add(edit edited.problems, problem) }
@@ -67,7 +67,7 @@ pub fn decode(saved: Saved, shown: Controls, pairs: [url.Param]) -> Edit
 // Checks the lists that a name in the note goes through, and all that are inside what it names.
 // This goes by the note and not by the rows that were sent, so that the mistake shows on the first
 // try.
-fn check_keys(fields: [Field], parent: Str, steps: [Step]) fails BadEdit {
+fn check_lists_have_keys(fields: [Field], parent: Str, steps: [Step]) fails BadEdit {
   for field in fields {
     if field.kind is :control(_) or (steps is [:field(word), ..] and word != field.name) {
       continue
@@ -76,9 +76,13 @@ fn check_keys(fields: [Field], parent: Str, steps: [Step]) fails BadEdit {
     name = names.of_field(parent, field.name)
     if field.kind is :rows(inner, rules) {
       if rules.key is none { fail :no_key(name) }
-      check_keys(inner, names.of_row(name, ""), if steps.size > 2 { steps[2..] } else { [] })
+      check_lists_have_keys(
+        inner,
+        names.of_row(name, ""),
+        if steps.size > 2 { steps[2..] } else { [] },
+      )
     } else {
-      check_keys(field.kind.fields(), name, if steps.size > 1 { steps[1..] } else { [] })
+      check_lists_have_keys(field.kind.fields(), name, if steps.size > 1 { steps[1..] } else { [] })
     }
   }
 }

@@ -11,7 +11,7 @@ import ./edit_promises {
 }
 import ./formats { is_blank }
 import ./forms { Form }
-import ./keys { KeyField, Matcher }
+import ./keys { KeyField, Match, Matcher, has_key, is_label_of }
 import ./names { Step, is_path, spelled }
 import ./nodes { Item, Node, texts_of }
 import ./problems { Problem, Reason }
@@ -30,48 +30,73 @@ pub BadEdit is Shown {
   }
 }
 
-const no_match = Reason.refused("doesn't match a saved row")
+// Whether something is in a saved row or a new one, which gets every control that was shown.
+type Origin = saved | new
 
-// Whether something is in a saved row or a new one, which gets every control that was shown. A row
-// whose key doesn't match is checked as a new one, so that its other problems are reported too. So
-// is an `unkeyed` one, whose key is blank on a page that can't add a row.
-internal type Origin = saved | new | unmatched | unkeyed
+// What a submitted row does to its list. A saved row that's replaced by none is removed.
+type Effect = nothing | replaces(position: Size, Item?) | adds(Item)
 
 // In these methods, `saved` is null for a value that's missing. A result is only right if no
 // problem was added.
 internal data Merge { assembly: Assembly, labeled_lists: Set<Text> }
 
-// Updates a row by its list's rules, or else the form's own record or a group, which have none.
+// Updates a saved row by its list's rules, or else the form's own record or a group, which have
+// none.
 internal fn Merge.record(
   self,
   fields: List<Field>,
   rules: RowRules,
   place: Place,
   saved: Node,
-  origin: Origin,
   edit problems: List<Problem>,
 ) -> Node fails BadEdit {
   proved require @is_at(place, :group(fields))
   claim if @are_on_form(old problems) { @are_on_form(problems) }
-  claim if succeeds and origin is :saved {
+  claim if succeeds {
     keeps_record(@assembly.form, fields, place.path, saved, result)
   }
 
-  var record = if origin is :saved { copy saved } else { Node.object(Map()) }
+  var record = copy saved
   for at, field in fields {
-    invariant if origin is :saved {
-      keeps_record(@assembly.form, fields[..at], place.path, saved, record)
-    }
+    invariant keeps_record(@assembly.form, fields[..at], place.path, saved, record)
 
     proof forms.leads_to_field(@assembly.form, place.path, fields, field)
     inner = @assembly.enter(place, :field(field.name))
     if inner.cover is :nothing { continue }
 
     changed =
-      @change(field.kind, inner, saved.member(field.name) else Node.null, origin, edit problems)
+      @change(field.kind, inner, saved.member(field.name) else Node.null, :saved, edit problems)
     if changed is some(node) and rules.removal_box != field.name { record.put(field.name, node) }
-    if origin is :unmatched and rules.key == field.name { @report(inner, no_match, edit problems) }
-    if origin is :unkeyed and rules.key == field.name { @report(inner, :required, edit problems) }
+  }
+
+  record
+}
+
+// Makes a new row, or a group in one. A row whose key has a problem is checked as a new one too, so
+// that all of its problems are reported, in the schema's order.
+fn Merge.new_record(
+  self,
+  fields: List<Field>,
+  rules: RowRules,
+  place: Place,
+  key_problem: Reason?,
+  edit problems: List<Problem>,
+) -> Node fails BadEdit {
+  proved require @is_at(place, :group(fields))
+  claim if @are_on_form(old problems) { @are_on_form(problems) }
+
+  var record = Node.object(Map())
+  for field in fields {
+    proof forms.leads_to_field(@assembly.form, place.path, fields, field)
+    inner = @assembly.enter(place, :field(field.name))
+    if inner.cover is :nothing { continue }
+
+    if rules.key == field.name and key_problem is some(reason) {
+      @report(inner, reason, edit problems)
+    } else {
+      changed = @change(field.kind, inner, :null, :new, edit problems)
+      if changed is some(node) and rules.removal_box != field.name { record.put(field.name, node) }
+    }
   }
 
   record
@@ -101,8 +126,9 @@ fn Merge.change(
         none
       }
     }
+    :group(fields) if origin is :new => @new_record(fields, RowRules {}, place, none, edit problems)
     :group(fields) => {
-      record = @record(fields, RowRules {}, place, saved, origin, edit problems)
+      record = @record(fields, RowRules {}, place, saved, edit problems)
       if record is :null { none } else { record }
     }
     :rows(fields, rules) => {
@@ -163,59 +189,14 @@ fn Merge.rows(
     invariant @has_matcher(fields, rules, list.path, saved, matcher)
     invariant @keeps_in_place(fields, rules, list.path, saved, rows)
 
-    proof leads_to_row(self, fields, rules, list, label)
-    row = @assembly.enter(list, :row(label))
-    if not @assembly.is_touched(fields, row) { continue }
-
-    key_place = @assembly.enter(row, :field(key.name))
-    if key_place.cover is :nothing { fail :key_not_shown(key_place.name) }
-
-    proof leads_to_control(self, fields, row, key.name)
-    proof if fields.first_where(field => field.name == key.name) is some(field) {
-      assembly.finds_what_was_sent(@assembly, key_place, field.kind)
-    }
-
-    found = matcher.find(label, @assembly.raw.texts(key_place.name))
-    prove if found is :saved(position) {
-      position < saved.size
-        and stands_for(@assembly.form, fields, rules, list.path, label, position, saved[position])
-    }
-
-    spec before = rows
-    if @is_removed(fields, rules, row) {
-      match found {
-        :saved(position) => {
-          rows[position] = none
-          proof replaces_one_row(self, fields, rules, list.path, saved, before, rows, position)
-        }
-        :new | :unknown => {}  // It was never saved, or it has already gone.
-        :misplaced => @report(key_place, no_match, edit problems)
-        :unreadable(reason) => @report(key_place, reason, edit problems)
+    match take @row(fields, rules, list, label, saved, edit matcher, edit problems) {
+      :nothing => {}
+      :replaces(position, item) => {
+        spec before = rows
+        rows[position] = item
+        proof replaces_one_row(self, fields, rules, list.path, saved, before, rows, position)
       }
-    } else if found is :saved(position) {
-      node = @record(fields, rules, row, saved[position].node, :saved, edit problems)
-      item = Item { node, label, saved_at: position }
-      proof keeps_a_sent_row(
-        @assembly.form,
-        fields,
-        rules,
-        list.path,
-        row.path,
-        position,
-        saved[position],
-        item,
-        label,
-      )
-      rows[position] = item
-      proof replaces_one_row(self, fields, rules, list.path, saved, before, rows, position)
-    } else {
-      origin: Origin = match found {
-        :unknown | :misplaced => :unmatched
-        :new if not @shows_all_required(fields, row) => :unkeyed
-        else => :new
-      }
-
-      rows.push(Item { node: @record(fields, rules, row, :null, origin, edit problems), label })
+      :adds(item) => rows.push(item)
     }
   }
 
@@ -223,6 +204,72 @@ fn Merge.rows(
   kept = without_gaps(rows)
   proof closes_the_gaps(self, fields, rules, list.path, saved, with_gaps, kept)
   kept
+}
+
+// Decides what the row that has this label does, by its key and its removal box.
+fn Merge.row(
+  self,
+  fields: List<Field>,
+  rules: RowRules,
+  list: Place,
+  label: Text,
+  saved: [Item],
+  edit matcher: Matcher,
+  edit problems: List<Problem>,
+) -> Effect fails BadEdit {
+  proved require @is_at(list, :rows(fields, rules)) and @is_on_form(list)
+  proved require @assembly.raw.labels(list.name).has(label)
+  proved require @has_matcher(fields, rules, list.path, saved, matcher)
+  claim @has_matcher(fields, rules, list.path, saved, matcher)
+  claim if @are_on_form(old problems) { @are_on_form(problems) }
+  claim if succeeds and result is :replaces(position, item) {
+    position < saved.size
+      and @may_replace(fields, rules, list.path, position, saved[position], item)
+  }
+
+  proof leads_to_row(self, fields, rules, list, label)
+  row = @assembly.enter(list, :row(label))
+  if not @assembly.is_touched(fields, row) { return :nothing }
+
+  key = @assembly.enter(row, :field(matcher.field.name))
+  if key.cover is :nothing { fail :key_not_shown(key.name) }
+
+  proof finds_the_key(self, fields, row, matcher.field.name, key)
+  found = matcher.find(label, @assembly.raw.texts(key.name))
+  proof if found is :saved(position) {
+    matches_its_row(self, fields, rules, list.path, label, saved, matcher, position)
+  }
+
+  match (found, @is_removed(fields, rules, row)) {
+    (:saved(position), true) => :replaces(position, none)
+    (:saved(position), false) => {
+      node = @record(fields, rules, row, saved[position].node, edit problems)
+      item = Item { node, label, saved_at: position }
+      proof keeps_a_sent_row(self, fields, rules, list.path, label, position, saved[position], item)
+      :replaces(position, item)
+    }
+    (:new | :unknown, true) => :nothing  // It was never saved, or it has already gone.
+    (_, true) => {
+      if @key_problem(found, fields, row) is some(reason) { @report(key, reason, edit problems) }
+      :nothing
+    }
+    (_, false) => {
+      problem = @key_problem(found, fields, row)
+      :adds(Item { node: @new_record(fields, rules, row, problem, edit problems), label })
+    }
+  }
+}
+
+// A key may only be blank on a page that can add a row.
+fn Merge.key_problem(self, found: Match, fields: List<Field>, row: Place) -> Reason? {
+  proved require @assembly.is_at(row, :group(fields))
+
+  match found {
+    :saved(_) => none
+    :new => if @shows_all_required(fields, row) { none } else { :required }
+    :unknown | :misplaced => :refused("doesn't match a saved row")
+    :unreadable(reason) => reason
+  }
 }
 
 // Whether the page showed each required control and list of a row or a group, and of its groups.

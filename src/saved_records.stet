@@ -100,10 +100,10 @@ fn check_rows(fields: [Field], rules: RowRules, edit list: Node, name: Str) fail
     if rules.removal_box is some(box) { row.node.remove(box) }
   }
 
-  if rules.key is some(key) { check_keys(KeyField.of(fields, key), rows, name) }
+  if rules.key is some(key) { check_saved_keys(KeyField.of(fields, key), rows, name) }
 }
 
-fn check_keys(field: KeyField, rows: [Item], list: Str) fails BadSaved {
+fn check_saved_keys(field: KeyField, rows: [Item], list: Str) fails BadSaved {
   var seen = Set<Scalar>()
   for position, row in rows {
     name = names.of_field(names.of_row(list, "{position}"), field.name)

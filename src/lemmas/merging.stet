@@ -48,27 +48,65 @@ spec fn Merge.keeps_in_place(
   rows: [Item?],
 ) -> Bool {
   saved.size <= rows.size and every position, row in saved {
-    if rows[position] is some(item) {
-      is_kept(@assembly.form, fields, rules, list, position, row, item)
-    } else {
-      is_removed(@assembly.form, fields, rules, list, position, row)
-    }
+    @may_replace(fields, rules, list, position, row, rows[position])
   }
 }
 
-proof fn leads_to_control(merge: Merge, fields: List<Field>, row: Place, name: Str) {
+spec fn Merge.may_replace(
+  self,
+  fields: [Field],
+  rules: RowRules,
+  list: [Step],
+  position: Int,
+  saved: Item,
+  row: Item?,
+) -> Bool {
+  if row is some(item) {
+    is_kept(@assembly.form, fields, rules, list, position, saved, item)
+  } else {
+    is_removed(@assembly.form, fields, rules, list, position, saved)
+  }
+}
+
+proof fn finds_the_key(merge: Merge, fields: List<Field>, row: Place, name: Str, key: Place) {
+  spec form = merge.assembly.form
   spec found = fields.first_where(field => field.name == name)
 
-  require merge.is_at(row, :group(fields)), found is not none
+  require merge.is_at(row, :group(fields)), found?.kind is some(:control(_))
+  require key.path == row.path + [:field(name)], key.name == spelled(key.path)
+  require form.shown.is_cover(key.cover, key.path), form.shown.shows_part_of(key.path)
 
-  claim names.is_word(name)
-  claim if found is some(field) {
-    merge.assembly.form.leads_to(row.path + [:field(name)], field.kind)
-  }
+  claim merge.assembly.raw.texts(key.name) == form.texts(key.path)
 
   if found is some(field) {
-    forms.leads_to_field(merge.assembly.form, row.path, fields, field)
+    forms.leads_to_field(form, row.path, fields, field)
+    assembly.finds_what_was_sent(merge.assembly, key, field.kind)
   }
+}
+
+// A row stands for the saved one that a matcher finds for it.
+proof fn matches_its_row(
+  merge: Merge,
+  fields: [Field],
+  rules: RowRules,
+  list: [Step],
+  label: Text,
+  saved: [Item],
+  matcher: Matcher,
+  position: Int,
+) {
+  spec form = merge.assembly.form
+  spec sent = list + [:row(label)] + [:field(matcher.field.name)]
+
+  require merge.has_matcher(fields, rules, list, saved, matcher)
+  require label.size <= Size.max_items(), form.shown.shows_part_of(sent)
+  require not matcher.is_labeled or is_label_of(label, position)
+  require any key, found in matcher.positions {
+    found == position and has_key(matcher.field.input, form.texts(sent), key)
+  }
+
+  claim 0 <= position < saved.size
+  claim stands_for(form, fields, rules, list, label, position, saved[position])
 }
 
 proof fn leads_to_row(
@@ -111,16 +149,10 @@ proof fn replaces_one_row(
   after: [Item?],
   position: Int,
 ) {
-  spec form = merge.assembly.form
-
   require merge.keeps_in_place(fields, rules, list, saved, before), 0 <= position < saved.size
   require after.size == before.size
   require every at in 0..before.size { at == position or identical(after[at], before[at]) }
-  require if after[position] is some(item) {
-    is_kept(form, fields, rules, list, position, saved[position], item)
-  } else {
-    is_removed(form, fields, rules, list, position, saved[position])
-  }
+  require merge.may_replace(fields, rules, list, position, saved[position], after[position])
 
   claim merge.keeps_in_place(fields, rules, list, saved, after)
 }
@@ -139,19 +171,21 @@ proof fn closes_the_gaps(
 }
 
 proof fn keeps_a_sent_row(
-  form: Form,
+  merge: Merge,
   fields: [Field],
   rules: RowRules,
   list: [Step],
-  row: [Step],
+  label: Text,
   position: Int,
   saved: Item,
   item: Item,
-  label: Text,
 ) {
-  require item.label == some(label), form.labels(list).has(label), row == list + [:row(label)]
+  spec form = merge.assembly.form
+
+  require item.label == some(label), form.labels(list).has(label)
   require stands_for(form, fields, rules, list, label, position, saved)
-  require keeps_record(form, fields, row, saved.node, item.node)
+  require keeps_record(form, fields, list + [:row(label)], saved.node, item.node)
+
   claim is_kept(form, fields, rules, list, position, saved, item)
 }
 
