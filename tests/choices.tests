@@ -1,16 +1,15 @@
 // What `to` does when a field of the form picks one of a type's cases.
 import format { Flat }
-import formpairs { Controls, Field, Schema, Submission }
+import formpairs { Field, Saved, Schema }
 import json { Json }
 import url
+import ./support/helpers { decoded, described, refusals }
+import ./support/samples { Payment }
 
 type Brand = visa | amex
 data Card { number: Text, brand: Brand, save: Bool }
-type Payment = card(Card) | cash
-data Checkout is Json { pay: Payment }
-data Split is Json { pays: List<Payment> }
-
-Payment is Json { tag = :member("kind") }
+data Checkout is Json { pay: Payment<Card> }
+data Split is Json { pays: List<Payment<Card>> }
 
 const payment: List<Field> = [
   Field.single("kind", :choice(["card", "cash"]), required: true),
@@ -21,41 +20,35 @@ const payment: List<Field> = [
 
 const pay = Field.group("pay", payment)
 
-fn decoded(field: Field, body: Str, shown: Controls = :all) -> Submission {
-  formpairs.decode(Schema.new([field]), shown, url.parse_query(body))
-}
-
 fn problems<T: Json + Owned>(field: Field, body: Str) -> List<Text> {
-  var submission = decoded(field, body)
-  typed = submission.to<T>()
-  expect (typed is none) == (submission.problems.size > 0)
-  submission.problems.map(problem => "{problem}")
+  refusals<T>(decoded([field], :all, body))
 }
 
 fn unwanted(name: Str) -> List<Text> { ["{name} must be left blank for this choice"] }
 
 test "picking cash skips the card's fields if they were left alone" {
-  var submission = decoded(pay, each("pay.kind=cash&pay.number=&pay.brand=visa", "pay.kind=cash"))
+  var submission =
+    decoded([pay], :all, each("pay.kind=cash&pay.number=&pay.brand=visa", "pay.kind=cash"))
   expect submission.to<Checkout>() == Checkout { pay: :cash }
   expect submission.problems == []
 }
 
 test "picking a card reads them" {
-  var submission = decoded(pay, "pay.kind=card&pay.number=4242&pay.brand=visa")
+  var submission = decoded([pay], :all, "pay.kind=card&pay.number=4242&pay.brand=visa")
   expect submission.to<Checkout>()
     == Checkout { pay: :card(Card { number: "4242", brand: :visa, save: false }) }
 }
 
 test "the JSON still has what `to` skipped" {
-  var submission = decoded(pay, "pay.kind=cash&pay.brand=visa")
+  var submission = decoded([pay], :all, "pay.kind=cash&pay.brand=visa")
   expect submission.to<Checkout>() is not none
   expect submission.json() == `{"pay":{"kind":"cash","number":null,"brand":"visa","save":false}}`
 }
 
 test "the first of another case's fields that was filled in is a problem" {
-  var submission = decoded(pay, "pay.kind=cash&pay.save=on&pay.number=4242&pay.brand=visa")
+  var submission = decoded([pay], :all, "pay.kind=cash&pay.save=on&pay.number=4242&pay.brand=visa")
   expect submission.to<Checkout>() is none
-  expect submission.problems.map(problem => "{problem}") == unwanted("pay.number")
+  expect described(submission.problems) == unwanted("pay.number")
   expect submission.raw.text("pay.number") == "4242"
   expect problems<Checkout>(pay, "pay.kind=cash&pay.brand=amex") == unwanted("pay.brand")
 }
@@ -82,15 +75,14 @@ test "so is one inside a group or a kept row that only another case has" {
     (Field.rows("pays", inner), "pays[4].kind=cash", "pays[4].memo"),
   )
 
-  schema = Schema.new([Field.single("when", :text), field])
-  var submission = formpairs.decode(schema, :all, url.parse_query("when=later&{body}"))
+  var submission = decoded([Field.single("when", :text), field], :all, "when=later&{body}")
   expect submission.to<Bill>() fails json.Error { path, .. } and path == name
   expect submission.problems == []
 }
 
 test "a field that wasn't shown is neither a problem nor a mistake" {
   with_memo = Field.group("pay", payment + [Field.single("memo", :text)])
-  var submission = decoded(with_memo, "pay.kind=cash&pay.number=4242", :only(["pay.kind"]))
+  var submission = decoded([with_memo], :only(["pay.kind"]), "pay.kind=cash&pay.number=4242")
   expect submission.to<Checkout>() == Checkout { pay: :cash }
 }
 
@@ -113,7 +105,7 @@ test "a value that the type refuses is the one problem, even beside a field that
   expect problems<Split>(Field.rows("pays", payment), body) == ["pays[8].number is required"]
 }
 
-data Both is Json { pays: (json.Tree, Payment) }
+data Both is Json { pays: (json.Tree, Payment<Card>) }
 
 test "each row of a tuple goes by its own type" {
   body = "pays[2].kind=cash&pays[2].save=on&pays[8].kind=cash"
@@ -133,25 +125,25 @@ test "a case that keeps unknown names has every field that isn't declared beside
   open = Field.group("pay", texts + [Field.single("tip", :integer)])
   name = each("pay.number", "pay.memo")
 
-  var kept = decoded(open, "pay.kind={each("voucher", "cheque")}&pay.tip=1&{name}=4242")
+  var kept = decoded([open], :all, "pay.kind={each("voucher", "cheque")}&pay.tip=1&{name}=4242")
   expect kept.to<Map<Text, Tipped>>() is some(read) and json.encode(read).contains("4242")
   expect problems<Map<Text, Tipped>>(open, "pay.kind=cash&pay.tip=1") == []
   expect problems<Map<Text, Tipped>>(open, "pay.kind=cash&pay.tip=1&{name}=4242") == unwanted(name)
 }
 
-data Saved { is_cash: Bool }
+data Receipt { is_cash: Bool }
 
-Saved is Json {
+Receipt is Json {
   is_saved = true
   version = 2
 
-  fn upgrade(take old: Checkout) -> Saved { Saved { is_cash: old.pay is :cash } }
+  fn upgrade(take old: Checkout) -> Receipt { Receipt { is_cash: old.pay is :cash } }
 }
 
 test "a case is picked in the older version of itself that a saved record is read as" {
-  saved = formpairs.Saved.from_json(Schema.new([pay]), `{"pay":{"kind":"card","number":"4242"}}`)
+  saved = Saved.from_json(Schema.new([pay]), `{"pay":{"kind":"card","number":"4242"}}`)
   var form = formpairs.decode_edit(saved, :all, url.parse_query("pay.kind=cash"))
-  expect form.to<Saved>() == Saved { is_cash: true }
+  expect form.to<Receipt>() == Receipt { is_cash: true }
 }
 
 type Day = gala(Card) | closed
@@ -190,7 +182,7 @@ Delivery is Json { tag = :member("by") }
 test "another case's list is one problem, and none if its rows are blank, with or without an edit" {
   parcel = [Field.single("id", :integer), Field.single("kg", :integer)]
   schema = Schema.new([Field.single("by", :text), Field.rows("boxes", parcel, key: "id")])
-  saved = formpairs.Saved.from_json(schema, `{"by":"post","boxes":[{"id":1,"kg":5}]}`)
+  saved = Saved.from_json(schema, `{"by":"post","boxes":[{"id":1,"kg":5}]}`)
   (body, delivery, expected) = each<(Str, Delivery?, List<Text>)>(
     ("by=collect&boxes[2].kg=1&boxes[7].kg=3", none, unwanted("boxes")),
     ("by=collect&boxes[2].kg=&boxes[7].kg=", some(:collect), []),
@@ -198,7 +190,7 @@ test "another case's list is one problem, and none if its rows are blank, with o
 
   var submission = formpairs.decode(schema, :all, url.parse_query(body))
   expect submission.to<Delivery>() == delivery
-  expect submission.problems.map(problem => "{problem}") == expected
+  expect described(submission.problems) == expected
 
   var form = formpairs.decode_edit(saved, :all, url.parse_query(body))
   expect form.to<Delivery>() == delivery and form.problems == submission.problems

@@ -1,7 +1,7 @@
 // Compares the package with the model on one form. There are few names and texts, so that pairs
 // often collide.
 import formpairs { Pair }
-import ./model { Control, Label, Model, Spec }
+import ./support/model { Control, Label, Model, Spec }
 
 // The form has a box, a number and rows, and so has each of its rows, to this depth.
 const depth = 2

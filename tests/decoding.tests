@@ -1,15 +1,15 @@
-import formpairs { Field, Schema, Submission }
-import url
+import formpairs { Field, Submission }
+import ./support/helpers { decoded, described }
 
 fn profile(body: Str) -> Submission {
-  schema = Schema.new([
+  fields: List<Field> = [
     Field.single("name", :text, required: true),
     Field.checkbox("news"),
     Field.multiple("diet", :choice(["vegan", "halal"])),
     Field.group("home", [Field.single("floor", :integer)]),
-  ])
+  ]
 
-  formpairs.decode(schema, :all, url.parse_query(body))
+  decoded(fields, :all, body)
 }
 
 test "pairs in any order become a nested record in the schema's order" {
@@ -33,7 +33,7 @@ test "names outside the schema change nothing" {
 test "a rejected form has all of its problems and its text, and no record" {
   submission = profile("home.floor=third&diet=keto&news=on")
   expect submission.record() is none
-  expect submission.problems.map(problem => "{problem}")
+  expect described(submission.problems)
     == ["name is required", "diet must be one of the choices", "home.floor must be a whole number"]
 
   expect submission.raw.text("home.floor") == "third" and submission.raw.is_ticked("news")

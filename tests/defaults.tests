@@ -1,28 +1,16 @@
 import format
-import formpairs { Field, Schema, Submission }
+import formpairs { Field, Saved, Schema, Submission }
 import json { Json }
-import url
+import ./support/helpers { decoded }
+import ./support/unticking { Form, unticked }
 
 fn settings(shown: List<Text>, body: Str = "") -> Submission {
   item = [Field.single("kind", :text), Field.checkbox("news")]
   inner = item[..] + [Field.multiple("topics", :choice(["sales", "tips"]))]
-  schema = Schema.new(inner + [Field.group("alerts", inner), Field.rows("items", item)])
-  formpairs.decode(schema, :only(shown), url.parse_query(body))
+  decoded(inner + [Field.group("alerts", inner), Field.rows("items", item)], :only(shown), body)
 }
 
-// Where the type would have unticked a box, if `to` says that it would.
-fn unticked<T: Json + Owned>(shown: List<Text>, body: Str = "") -> Text? {
-  var submission = settings(shown, body)
-  typed = submission.to<T>() catch error {
-    expect error.cause is :missing and "{error}".contains("could untick a box")
-    expect "{error}".contains(error.path)
-    expect submission.problems.is_empty()
-    return error.path
-  }
-
-  expect typed is not none
-  none
-}
+fn page(shown: List<Text>, body: Str = "") -> Form { :submitted(settings(shown, body)) }
 
 type Consent = distinct Bool
 
@@ -38,11 +26,11 @@ Renamed is Json {
 }
 
 test "a type's default can't untick a box that wasn't shown" {
-  expect unticked<Unticked>([]) == "news"
-  expect unticked<Optional>([]) == "news"
-  expect unticked<Wrapped>([]) == "news"
-  expect unticked<Renamed>([]) == "news"
-  expect unticked<Flattened>([]) == "news"
+  expect unticked<Unticked>(page([])) == "news"
+  expect unticked<Optional>(page([])) == "news"
+  expect unticked<Wrapped>(page([])) == "news"
+  expect unticked<Renamed>(page([])) == "news"
+  expect unticked<Flattened>(page([])) == "news"
 }
 
 test "the same type is fine for a page that showed the box" {
@@ -54,13 +42,13 @@ data Nested is Json { alerts: Unticked?, items: List<Unticked> = [] }
 data Whole is Json { alerts: Unticked = Unticked { kind: none } }
 
 test "nor can it in a group or a row, or by a default for the whole group" {
-  expect unticked<Nested>(["alerts.kind"]) == "alerts.news"
-  expect unticked<Whole>([]) == "alerts"
-  expect unticked<Nested>([]) is none
+  expect unticked<Nested>(page(["alerts.kind"])) == "alerts.news"
+  expect unticked<Whole>(page([])) == "alerts"
+  expect unticked<Nested>(page([])) is none
 
   body = "items[2].kind=a&items[7].kind=b"
-  expect unticked<Nested>(["items[].kind", "items[2].news"], body) == "items[7].news"
-  expect unticked<Nested>(["items[].kind", "items[2].news", "items[7]"], body) is none
+  expect unticked<Nested>(page(["items[].kind", "items[2].news"], body)) == "items[7].news"
+  expect unticked<Nested>(page(["items[].kind", "items[2].news", "items[7]"], body)) is none
 }
 
 type Tagged = mail(Optional) | never_ask
@@ -72,42 +60,42 @@ Named is Json
 Untagged is Json { tag = :untagged }
 
 test "nor inside a variant or a Map" {
-  expect unticked<Tagged>(["kind"], "kind=mail") == "news"
-  expect unticked<Named>(["alerts.kind"]) == "alerts.news"
-  expect unticked<Untagged>(["kind"]) == "news"
-  expect unticked<Map<Text, Unticked>>(["alerts.kind"]) == "alerts.news"
+  expect unticked<Tagged>(page(["kind"], "kind=mail")) == "news"
+  expect unticked<Named>(page(["alerts.kind"])) == "alerts.news"
+  expect unticked<Untagged>(page(["kind"])) == "news"
+  expect unticked<Map<Text, Unticked>>(page(["alerts.kind"])) == "alerts.news"
 }
 
 data Topics is Json { topics: List<Text> = [] }
 data AllTopics is Json { alerts: Topics = Topics {} }
 
 test "nor can it untick boxes that share a name" {
-  expect unticked<Topics>([]) == "topics"
-  expect unticked<AllTopics>([]) == "alerts"
-  expect unticked<Topics>(["topics"]) is none
+  expect unticked<Topics>(page([])) == "topics"
+  expect unticked<AllTopics>(page([])) == "alerts"
+  expect unticked<Topics>(page(["topics"])) is none
 }
 
 data Switches is Json { alerts: Map<Text, Bool> = Map.of_pairs([("news", false)]) }
 data NoSwitches is Json { alerts: Map<Text, Bool> = Map() }
 
 test "nor by a Map that has the box in it, which can't be told from an empty one" {
-  expect unticked<Switches>([]) == "alerts"
-  expect unticked<NoSwitches>([]) == "alerts"
+  expect unticked<Switches>(page([])) == "alerts"
+  expect unticked<NoSwitches>(page([])) == "alerts"
 }
 
-data Saved { wants_news: Bool }
+data Subscriber { wants_news: Bool }
 
-Saved is Json {
+Subscriber is Json {
   is_saved = true
   version = 2
 
-  fn upgrade(take old: Unticked) -> Saved { Saved { wants_news: old.news } }
+  fn upgrade(take old: Unticked) -> Subscriber { Subscriber { wants_news: old.news } }
 }
 
 test "nor in the older version of itself that a saved record is read as" {
-  saved = formpairs.Saved.from_json(Schema.new([Field.checkbox("news")]), "\{}")
+  saved = Saved.from_json(Schema.new([Field.checkbox("news")]), "\{}")
   var form = formpairs.decode_edit(saved, :only([]), [])
-  expect form.to<Saved>() fails error
+  expect form.to<Subscriber>() fails error
     and error.path == "news"
     and error.cause is :missing
     and "{error}".contains("could untick a box")
@@ -118,8 +106,8 @@ data Others is Json { kind: Text = "guest", news: Bool = true, items: List<Untic
 test "a default that unticks nothing is still taken" {
   var submission = settings([])
   expect submission.to<Others>() == Others {}
-  expect unticked<Map<Text, Bool>>(["news"]) is none
-  expect unticked<json.Tree>(["alerts.kind"]) is none
+  expect unticked<Map<Text, Bool>>(page(["news"])) is none
+  expect unticked<json.Tree>(page(["alerts.kind"])) is none
 }
 
 type Secret { text: Text }
@@ -129,5 +117,5 @@ Secret is format.Confidential
 data SignIn is Json { kind: Secret, news: Bool? }
 
 test "a type that can't be written as JSON can still be read" {
-  expect unticked<SignIn>(["kind"], "kind=hunter2") is none
+  expect unticked<SignIn>(page(["kind"], "kind=hunter2")) is none
 }

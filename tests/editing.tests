@@ -1,8 +1,7 @@
 // Decoding a form with a saved record.
 import formpairs { Controls, Edit, Field, Saved, Schema }
-import ./orders {
-  edit_league, edit_order, edited, figs, jam, order, order_with, problems_of, saved_order, tea,
-}
+import ./support/helpers { described, edited }
+import ./support/orders { edit_league, edit_order, figs, jam, order, order_with, saved_order, tea }
 
 const items_as_shown = "items[0].id=41&items[0].sku=tea&items[0].qty=2&items[0].gift=on"
   + "&items[1].id=17&items[1].sku=jam&items[1].qty=1"
@@ -47,14 +46,14 @@ test "a key doesn't match if the saved list lacks it, or an earlier label has it
   )
 
   expect form.json() is none
-  expect problems_of(form)
+  expect described(form.problems)
     == ["items[10].id doesn't match a saved row", "items[12].id doesn't match a saved row"]
   expect form.messages("items[12].id") == ["doesn't match a saved row"]
 }
 
 test "a shown control is checked as it is without a saved record" {
   form = edit_order(["name", "items"], "items[3].id=x&items[3].qty=2&items[4].id=9&items[4].sku=a")
-  expect problems_of(form) == [
+  expect described(form.problems) == [
     "name is required",
     "items[3].id must be a whole number",
     "items[3].sku is required",
@@ -65,7 +64,7 @@ test "a shown control is checked as it is without a saved record" {
 
 test "a key is only looked for in its own list" {
   form = edit_league(:all, "teams[1].id=blue&teams[1].users[0].id=2")
-  expect problems_of(form) == ["teams[1].users[0].id doesn't match a saved row"]
+  expect described(form.problems) == ["teams[1].users[0].id doesn't match a saved row"]
 }
 
 test "a required list needs a row in the result, whether or not it was sent" {
@@ -73,7 +72,7 @@ test "a required list needs a row in the result, whether or not it was sent" {
   expect edit_order(note, "").json() == order()
 
   empty = saved_order(each("\{}", `{"items":[]}`))
-  expect problems_of(edited(empty, :only(note), "")) == ["items is required"]
+  expect described(edited(empty, :only(note), "").problems) == ["items is required"]
   expect edited(empty, :only([]), "").problems == []
 }
 
@@ -132,7 +131,7 @@ test "a shown box is always true or false" {
 
 test "a saved value that its control rejects has to be changed" {
   text = `{"tags":["gone"]}`
-  expect problems_of(edit_profile(text, "tags=gone")) == ["tags must be one of the choices"]
+  expect described(edit_profile(text, "tags=gone").problems) == ["tags must be one of the choices"]
   expect edit_profile(text, "tags=a").json() == `{"tags":["a"]}`
 }
 

@@ -3,57 +3,11 @@
 import formpairs { Controls, Pair }
 import json { Json }
 import random { Rng }
-import ./model { Control, Kind, Label, Model, Sort, Spec }
+import ./support/drawing { NoteStyle, draw_fields, draw_texts, pick }
+import ./support/helpers { names_of }
+import ./support/model { Expected, Kind, Label, Model }
 
 const forms_per_seed = 4
-
-// Some names are the start of others, and one has to be escaped. `Level` has a field for each.
-table name_of(sort: Sort) -> Str {
-  :box     => "box"
-  :number  => "qty"
-  :words   => `é "\{`
-  :numbers => "qtys"
-  :choices => "boxes"
-}
-
-pub fn pick<T: Copy>(edit rng: Rng, items: [T]) -> T {
-  rng.choice(items) else panic("there are some")
-}
-
-pub fn draw_fields(edit rng: Rng, levels: Int) -> List<Spec> {
-  var fields = List<Spec>()
-  for sort in Sort.all {
-    if rng.chance(0.5) { continue }
-    start = if rng.chance(0.5) { draw_texts(edit rng, sort) } else { [] }
-    is_secret = sort is :words and rng.chance(0.5)
-    control = Control { sort, is_required: rng.chance(0.1), start, is_secret }
-    fields.push(Spec { name: name_of(sort), kind: :control(control) })
-  }
-
-  if levels > 0 and rng.chance(0.4) {
-    fields.push(Spec { name: "row", kind: :group(draw_fields(edit rng, levels - 1)) })
-  }
-
-  if levels > 0 and rng.chance(0.7) {
-    inner = draw_fields(edit rng, levels - 1)
-    fields.push(Spec { name: "rows", kind: :rows(inner, rng.chance(0.1)) })
-  }
-
-  rng.shuffle(edit fields)
-  fields
-}
-
-// A valid answer.
-pub fn draw_texts(edit rng: Rng, sort: Sort) -> List<Text> {
-  count = if sort is :numbers | :choices { rng.below(4) } else { rng.below(2) }
-  var texts = List<Text>()
-  for _ in 0..count {
-    ending = if sort is :words { pick(edit rng, ["", "\n", "\r", "\r\n", "\n\r"]) } else { "" }
-    texts.push("{rng.below(2)}{ending}")
-  }
-
-  texts
-}
 
 // Adds what a page would send, where each control has that chance of being changed. Some of the
 // pairs are stray ones, which may be mistakes or have names outside the schema.
@@ -80,27 +34,14 @@ fn add_pairs(edit rng: Rng, name: Str, kind: Kind, changes: F64, edit pairs: Lis
   }
 }
 
-fn add_listed(edit rng: Rng, name: Str, kind: Kind, edit note: List<Text>) {
-  if rng.chance(if kind is :control(_) { 0.5 } else { 0.15 }) { note.push(name) }
-  match kind {
-    :control(_) => {}
-    :group(inner) => for field in inner {
-      add_listed(edit rng, "{name}.{field.name}", field.kind, edit note)
-    }
-    :rows(inner, _) => for label in ["", "2", "9", "09", "10"] {
-      if rng.chance(0.3) {
-        add_listed(edit rng, "{name}[{label}]", :group(inner), edit note)
-      }
-    }
-  }
-}
+const notes = NoteStyle { labels: [("", 0.3), ("2", 0.3), ("9", 0.3), ("09", 0.3), ("10", 0.3)] }
 
 fn draw_model(edit rng: Rng) -> Model {
   fields = draw_fields(edit rng, rng.between(1, 3))
   var pairs = List<Pair>(), note = List<Text>()
   for field in fields {
     add_pairs(edit rng, field.name, field.kind, 0.7, edit pairs)
-    add_listed(edit rng, field.name, field.kind, edit note)
+    notes.add_listed(edit rng, field.name, field.kind, edit note)
   }
 
   rng.shuffle(edit pairs)
@@ -121,7 +62,7 @@ test "it agrees with the model for any schema" (seed: u64) {
 }
 
 test "the generated forms are a mix of valid and rejected ones, with rows inside rows" {
-  var expected = List<model.Expected>()
+  var expected = List<Expected>()
   for seed in 0..25 { expected += models(u64(seed)).map(form => form.expected()) }
   valid = expected.filter(form => form.problems.is_empty())
   expect 30 <= valid.size <= 80
@@ -226,8 +167,7 @@ test "what the type refuses is reported under the name that sent it" (seed: u64)
 
     zero = expected.places.first_where(place => place.name.ends_with("qty") and place.json == "0")
     expect (submission.to<Level<Positive>>() is none) == (zero is not none)
-    expect submission.problems.map(problem => problem.name)
-      == if zero is some(place) { [place.name] } else { [] }
+    expect names_of(submission.problems) == if zero is some(place) { [place.name] } else { [] }
   }
 }
 

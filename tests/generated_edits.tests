@@ -2,9 +2,10 @@
 import formpairs { Controls, Pair, Raw }
 import json { Json, Tree }
 import random { Rng }
-import ./edit_model { EditModel, Outcome, first_texts, items, labels, member, row_fields }
-import ./generated { draw_fields, draw_texts, pick }
-import ./model { Control, Kind, Spec }
+import ./support/drawing { NoteStyle, draw_fields, draw_texts, pick }
+import ./support/edit_model { EditModel, Outcome, first_texts, items, labels, member, row_fields }
+import ./support/helpers { described }
+import ./support/model { Control, Kind, Spec }
 
 const edits_per_seed = 3
 
@@ -46,22 +47,6 @@ fn draw_value(edit rng: Rng, kind: Kind) -> Tree {
       }
 
       :list(rows)
-    }
-  }
-}
-
-// Most notes show the keys, since editing fails otherwise.
-fn add_listed(edit rng: Rng, name: Str, kind: Kind, edit note: List<Text>) {
-  if rng.chance(if kind is :control(_) { 0.5 } else { 0.15 }) { note.push(name) }
-  match kind {
-    :control(_) => {}
-    :group(inner) => for field in inner {
-      add_listed(edit rng, "{name}.{field.name}", field.kind, edit note)
-    }
-    :rows(inner, _) => for label in ["", "0", "1", "10"] {
-      if not rng.chance(if label == "" { 0.7 } else { 0.15 }) { continue }
-      if rng.chance(0.95) { note.push("{name}[{label}].id") }
-      add_listed(edit rng, "{name}[{label}]", :group(row_fields(inner)), edit note)
     }
   }
 }
@@ -114,13 +99,18 @@ fn add_pairs(edit rng: Rng, name: Str, kind: Kind, saved: Tree, edit pairs: List
   }
 }
 
+const notes = NoteStyle {
+  labels: [("", 0.7), ("0", 0.15), ("1", 0.15), ("10", 0.15)],
+  has_keys: true,
+}
+
 fn draw_edit(edit rng: Rng) -> EditModel {
   fields = draw_fields(edit rng, rng.between(1, 3))
   saved = draw_record(edit rng, fields)
   var pairs = List<Pair>(), note = List<Text>()
   for field in fields {
     add_pairs(edit rng, field.name, field.kind, member(saved, field.name), edit pairs)
-    add_listed(edit rng, field.name, field.kind, edit note)
+    notes.add_listed(edit rng, field.name, field.kind, edit note)
   }
 
   rng.shuffle(edit pairs)
@@ -156,7 +146,7 @@ fn compare(model: EditModel) {
   }
 
   var form = model.decoded()
-  expect form.problems.map(problem => "{problem}") == expected.problems
+  expect described(form.problems) == expected.problems
   if expected.problems.size > 0 {
     expect form.json() is none
     return

@@ -1,10 +1,7 @@
-import formpairs { Field, Schema, Submission }
+import formpairs { Field, Schema }
 import json
 import url
-
-fn decoded(fields: List<Field>, body: Str) -> Submission {
-  formpairs.decode(Schema.new(fields), :all, url.parse_query(body))
-}
+import ./support/helpers { decoded }
 
 test "every kind of value is parted from the member after it" {
   inner = [Field.single("n", :integer)]
@@ -23,11 +20,12 @@ test "every kind of value is parted from the member after it" {
     (Field.rows("a", inner), "a[4].n=1&a[9].n=2", `[{"n":1},{"n":2}]`),
   )
 
-  expect decoded([field, Field.checkbox("b")], body).json() == `{"a":` + written + `,"b":false}`
+  expect decoded([field, Field.checkbox("b")], :all, body).json()
+    == `{"a":` + written + `,"b":false}`
 }
 
 test "a field's name is escaped" {
-  submission = decoded([Field.checkbox(`5" \ nail`), Field.checkbox("a\nb")], "")
+  submission = decoded([Field.checkbox(`5" \ nail`), Field.checkbox("a\nb")], :all, "")
   expect submission.json() == `{"5\" \\ nail":false,"a\nb":false}`
 }
 

@@ -4,6 +4,8 @@ import format { Flat }
 import formpairs { Field, Pair, Schema }
 import json { Json }
 import random
+import ./support/helpers { described }
+import ./support/samples { One }
 
 // The cases share a control, and parts of a group and of a list. One has cases of its own.
 type Delivery = post(Post) | courier(Courier) | collect
@@ -162,7 +164,7 @@ fn expect_fair<T: Json + Owned>(filling: Filling, place: Place) {
 
   if filling.unwanted().first() is some(name) {
     expect typed is none
-    expect submission.problems.map(problem => "{problem}")
+    expect described(submission.problems)
       == ["{place.prefix}{name} must be left blank for this choice"]
   } else {
     expected = "{place.before}{json.encode(filling.delivery())}{place.after}"
@@ -171,7 +173,6 @@ fn expect_fair<T: Json + Owned>(filling: Filling, place: Place) {
   }
 }
 
-data One<T> { a: T }
 data Flattened is Json { delivery: Flat<Delivery> }
 data WithRest is Json { rest: json.Unknown, delivery: Flat<Delivery> }
 type Wrapped = distinct Delivery
@@ -180,7 +181,6 @@ type Named = a(Delivery) | b(Van)
 type Untagged = one(Van) | many(List<Delivery>)
 type Booking { delivery: Delivery }
 
-One<T: Json + Owned> is Json
 Named is Json
 Untagged is Json { tag = :untagged }
 

@@ -1,7 +1,7 @@
 // A browser sends a text area's line breaks as CR LF, however the page wrote them.
 import formpairs { Field, Pair, Schema, Submission }
 import json
-import url
+import ./support/helpers { decoded, described }
 
 fn order(body: Str) -> Submission {
   item = [
@@ -9,7 +9,7 @@ fn order(body: Str) -> Submission {
     Field.single("note", :text, starts_as: "Size:\nColour:"),
   ]
 
-  formpairs.decode(Schema.new([Field.rows("items", item)]), :all, url.parse_query(body))
+  decoded([Field.rows("items", item)], :all, body)
 }
 
 test "a row is dropped if its text area only came back with CR LF" {
@@ -25,7 +25,7 @@ test "a row that's kept has the line breaks that were sent" {
 
 test "one more line break is a change" {
   submission = order("items[3].sku=&items[3].note=Size:%0D%0A%0D%0AColour:")
-  expect submission.problems.map(problem => "{problem}") == ["items[3].sku is required"]
+  expect described(submission.problems) == ["items[3].sku is required"]
 }
 
 table Break | text: Str {

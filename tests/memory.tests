@@ -1,6 +1,7 @@
 import formpairs { Edit, Field, Format, Pair, Saved, Schema }
 import json { Json }
 import tasks
+import ./support/helpers { names_of }
 
 const row_count = 500
 
@@ -112,7 +113,7 @@ fn answers(bulk: Bulk, label: Str) -> List<Text> {
   var found: List<Text> = [form.json() else "", json.encode_deep(form.to<Bulky<Int>>())]
   _ = form.to<Boxes>() catch error { found.push(error.path) }
   _ = form.to<Bulky<Even>>()
-  found += (form.problems + rejected.problems).map(problem => problem.name)
+  found += names_of(form.problems + rejected.problems)
   found.map(text => text.replace("rows[{label}]", "rows[9]"))
 }
 

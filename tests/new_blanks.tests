@@ -2,7 +2,7 @@
 import format { Flat }
 import formpairs { Controls, Field, Saved, Schema }
 import json { Json }
-import ./orders { edited }
+import ./support/helpers { edited }
 
 data Mail { to: Text, topics: List<Text> = ["news"], every: Int? = 5 }
 type How = mail(Mail) | off

@@ -2,7 +2,7 @@
 import formpairs { Edit, Field, Saved, Schema }
 import json { Json }
 import url
-import ./orders { edited, problems_of }
+import ./support/helpers { described, edited }
 
 data Item { id: Int?, sku: Text, qty: Int }
 data Order is Json { items: List<Item> }
@@ -24,16 +24,17 @@ fn edit_tea(note: List<Text>, body: Str) -> Edit {
 test "a page that lacks a required control can't add a row" {
   var form = edit_tea(quantities, "items[9].qty=4")
   expect form.json() is none and form.to<Order>() is none
-  expect problems_of(form) == ["items[9].id is required"]
-  expect problems_of(edit_tea(["items[0].id", "items[0].qty"], "items[0].id=&items[0].qty=4"))
-    == ["items[0].id is required"]
+  expect described(form.problems) == ["items[9].id is required"]
+  expect described(
+    edit_tea(["items[0].id", "items[0].qty"], "items[0].id=&items[0].qty=4").problems
+  ) == ["items[0].id is required"]
 }
 
 test "the row's other checks stay, and its key has only one problem" {
-  expect problems_of(edit_tea(quantities, "items[9].qty=lots"))
+  expect described(edit_tea(quantities, "items[9].qty=lots").problems)
     == ["items[9].id is required", "items[9].qty must be a whole number"]
-  expect problems_of(
-    edit_tea(quantities, "items[8].id=x&items[8].qty=1&items[9].id=7&items[9].qty=1")
+  expect described(
+    edit_tea(quantities, "items[8].id=x&items[8].qty=1&items[9].id=7&items[9].qty=1").problems
   ) == ["items[8].id must be a whole number", "items[9].id doesn't match a saved row"]
 }
 
@@ -56,8 +57,8 @@ test "so can any page without a saved record" {
 fn add_crate(inside: Field, note: List<Text>, body: Str = "") -> List<Text> {
   crate = [id, Field.single("name", :text), inside]
   saved = Saved.from_json(Schema.new([Field.rows("crates", crate, key: "id")]), "\{}")
-  problems_of(
-    edited(saved, :only(note + ["crates[].id", "crates[].name"]), "crates[3].name=a{body}")
+  described(
+    edited(saved, :only(note + ["crates[].id", "crates[].name"]), "crates[3].name=a{body}").problems
   )
 }
 

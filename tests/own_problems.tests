@@ -1,6 +1,7 @@
 // Where a problem goes that the caller gives by its position in an updated record.
 import formpairs { Edit, Field, Saved, Schema, UnknownName }
-import ./orders { busy_edit, edit_league, edited }
+import ./support/helpers { edited }
+import ./support/orders { busy_edit, edit_league }
 
 fn rejected(take form: Edit, path: Str) -> Text {
   form.reject(path, "is wrong")

@@ -2,16 +2,14 @@
 import format { Flat }
 import formpairs { Edit, Field, Saved, Schema }
 import json { Json }
-import ./orders { edited, problems_of }
+import ./support/helpers { described, edited }
+import ./support/samples { Payment }
 
 type Quantity = Int where 1 <= it <= 99
 data Card { number: Text }
-type Payment = card(Card) | cash
-
-Payment is Json { tag = :member("kind") }
 
 data First is Json { qty: Text, news: Bool = false }
-data Second { qty: Quantity, news: Bool?, pay: Payment }
+data Second { qty: Quantity, news: Bool?, pay: Payment<Card> }
 
 Second is Json {
   is_saved = true
@@ -30,7 +28,7 @@ fn edit_second(body: Str) -> Edit {
 test "a record is read as the version that it was saved in, and not as the first" {
   var valid = edit_second("qty=3&pay.kind=cash"), invalid = edit_second("qty=100&pay.kind=cash")
   expect valid.to<Second>() == Second { qty: 3, news: none, pay: :cash }
-  expect invalid.to<Second>() is none and problems_of(invalid) == ["qty must be 1 to 99"]
+  expect invalid.to<Second>() is none and described(invalid.problems) == ["qty must be 1 to 99"]
 }
 
 type Open = cash | other(json.Unknown)

@@ -1,18 +1,13 @@
 // What `to` does when the caller's type refuses part of a valid form.
-import formpairs { Field, Schema }
+import formpairs { Field }
 import json { Json }
 import time
-import url
-
-data One<T> { a: T }
-
-One<T: Json + Owned> is Json
+import ./support/helpers { decoded, refusals }
+import ./support/samples { One }
 
 // The problems from reading a form that has just this field, which is named `a`.
 fn problems<T: Json + Owned>(field: Field, body: Str) -> List<Text> {
-  var submission = formpairs.decode(Schema.new([field]), :all, url.parse_query(body))
-  _ = submission.to<One<T>>()
-  submission.problems.map(problem => "{problem}")
+  refusals<One<T>>(decoded([field], :all, body))
 }
 
 data Line { qty: Int }

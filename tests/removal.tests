@@ -1,7 +1,7 @@
 // What a removal box does in an edit.
-import ./orders {
-  busy_edit, edit_league, edit_order, edited, figs, jam, league_with, order, order_with,
-  problems_of, red, saved_order,
+import ./support/helpers { described, edited }
+import ./support/orders {
+  busy_edit, edit_league, edit_order, figs, jam, league_with, order, order_with, red, saved_order,
 }
 
 const note: List<Text> = ["items[].id", "items[].qty", "items[].remove"]
@@ -35,7 +35,8 @@ test "a removed row's key can have any other problem" {
     ("items[1].id=99&items[1].remove=on&items[2].id=99", "doesn't match a saved row"),
   )
 
-  expect problems_of(edit_order(note, "{keys}&items[2].remove=on")) == ["items[2].id {problem}"]
+  expect described(edit_order(note, "{keys}&items[2].remove=on").problems)
+    == ["items[2].id {problem}"]
 }
 
 test "a required list can't lose its last row" {
@@ -45,7 +46,7 @@ test "a required list can't lose its last row" {
       + "&items[2].id=30&items[2].remove=on",
   )
 
-  expect problems_of(form) == ["items is required"]
+  expect described(form.problems) == ["items is required"]
 }
 
 test "a row goes with all that's inside it" {
@@ -62,7 +63,7 @@ test "a box that wasn't shown, or that has a mistake, removes nothing" {
   expect edit_order(["items[].id"], "items[0].id=41&items[0].remove=on").json() == order()
 
   form = edit_order(note, "items[0].id=41&items[0].qty=2&items[0].remove=on&items[0].remove=x")
-  expect problems_of(form) == ["items[0].remove must be ticked or left unticked"]
+  expect described(form.problems) == ["items[0].remove must be ticked or left unticked"]
 }
 
 test "a ticked box fails if its row's key wasn't shown" {

@@ -1,8 +1,9 @@
-import formpairs { Controls, Field, Record, Schema, Submission, Value }
+import formpairs { Controls, Field, Problem, Record, Schema, Submission, UnknownName, Value }
 import url
+import ./support/helpers { decoded, names_of }
 
 fn order(body: Str, shown: Controls = :all) -> Submission {
-  schema = Schema.new([
+  fields: List<Field> = [
     Field.rows(
       "items",
       fields: [
@@ -12,9 +13,9 @@ fn order(body: Str, shown: Controls = :all) -> Submission {
       ],
       required: true,
     ),
-  ])
+  ]
 
-  formpairs.decode(schema, shown, url.parse_query(body))
+  decoded(fields, shown, body)
 }
 
 fn rows_of(record: Record, field: Str) -> List<Record> {
@@ -28,10 +29,6 @@ fn items(submission: Submission) -> List<Record> {
 
 fn column(rows: [Record], field: Str) -> List<Value> {
   rows.map(row => row.get(field) else panic("the schema has that field"))
-}
-
-fn problem_names(submission: Submission) -> List<Text> {
-  submission.problems.map(problem => problem.name)
 }
 
 test "rows are put in numeric order, and their gaps are closed" {
@@ -48,7 +45,7 @@ test "a huge label costs one row, and a padded one is a row of its own" {
 
 test "a problem has the labels that were submitted, at every depth" {
   submission = order("items[4].sku=a&items[9].parts[30].size=big&items[9].parts[5].size=1")
-  expect problem_names(submission) == ["items[9].sku", "items[9].parts[30].size"]
+  expect names_of(submission.problems) == ["items[9].sku", "items[9].parts[30].size"]
   expect submission.raw.labels("items") == ["4", "9"]
   expect submission.raw.labels("items[9].parts") == ["5", "30"]
   expect submission.raw.text(submission.problems[1].name) == "big"
@@ -58,7 +55,7 @@ test "a name outside the schema doesn't make a row" {
   name = each("items[1].price", "items[1]", "items[].sku", "items[new].sku", "items.sku", "items")
   submission = order("{name}=x")
   expect submission.raw.labels("items").is_empty() and submission.raw.ignored.has(name)
-  expect submission.problems == [formpairs.Problem { name: "items", reason: :required }]
+  expect submission.problems == [Problem { name: "items", reason: :required }]
 }
 
 test "a list that wasn't shown isn't emptied" {
@@ -94,7 +91,7 @@ test "the caller's own problem is given by position, and reported by label" {
   submission.reject("", "has expired")
 
   expect submission.record() is none
-  expect problem_names(submission) == ["items[9].parts[30].size", "items[4]", "items", ""]
+  expect names_of(submission.problems) == ["items[9].parts[30].size", "items[4]", "items", ""]
   expect submission.messages("items[4]") == ["is discontinued"]
   expect submission.messages("items[4].sku").is_empty()
   expect "{submission.problems[3]}" == "the form has expired"
@@ -103,7 +100,7 @@ test "the caller's own problem is given by position, and reported by label" {
 test "a problem can't be put where the record has nothing" {
   var submission = order(with_gaps)
   path = each("items[2].sku", "items[].sku", "items.sku", "items[0].price", "items[0].sku.x", "[")
-  expect submission.reject(path, "is wrong") fails formpairs.UnknownName { .. }
+  expect submission.reject(path, "is wrong") fails UnknownName { .. }
   expect submission.problems.is_empty()
 }
 

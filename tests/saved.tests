@@ -1,7 +1,7 @@
 // Reading a saved record, and what a page first shows of it.
 import formpairs { Field, Saved, Schema }
 import json { Json }
-import ./orders { order, order_schema, saved_order }
+import ./support/orders { order, order_schema, saved_order }
 
 test "the first showing labels the rows in their saved order" {
   raw = saved_order(order()).first_showing()

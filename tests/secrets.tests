@@ -2,7 +2,7 @@
 import formpairs { Controls, Edit, Field, Saved, Schema }
 import json { Json }
 import url
-import ./orders { edited, problems_of }
+import ./support/helpers { described, edit_refusals, edited }
 
 fn schema(required: Bool = false) -> Schema {
   hook = [
@@ -90,13 +90,13 @@ test "a row's secret is replaced, and a new row has its own" {
 
 test "a rejected form has the secret that was typed, and no other" {
   form = edit_settings(["host", "mail.password"], "host=&mail.password=pear-8")
-  expect problems_of(form) == ["host is required"]
+  expect described(form.problems) == ["host is required"]
   expect form.raw.texts("mail.password") == ["pear-8"] and form.raw.texts("hooks[0].token") == []
 }
 
 test "two different secrets are a problem" {
   form = edit_settings(["host", "mail.password"], "host=mx1&mail.password=a&mail.password=b")
-  expect problems_of(form) == ["mail.password was sent with different values"]
+  expect described(form.problems) == ["mail.password was sent with different values"]
 }
 
 test "without a saved record, a secret is an ordinary text" {
@@ -105,7 +105,7 @@ test "without a saved record, a secret is an ordinary text" {
   expect filled.json() == `{"host":"mx1","mail":{"user":"bo","password":"fig-2"},"hooks":[]}`
 
   blank = formpairs.decode(schema(required: true), :all, url.parse_query(body))
-  expect blank.problems.map(problem => "{problem}") == ["mail.password is required"]
+  expect described(blank.problems) == ["mail.password is required"]
 }
 
 test "a secret that's left blank stays as saved, even if it's required" {
@@ -124,7 +124,7 @@ test "a new row gets no saved secret, even under a saved row's label" {
   body = "hooks[0].id=&hooks[0].url=/paid&hooks[0].token="
   expect edit_settings(["hooks"], body).json()
     == settings_with([paid, sent, `{"id":null,"url":"/paid","token":null}`])
-  expect problems_of(edit_settings(["hooks"], body, required: true))
+  expect described(edit_settings(["hooks"], body, required: true).problems)
     == ["hooks[0].token is required"]
 }
 
@@ -139,8 +139,9 @@ test "where none is saved, a blank changes nothing, or is a problem if one is re
 
   shown = Controls.only(["mail.password"])
   expect edited(Saved.from_json(schema(), text), shown, "mail.password=").json() == text
-  expect problems_of(edited(Saved.from_json(schema(required: true), text), shown, "mail.password="))
-    == ["mail.password is required"]
+  expect described(
+    edited(Saved.from_json(schema(required: true), text), shown, "mail.password=").problems
+  ) == ["mail.password is required"]
 }
 
 type Long = Text where it.size > 20
@@ -149,16 +150,14 @@ data Vault<Secret> { secret: Secret }
 
 Vault<Secret: Json + Owned> is Json
 
-fn refusals<Secret: Json + Owned>() -> List<Text> {
+fn vault_refusals<Secret: Json + Owned>() -> List<Text> {
   saved = Saved.from_json(Schema.new([Field.secret("secret")]), `{"secret":"plum-7"}`)
-  var form = edited(saved, :all, "secret=")
-  expect form.to<Vault<Secret>>() is none
-  problems_of(form)
+  edit_refusals<Vault<Secret>>(edited(saved, :all, "secret="))
 }
 
 test "a type's refusal of a saved secret doesn't quote it" {
-  expect refusals<Long>() == ["secret must have at least 21 bytes"]
-  expect refusals<Fruit>() == ["secret must be apple or pear"]
+  expect vault_refusals<Long>() == ["secret must have at least 21 bytes"]
+  expect vault_refusals<Fruit>() == ["secret must be apple or pear"]
 }
 
 data Password { password: Text }
@@ -177,5 +176,5 @@ test "a saved secret doesn't stop another case from being picked, but one that's
 
   var typed = edited(saved, :all, "login.kind=anonymous&login.password=pear")
   expect typed.to<Account>() is none
-  expect problems_of(typed) == ["login.password must be left blank for this choice"]
+  expect described(typed.problems) == ["login.password must be left blank for this choice"]
 }

@@ -1,16 +1,16 @@
-import formpairs { Controls, Field, Record, Schema, Submission, UnknownName }
-import url
+import formpairs { Controls, Field, Record, Submission, UnknownName }
+import ./support/helpers { decoded, names_of }
 
 fn settings(shown: Controls, body: Str) -> Submission {
-  schema = Schema.new([
+  fields: List<Field> = [
     Field.single("name", :text, required: true),
     Field.checkbox("news"),
     Field.checkbox("is_admin"),
     Field.multiple("diet", :choice(["vegan", "halal"])),
     Field.group("alerts", [Field.checkbox("mail"), Field.checkbox("phone")]),
-  ])
+  ]
 
-  formpairs.decode(schema, shown, url.parse_query(body))
+  decoded(fields, shown, body)
 }
 
 fn record_of(shown: Controls, body: Str) -> Record {
@@ -29,7 +29,7 @@ test "missing choices are an empty list only if they were shown" {
 }
 
 test "a control is required only if it was shown" {
-  expect settings(:only(["name"]), "").problems.map(problem => problem.name) == ["name"]
+  expect names_of(settings(:only(["name"]), "").problems) == ["name"]
   expect record_of(:only([]), "").members.all(member => member.value is :not_shown)
 }
 

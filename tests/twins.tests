@@ -3,7 +3,7 @@
 import formpairs { Controls, Field, Pair, Saved, Schema }
 import json { Json }
 import random { Rng }
-import ./generated { pick }
+import ./support/drawing { pick }
 
 type Cents = Int where 0 <= it <= 999
 

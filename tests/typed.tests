@@ -1,7 +1,8 @@
-import formpairs { Controls, Field, Schema, Submission }
+import formpairs { Controls, Field, Submission }
 import json { Json }
 import time
 import url
+import ./support/helpers { decoded, described }
 
 type Usd = Decimal(2)
 type Quantity = Int where 1 <= it <= 99
@@ -24,15 +25,15 @@ fn order(body: Str, shown: Controls = :all) -> Submission {
     Field.multiple("wrap", :text),
   ]
 
-  schema = Schema.new([
+  fields: List<Field> = [
     Field.single("note", :text),
     Field.checkbox("news"),
     Field.single("day", :date),
     Field.single("at", :time),
     Field.rows("items", item),
-  ])
+  ]
 
-  formpairs.decode(schema, shown, url.parse_query(body))
+  decoded(fields, shown, body)
 }
 
 test "a form is read into the caller's own types" {
@@ -77,7 +78,7 @@ test "what the type refuses is a problem with the label that was submitted" {
 
   var submission = order("items[2].qty=&items[4].qty=1&{row}&items[12].qty=1")
   expect submission.to<Order>() is none
-  expect submission.problems.map(found => "{found}") == [problem]
+  expect described(submission.problems) == [problem]
   expect submission.record() is none
 }
 

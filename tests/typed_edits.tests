@@ -1,7 +1,9 @@
 // Reading an updated record as the caller's own type.
 import formpairs { Controls, Edit, Field, Saved, Schema }
 import json { Json }
-import ./orders { busy_edit, edit_order, edited, problems_of }
+import ./support/helpers { edit_refusals, edited }
+import ./support/orders { busy_edit, edit_order }
+import ./support/samples { Payment }
 
 type Usd = Decimal(2)
 
@@ -36,33 +38,30 @@ test "the type needs no removal box" {
     and order.items.map(item => item.id) == [17, 30, none]
 }
 
-fn refusals<T: Json + Owned>(take form: Edit) -> List<Text> {
-  typed = form.to<T>()
-  expect (typed is none) == (form.problems.size > 0)
-  problems_of(form)
-}
-
 type NotOne = Int where it != 1, "is taken"
 type NotTwo = Int where it != 2, "is taken"
 type NotFive = Int where it != 5, "is taken"
 type Dear = F64 where it > 2.0, "is too low"
 
 test "a refusal has its row's label, or is on the list if the row wasn't sent" {
-  expect refusals<Order<NotOne, Usd>>(busy_edit()) == ["items is taken"]
-  expect refusals<Order<NotFive, Usd>>(busy_edit()) == ["items[2].qty is taken"]
-  expect refusals<Order<NotTwo, Usd>>(busy_edit()) == ["items[8].qty is taken"]
-  expect refusals<Order<Int, Dear>>(busy_edit()) == ["items[2].price is too low"]
+  expect edit_refusals<Order<NotOne, Usd>>(busy_edit()) == ["items is taken"]
+  expect edit_refusals<Order<NotFive, Usd>>(busy_edit()) == ["items[2].qty is taken"]
+  expect edit_refusals<Order<NotTwo, Usd>>(busy_edit()) == ["items[8].qty is taken"]
+  expect edit_refusals<Order<Int, Dear>>(busy_edit()) == ["items[2].price is too low"]
 }
 
 test "a type that can't hold a value is the caller's mistake, in any row and outside the schema" {
-  expect refusals<Order<Text, Usd>>(busy_edit()) fails json.Error { path: "items[].qty", .. }
-  expect refusals<Order<Int, Text>>(busy_edit()) fails json.Error { path: "items[0].price", .. }
+  expect edit_refusals<Order<Text, Usd>>(busy_edit()) fails json.Error { path: "items[].qty", .. }
+  expect edit_refusals<Order<Int, Text>>(busy_edit()) fails json.Error {
+    path: "items[0].price",
+    ..,
+  }
 }
 
 data Unpaid is Json { name: Text, note: Text?, rush: Bool, items: json.Tree }
 
 test "so is a type that would lose a saved member" {
-  expect refusals<Unpaid>(busy_edit()) fails json.Error { path: "paid", .. }
+  expect edit_refusals<Unpaid>(busy_edit()) fails json.Error { path: "paid", .. }
 }
 
 data Home { city: Text? }
@@ -88,11 +87,11 @@ test "what's missing and left blank is read as a blank just if the type needs it
   expect form.to<Profile>()
     == Profile { name: "Ann", nick: none, tags: [], home: Home { city: none }, work: none }
   expect form.json() == `{"name":"Ann"}`
-  expect refusals<Profile>(edit_profile(:all, "name=")) == ["name is required"]
+  expect edit_refusals<Profile>(edit_profile(:all, "name=")) == ["name is required"]
 }
 
 test "a type that needs what's neither saved nor shown is the caller's mistake" {
-  expect refusals<Profile>(edit_profile(:only(["tags", "home"]), "")) fails json.Error {
+  expect edit_refusals<Profile>(edit_profile(:only(["tags", "home"]), "")) fails json.Error {
     path: "name",
     cause: :missing,
     ..,
@@ -100,12 +99,9 @@ test "a type that needs what's neither saved nor shown is the caller's mistake" 
 }
 
 data Card { number: Text, token: Text? }
-type Payment = card(Card) | cash
-data Checkout is Json { pay: Payment }
-data Part { id: Int?, how: Payment }
+data Checkout is Json { pay: Payment<Card> }
+data Part { id: Int?, how: Payment<Card> }
 data Split is Json { parts: List<Part> }
-
-Payment is Json { tag = :member("kind") }
 
 const payment: List<Field> = [
   Field.single("kind", :choice(["card", "cash"]), required: true),
@@ -128,14 +124,14 @@ test "a saved field that wasn't shown is read if its case is picked, and else sk
 }
 
 test "one that was shown has to be left blank" {
-  expect refusals<Checkout>(edit_pay(by_card, :all, "pay.kind=cash&pay.number=4242"))
+  expect edit_refusals<Checkout>(edit_pay(by_card, :all, "pay.kind=cash&pay.number=4242"))
     == ["pay.number must be left blank for this choice"]
-  expect refusals<Checkout>(edit_pay(by_card, :all, "pay.kind=cash&pay.number=")) == []
+  expect edit_refusals<Checkout>(edit_pay(by_card, :all, "pay.kind=cash&pay.number=")) == []
 }
 
 test "picking a case whose field was never saved, and leaving that blank, is a problem" {
   form = edit_pay(`{"pay":{"kind":"cash"}}`, :all, "pay.kind=card&pay.number=")
-  expect refusals<Checkout>(form) == ["pay.number is required"]
+  expect edit_refusals<Checkout>(form) == ["pay.number is required"]
 }
 
 test "a saved tag picks its case, and what's skipped may be outside the schema" {
@@ -148,7 +144,7 @@ test "a saved tag picks its case, and what's skipped may be outside the schema" 
 
 test "a saved member that no case has isn't skipped" {
   form = edit_pay(`{"pay":{"kind":"card","memo":1}}`, :only(["pay.kind"]), "pay.kind=cash")
-  expect refusals<Checkout>(form) fails json.Error { path: "pay.memo", .. }
+  expect edit_refusals<Checkout>(form) fails json.Error { path: "pay.memo", .. }
 }
 
 type Bill = split(Split) | later
@@ -163,18 +159,18 @@ fn edit_bill(extra: List<Field>, body: Str) -> Edit {
 }
 
 test "nothing in a row that wasn't sent has to be left blank" {
-  expect refusals<Bill>(edit_bill([], "when=" + each("split", "later"))) == []
+  expect edit_refusals<Bill>(edit_bill([], "when=" + each("split", "later"))) == []
 
   row = "parts[3].id=1&parts[3].how.kind=cash"
-  expect refusals<Bill>(edit_bill([], "when=later&{row}"))
+  expect edit_refusals<Bill>(edit_bill([], "when=later&{row}"))
     == ["parts must be left blank for this choice"]
-  expect refusals<Bill>(edit_bill([], "when=split&{row}&parts[3].how.number=4242"))
+  expect edit_refusals<Bill>(edit_bill([], "when=split&{row}&parts[3].how.number=4242"))
     == ["parts[3].how.number must be left blank for this choice"]
 }
 
 test "a shown field that no case has is the caller's mistake, even if it's missing and blank" {
   body = "when={each("split", "later")}&parts[3].id=1&parts[3].how.kind=cash"
-  expect refusals<Bill>(edit_bill([Field.single("memo", :text)], body)) fails json.Error {
+  expect edit_refusals<Bill>(edit_bill([Field.single("memo", :text)], body)) fails json.Error {
     path,
     ..,
   } and path.ends_with("].memo")
@@ -188,7 +184,7 @@ test "an optional group that was saved as none is created by a shown box, and no
   customer = Customer { name: "a", billing: none }
   saved = Saved.of(Schema.new([Field.single("name", :text), billing]), customer)
   body = "name=a&billing.street="
-  expect refusals<Customer>(edited(saved, :all, body)) == ["billing.street is required"]
+  expect edit_refusals<Customer>(edited(saved, :all, body)) == ["billing.street is required"]
 
   var without_box = edited(saved, :only(["name", "billing.street"]), body)
   expect without_box.to<Customer>() == customer

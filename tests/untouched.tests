@@ -1,5 +1,5 @@
-import formpairs { Controls, Field, Schema, Submission }
-import url
+import formpairs { Controls, Field, Submission }
+import ./support/helpers { decoded, described, names_of }
 
 fn order(body: Str, shown: Controls = :all) -> Submission {
   item = [
@@ -12,8 +12,7 @@ fn order(body: Str, shown: Controls = :all) -> Submission {
     Field.rows("parts", [Field.single("size", :integer)], required: true),
   ]
 
-  schema = Schema.new([Field.rows("items", item)])
-  formpairs.decode(schema, shown, url.parse_query(body))
+  decoded([Field.rows("items", item)], shown, body)
 }
 
 const new_row = "items[3].sku=&items[3].qty=1&items[3].gift=0&items[3].insured=on"
@@ -61,19 +60,18 @@ test "a box that starts ticked doesn't look unticked when it wasn't shown" {
 
 test "a dropped row doesn't shift the labels in problems" {
   submission = order("{new_row}&items[8].sku=a&items[8].parts[1].size=&items[8].parts[6].size=x")
-  expect submission.problems.map(problem => problem.name) == ["items[8].parts[6].size"]
+  expect names_of(submission.problems) == ["items[8].parts[6].size"]
 }
 
 test "untouched rows don't satisfy a required list" {
   submission = order("items[8].sku=a&items[8].parts[1].size=")
-  expect submission.problems.map(problem => "{problem}") == ["items[8].parts is required"]
+  expect described(submission.problems) == ["items[8].parts is required"]
 }
 
 fn keeps_sizes(start: List<Text>, sent: [Text]) -> Bool {
   row = [Field.single("sku", :text), Field.multiple("sizes", :text, starts_as: start)]
   body = "items[0].sku=" + sent.map(size => "&items[0].sizes={size}").join("")
-  schema = Schema.new([Field.rows("items", row)])
-  not is_dropped(formpairs.decode(schema, :all, url.parse_query(body)))
+  not is_dropped(decoded([Field.rows("items", row)], :all, body))
 }
 
 test "repeated values are untouched only if each comes as often as it started" {

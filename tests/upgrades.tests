@@ -1,9 +1,10 @@
 // What's upgraded, and what isn't, in a type that records versions.
 import format { Flat }
-import formpairs { Controls, Field, Saved, Schema }
+import formpairs { Controls, Edit, Field, Saved, Schema }
 import json { Json }
 import url
-import ./orders { edited }
+import ./support/helpers { edited }
+import ./support/samples { Payment }
 
 // These were in dollars, and are now in cents.
 data OldCard is Json { amount: u32 }
@@ -23,12 +24,10 @@ Item is Json {
   fn upgrade(take old: OldItem) -> Item { Item { id: old.id, price: Int(old.price) * 100 } }
 }
 
-type Pay = card(Card) | cash
-data Order { pay: Pay }
+data Order { pay: Payment<Card> }
 data Bill { fee: Card? }
 data Basket { items: List<Item> }
 
-Pay is Json { tag = :member("kind") }
 Order is Json { is_saved = true }
 Bill is Json { is_saved = true }
 Basket is Json { is_saved = true }
@@ -164,8 +163,8 @@ test "a group that a newly picked case gives another type isn't upgraded even if
 }
 
 // Each of these is itself at version 2. The first always had today's items and cases.
-data OldCart is Json { items: List<Item>, pay: Pay? }
-data Cart { items: List<Item>, pay: Pay?, is_open: Bool }
+data OldCart is Json { items: List<Item>, pay: Payment<Card>? }
+data Cart { items: List<Item>, pay: Payment<Card>?, is_open: Bool }
 
 Cart is Json {
   is_saved = true
@@ -174,11 +173,14 @@ Cart is Json {
   fn upgrade(take old: OldCart) -> Cart { Cart { items: old.items, pay: old.pay, is_open: true } }
 }
 
-type OldPay = card(OldCard) | cash
-data OldTab is Json { items: List<OldItem>, fee: OldCard?, pay: OldPay?, how: Flat<OldPay> }
-data Tab { items: List<Item>, fee: Card?, pay: Pay?, amount: Int }
+data OldTab is Json {
+  items: List<OldItem>,
+  fee: OldCard?,
+  pay: Payment<OldCard>?,
+  how: Flat<Payment<OldCard>>,
+}
 
-OldPay is Json { tag = :member("kind") }
+data Tab { items: List<Item>, fee: Card?, pay: Payment<Card>?, amount: Int }
 
 Tab is Json {
   is_saved = true
@@ -188,7 +190,7 @@ Tab is Json {
     Tab {
       items: old.items.map(item => Item { id: item.id, price: Int(item.price) * 100 }),
       fee: old.fee.map(in_cents),
-      pay: if old.pay is some(:card(card)) { Pay.card(in_cents(card)) } else { Pay.cash },
+      pay: if old.pay is some(:card(card)) { Payment.card(in_cents(card)) } else { Payment.cash },
       amount: if old.how.value is :card(card) { in_cents(card).amount } else { 0 },
     }
   }
@@ -202,7 +204,7 @@ test "something new of today's type isn't upgraded in a record of an older versi
   expect edit_json<Cart>(pay, old_items, "pay.kind=card&pay.amount=250")?.pay == by_card(250).pay
 }
 
-fn edit_old_tab(body: Str) -> formpairs.Edit {
+fn edit_old_tab(body: Str) -> Edit {
   text = `{"items":[{"id":1,"price":7}],"pay":{"kind":"cash"},"kind":"cash"}`
   edited(Saved.from_json(Schema.new([items, fee, pay, kind, amount]), text), :all, body)
 }
@@ -245,7 +247,7 @@ Visit is Json {
   }
 }
 
-fn pick_a_pass(body: Str) -> formpairs.Edit {
+fn pick_a_pass(body: Str) -> Edit {
   entry = Field.group("entry", [kind, Field.single("days", :integer), Field.checkbox("renew")])
   saved = Saved.from_json(Schema.new([entry]), `{"entry":{"kind":"ticket"}}`)
   edited(saved, :all, "entry.kind=pass&{body}")

@@ -1,21 +1,18 @@
 // Reading a form as a type that has versions.
-import formpairs { Controls, Edit, Field, Saved, Schema }
+import formpairs { Field, Saved, Schema }
 import json { Json }
-import url
-import ./orders { edited }
+import ./support/helpers { decoded, edited }
+import ./support/samples { Payment }
 
 data Named is Json { name: Text }
 data Counted is Json { qty: Text }
 data Number { number: Text }
-type Payment = card(Number) | cash
 type Quantity = Int where 1 <= it <= 99
-
-Payment is Json { tag = :member("kind") }
 
 // These are saved inside a Store, so by themselves they have no version in their JSON.
 data Quiet { name: Text, news: Bool = false }
 data Keen { name: Text, news: Bool = true }
-data Payer { name: Text, pay: Payment }
+data Payer { name: Text, pay: Payment<Number> }
 data Buyer { qty: Quantity }
 data Store { quiet: Quiet, keen: Keen, payer: Payer, buyer: Buyer }
 
@@ -49,10 +46,6 @@ Buyer is Json {
 test "the users are ones that a store upgrades" {
   text = `{"quiet":{"name":"a"},"keen":{"name":"a"},"payer":{"name":"a"},"buyer":{"qty":"7"}}`
   expect json.decode<Store>(text).buyer == Buyer { qty: 1 }
-}
-
-fn decoded(fields: List<Field>, shown: Controls, body: Str) -> formpairs.Submission {
-  formpairs.decode(Schema.new(fields), shown, url.parse_query(body))
 }
 
 const subscriber: List<Field> = [Field.single("name", :text), Field.checkbox("news")]

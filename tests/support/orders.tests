@@ -1,6 +1,6 @@
 // The saved order that the tests of editing start from.
 import formpairs { Controls, Edit, Field, Saved, Schema }
-import url
+import ./helpers { edited }
 
 pub const tea = `{"id":41,"sku":"tea","qty":2,"gift":true,"price":3.50}`
 pub const jam = `{"id":17,"sku":"jam","qty":1,"gift":false,"price":4.25}`
@@ -31,10 +31,6 @@ pub fn order_schema() -> Schema {
 
 pub fn saved_order(text: Str) -> Saved { Saved.from_json(order_schema(), text) }
 
-pub fn edited(saved: Saved, shown: Controls, body: Str) -> Edit {
-  formpairs.decode_edit(saved, shown, url.parse_query(body))
-}
-
 pub fn edit_order(note: List<Text>, body: Str) -> Edit {
   edited(saved_order(order()), :only(note), body)
 }
@@ -48,8 +44,6 @@ pub fn busy_edit() -> Edit {
       + "&items[6].sku=oats&items[6].remove=on&items[8].id=&items[8].sku=rye&items[8].qty=2",
   )
 }
-
-pub fn problems_of(form: Edit) -> List<Text> { form.problems.map(problem => "{problem}") }
 
 pub fn teams(text: Str) -> Saved {
   user = [Field.single("id", :integer), Field.checkbox("mail")]
