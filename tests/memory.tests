@@ -1,3 +1,4 @@
+// What a form may cost in memory.
 import formpairs { Edit, Field, Format, Pair, Saved, Schema }
 import json { Json }
 import tasks
