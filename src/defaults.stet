@@ -25,6 +25,7 @@ fn Search.members(self, outer: Reading, object: Part) -> List<Reading> {
 // allow(may-not-terminate): each call has a smaller part of the schema.
 fn Search.in_object(self, members: [Reading], kind: Kind, object: Part, trail: Trail) -> Text? {
   for position, field in kind.fields() {
+    // Of the controls, only a box that's absent matters.
     if field.kind is :control(_) and not has_box(field.kind) { continue }
     part = object.field(kind, position, field) else continue
     if field.kind is :control(_) and not part.is_absent() { continue }

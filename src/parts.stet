@@ -137,6 +137,7 @@ internal fn Trail.sent_name(self) -> Text? {
   match self {
     :top => ""
     :inside(_, :row("")) => none
+    :inside(_, :named_row(name)) => name
     :inside(outer, link) => link.name_in(try outer.sent_name())
   }
 }
