@@ -1,22 +1,22 @@
 // Writes a record as JSON, which is also how it's read into a type of the caller's.
 
 import json
-import ./formats { scalar_json }
+import ./formats { add_scalar_json, scalar_json }
 import ./nodes { Node }
 import ./parts { Link, Part }
 import ./records { Value }
 
 // `marks` has one for each value, in the order of `text`, so that an error can be traced to its
-// name. `current` is that of the innermost value that's open.
+// name. `depth` is how many values are open.
 internal type Document {
   internal readonly text: Text = "",
   keeps_marks: Bool = true,
   marks: List<Mark> = [],
-  current: Size? = none,
+  depth: Int = 0,
 }
 
-// Each value but the whole record is linked to that of an earlier mark.
-data Mark { start: Size, outer: Size?, link: Link?, node: read Node }
+// A value is inside the last one before it that's less deep. The whole record has no link.
+data Mark { start: Size, depth: Int, link: Link?, node: read Node }
 
 // What wasn't shown is left out of a submission, and what was left blank is null.
 internal fn text_of(record: Part) -> Text {
@@ -52,9 +52,10 @@ internal fn Document.open(edit self, part: Part, link: Link?) {
   }
 
   if @keeps_marks {
-    outer = replace(edit @current, @marks.size)
-    @marks.push(Mark { start: @text.size, outer, link, node: part.as_node() })
+    @marks.push(Mark { start: @text.size, depth: @depth, link, node: part.as_node() })
   }
+
+  @depth += 1
 
   match part {
     :record(_) | :node(:object(_)) => @text.add("\{")
@@ -70,17 +71,14 @@ internal fn Document.open(edit self, part: Part, link: Link?) {
 internal fn Document.close(edit self, part: Part) {
   if part.is_object() { @text.add("}") }
   if part.is_list() { @text.add("]") }
-  if @current is some(at) {
-    @current = (@marks.get(at) else panic("an open value has a mark")).outer
-  }
+  @depth -= 1
 }
 
 fn add_answer(edit text: Text, value: Value) {
   match value {
     :blank => text.add("null")
     :bool(is_ticked) => text.add("{is_ticked}")
-    :single(:text(written)) => json.quote_into(edit text, written)
-    :single(scalar) => text.add(scalar_json(scalar))
+    :single(scalar) => add_scalar_json(edit text, scalar)
     :multiple(scalars) => text.add("[{scalars.map(scalar_json).join(",")}]")
     :not_shown | :group(_) | :rows(_) => panic("it's the value of a control that was shown")
   }
@@ -104,11 +102,15 @@ internal fn Document.nodes_to(self, offset: Int) -> List<read Node> {
 
 // The mark of the value at an offset, after those that it's inside.
 fn Document.marks_to(self, offset: Int) -> List<Mark> {
-  var found = List<Mark>(), wanted = @marks.find_last_where(mark => mark.start <= offset)
-  for at, mark in reverse @marks {
-    if at != wanted { continue }
-    found.push(mark)
-    wanted = mark.outer
+  var found = List<Mark>()
+  for mark in reverse @marks {
+    is_around = if found.last() is some(inner) {
+      mark.depth < inner.depth
+    } else {
+      mark.start <= offset
+    }
+
+    if is_around { found.push(mark) }
   }
 
   found.reversed()

@@ -55,14 +55,20 @@ internal fn Format.comparable(self, scalar: Scalar) -> Scalar {
   }
 }
 
-internal fn scalar_json(scalar: Scalar) -> Text {
+internal fn add_scalar_json(edit out: Text, scalar: Scalar) {
   match scalar {
-    :text(text) => json.quote(text)
-    :integer(number) => "{number}"
-    :decimal(units, places) => decimal.text(units, places)
-    :date(date) => json.quote("{date}")
-    :time(time) => json.quote("{time}")
+    :text(text) => json.quote_into(edit out, text)
+    :integer(number) => out.add_int(number)
+    :decimal(units, places) => out.add(decimal.text(units, places))
+    :date(date) => json.quote_into(edit out, "{date}")
+    :time(time) => json.quote_into(edit out, "{time}")
   }
+}
+
+internal fn scalar_json(scalar: Scalar) -> Text {
+  var written = ""
+  add_scalar_json(edit written, scalar)
+  written
 }
 
 // Finishes a sentence that begins with "must be".
